@@ -1,0 +1,31 @@
+// What's to be simulated.
+import ./backoff { Backoff }
+import ./signals { Length, Place, Span, StationId, delay }
+import ./traffic { Flow }
+
+pub data Station { name: Text, place: Place }
+
+pub data Scenario {
+  stations: List<Station>,
+  flows: List<Flow>,
+  duration: Length,
+  gap: Span,  // how long the cable has to be quiet before a station starts
+  jam: Length,
+  backoff: Backoff,
+} where flows.all(flow => flow.sender < stations.size and flow.receiver < stations.size)
+
+// Returns how long a signal takes from one station to another.
+pub fn Scenario.travel_time(self, from: StationId, to: StationId) -> Span {
+  delay(@stations[from].place, @stations[to].place)
+}
+
+// Returns how long a signal takes between the two outermost stations.
+pub fn Scenario.span(self) -> Span {
+  claim every a in @stations {
+    every b in @stations { delay(a.place, b.place) <= result }
+  }
+
+  left = @stations.min_by(station => station.place) else return 0
+  right = @stations.max_by(station => station.place) else return 0
+  delay(left.place, right.place)
+}

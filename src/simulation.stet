@@ -1,0 +1,159 @@
+// Runs a scenario, by jumping from one station's timer to the next.
+//
+// A station's timer is due when its signal ends, or else when it next listens. One that's waiting
+// for another's signal to end has no timer, since a collision may yet move that end.
+import random
+import ./cable { Cable }
+import ./scenario { Scenario }
+import ./signals { Signal, Span, StationId, delay }
+import ./timers { Timers }
+import ./traffic { Count, Frame, Queue }
+
+pub type Fate =
+  | delivered
+  | crossed                      // delivered, though it met another signal away from the receiver
+  | lost(garbled_by: StationId)  // overlapped at the receiver, and the sender never knew
+  | collided(backoff: Span)
+  | abandoned
+  | in_flight   // sent, but the run ended before it had all arrived
+  | unfinished  // the run ended before the signal did
+
+// One try at sending a frame. A frame's first has the number 1.
+pub data Attempt { frame: Frame, number: Count, signal: Signal, fate: Fate }
+
+type Station {
+  queue: Queue,
+  rng: random.Rng,
+  frame: Frame?,  // the first in the queue
+  attempt_number: Count = 1,
+  signal: Signal? = none,
+  waiters: List<StationId> = [],
+}
+
+type Simulation {
+  scenario: read Scenario,
+  stations: List<Station>,
+  cable: Cable,
+  timers: Timers,
+
+  // Attempts that have ended, oldest first. One that its sender finished is `:in_flight` here.
+  unjudged: Deque<Attempt> = Deque(),
+}
+
+// Passes each attempt to `report`, in the order that they ended, with the unfinished ones last.
+// Returns each station's queue as the run left it.
+pub fn run<E>(scenario: Scenario, seed: Int, report: fn(Attempt) fails E) -> List<Queue> {
+  var simulation = Simulation.new(scenario, seed)
+  loop {
+    timer = simulation.timers.first()
+    if timer.due > scenario.duration { break }
+
+    if simulation.stations[timer.station].signal is some(signal) {
+      simulation.end(signal)
+    } else {
+      // The cable forgets old signals, so this has to come first.
+      simulation.judge_ended_by(timer.due - simulation.cable.span, report)
+      simulation.cable.forget(timer.due)
+      simulation.try_start(timer.station, timer.due)
+    }
+  }
+
+  simulation.judge_ended_by(scenario.duration, report)
+  for station in simulation.stations {
+    if station.signal is some(signal) { report(station.attempt(signal, :unfinished)) }
+  }
+
+  simulation.stations.map(station => station.queue)
+}
+
+fn Simulation.new(scenario: read Scenario, seed: Int) -> Simulation {
+  var stations = List<Station>(), clocks = Timers.new(scenario.stations.size)
+  for id in 0..scenario.stations.size {
+    queue = Queue.new(scenario.flows, id, scenario.duration, seed)
+    frame = queue.first()
+    clocks.set(id, frame?.offered_at else timers.off)
+
+    // Offers use the odd streams.
+    stations.push(Station { queue, rng: random.stream(seed, 2 * id), frame })
+  }
+
+  Simulation {
+    scenario,
+    stations,
+    cable: Cable.new(scenario.span(), scenario.gap, scenario.jam),
+    timers: clocks,
+  }
+}
+
+fn Simulation.try_start(edit self, id: StationId, now: Span) {
+  frame = @stations[id].frame else panic("a station with no frame has no timer")
+  place = @scenario.stations[id].place
+  heard = @cable.try_start(id, place, now, @scenario.flows[frame.flow].length, signal => {
+    @stations[signal.sender].signal = signal
+    @timers.set(signal.sender, signal.end)
+  }) else return
+
+  if heard.end <= now {
+    @listen_after(id, heard)
+  } else {
+    @stations[heard.sender].waiters.push(id)
+    @timers.set(id, timers.off)
+  }
+}
+
+fn Simulation.listen_after(edit self, id: StationId, heard: Signal) {
+  @timers.set(id, heard.end + delay(heard.place, @scenario.stations[id].place) + @scenario.gap)
+}
+
+fn Simulation.end(edit self, signal: Signal) {
+  id = signal.sender
+  while @stations[id].waiters.pop() is some(waiter) { @listen_after(waiter, signal) }
+
+  edit station = @stations[id]
+  fate: Fate = if not signal.is_jammed() {
+    :in_flight
+  } else if @scenario.backoff.wait(station.attempt_number, edit station.rng) is some(wait) {
+    :collided(wait)
+  } else {
+    :abandoned
+  }
+
+  attempt = station.attempt(signal, fate)
+  @unjudged.push_back(attempt)
+  station.signal = none
+
+  // Its own signal holds the station back for a gap, so there's no point in listening sooner.
+  quiet_at = signal.end + @scenario.gap
+  if fate is :collided(wait) {
+    station.attempt_number += 1
+    @timers.set(id, max(quiet_at, signal.end + wait))
+  } else {
+    station.queue.remove(attempt.frame, signal.end)
+    station.frame = station.queue.first()
+    station.attempt_number = 1
+    @timers.set(id, max(quiet_at, station.frame?.offered_at else timers.off))
+  }
+}
+
+fn Station.attempt(self, signal: Signal, fate: Fate) -> Attempt {
+  frame = @frame else panic("a station that's sending has a frame")
+  Attempt { frame, number: @attempt_number, signal, fate }
+}
+
+// Reports the attempts that ended by `time`. Their tails have to have passed every station, unless
+// the run is over, so that nothing more can overlap them.
+fn Simulation.judge_ended_by<E>(edit self, time: Int, report: fn(Attempt) fails E) {
+  while @unjudged.first() is some(attempt) and attempt.signal.end <= time {
+    fate = if attempt.fate is :in_flight { @fate_at_receiver(attempt) } else { attempt.fate }
+    report(Attempt { ..attempt, fate })
+    @unjudged.pop_front()
+  }
+}
+
+fn Simulation.fate_at_receiver(self, attempt: Attempt) -> Fate {
+  signal = attempt.signal
+  place = @scenario.stations[@scenario.flows[attempt.frame.flow].receiver].place
+  if signal.end + delay(signal.place, place) > @scenario.duration { return :in_flight }
+  if not @cable.is_met(signal) { return :delivered }
+  if @cable.garbler(signal, place) is some(other) { :lost(other) } else { :crossed }
+}
