@@ -17,7 +17,7 @@ pub fn layout(places: [Place], flows: [Flow], duration: Length = 10_000) -> Scen
 }
 
 pub fn one_frame(sender: StationId, receiver: StationId, length: Length, from: Span) -> Flow {
-  Flow { sender, receiver, bytes: length, length, from }
+  Flow { sender, receiver, bits: length, length, from }
 }
 
 pub fn attempts_of(scenario: Scenario, seed: Int = 1) -> List<Attempt> {

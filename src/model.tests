@@ -235,7 +235,7 @@ pub fn random_scenario(seed: Int) -> Scenario {
     Flow {
       sender,
       receiver: (sender + rng.between(1, stations.size - 1)) % stations.size,
-      bytes: length,
+      bits: length,
       length,
       from: rng.below(2) * rng.below(60),
       pace: [Pace.at_once, :periodic(period), :poisson(period), :nonstop][rng.below(4)],

@@ -1,7 +1,7 @@
 // What's to be simulated.
 import ./backoff { Backoff }
-import ./signals { Length, Place, Span, StationId, delay }
-import ./traffic { Flow }
+import ./signals { Length, Place, Span, StationId, delay, second }
+import ./traffic { Count, Flow }
 
 pub data Station { name: Text, place: Place }
 
@@ -9,7 +9,9 @@ pub data Scenario {
   stations: List<Station>,
   flows: List<Flow>,
   duration: Length,
-  gap: Span,  // how long the cable has to be quiet before a station starts
+  rate: Count = second,         // in bits per second
+  starvation: Length = second,  // a station that's stalled for this long is starved
+  gap: Span,                    // how long the cable has to be quiet before a station starts
   jam: Length,
   backoff: Backoff,
 } where flows.all(flow => flow.sender < stations.size and flow.receiver < stations.size)

@@ -17,7 +17,7 @@ pub type Pace =
 pub data Flow {
   sender: StationId,
   receiver: StationId,
-  bytes: Count,
+  bits: Count,
   length: Length,  // how long a frame takes to send
   from: Span = 0,
   pace: Pace = :at_once,

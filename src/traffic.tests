@@ -1,7 +1,7 @@
 import ./signals { max_span }
 
 fn flow(pace: Pace, from: Span = 0, count: Count = Int.max_value()) -> Flow {
-  Flow { sender: 0, receiver: 1, bytes: 1, length: 8, from, pace, count }
+  Flow { sender: 0, receiver: 1, bits: 8, length: 8, from, pace, count }
 }
 
 // Removes each frame 3 ps after it's offered, and returns each one's flow and time.

@@ -1,0 +1,123 @@
+// Reads a scenario file. README.md describes the format.
+import ./backoff { Backoff, Doublings }
+import ./scenario { Scenario, Station }
+import ./settings { Line, Setting, Settings, checked_span }
+import ./signals { Span, StationId }
+import ./traffic { Count, Flow, Pace }
+import ./units { Kind }
+
+const send_usage = "expected 'send SIZE from NAME to NAME', and then any of 'at TIME', 'count N' and one of 'every TIME', 'poisson TIME' and 'nonstop'"
+
+// Lines can come in any order, so this reads the settings, then the stations, and then the flows.
+pub fn parse(text: Str) -> Scenario {
+  lines = settings.read_lines(text)
+  for line in lines {
+    keyword = line.words[0]
+    if keyword is not "station" | "send" and Setting.from_name(keyword) is none {
+      names = Setting.all.map(setting => setting.name).join(", ")
+      fail line.mistake("'{keyword}' isn't station, send or a setting ({names})")
+    }
+  }
+
+  given = Settings.read(lines)
+  var stations = List<Station>(), ids = Map<Text, StationId>()
+  for line in lines {
+    if line.words[0] != "station" { continue }
+    station = parse_station(line, given)
+    if ids.has(station.name) {
+      fail line.mistake("there's already a station {station.name}")
+    }
+
+    ids[station.name] = stations.size
+    stations.push(station)
+  }
+
+  Scenario {
+    stations,
+    flows: lines.filter(line => line.words[0] == "send").map(line => parse_flow(line, given, ids)),
+    duration: time_setting(given, :duration),
+    rate: given.get(:rate),
+    starvation: time_setting(given, :starvation),
+    gap: time_setting(given, :gap),
+    jam: time_setting(given, :jam),
+    backoff: backoff_settings(given),
+  }
+}
+
+// Returns a setting that's a time, or else the time that it takes to send that many bits.
+fn time_setting(given: Settings, setting: Setting) -> Span {
+  amount = given.get(setting)
+  time: i128 = if setting.kind is :size { given.send_time(amount) } else { amount }
+  checked_span(time, setting.name, given.line(setting))
+}
+
+fn backoff_settings(given: Settings) -> Backoff {
+  slot = time_setting(given, :slot)
+  if Doublings.of(given.get(:doublings)) is some(doublings) and backoff.can_wait(slot, doublings) {
+    return Backoff { slot, max_doublings: doublings, max_attempts: given.get(:attempts) }
+  }
+
+  fail settings.too_long("the longest backoff", given.line(:doublings) else given.line(:slot))
+}
+
+fn parse_station(line: Line, given: Settings) -> Station {
+  [_, name, "at", word] = line.words else fail line.mistake("expected 'station NAME at DISTANCE'")
+  if name.char_list().any(char => char.is_unsafe_to_print()) {
+    fail line.mistake("a station's name can't have control characters")
+  }
+
+  distance = line.amount(word, :distance)
+  if distance > given.get(:cable) { fail line.mistake("{word} is past the end of the cable") }
+  place = checked_span(given.travel_time(distance), "a signal's trip to {name}", line.number)
+  Station { name, place }
+}
+
+fn parse_flow(line: Line, given: Settings, ids: Map<Text, StationId>) -> Flow {
+  [_, size, "from", from, "to", to, ..] = line.words else fail line.mistake(send_usage)
+  sender = ids.get(from) else fail line.mistake("there's no station {from}")
+  receiver = ids.get(to) else fail line.mistake("there's no station {to}")
+  if sender == receiver { fail line.mistake("{from} can't send to itself") }
+
+  bits = line.positive_amount(size, :size)
+  length = checked_span(given.send_time(bits), "sending {size}", line.number)
+  options = parse_flow_options(line, line.words[6..])
+
+  // No run is long enough for a flow with a pace to offer the largest count.
+  count = options.count else if options.pace is none { 1 } else { Int.max_value() }
+  Flow {
+    sender,
+    receiver,
+    bits,
+    length,
+    from: options.from else 0,
+    pace: options.pace else :at_once,
+    count,
+  }
+}
+
+data FlowOptions { from: Span? = none, pace: Pace? = none, count: Count? = none }
+
+fn parse_flow_options(line: Line, words: [Text]) -> FlowOptions {
+  var options = FlowOptions {}, rest = words
+  while not rest.is_empty() {
+    match rest {
+      ["at", word, ..] if options.from is none => {
+        options.from = checked_span(line.amount(word, :time), word, line.number)
+      }
+      ["count", word, ..] if options.count is none =>
+        options.count = line.positive_amount(word, :number)
+      ["every", word, ..] if options.pace is none => options.pace = :periodic(period(line, word))
+      ["poisson", word, ..] if options.pace is none => options.pace = :poisson(period(line, word))
+      ["nonstop", ..] if options.pace is none => options.pace = :nonstop
+      else => fail line.mistake(send_usage)
+    }
+
+    rest = rest[if rest[0] == "nonstop" { 1 } else { 2 }..]
+  }
+
+  options
+}
+
+fn period(line: Line, word: Str) -> Span {
+  checked_span(line.positive_amount(word, Kind.time), word, line.number)
+}
