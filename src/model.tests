@@ -219,6 +219,17 @@ pub fn Model.attempts(self) -> List<Attempt> {
   attempts.sorted_by(each => (min(each.signal.end, @scenario.duration + 1), each.signal.sender))
 }
 
+pub fn Model.offer_times(self, station: Int) -> List<Int> {
+  var times = List<Int>()
+  for index, flow in @scenario.flows {
+    if flow.sender == station { times.extend(@offers[index]) }
+  }
+
+  times
+}
+
+pub fn Model.queue_size(self, station: Int) -> Int { @stations[station].queue.size }
+
 // Makes a busy scenario with many ties, whose frames are often shorter than the cable.
 pub fn random_scenario(seed: Int) -> Scenario {
   var rng = random.new(seed)

@@ -1,0 +1,104 @@
+// Adds up what happened to each station's frames.
+import ./scenario { Scenario }
+import ./signals { Span, Time }
+import ./simulation { Attempt }
+import ./traffic { Frame }
+
+// A station is stalled while it has a frame to send and isn't sending one that gets through. So
+// abandoning or losing a frame doesn't end a stall, unless that leaves the station with none.
+type Stalls { since: Time = 0, last_departure: Time = 0, longest: Int = 0 }
+
+fn Stalls.wait_with(edit self, frame: Frame, until: Time) {
+  if frame.offered_at > @last_departure { @since = max(@since, frame.offered_at) }
+  @longest = max(@longest, until - @since)
+}
+
+fn Stalls.add(edit self, attempt: Attempt) {
+  signal = attempt.signal
+  match attempt.fate {
+    :collided(_) => return
+    :abandoned | :lost(_) => @wait_with(attempt.frame, until: signal.end)
+    :delivered | :crossed | :in_flight | :unfinished => {
+      @wait_with(attempt.frame, until: signal.start)
+      @since = signal.end
+    }
+  }
+
+  @last_departure = signal.end
+}
+
+pub data Counts {
+  delivered: Int = 0,
+  abandoned: Int = 0,
+  lost: Int = 0,
+  in_flight: Int = 0,
+  crossed: Int = 0,     // These are among the delivered.
+  collisions: Int = 0,  // attempts that ended in a jam
+  delivered_bits: i128 = 0,
+  total_delay: i128 = 0,  // from each delivered frame's offer until its tail reached the receiver
+}
+
+// Returns how many frames have left the station.
+fn Counts.departures(self) -> Int { @delivered + @abandoned + @lost + @in_flight }
+
+fn Counts.add(edit self, attempt: Attempt, scenario: Scenario) {
+  // A frame is counted once, by the attempt with which it leaves its sender.
+  claim @departures()
+    == (old self).departures() + Int(attempt.fate is not :collided(_) | :unfinished)
+
+  match attempt.fate {
+    :delivered | :crossed => {
+      flow = scenario.flows[attempt.frame.flow]
+      arrived_at = attempt.signal.end + scenario.travel_time(flow.sender, flow.receiver)
+      @delivered += 1
+      @crossed += Int(attempt.fate is :crossed)
+      @delivered_bits += flow.bits
+      @total_delay += arrived_at - attempt.frame.offered_at
+    }
+    :lost(_) => @lost += 1
+    :collided(_) => @collisions += 1
+    :abandoned => {
+      @collisions += 1
+      @abandoned += 1
+    }
+    :in_flight => @in_flight += 1
+    :unfinished => {}
+  }
+}
+
+// The queue says what was offered, and the attempts say what became of it, so this `where` checks
+// one against the other.
+pub data Outcome { offered: i128, waiting: i128, counts: Counts, longest_stall: Span }
+  where offered == waiting + counts.delivered + counts.abandoned + counts.lost
+
+pub data Results {
+  outcomes: List<Outcome>,  // one for each station
+  first_loss: Attempt?,
+}
+
+// Runs the scenario, and also passes each attempt to `watch`.
+pub fn measure<E>(scenario: Scenario, seed: Int, watch: fn(Attempt) fails E) -> Results {
+  var counts = List.filled(scenario.stations.size, Counts {})
+  var stalls = List.filled(scenario.stations.size, Stalls {})
+  var first_loss: Attempt? = none
+  queues = simulation.run(scenario, seed, attempt => {
+    counts[attempt.signal.sender].add(attempt, scenario)
+    stalls[attempt.signal.sender].add(attempt)
+    if attempt.fate is :lost(_) and first_loss is none { first_loss = attempt }
+    watch(attempt)
+  })
+
+  var outcomes = List<Outcome>()
+  for id, queue in queues {
+    if queue.first() is some(frame) { stalls[id].wait_with(frame, until: scenario.duration) }
+    backlog = queue.backlog()
+    outcomes.push(Outcome {
+      offered: backlog + queue.departures(),
+      waiting: backlog + counts[id].in_flight,
+      counts: counts[id],
+      longest_stall: stalls[id].longest,
+    })
+  }
+
+  Results { outcomes, first_loss }
+}
