@@ -16,6 +16,8 @@ pub data Scenario {
   backoff: Backoff,
 } where flows.all(flow => flow.sender < stations.size and flow.receiver < stations.size)
 
+pub fn Scenario.name(self, station: StationId) -> Str { @stations[station].name }
+
 // Returns how long a signal takes from one station to another.
 pub fn Scenario.travel_time(self, from: StationId, to: StationId) -> Span {
   delay(@stations[from].place, @stations[to].place)

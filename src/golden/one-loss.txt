@@ -1,0 +1,11 @@
+Simulated 1ms at 10Mbps. The longest round trip between stations is 200us.
+
+Station  Offered  Delivered  Abandoned  Lost  Waiting  Collisions  Throughput  Mean delay  Longest stall
+A              2          0          0     1        1           0           0           -         51.2us
+B              1          1          0     0        0           1     512kbps       222us         70.8us
+(all)          3          1          0     1        1           1     512kbps       222us         70.8us
+
+Throughput: 512kbps, or 5.1% of the bit rate.
+Starvation: no station went 200us with frames to send and none getting through.
+Undetected collisions: 1 frame, with 1 silently lost and 0 intact at the receiver.
+  First loss: at 0us, 64B from A to B, try 1: silently lost, garbled by B

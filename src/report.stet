@@ -1,0 +1,124 @@
+// Puts a run's results into words.
+import unicode
+import ./scenario { Scenario }
+import ./signals { second }
+import ./simulation { Attempt }
+import ./tally { Outcome, Results }
+import ./units { Kind, exact_size, exact_time }
+
+pub fn summary(scenario: Scenario, results: Results) -> Text {
+  paragraphs = [
+    heading(scenario),
+    station_table(scenario, results.outcomes),
+    throughput(scenario, results.outcomes)
+      + starvation(scenario, results.outcomes)
+      + undetected_collisions(scenario, results),
+  ]
+
+  paragraphs.join("\n")
+}
+
+fn brief(time: Int) -> Text { Kind.time.rounded(F64(time)) }
+
+fn heading(scenario: Scenario) -> Text {
+  "Simulated {brief(scenario.duration)} at {Kind.rate.rounded(F64(scenario.rate))}. "
+    + "The longest round trip between stations is {brief(2 * scenario.span())}.\n"
+}
+
+fn station_table(scenario: Scenario, outcomes: [Outcome]) -> Text {
+  var rows: List<List<Text>> = [
+    [
+      "Station", "Offered", "Delivered", "Abandoned", "Lost", "Waiting", "Collisions", "Throughput",
+      "Mean delay", "Longest stall",
+    ],
+  ]
+  for id, station in scenario.stations {
+    rows.push(row(station.name, outcomes[id..id + 1], scenario))
+  }
+
+  rows.push(row("(all)", outcomes, scenario))
+
+  unicode.format_table(rows, List.filled_by(rows[0].size, column => {
+    if column == 0 { unicode.Align.left } else { :right }
+  }))
+}
+
+// Returns a row that covers some stations together.
+fn row(label: Str, outcomes: [Outcome], scenario: Scenario) -> List<Text> {
+  delivered = total(outcomes, outcome => outcome.counts.delivered)
+  delay = total(outcomes, outcome => outcome.counts.total_delay)
+  [
+    label,
+    "{total(outcomes, outcome => outcome.offered)}",
+    "{delivered}",
+    "{total(outcomes, outcome => outcome.counts.abandoned)}",
+    "{total(outcomes, outcome => outcome.counts.lost)}",
+    "{total(outcomes, outcome => outcome.waiting)}",
+    "{total(outcomes, outcome => outcome.counts.collisions)}",
+    Kind.rate.rounded(bits_per_second(outcomes, scenario)),
+    if delivered == 0 { "-" } else { Kind.time.rounded(F64(delay) / F64(delivered)) },
+    brief(outcomes.map(outcome => outcome.longest_stall).max() else 0),
+  ]
+}
+
+fn total(outcomes: [Outcome], part: fn(Outcome) -> i128) -> i128 {
+  var sum: i128 = 0
+  for outcome in outcomes { sum += part(outcome) }
+  sum
+}
+
+fn bits_per_second(outcomes: [Outcome], scenario: Scenario) -> F64 {
+  F64(total(outcomes, outcome => outcome.counts.delivered_bits)) * F64(second)
+    / F64(scenario.duration)
+}
+
+fn throughput(scenario: Scenario, outcomes: [Outcome]) -> Text {
+  rate = bits_per_second(outcomes, scenario)
+  percent = 100.0 * rate / F64(scenario.rate)
+  "Throughput: {Kind.rate.rounded(rate)}, or {percent.to_fixed(1)}% of the bit rate.\n"
+}
+
+fn starvation(scenario: Scenario, outcomes: [Outcome]) -> Text {
+  var starved = List<Str>()
+  for id, outcome in outcomes {
+    if outcome.longest_stall >= scenario.starvation { starved.push(scenario.name(id)) }
+  }
+
+  who: Text = if starved.is_empty() { "no station" } else { starved.join(", ") }
+  "Starvation: {who} went {brief(scenario.starvation)} with frames to send and none getting through.\n"
+}
+
+fn undetected_collisions(scenario: Scenario, results: Results) -> Text {
+  lost = results.outcomes.sum(outcome => outcome.counts.lost)
+  crossed = results.outcomes.sum(outcome => outcome.counts.crossed)
+  if lost + crossed == 0 { return "Undetected collisions: none.\n" }
+
+  var text = "Undetected collisions: {(lost + crossed).with_noun("frame", "frames")}, "
+    + "with {lost} silently lost and {crossed} intact at the receiver.\n"
+  if results.first_loss is some(attempt) {
+    text.add("  First loss: {describe(scenario, attempt)}\n")
+  }
+
+  text
+}
+
+// Returns one line that says what was sent, when, and what came of it.
+pub fn describe(scenario: Scenario, attempt: Attempt) -> Text {
+  flow = scenario.flows[attempt.frame.flow]
+  signal = attempt.signal
+  jam =
+    "heard a collision at {exact_time(signal.frame_stop)}, jammed until {exact_time(signal.end)}"
+  ending = match attempt.fate {
+    :delivered => "delivered"
+    :crossed => "delivered, though it crossed another signal unnoticed"
+    :lost(other) => "silently lost, garbled by {scenario.name(other)}"
+    :collided(wait) =>
+      "{jam}, backed off {(wait / scenario.backoff.slot).with_noun("slot", "slots")}"
+    :abandoned => "{jam}, abandoned"
+    :in_flight => "still on its way"
+    :unfinished => "still being sent"
+  }
+
+  "at {exact_time(signal.start)}, {exact_size(flow.bits)} from {scenario.name(flow.sender)} "
+    + "to {scenario.name(flow.receiver)}, try {attempt.number}: {ending}"
+}
