@@ -40,6 +40,18 @@ test "a station is starved once its stall reaches the setting" with scenarios {
   })
 }
 
+test "a layout is called safe, or its harmless collisions are told from its losses" with scenarios {
+  with_tool(() => {
+    expect run_command("busy").stdout
+      .ends_with("Blind spots: none. Every sender hears all of its collisions.\n")
+
+    neighbors = one_loss + "\nstation C at 20km\nsend 64B from B to C"
+    expect run_command("", input: neighbors).stdout.ends_with(
+      "64B from B to C can collide unnoticed, but arrives: it's sent in 51.2us, and the round trip to A is 200us.\n"
+    )
+  })
+}
+
 test "the scenario can come from standard input" with scenarios {
   with_tool(() => {
     expected = run_command("one-loss")

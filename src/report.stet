@@ -1,9 +1,11 @@
 // Puts a run's results into words.
 import unicode
+import ./blind_spots
 import ./scenario { Scenario }
 import ./signals { second }
 import ./simulation { Attempt }
 import ./tally { Outcome, Results }
+import ./traffic { Flow }
 import ./units { Kind, exact_size, exact_time }
 
 pub fn summary(scenario: Scenario, results: Results) -> Text {
@@ -13,6 +15,7 @@ pub fn summary(scenario: Scenario, results: Results) -> Text {
     throughput(scenario, results.outcomes)
       + starvation(scenario, results.outcomes)
       + undetected_collisions(scenario, results),
+    layout_warnings(scenario),
   ]
 
   paragraphs.join("\n")
@@ -102,6 +105,28 @@ fn undetected_collisions(scenario: Scenario, results: Results) -> Text {
   text
 }
 
+fn layout_warnings(scenario: Scenario) -> Text {
+  var warnings = ""
+  for index, found in blind_spots.find(scenario) {
+    spot = found else continue
+    flow = scenario.flows[index]
+    harm = if spot.can_lose { "can be silently lost" } else { "can collide unnoticed, but arrives" }
+    round_trip = 2 * scenario.travel_time(flow.sender, spot.rival)
+    warnings.add("  {describe_flow(scenario, flow)} {harm}: it's sent in {brief(flow.length)}, ")
+    warnings.add("and the round trip to {scenario.name(spot.rival)} is {brief(round_trip)}.\n")
+  }
+
+  if warnings.is_empty() {
+    return "Blind spots: none. Every sender hears all of its collisions.\n"
+  }
+
+  "Blind spots: frames of at least {blind_spots.safe_frame_bytes(scenario)}B would have none.\n{warnings}"
+}
+
+fn describe_flow(scenario: Scenario, flow: Flow) -> Text {
+  "{exact_size(flow.bits)} from {scenario.name(flow.sender)} to {scenario.name(flow.receiver)}"
+}
+
 // Returns one line that says what was sent, when, and what came of it.
 pub fn describe(scenario: Scenario, attempt: Attempt) -> Text {
   flow = scenario.flows[attempt.frame.flow]
@@ -119,6 +144,5 @@ pub fn describe(scenario: Scenario, attempt: Attempt) -> Text {
     :unfinished => "still being sent"
   }
 
-  "at {exact_time(signal.start)}, {exact_size(flow.bits)} from {scenario.name(flow.sender)} "
-    + "to {scenario.name(flow.receiver)}, try {attempt.number}: {ending}"
+  "at {exact_time(signal.start)}, {describe_flow(scenario, flow)}, try {attempt.number}: {ending}"
 }

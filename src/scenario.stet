@@ -18,9 +18,11 @@ pub data Scenario {
 
 pub fn Scenario.name(self, station: StationId) -> Str { @stations[station].name }
 
+pub fn Scenario.place(self, station: StationId) -> Place { @stations[station].place }
+
 // Returns how long a signal takes from one station to another.
 pub fn Scenario.travel_time(self, from: StationId, to: StationId) -> Span {
-  delay(@stations[from].place, @stations[to].place)
+  delay(@place(from), @place(to))
 }
 
 // Returns how long a signal takes between the two outermost stations.

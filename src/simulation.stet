@@ -87,7 +87,7 @@ fn Simulation.new(scenario: read Scenario, seed: Int) -> Simulation {
 
 fn Simulation.try_start(edit self, id: StationId, now: Span) {
   frame = @stations[id].frame else panic("a station with no frame has no timer")
-  place = @scenario.stations[id].place
+  place = @scenario.place(id)
   heard = @cable.try_start(id, place, now, @scenario.flows[frame.flow].length, signal => {
     @stations[signal.sender].signal = signal
     @timers.set(signal.sender, signal.end)
@@ -102,7 +102,7 @@ fn Simulation.try_start(edit self, id: StationId, now: Span) {
 }
 
 fn Simulation.listen_after(edit self, id: StationId, heard: Signal) {
-  @timers.set(id, heard.end + delay(heard.place, @scenario.stations[id].place) + @scenario.gap)
+  @timers.set(id, heard.end + delay(heard.place, @scenario.place(id)) + @scenario.gap)
 }
 
 fn Simulation.end(edit self, signal: Signal) {
@@ -152,7 +152,7 @@ fn Simulation.judge_ended_by<E>(edit self, time: Int, report: fn(Attempt) fails 
 
 fn Simulation.fate_at_receiver(self, attempt: Attempt) -> Fate {
   signal = attempt.signal
-  place = @scenario.stations[@scenario.flows[attempt.frame.flow].receiver].place
+  place = @scenario.place(@scenario.flows[attempt.frame.flow].receiver)
   if signal.end + delay(signal.place, place) > @scenario.duration { return :in_flight }
   if not @cable.is_met(signal) { return :delivered }
   if @cable.garbler(signal, place) is some(other) { :lost(other) } else { :crossed }

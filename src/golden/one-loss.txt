@@ -9,3 +9,7 @@ Throughput: 512kbps, or 5.1% of the bit rate.
 Starvation: no station went 200us with frames to send and none getting through.
 Undetected collisions: 1 frame, with 1 silently lost and 0 intact at the receiver.
   First loss: at 0us, 64B from A to B, try 1: silently lost, garbled by B
+
+Blind spots: frames of at least 251B would have none.
+  64B from A to B can be silently lost: it's sent in 51.2us, and the round trip to B is 200us.
+  64B from B to A can be silently lost: it's sent in 51.2us, and the round trip to A is 200us.
