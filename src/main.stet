@@ -12,7 +12,8 @@ import ./tally
 // Simulates stations that contend for one cable, and finds collisions that go unnoticed.
 data Options {
   file: cli.FileOrDash?,  // the scenario, which is otherwise read from standard input
-  seed: Int = 1,          // chooses the random backoffs and offers
+  seed: Int = 1,  // chooses the random backoffs and offers
+  trace: Bool,  // first print a line for each attempt to send a frame, in the order that they end
 }
 
 Options is cli.Cli { file as "SCENARIO" }
@@ -37,7 +38,11 @@ fn main() -> u8 {
   }
 
   io.with_stdout(print => {
-    results = tally.measure(scenario, options.seed, _ => {})
+    results = tally.measure(scenario, options.seed, attempt => {
+      if options.trace { print("{report.describe(scenario, attempt)}\n") }
+    })
+
+    if options.trace { print("\n") }
     print(report.summary(scenario, results))
   }) catch e {
     return refuse(3, "the output is incomplete: {e}")

@@ -33,6 +33,42 @@ test "the report on a short run" with scenarios {
   })
 }
 
+test "a trace comes before the same report" with scenarios {
+  with_tool(() => {
+    attempts = """
+      at 0us, 64B from A to B, try 1: silently lost, garbled by B
+      at 90us, 64B from B to A, try 1: heard a collision at 100us, jammed until 103.2us, backed off 0 slots
+      at 160.8us, 64B from B to A, try 2: delivered
+      at 900us, 1500B from A to B, try 1: still being sent
+      """
+    expect run_command("one-loss --trace")
+      == CommandResult { stdout: "{attempts}\n\n{one_loss_report}" }
+  })
+}
+
+test "a trace words the other fates" with scenarios {
+  with_tool(() => {
+    input = """
+      cable 20km
+      duration 1ms
+      attempts 1
+      station A at 0
+      station B at 20km
+      send 64B from A to B every 900us
+      send 1001bits from B to A at 500us
+      send 1B from B to A
+      send 1B from A to B at 500us
+      """
+    expect run_command("--trace", input: input).stdout.lines()[..5] == [
+      "at 0us, 1B from B to A, try 1: delivered, though it crossed another signal unnoticed",
+      "at 0us, 64B from A to B, try 1: delivered, though it crossed another signal unnoticed",
+      "at 500us, 1B from A to B, try 1: silently lost, garbled by B",
+      "at 500us, 1001bits from B to A, try 1: heard a collision at 600us, jammed until 603.2us, abandoned",
+      "at 900us, 64B from A to B, try 1: still on its way",
+    ]
+  })
+}
+
 test "a station is starved once its stall reaches the setting" with scenarios {
   with_tool(() => {
     result = run_command("", input: one_loss.replace("200us", "70.8us"))
