@@ -46,16 +46,21 @@ test "a short frame is garbled at the far end, and its sender never hears of it"
   cable.start(0, 0, 0, 20)
   expect cable.start(1, 100, 90, 20) == [(1, 104)]
 
-  frame = cable.signals[0]
+  frame = cable.lanes[0].latest
   expect not frame.is_jammed() and cable.is_met(frame)
   expect cable.garbler(frame, 100) == 1 and cable.garbler(frame, 50) is none
 }
 
-test "a signal is forgotten two spans and a gap after it ends" {
+test "a station's signals are forgotten two spans and a gap after its last one ends" {
+  now = each(224, 225)
   var cable = new_cable()
   cable.start(0, 0, 0, 20)
-  cable.forget(224)
-  expect cable.signals.size == 1
-  cable.forget(225)
-  expect cable.signals.is_empty()
+  cable.start(1, 100, now, 20)
+  expect cable.lanes.size == if now == 224 { 2 } else { 1 }
+}
+
+test "a station that never stops has only its recent signals remembered" {
+  var cable = new_cable()
+  for now in 0..10_000 by 10 { cable.start(0, 0, now, 5) }
+  expect 20 <= cable.lanes[0].earlier.size <= 42
 }

@@ -198,7 +198,10 @@ fn Model.fate(self, sending: Sending) -> Fate {
   if sending.backoff is some(wait) { return :collided(wait) }
   if sending.has_heard { return :abandoned }
   if sending.received < sending.end - sending.start { return :in_flight }
-  if sending.garblers.min() is some(first) { return :lost(@sendings[first].sender) }
+  if sending.garblers.map(other => @sendings[other].sender).min() is some(lowest) {
+    return :lost(lowest)
+  }
+
   if sending.met { :crossed } else { :delivered }
 }
 

@@ -53,7 +53,6 @@ pub fn run<E>(scenario: Scenario, seed: Int, report: fn(Attempt) fails E) -> Lis
     } else {
       // The cable forgets old signals, so this has to come first.
       simulation.judge_ended_by(timer.due - simulation.cable.span, report)
-      simulation.cable.forget(timer.due)
       simulation.try_start(timer.station, timer.due)
     }
   }
