@@ -24,7 +24,6 @@ pub data Attempt { frame: Frame, number: Count, signal: Signal, fate: Fate }
 type Station {
   queue: Queue,
   rng: random.Rng,
-  frame: Frame?,  // the first in the queue
   attempt_number: Count = 1,
   signal: Signal? = none,
   waiters: List<StationId> = [],
@@ -48,12 +47,12 @@ pub fn run<E>(scenario: Scenario, seed: Int, report: fn(Attempt) fails E) -> Lis
     timer = simulation.timers.first()
     if timer.due > scenario.duration { break }
 
-    if simulation.stations[timer.station].signal is some(signal) {
+    if simulation.stations[timer.id].signal is some(signal) {
       simulation.end(signal)
     } else {
       // The cable forgets old signals, so this has to come first.
       simulation.judge_ended_by(timer.due - simulation.cable.span, report)
-      simulation.try_start(timer.station, timer.due)
+      simulation.try_start(timer.id, timer.due)
     }
   }
 
@@ -67,13 +66,11 @@ pub fn run<E>(scenario: Scenario, seed: Int, report: fn(Attempt) fails E) -> Lis
 
 fn Simulation.new(scenario: read Scenario, seed: Int) -> Simulation {
   var stations = List<Station>(), clocks = Timers.new(scenario.stations.size)
-  for id in 0..scenario.stations.size {
-    queue = Queue.new(scenario.flows, id, scenario.duration, seed)
-    frame = queue.first()
-    clocks.set(id, frame?.offered_at else timers.off)
+  for id, queue in traffic.queues(scenario.flows, scenario.stations.size, scenario.duration, seed) {
+    clocks.set(id, queue.first()?.offered_at else timers.off)
 
     // Offers use the odd streams.
-    stations.push(Station { queue, rng: random.stream(seed, 2 * id), frame })
+    stations.push(Station { queue, rng: random.stream(seed, 2 * id) })
   }
 
   Simulation {
@@ -85,7 +82,7 @@ fn Simulation.new(scenario: read Scenario, seed: Int) -> Simulation {
 }
 
 fn Simulation.try_start(edit self, id: StationId, now: Span) {
-  frame = @stations[id].frame else panic("a station with no frame has no timer")
+  frame = @stations[id].queue.first() else panic("a station with no frame has no timer")
   place = @scenario.place(id)
   heard = @cable.try_start(id, place, now, @scenario.flows[frame.flow].length, signal => {
     @stations[signal.sender].signal = signal
@@ -117,8 +114,7 @@ fn Simulation.end(edit self, signal: Signal) {
     :abandoned
   }
 
-  attempt = station.attempt(signal, fate)
-  @unjudged.push_back(attempt)
+  @unjudged.push_back(station.attempt(signal, fate))
   station.signal = none
 
   // Its own signal holds the station back for a gap, so there's no point in listening sooner.
@@ -127,15 +123,14 @@ fn Simulation.end(edit self, signal: Signal) {
     station.attempt_number += 1
     @timers.set(id, max(quiet_at, signal.end + wait))
   } else {
-    station.queue.remove(attempt.frame, signal.end)
-    station.frame = station.queue.first()
+    station.queue.remove_first(signal.end)
     station.attempt_number = 1
-    @timers.set(id, max(quiet_at, station.frame?.offered_at else timers.off))
+    @timers.set(id, max(quiet_at, station.queue.first()?.offered_at else timers.off))
   }
 }
 
 fn Station.attempt(self, signal: Signal, fate: Fate) -> Attempt {
-  frame = @frame else panic("a station that's sending has a frame")
+  frame = @queue.first() else panic("a station that's sending has a frame")
   Attempt { frame, number: @attempt_number, signal, fate }
 }
 

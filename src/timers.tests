@@ -1,7 +1,7 @@
 type StationCount = Int where 1 <= it <= 20
 type Due = Int where 0 <= it <= 3  // With so few, there are many ties.
 
-test "the first timer is the earliest, and then the lowest station's" (
+test "the first timer is the earliest, and then the one with the lowest id" (
   count: StationCount,
   steps: List<(u8, Due?)>,
 ) {
@@ -14,6 +14,6 @@ test "the first timer is the earliest, and then the lowest station's" (
 
     earliest = model.min() else off
     expect timers.first().due == earliest
-    if earliest != off { expect timers.first().station == model.find(earliest) }
+    if earliest != off { expect timers.first().id == model.find(earliest) }
   }
 }

@@ -4,6 +4,7 @@
 // length takes no memory.
 import random
 import ./signals { Length, Span, StationId }
+import ./timers { Timers }
 
 pub type Count = Int where it >= 1
 
@@ -30,42 +31,40 @@ pub data Frame { flow: Size, offered_at: Span }
 // A flow's progress through a run. `next` is when it offers the first frame that hasn't left.
 type Source { index: Size, flow: Flow, next: Span?, left: Int, rng: random.Rng }
 
-// One station's frames, for a run that ends at `duration`.
-pub type Queue { sources: List<Source>, duration: Span }
+// One station's frames, for a run that ends at `duration`. `offers` has each source's `next`.
+pub type Queue { sources: List<Source>, offers: Timers, duration: Span }
 
-pub fn Queue.new(flows: [Flow], station: StationId, duration: Span, seed: Int) -> Queue {
-  var sources = List<Source>()
+// Returns each station's queue.
+pub fn queues(flows: [Flow], station_count: Size, duration: Span, seed: Int) -> List<Queue> {
+  var by_station = List.filled(station_count, List<Source>())
   for index, flow in flows {
-    if flow.sender != station { continue }
-
     // Backoffs use the even streams, so they don't disturb the offers.
     var rng = random.stream(seed, 2 * index + 1)
     wait = if flow.pace is :poisson(mean) { random_wait(edit rng, mean) } else { 0 }
     next = offer_time(flow.from, wait, duration)
-    sources.push(Source { index, flow, next, left: flow.count, rng })
+    by_station[flow.sender].push(Source { index, flow, next, left: flow.count, rng })
   }
 
-  Queue { sources, duration }
+  by_station.map(sources => {
+    var offers = Timers.new(sources.size)
+    for id, source in sources { offers.set(id, source.next else timers.off) }
+    Queue { sources, offers, duration }
+  })
 }
 
 // Returns the oldest frame, which may not have been offered yet, or none if no more will be. A tie
 // goes to the earlier flow.
 pub fn Queue.first(self) -> Frame? {
-  var first: Frame? = none
-  for source in @sources {
-    offered_at = source.next else continue
-    if first is some(frame) and frame.offered_at <= offered_at { continue }
-    first = Frame { flow: source.index, offered_at }
-  }
-
-  first
+  offer = @offers.first()
+  if offer.due == timers.off { return none }
+  Frame { flow: @sources[offer.id].index, offered_at: offer.due }
 }
 
 // Removes the first frame, which left the station at `now`.
-pub fn Queue.remove(edit self, frame: Frame, now: Span) {
-  edit source = @sources.first_where(each => each.index == frame.flow)
-    else panic("the frame came from this queue")
-  source.advance(now, @duration)
+pub fn Queue.remove_first(edit self, now: Span) {
+  id = @offers.first().id
+  @sources[id].advance(now, @duration)
+  @offers.set(id, @sources[id].next else timers.off)
 }
 
 // Returns how many frames haven't left, if the run ends with the queue as it is.

@@ -6,10 +6,10 @@ fn flow(pace: Pace, from: Span = 0, count: Count = Int.max_value()) -> Flow {
 
 // Removes each frame 3 ps after it's offered, and returns each one's flow and time.
 fn drain(flows: [Flow], duration: Span, seed: Int = 1) -> List<(Int, Int)> {
-  var queue = Queue.new(flows, 0, duration, seed), offers = List<(Int, Int)>()
+  var queue = copy queues(flows, 2, duration, seed)[0], offers = List<(Int, Int)>()
   while queue.first() is some(frame) {
     offers.push((frame.flow, frame.offered_at))
-    queue.remove(frame, frame.offered_at + 3)
+    queue.remove_first(frame.offered_at + 3)
   }
 
   expect queue.departures() == offers.size and queue.backlog() == 0
@@ -51,11 +51,11 @@ test "the backlog is the number of frames that draining the queue finds" (
 ) {
   for pace in [Pace.at_once, :periodic(period), :poisson(period)] {
     flows = [flow(pace, from, count)]
-    expect Queue.new(flows, 0, duration, seed).backlog() == drain(flows, duration, seed).size
+    expect queues(flows, 2, duration, seed)[0].backlog() == drain(flows, duration, seed).size
   }
 }
 
 test "a backlog can be too large for an Int" {
   flows = [flow(:at_once), flow(:at_once), flow(:periodic(1)), flow(:nonstop)]
-  expect Queue.new(flows, 0, max_span, 1).backlog() == 2 * i128(Int.max_value()) + max_span + 1
+  expect queues(flows, 2, max_span, 1)[0].backlog() == 2 * i128(Int.max_value()) + max_span + 1
 }
