@@ -103,11 +103,45 @@ test "a seed repeats its run, and another gives a different one" with scenarios 
   })
 }
 
+const examples = embed "../examples/"
+
+test "the examples are well formed" {
+  for (_, contents) in examples { expect parser.parse(contents.utf8_lossy()) succeeds }
+}
+
 test "a cable with no stations has a report too" with scenarios {
   with_tool(() => {
     result = run_command("", input: "cable 0\nduration 1s")
     expect result.exit_code == 0
       and result.stdout.contains("Throughput: 0, or 0.0% of the bit rate.")
+  })
+}
+
+// At 1bps and 1m/s, 864,000 bits or meters take 240h, which is the longest time allowed.
+test "times at their limits don't overflow" with scenarios {
+  size = each("1bits", "863999bits", "864000bits")
+  start = each("0", "863999.999999999999s", "240h")
+  input = """
+    cable 864km
+    speed 1m/s
+    rate 1bps
+    duration 240h
+    starvation 240h
+    gap {each("0", "864000bits")}
+    jam 864000bits
+    slot 864000bits
+    doublings 1
+    station A at 0
+    station B at 864km
+    station C at {each("0", "864km")}
+    send {size} from A to B at {start} count 2
+    send 864000bits from B to A at {start} every 1ps
+    send 864000bits from C to A at {start} count 9223372036854775807
+    send 864000bits from C to B at {start} poisson 240h
+    """
+  with_tool(() => {
+    result = run_command("--trace", input: input)
+    expect result.exit_code == 0 and result.stderr == ""
   })
 }
 
