@@ -72,7 +72,7 @@ test "a trace words the other fates" with scenarios {
 test "a station is starved once its stall reaches the setting" with scenarios {
   with_tool(() => {
     result = run_command("", input: one_loss.replace("200us", "70.8us"))
-    expect result.stdout.contains("Starvation: B went 70.8us with frames to send")
+    expect result.stdout.contains("Starvation: B went 70.8us or more with frames to send")
   })
 }
 

@@ -88,7 +88,7 @@ fn starvation(scenario: Scenario, outcomes: [Outcome]) -> Text {
   }
 
   who: Text = if starved.is_empty() { "no station" } else { starved.join(", ") }
-  "Starvation: {who} went {brief(scenario.starvation)} with frames to send and none getting through.\n"
+  "Starvation: {who} went {brief(scenario.starvation)} or more with frames to send and none getting through.\n"
 }
 
 fn undetected_collisions(scenario: Scenario, results: Results) -> Text {
@@ -96,8 +96,8 @@ fn undetected_collisions(scenario: Scenario, results: Results) -> Text {
   crossed = results.outcomes.sum(outcome => outcome.counts.crossed)
   if lost + crossed == 0 { return "Undetected collisions: none.\n" }
 
-  var text = "Undetected collisions: {(lost + crossed).with_noun("frame", "frames")}, "
-    + "with {lost} silently lost and {crossed} intact at the receiver.\n"
+  var text = "Undetected collisions: {lost + crossed}, "
+    + "of which {lost} silently lost the frame and {crossed} left it intact.\n"
   if results.first_loss is some(attempt) {
     text.add("  First loss: {describe(scenario, attempt)}\n")
   }

@@ -6,8 +6,8 @@ B              1          1          0     0        0           1     512kbps   
 (all)          3          1          0     1        1           1     512kbps       222us         70.8us
 
 Throughput: 512kbps, or 5.1% of the bit rate.
-Starvation: no station went 200us with frames to send and none getting through.
-Undetected collisions: 1 frame, with 1 silently lost and 0 intact at the receiver.
+Starvation: no station went 200us or more with frames to send and none getting through.
+Undetected collisions: 1, of which 1 silently lost the frame and 0 left it intact.
   First loss: at 0us, 64B from A to B, try 1: silently lost, garbled by B
 
 Blind spots: frames of at least 251B would have none.
