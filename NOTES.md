@@ -17,3 +17,20 @@
 4. A sender that hears another signal jams, and tries again after a random wait that grows.
 5. If I'm told that my layout has no blind spot, no frame is ever silently lost on it.
 6. The same scenario and seed give me the same report.
+
+## Other rules
+- The cable's ends absorb signals, and signals don't fade, so its length only limits the positions.
+- A station's own signal garbles a frame that's arriving for it, and it waits a gap after its own too.
+- A sender jams as soon as an edge reaches it, unless its frame's last bit has already gone.
+- A backoff counts from the end of the jam, and keeps running while the cable is busy.
+- A station sends its frames in the order they were offered, and a tie goes to the earlier `send` line.
+- Queues have no limit, and a lost or abandoned frame is never sent again.
+- A frame that's due exactly when the run ends isn't offered. One whose last bit arrives then counts.
+- A `poisson` flow's first frame comes a random wait after its `at`, and any other flow's comes at it.
+- Changing the backoff settings doesn't change when `poisson` frames are offered.
+- A frame that's being sent or on its way when the run ends is taken to end its sender's stall.
+- If several stations garble a frame, the report names the one that's listed first.
+- A station with no `send` line can't cause a blind spot.
+- Each station's position is rounded to the nearest picosecond of travel, and each time to send is
+  rounded up to one.
+- Throughput can be over 100% on a long cable, where frames cross and still arrive.
