@@ -4,6 +4,7 @@ import ./signals { Length, Place, Signal, Span, Time, delay }
 
 // Most questions are about the latest signal, so it's kept out of the list.
 pub type Lane { pub readonly earlier: List<Signal> = [], pub readonly latest: Signal }
+  claim every signal in @earlier { signal.sender == @latest.sender }
   claim every signal in @earlier {
     signal.place == @latest.place and signal.end <= @latest.start
   }
@@ -19,7 +20,8 @@ pub spec fn Lane.has_any(self, test: fn(Signal) -> Bool) -> Bool {
 
 // Adds the station's next signal. Those that ended by `horizon` may be forgotten.
 pub fn Lane.push(edit self, signal: Signal, horizon: Int) {
-  require signal.place == @latest.place and signal.start >= @latest.end
+  require signal.sender == @latest.sender, signal.place == @latest.place
+  require signal.start >= @latest.end
   claim @latest == signal and @earlier.has(old @latest)
   claim every kept in old @earlier { kept.end <= horizon or @earlier.has(kept) }
 

@@ -39,9 +39,12 @@ pub spec fn Signal.is_at(self, place: Place, time: Int) -> Bool {
 // Says whether a station at `place` hears the signal at `now`, or did less than `gap` ago. A front
 // edge that arrives at exactly `now` hasn't been heard yet (see NOTES.md).
 pub fn Signal.holds_back(self, place: Place, now: Time, gap: Span) -> Bool {
-  claim if @is_at(place, now - 1) and @is_at(place, now) { result }
+  spec is_passing = @is_at(place, now - 1) and @is_at(place, now)
+  claim result == (is_passing or any time in now - gap..now { @is_at(place, time) })
 
   travel = delay(@place, place)
+  spec last_heard = min(now, @end + travel) - 1
+  prove if @start + travel < now { @is_at(place, last_heard) }
   @start + travel < now < @end + travel + gap
 }
 
