@@ -1,10 +1,10 @@
 // The frames that a station is offered.
 //
-// A queue isn't stored. Each flow knows only when it offers its next frame, so a backlog of any
-// length takes no memory.
+// A queue isn't stored. Each flow knows only when it offers its next few frames, so a backlog of
+// any length takes no memory.
 import random
 import ./signals { Length, Span, StationId }
-import ./timers { Timers }
+import ./timers { Timer, Timers }
 
 pub type Count = Int where it >= 1
 
@@ -28,43 +28,81 @@ pub data Flow {
 // `flow` is an index into the scenario's flows.
 pub data Frame { flow: Size, offered_at: Span }
 
-// A flow's progress through a run. `next` is when it offers the first frame that hasn't left.
-type Source { index: Size, flow: Flow, next: Span?, left: Int, rng: random.Rng }
+// How many offers a flow works out at a time.
+const batch_size = 32
 
-// One station's frames, for a run that ends at `duration`. `offers` has each source's `next`.
-pub type Queue { sources: List<Source>, offers: Timers, duration: Span }
+// A flow's progress through a run.
+type Source {
+  index: Size,
+  flow: Flow,
+  rng: random.Rng,
+  next: Int = timers.off,  // when it offers the first frame that hasn't left, if it does
+  later: List<Span> = [],  // the offers after that which have been planned, with the soonest last
+  planned: Int = 0,        // how many it has planned, including those that have left
+  limit: Int,              // its count, or fewer once it's known that the run will end first
+}
+
+// One station's frames, for a run that ends at `duration`. `oldest` and `rival` are timers for a
+// source's `next`. With two sources, they simply trade places. With more, `offers` has them all.
+pub type Queue {
+  sources: List<Source>,
+  oldest: Timer,
+  rival: Timer,
+  offers: Timers?,
+  duration: Span,
+}
 
 // Returns each station's queue.
 pub fn queues(flows: [Flow], station_count: Size, duration: Span, seed: Int) -> List<Queue> {
   var by_station = List.filled(station_count, List<Source>())
   for index, flow in flows {
     // Backoffs use the even streams, so they don't disturb the offers.
-    var rng = random.stream(seed, 2 * index + 1)
-    wait = if flow.pace is :poisson(mean) { random_wait(edit rng, mean) } else { 0 }
-    next = offer_time(flow.from, wait, duration)
-    by_station[flow.sender].push(Source { index, flow, next, left: flow.count, rng })
+    var source = Source { index, flow, rng: random.stream(seed, 2 * index + 1), limit: flow.count }
+    if flow.pace is :poisson(mean) {
+      source.plan_at_random(flow.from, mean, duration)
+    } else {
+      source.plan_one(flow.from, duration)
+    }
+
+    by_station[flow.sender].push(source)
   }
 
-  by_station.map(sources => {
-    var offers = Timers.new(sources.size)
-    for id, source in sources { offers.set(id, source.next else timers.off) }
-    Queue { sources, offers, duration }
-  })
+  var all = List<Queue>()
+  for sources in take by_station { all.push(Queue.new(sources, duration)) }
+  all
+}
+
+fn Queue.new(take sources: List<Source>, duration: Span) -> Queue {
+  var offers = Timers.new(sources.size)
+  for id, source in sources { offers.set(id, source.next) }
+  oldest = offers.first()
+  other = Int(oldest.id == 0)
+  rival = Timer { due: sources.get(other)?.next else timers.off, id: other }
+  Queue { offers: if sources.size > 2 { offers } else { none }, sources, oldest, rival, duration }
 }
 
 // Returns the oldest frame, which may not have been offered yet, or none if no more will be. A tie
 // goes to the earlier flow.
 pub fn Queue.first(self) -> Frame? {
-  offer = @offers.first()
-  if offer.due == timers.off { return none }
-  Frame { flow: @sources[offer.id].index, offered_at: offer.due }
+  if @oldest.due == timers.off { return none }
+  Frame { flow: @sources[@oldest.id].index, offered_at: @oldest.due }
 }
 
 // Removes the first frame, which left the station at `now`.
-pub fn Queue.remove_first(edit self, now: Span) {
-  id = @offers.first().id
-  @sources[id].advance(now, @duration)
-  @offers.set(id, @sources[id].next else timers.off)
+pub inline fn Queue.remove_first(edit self, now: Span) {
+  id = @oldest.id
+  edit source = @sources[id]
+  source.advance(now, @duration)
+  if edit @offers is some(offers) {
+    offers.set(id, source.next)
+    @oldest = offers.first()
+    return
+  }
+
+  // Which is older is anyone's guess, so this has no branch. Source 0 wins a tie.
+  is_overtaken = Int(@rival.due - id < source.next)
+  @oldest = Timer { due: min(source.next, @rival.due), id: id ^ is_overtaken }
+  @rival = Timer { due: max(source.next, @rival.due), id: @oldest.id ^ 1 }
 }
 
 // Returns how many frames haven't left, if the run ends with the queue as it is.
@@ -75,45 +113,68 @@ pub fn Queue.backlog(self) -> i128 {
 }
 
 // Returns how many frames have been removed.
-pub fn Queue.departures(self) -> Int { @sources.sum(source => source.flow.count - source.left) }
+pub fn Queue.departures(self) -> Int { @sources.sum(source => source.departures()) }
 
-fn Source.advance(edit self, now: Span, duration: Span) {
-  last = @next else panic("a flow that has ended has no frame to remove")
-  @left -= 1
-  @next = if @left == 0 {
-    none
-  } else {
-    match @flow.pace {
-      :at_once => last
-      :periodic(period) => offer_time(last, period, duration)
-      :poisson(mean) => offer_time(last, random_wait(edit @rng, mean), duration)
-      :nonstop => offer_time(now, 0, duration)
-    }
+fn Source.departures(self) -> Int { @planned - @later.size - Int(@next != timers.off) }
+
+inline fn Source.advance(edit self, now: Span, duration: Span) {
+  if @later.pop() is some(time) {
+    @next = time
+    return
   }
-}
 
-fn Source.backlog(self, duration: Span) -> Int {
-  next = @next else return 0
+  last = Span.of(@next) else panic("a flow that has ended has no frame to remove")
   match @flow.pace {
-    :at_once => @left
-    :periodic(period) => min(@left, (duration - next).ceil_div(period))
-    :nonstop => 1
-    :poisson(_) => {
-      var rest = copy self
-      while rest.next is not none { rest.advance(duration, duration) }
-      @left - rest.left
-    }
+    :at_once => @plan_one(last, duration)
+    :periodic(period) => @plan_one(last + period, duration)
+    :poisson(mean) => @plan_at_random(last, mean, duration)
+    :nonstop => @plan_one(now, duration)
   }
 }
 
 // A frame that's due when the run ends, or after that, is never offered.
-fn offer_time(from: Span, wait: Int, duration: Span) -> Span? {
-  require wait >= 0
-
-  if wait < duration - from { from + wait } else { none }
+inline fn Source.plan_one(edit self, time: Int, duration: Span) {
+  if time < duration and @planned < @limit {
+    @next = time
+    @planned += 1
+  } else {
+    @next = timers.off
+  }
 }
 
-// An exponentially distributed wait. One that's too long for an Int is past the end of any run.
-fn random_wait(edit rng: random.Rng, mean: Length) -> Int {
-  (-F64(mean) * (1.0 - rng.float()).ln()).round().to_int() else Int.max_value()
+// Plans the offers that follow `last`, with exponentially distributed waits.
+simd fn Source.plan_at_random(edit self, last: Span, mean: Length, duration: Span) {
+  var waits = [0.0; batch_size]
+  for edit wait in waits { wait = @rng.float() }
+  for edit wait in waits { wait = (-F64(mean) * (1.0 - wait).ln()).round() }
+
+  var time = last
+  for wait in waits[..min(batch_size, @limit - @planned)] {
+    // A wait that's too long for an Int is past the end of any run.
+    step = wait.to_int() else Int.max_value()
+    if step >= duration - time { break }
+    time += step
+    @later.push(time)
+  }
+
+  // Once an offer is too late, so are all the rest.
+  @planned += @later.size
+  if @later.size < batch_size { @limit = @planned }
+  @later.reverse()
+  @next = @later.pop() else timers.off
+}
+
+fn Source.backlog(self, duration: Span) -> Int {
+  if @next == timers.off { return 0 }
+  left = @limit - @departures()
+  match @flow.pace {
+    :at_once => left
+    :periodic(period) => min(left, (duration - @next).ceil_div(period))
+    :nonstop => 1
+    :poisson(_) => {
+      var rest = copy self
+      while rest.next != timers.off { rest.advance(duration, duration) }
+      rest.planned - @departures()
+    }
+  }
 }

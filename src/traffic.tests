@@ -9,7 +9,7 @@ fn drain(flows: [Flow], duration: Span, seed: Int = 1) -> List<(Int, Int)> {
   var queue = copy queues(flows, 2, duration, seed)[0], offers = List<(Int, Int)>()
   while queue.first() is some(frame) {
     offers.push((frame.flow, frame.offered_at))
-    queue.remove_first(frame.offered_at + 3)
+    queue.remove_first(min(frame.offered_at + 3, max_span))
   }
 
   expect queue.departures() == offers.size and queue.backlog() == 0
@@ -58,4 +58,42 @@ test "the backlog is the number of frames that draining the queue finds" (
 test "a backlog can be too large for an Int" {
   flows = [flow(:at_once), flow(:at_once), flow(:periodic(1)), flow(:nonstop)]
   expect queues(flows, 2, max_span, 1)[0].backlog() == 2 * i128(Int.max_value()) + max_span + 1
+}
+
+// Returns a flow's offers, one draw at a time, with the flow's index beside each.
+fn plain_offers(index: Size, planned: Flow, duration: Span, seed: Int) -> List<(Int, Int)> {
+  var rng = random.stream(seed, 2 * index + 1), time = i128(planned.from)
+  var offers = List<(Int, Int)>()
+  for n in 0..planned.count {
+    match planned.pace {
+      :at_once | :nonstop => {}
+      :periodic(period) => if n > 0 { time += period }
+      :poisson(mean) =>
+        time += (-F64(mean) * (1.0 - rng.float()).ln()).round().to_int() else Int.max_value()
+    }
+
+    if time >= duration { break }
+    offers.push((index, Int(time)))
+  }
+
+  offers
+}
+
+test "offers are the same as if each were drawn alone, and sorted" (seed: Int) {
+  var rng = random.new(seed)
+  unit = [1, 1000, 10_000_000_000, max_span / 400][rng.below(4)]
+  duration = rng.between(1, 400) * unit
+  flows = List.filled_by(rng.between(1, 4), _ => {
+    period = rng.between(1, [3, 400][rng.below(2)]) * unit
+    pace = [Pace.at_once, :periodic(period), :poisson(period), :poisson(period)][rng.below(4)]
+    flow(pace, rng.below(3) * unit, [1, 31, 32, 33, 64, 300][rng.below(6)])
+  })
+
+  var expected = List<(Int, Int)>()
+  for index, planned in flows {
+    expected.append(plain_offers(index, planned, duration, seed))
+  }
+
+  expect drain(flows, duration, seed) == expected.sorted_by(offer => offer.1)
+  expect queues(flows, 2, duration, seed)[0].backlog() == expected.size
 }
