@@ -1,0 +1,56 @@
+import random
+
+// Checks the front's bounds and the horizon against every station's time.
+fn expect_order(lineup: Lineup, times: [Int], precision: Int) {
+  var rest = copy times
+  expect times.all(time => time >= lineup.floor())
+  for rank in 0..row_size {
+    expect rest.all(time => time >= min(lineup.bound(rank), lineup.horizon))
+    if not lineup.has(rank) { break }
+    id = lineup.id(rank)
+    expect lineup.ready_at(id) == rest[id]
+    expect 0 <= rest[id] - lineup.bound(rank) < precision
+    rest[id] = timers.off
+  }
+}
+
+test "stations come out by their times, however many there are and however far apart" (seed: Int) {
+  var rng = random.new(seed)
+  count = [1, 2, 17, 64, 65, 150][rng.below(6)]
+  precision = [1, 5, 1 << 40][rng.below(3)]
+  spread = [1, 40, 1 << 28, 1 << 50][rng.below(4)]
+  var times = List.filled_by(count, _ => rng.below(spread)), lineup = Lineup.new(count, precision)
+  for id, time in times { lineup.add(id, time) }
+
+  for _ in 0..60 {
+    if not lineup.has(0) or rng.below(8) == 0 { expect lineup.refill(signals.max_span) }
+    expect_order(lineup, times, precision)
+    first = lineup.id(0)
+    if rng.below(2) == 0 {
+      times[first] += rng.below(spread)
+      lineup.replace_first(first, times[first])
+      continue
+    }
+
+    limit = times[first] + rng.below(spread) / [1, 50][rng.below(2)]
+    var taken = List<Int>()
+    lineup.take_ready_by(limit, (id, time) => {
+      expect time == times[id] and time < limit + precision
+      taken.push(id)
+    })
+
+    for id, time in times { expect taken.count(each => each == id) == 1 or time > limit }
+    for id in taken {
+      times[id] += rng.below(spread)
+      lineup.add(id, times[id])
+    }
+  }
+}
+
+test "there's nothing to refill with once every station is ready too late" {
+  var lineup = Lineup.new(2, 1)
+  lineup.add(0, 11)
+  lineup.add(1, timers.off)
+  expect not lineup.refill(10) and lineup.refill(11)
+  expect lineup.id(0) == 0 and not lineup.has(1)
+}
