@@ -6,6 +6,7 @@ import io
 import system
 import ./parser
 import ./report
+import ./rounds
 import ./settings { Mistake }
 import ./tally
 
@@ -38,9 +39,15 @@ fn main() -> u8 {
   }
 
   io.with_stdout(print => {
-    results = tally.measure(scenario, options.seed, attempt => {
-      if options.trace { print("{report.describe(scenario, attempt)}\n") }
-    })
+    results = if options.trace {
+      tally.measure(
+        scenario,
+        options.seed,
+        attempt => print("{report.describe(scenario, attempt)}\n"),
+      )
+    } else {
+      rounds.measure(scenario, options.seed)
+    }
 
     if options.trace { print("\n") }
     print(report.summary(scenario, results))

@@ -2,7 +2,7 @@
 import ./scenario { Scenario }
 import ./signals { Span, Time }
 import ./simulation { Attempt }
-import ./traffic { Frame }
+import ./traffic { Frame, Queue }
 
 // A station is stalled while it has a frame to send and isn't sending one that gets through. So
 // abandoning or losing a frame doesn't end a stall, unless that leaves the station with none.
@@ -76,29 +76,43 @@ pub data Results {
   first_loss: Attempt?,
 }
 
+// What has happened to one station so far.
+pub type Tally { counts: Counts = Counts {}, stalls: Stalls = Stalls {} }
+
+pub fn Tally.new() -> Tally { Tally {} }
+
+// A station's attempts have to be added in order, apart from those that are tried again.
+pub fn Tally.add(edit self, attempt: Attempt, scenario: Scenario) {
+  @counts.add(attempt, scenario)
+  @stalls.add(attempt)
+}
+
+// Counts an attempt that collided, and is to be tried again.
+pub inline fn Tally.add_retry(edit self) { @counts.collisions += 1 }
+
+// `queue` is the station's, as the run left it.
+pub fn Tally.outcome(self, queue: Queue, duration: Span) -> Outcome {
+  var stalls = copy @stalls
+  if queue.first() is some(frame) { stalls.wait_with(frame, until: duration) }
+  backlog = queue.backlog()
+  Outcome {
+    offered: backlog + queue.departures(),
+    waiting: backlog + @counts.in_flight,
+    counts: @counts,
+    longest_stall: stalls.longest,
+  }
+}
+
 // Runs the scenario, and also passes each attempt to `watch`.
 pub fn measure<E>(scenario: Scenario, seed: Int, watch: fn(Attempt) fails E) -> Results {
-  var counts = List.filled(scenario.stations.size, Counts {})
-  var stalls = List.filled(scenario.stations.size, Stalls {})
+  var tallies = List.filled(scenario.stations.size, Tally.new())
   var first_loss: Attempt? = none
   queues = simulation.run(scenario, seed, attempt => {
-    counts[attempt.signal.sender].add(attempt, scenario)
-    stalls[attempt.signal.sender].add(attempt)
+    tallies[attempt.signal.sender].add(attempt, scenario)
     if attempt.fate is :lost(_) and first_loss is none { first_loss = attempt }
     watch(attempt)
   })
 
-  var outcomes = List<Outcome>()
-  for id, queue in queues {
-    if queue.first() is some(frame) { stalls[id].wait_with(frame, until: scenario.duration) }
-    backlog = queue.backlog()
-    outcomes.push(Outcome {
-      offered: backlog + queue.departures(),
-      waiting: backlog + counts[id].in_flight,
-      counts: counts[id],
-      longest_stall: stalls[id].longest,
-    })
-  }
-
+  outcomes = List.filled_by(queues.size, id => tallies[id].outcome(queues[id], scenario.duration))
   Results { outcomes, first_loss }
 }

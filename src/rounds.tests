@@ -1,0 +1,60 @@
+import ./backoff { Backoff }
+import ./model { random_scenario }
+import ./traffic { Flow, Pace }
+
+// Rounds are tried even on a scenario that doesn't suit them.
+fn expect_agreement(given: Scenario, seed: Int) {
+  expect measure_by_rounds(given, seed) == tally.measure(given, seed, _ => {})
+}
+
+test "rounds agree with single events on the model's scenarios" (seed: Int) {
+  expect_agreement(random_scenario(seed), seed)
+}
+
+// Makes a scenario that's longer than the model could follow, at any scale of time, with up to more
+// stations than the lineup's front holds. A coarse grid brings ties, and a fine one near ties.
+fn larger_scenario(seed: Int) -> Scenario {
+  var rng = random.new(seed)
+  unit = [1, 1, 1000, 1_000_000, max_span / 4000][rng.below(5)]
+  grid = [unit, 1][rng.below(2)]
+  span = [0, 3, 12, 50, 400][rng.below(5)]
+  count = [2, 3, 6, 12, 20, 70][rng.below(6)]
+  stations = List.filled_by(count, id => {
+    scenario.Station { name: "s{id}", place: (7 * unit + rng.below(span * unit + 1)) / grid * grid }
+  })
+
+  longest = [5, 60, 300][rng.below(3)]
+  load = [1, 3, 10][rng.below(3)]
+  flows = List.filled_by(rng.between(1, 2 * count), _ => {
+    sender = rng.below(count)
+    period = rng.between(1, min(load * count * longest, 4000)) * unit
+    length = rng.between(unit, longest * unit) / grid * grid
+    Flow {
+      sender,
+      receiver: (sender + rng.between(1, count - 1)) % count,
+      bits: rng.between(1, 999),
+      length,
+      from: rng.below(2) * rng.below(2000) * unit,
+      pace: [Pace.at_once, :periodic(period), :poisson(period), :nonstop][rng.below(4)],
+      count: [1, 5, 40, Int.max_value()][rng.below(4)],
+    }
+  })
+
+  Scenario {
+    stations,
+    flows,
+    duration: rng.between(1, 4000) * unit,
+    gap: rng.below(12) * rng.below(2) * unit,
+    jam: rng.between(1, [4, 40][rng.below(2)]) * unit,
+    backoff: Backoff {
+      slot: rng.between(1, 60) * unit,
+      max_doublings: rng.below(7),
+      max_attempts: [1, 3, 16][rng.below(3)],
+    },
+  }
+}
+
+test "rounds agree with single events on larger scenarios" (seed: Int) {
+  set_time_limit(120s)
+  expect_agreement(larger_scenario(seed), seed)
+}
