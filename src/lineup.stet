@@ -100,6 +100,23 @@ pub inline fn Lineup.replace_first(edit self, id: StationId, time: Int) {
   }
 }
 
+// Gives new times to the stations at ranks 0 and 1.
+pub inline fn Lineup.replace_pair(
+  edit self,
+  id: StationId,
+  time: Int,
+  other: StationId,
+  other_time: Int,
+) {
+  // The first's new key mustn't pass for the second's old one.
+  for k in 0..row_size {
+    @front[0][k] = if k < 2 { 0 } else { @front[0][k] }
+  }
+
+  @replace_first(id, time)
+  @replace_first(other, other_time)
+}
+
 inline fn Lineup.shift_in(edit self, key: u32) {
   for row in 0..row_count {
     @front[row] =

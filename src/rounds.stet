@@ -41,6 +41,10 @@ fn measure_by_rounds(scenario: Scenario, seed: Int) -> Results {
   var run = Run.new(scenario, seed)
   run.play()
   run.settle(before: timers.off)
+  for index, flow in scenario.flows {
+    run.stations[flow.sender].tally.add_flow(flow, run.deliveries[index], scenario)
+  }
+
   Results {
     outcomes: run.stations.map(station => station.tally.outcome(station.queue, scenario.duration)),
     first_loss: run.first_loss,
@@ -73,6 +77,8 @@ type Run {
   stations: List<Station>,
   lineup: Lineup,
   contest: Contest = Contest.new(),
+  clear_until: Int,  // A signal that starts before this is over, everywhere, before the run is.
+  deliveries: List<Int>,  // for each flow, how many frames `Tally.add_delivery` was given
 
   // A signal is spreading while a station might yet start before it arrives. The others are only
   // remembered by their wake.
@@ -103,17 +109,93 @@ fn Run.new(scenario: read Scenario, seed: Int) -> Run {
     })
   }
 
-  Run { scenario, stations, lineup: waiting }
+  longest_frame = scenario.flows.max_by(flow => flow.length)?.length else 0
+  Run {
+    scenario,
+    stations,
+    lineup: waiting,
+    clear_until: scenario.duration - longest_frame - scenario.jam - span,
+    deliveries: List.filled(scenario.flows.size, 0),
+  }
 }
 
 simd fn Run.play(edit self) {
   loop {
+    if @spreading.is_empty() { @play_small_rounds() }
     if not @lineup.has(0) or @last_chance() >= @lineup.horizon {
       if not @lineup.refill(@scenario.duration) { return }
     }
 
     @play_round()
   }
+}
+
+// Plays rounds of one station, or of two that hear each other, until another kind comes. Those
+// leave no lull, so with no signal spreading, the wake is all that there is to know of the cable.
+inline fn Run.play_small_rounds(edit self) {
+  limit = min(@lineup.horizon, @clear_until)
+  while @lineup.has(0) {
+    id = @lineup.id(0)
+    place = @stations[id].place
+    start = max(@lineup.ready_at(id), @wake.passes(place))
+    heard_by = start + @stations[id].reach
+    if heard_by >= limit { break }
+
+    if @lineup.bound(1) <= heard_by {
+      if @lineup.bound(2) <= heard_by { break }
+      rival = @lineup.id(1)
+      rival_place = @stations[rival].place
+      rival_start = max(@lineup.ready_at(rival), @wake.passes(rival_place))
+      travel = delay(place, rival_place)
+      lag = rival_start - start
+      if lag <= travel {
+        if lag < -travel
+            or travel + lag >= @stations[id].queue.length
+            or travel - lag >= @stations[rival].queue.length {
+          break
+        }
+
+        if max(@stations[id].attempt_number, @stations[rival].attempt_number)
+            >= @scenario.backoff.max_attempts {
+          break
+        }
+
+        ready = @retry(id, rival_start + travel + @scenario.jam)
+        rival_ready = @retry(rival, start + travel + @scenario.jam)
+        @lineup.replace_pair(id, ready, rival, rival_ready)
+        continue
+      }
+    }
+
+    @send_alone(id, start)
+  }
+
+  @whole_wake = @wake
+}
+
+// Backs a station off after a jam that ends at `end`, and returns when it's next ready.
+inline fn Run.retry(edit self, id: StationId, end: Span) -> Int {
+  edit station = @stations[id]
+  wait = @scenario.backoff.wait(station.attempt_number, edit station.rng)
+    else panic("it has attempts left")
+  station.tally.add_retry()
+  station.attempt_number += 1
+  @wake.add(station.place, end + @scenario.gap)
+  end + max(wait, @scenario.gap)
+}
+
+// Sends the frame of the first station in the lineup, which every other one will hear in time.
+inline fn Run.send_alone(edit self, id: StationId, start: Span) {
+  edit station = @stations[id]
+  frame = station.queue.first() else panic("a station in the lineup has a frame")
+  end = start + station.queue.length
+  quiet_at = end + @scenario.gap
+  @wake = Wake { rightward: quiet_at - station.place, leftward: quiet_at + station.place }
+  station.tally.add_delivery(frame, start, end)
+  @deliveries[frame.flow] += 1
+  station.attempt_number = 1
+  station.queue.remove_first(end)
+  @lineup.replace_first(id, max(quiet_at, station.queue.oldest.due))
 }
 
 // Returns a time by which every station has heard the first in the lineup, or one that stopped it.

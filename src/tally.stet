@@ -2,7 +2,7 @@
 import ./scenario { Scenario }
 import ./signals { Span, Time }
 import ./simulation { Attempt }
-import ./traffic { Frame, Queue }
+import ./traffic { Flow, Frame, Queue }
 
 // A station is stalled while it has a frame to send and isn't sending one that gets through. So
 // abandoning or losing a frame doesn't end a stall, unless that leaves the station with none.
@@ -89,6 +89,22 @@ pub fn Tally.add(edit self, attempt: Attempt, scenario: Scenario) {
 
 // Counts an attempt that collided, and is to be tried again.
 pub inline fn Tally.add_retry(edit self) { @counts.collisions += 1 }
+
+// Counts what's particular to a frame that was sent from `start` to `end`, and met no other signal.
+// The rest is the same for all of its flow's frames, and is left for `add_flow`.
+pub inline fn Tally.add_delivery(edit self, frame: Frame, start: Span, end: Span) {
+  @counts.total_delay += end - frame.offered_at
+  @stalls.wait_with(frame, until: start)
+  @stalls.since = end
+  @stalls.last_departure = end
+}
+
+// Finishes counting a number of one flow's deliveries.
+pub fn Tally.add_flow(edit self, flow: Flow, deliveries: Int, scenario: Scenario) {
+  @counts.delivered += deliveries
+  @counts.delivered_bits += i128(deliveries) * flow.bits
+  @counts.total_delay += i128(deliveries) * scenario.travel_time(flow.sender, flow.receiver)
+}
 
 // `queue` is the station's, as the run left it.
 pub fn Tally.outcome(self, queue: Queue, duration: Span) -> Outcome {

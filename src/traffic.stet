@@ -42,12 +42,14 @@ type Source {
   limit: Int,              // its count, or fewer once it's known that the run will end first
 }
 
-// One station's frames, for a run that ends at `duration`. `oldest` and `rival` are timers for a
-// source's `next`. With two sources, they simply trade places. With more, `offers` has them all.
+// One station's frames, for a run that ends at `duration`. `oldest` is the soonest of the sources'
+// `next`. With two sources, the other's is `rival_due`, and with more, `offers` has them all.
 pub type Queue {
   sources: List<Source>,
-  oldest: Timer,
-  rival: Timer,
+  pub readonly oldest: Timer,
+  pub readonly length: Length,  // how long the first frame takes to send
+  flow: Size,
+  rival_due: Int,
   offers: Timers?,
   duration: Span,
 }
@@ -76,16 +78,23 @@ fn Queue.new(take sources: List<Source>, duration: Span) -> Queue {
   var offers = Timers.new(sources.size)
   for id, source in sources { offers.set(id, source.next) }
   oldest = offers.first()
-  other = Int(oldest.id == 0)
-  rival = Timer { due: sources.get(other)?.next else timers.off, id: other }
-  Queue { offers: if sources.size > 2 { offers } else { none }, sources, oldest, rival, duration }
+  rival_due = sources.get(oldest.id ^ 1)?.next else timers.off
+  Queue {
+    length: sources.get(oldest.id)?.flow.length else 1,
+    flow: sources.get(oldest.id)?.index else 0,
+    offers: if sources.size > 2 { offers } else { none },
+    sources,
+    oldest,
+    rival_due,
+    duration,
+  }
 }
 
 // Returns the oldest frame, which may not have been offered yet, or none if no more will be. A tie
 // goes to the earlier flow.
 pub fn Queue.first(self) -> Frame? {
   if @oldest.due == timers.off { return none }
-  Frame { flow: @sources[@oldest.id].index, offered_at: @oldest.due }
+  Frame { flow: @flow, offered_at: @oldest.due }
 }
 
 // Removes the first frame, which left the station at `now`.
@@ -96,13 +105,15 @@ pub inline fn Queue.remove_first(edit self, now: Span) {
   if edit @offers is some(offers) {
     offers.set(id, source.next)
     @oldest = offers.first()
-    return
+  } else {
+    // Which is older is anyone's guess, so this has no branch. Source 0 wins a tie.
+    is_overtaken = Int(@rival_due - id < source.next)
+    @oldest = Timer { due: min(source.next, @rival_due), id: id ^ is_overtaken }
+    @rival_due = max(source.next, @rival_due)
   }
 
-  // Which is older is anyone's guess, so this has no branch. Source 0 wins a tie.
-  is_overtaken = Int(@rival.due - id < source.next)
-  @oldest = Timer { due: min(source.next, @rival.due), id: id ^ is_overtaken }
-  @rival = Timer { due: max(source.next, @rival.due), id: @oldest.id ^ 1 }
+  @length = @sources[@oldest.id].flow.length
+  @flow = @sources[@oldest.id].index
 }
 
 // Returns how many frames haven't left, if the run ends with the queue as it is.
