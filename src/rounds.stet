@@ -167,7 +167,7 @@ inline fn Run.play_small_rounds(edit self) {
       }
     }
 
-    @send_alone(id, start)
+    @send_alone(id, start, limit)
   }
 
   @whole_wake = @wake
@@ -185,14 +185,29 @@ inline fn Run.retry(edit self, id: StationId, end: Span) -> Int {
 }
 
 // Sends the frame of the first station in the lineup, which every other one will hear in time.
-inline fn Run.send_alone(edit self, id: StationId, start: Span) {
+inline fn Run.send_alone(edit self, id: StationId, start: Span, limit: Int) {
   edit station = @stations[id]
   frame = station.queue.first() else panic("a station in the lineup has a frame")
-  end = start + station.queue.length
-  quiet_at = end + @scenario.gap
-  @wake = Wake { rightward: quiet_at - station.place, leftward: quiet_at + station.place }
+  var end = start + station.queue.length
   station.tally.add_delivery(frame, start, end)
   @deliveries[frame.flow] += 1
+
+  // A station that sends nonstop keeps the cable until another is ready, so jump to that.
+  if station.queue.nonstop_frames() > 1 {
+    turn = station.queue.length + @scenario.gap
+    room = min(@lineup.bound(1), limit) - 1 - (start + station.reach)
+    more = min(max(room, 0) / turn, station.queue.nonstop_frames() - 1)
+    if more > 0 {
+      last_end = end + more * turn
+      station.queue.skip(more, last_end - turn)
+      station.tally.add_burst(@scenario.gap, end, last_end)
+      @deliveries[frame.flow] += more
+      end = last_end
+    }
+  }
+
+  quiet_at = end + @scenario.gap
+  @wake = Wake { rightward: quiet_at - station.place, leftward: quiet_at + station.place }
   station.attempt_number = 1
   station.queue.remove_first(end)
   @lineup.replace_first(id, max(quiet_at, station.queue.oldest.due))

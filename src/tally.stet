@@ -99,6 +99,15 @@ pub inline fn Tally.add_delivery(edit self, frame: Frame, start: Span, end: Span
   @stalls.last_departure = end
 }
 
+// Does the same for a burst of frames that ends at `end`. Each was offered as the one before it
+// ended, and was sent a gap later.
+pub inline fn Tally.add_burst(edit self, gap: Span, from: Span, end: Span) {
+  @counts.total_delay += end - from
+  @stalls.longest = max(@stalls.longest, gap)
+  @stalls.since = end
+  @stalls.last_departure = end
+}
+
 // Finishes counting a number of one flow's deliveries.
 pub fn Tally.add_flow(edit self, flow: Flow, deliveries: Int, scenario: Scenario) {
   @counts.delivered += deliveries

@@ -51,6 +51,7 @@ pub type Queue {
   flow: Size,
   rival_due: Int,
   offers: Timers?,
+  is_nonstop: Bool,
   duration: Span,
 }
 
@@ -82,6 +83,7 @@ fn Queue.new(take sources: List<Source>, duration: Span) -> Queue {
   Queue {
     length: sources.get(oldest.id)?.flow.length else 1,
     flow: sources.get(oldest.id)?.index else 0,
+    is_nonstop: sources.size == 1 and sources[0].flow.pace is :nonstop,
     offers: if sources.size > 2 { offers } else { none },
     sources,
     oldest,
@@ -114,6 +116,23 @@ pub inline fn Queue.remove_first(edit self, now: Span) {
 
   @length = @sources[@oldest.id].flow.length
   @flow = @sources[@oldest.id].index
+}
+
+// Returns how many frames the station could send back to back, if it has only a `nonstop` flow, and
+// otherwise 0.
+pub inline fn Queue.nonstop_frames(self) -> Int {
+  if not @is_nonstop { return 0 }
+  @sources[0].limit - @sources[0].planned + 1
+}
+
+// Removes some frames of a `nonstop` flow that aren't its last. The final one left at `now`, which
+// is before the run ends.
+pub inline fn Queue.skip(edit self, frames: Size, now: Span) {
+  require frames < @nonstop_frames(), now < @duration
+
+  @sources[0].planned += frames
+  @sources[0].next = now
+  @oldest.due = now
 }
 
 // Returns how many frames haven't left, if the run ends with the queue as it is.
