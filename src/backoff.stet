@@ -15,12 +15,14 @@ pub fn can_wait(slot: Length, max_doublings: Doublings) -> Bool {
 }
 
 // Returns how long to wait after a frame's latest collision, or none if it's time to abandon it.
-pub fn Backoff.wait(self, collisions: Count, edit rng: random.Rng) -> Span? {
+pub inline fn Backoff.wait(self, collisions: Count, edit rng: random.Rng) -> Span? {
   claim (result is none) == (collisions >= @max_attempts)
   claim if result is some(wait) {
     wait % @slot == 0 and wait / @slot < 1 << min(collisions, @max_doublings)
   }
 
   if collisions >= @max_attempts { return none }
-  rng.below(1 << min(collisions, @max_doublings)) * @slot
+
+  // This is `rng.below` for a power of two, without its multiplication or its test for bias.
+  Int((rng.next() >> 1) >> (63 - min(collisions, @max_doublings))) * @slot
 }

@@ -2,185 +2,209 @@
 //
 // The soonest are in the front, which is a sorted array of 32-bit keys that fits in a few vector
 // registers, so a station is put in its place without a branch. A key is a rounded-down time, and
-// then an id. Stations in one tick can be out of order, so the front only gives lower bounds, and
-// callers get exact times from `ready_at`. All the other stations wait in a tree.
+// then an id. Stations in one tick can be out of order, so callers get exact times from `ready_at`.
+// All the other stations wait in a tree.
 import hint
-import ./signals { Span, StationId }
+import masks
+import ./signals { Span, StationId, Start, never_time }
 import ./timers { Timers }
 
-// With more, the ids would leave a key too few bits for its time.
-pub const max_stations = 1 << 16
-
 const row_size = 16
-const row_count = 4
+const front_size = 4 * row_size
+
+// These sort before and after every station's key.
+const vacant = u32(0)
 const no_key = u32.max_value()
 
 type Row = [u32; row_size]
-type IdBits = Int where 0 <= it <= 16
-type TickBits = Int where 0 <= it <= 30
+type Shift = Int where 0 <= it <= 24
 
 // A place in the front's first row.
 pub type Rank = Int where 0 <= it < row_size
 
-// The front's stations are ready from `base` up to `horizon`, and the tree's from then on.
-pub type Lineup {
-  front: [Row; row_count] = [[no_key; row_size]; row_count],
-  base: Span = 0,
-  pub readonly horizon: Int = 0,
-  id_bits: IdBits,
-  id_mask: u32,
-  tick_bits: TickBits,
-  ready: List<Int>,
+// It has room for n stations, where n is a power of two. The front's stations are ready after
+// `base` and up to `horizon`, and the tree's from then on.
+pub type Lineup<n> {
+  front: [Row; 4] = [[no_key; row_size]; 4],
+  base: Base = 0,
+  pub readonly horizon: Start = 0,
+  shift: Shift,
+  ready: [Start; n],
   back: Timers,
 }
 
-// Makes an empty lineup, whose bounds are less than `precision` too early.
-pub fn Lineup.new(station_count: Size, precision: Span) -> Lineup {
-  require station_count <= max_stations
+type Base = Int where -(1 << 40) <= it <= signals.max_span
 
-  id_bits = max(station_count - 1, 0).bit_width()
+// Makes an empty lineup, whose bounds are less than `precision` too early.
+pub fn Lineup.new<n>(station_count: Size, precision: Span) -> Lineup<n> {
+  require station_count <= n, n.is_power_of_two()
+
   Lineup {
-    id_bits,
-    id_mask: u32((1 << id_bits) - 1),
-    tick_bits: (precision.bit_width() - 1).clamp(0, 30),
-    ready: List.filled(station_count, timers.off),
+    shift: ((precision / n).bit_width() - 1).clamp(0, 24),
+    ready: [never_time; n],
     back: Timers.new(station_count),
   }
 }
 
-pub inline fn Lineup.ready_at(self, id: StationId) -> Int { @ready[id] }
+pub inline fn Lineup.ready_at(self, id: StationId) -> Start { @ready[id] }
 
 // Says whether the front has a station at this rank.
 pub inline fn Lineup.has(self, rank: Rank) -> Bool { @front[0][rank] != no_key }
 
-pub inline fn Lineup.id(self, rank: Rank) -> StationId { Int(@front[0][rank] & @id_mask) }
+pub inline fn Lineup.id(self, rank: Rank) -> StationId { Int(@front[0][rank]) % n }
 
 // Returns a time before which no station in the front is ready, from this rank on.
 pub inline fn Lineup.bound(self, rank: Rank) -> Int {
-  @base + (Int(@front[0][rank] >> @id_bits) << @tick_bits)
+  @base + (Int(@front[0][rank] & ~u32(n - 1)) << @shift)
 }
 
 // Returns a time before which no station at all is ready.
 pub inline fn Lineup.floor(self) -> Int { min(@bound(0), @horizon) }
 
-// Times that are rounded down to a key's ticks all come out below `no_key`.
-inline fn Lineup.key(self, id: StationId, time: Int) -> u32 {
-  u32((((time - @base) >> @tick_bits) << @id_bits) | id)
+// Times up to the horizon all come out below `no_key`.
+inline fn Lineup.key(self, id: StationId, time: Start) -> u32 {
+  (u32((time - @base) >> @shift) & ~u32(n - 1)) | u32(id)
 }
 
-// Adds a station that's been taken out, or was never in. It can't be ready sooner than it last was.
-// One that's ready at `timers.off` stays out.
-pub inline fn Lineup.add(edit self, id: StationId, time: Int) {
+// Adds a station before the first `refill`.
+pub fn Lineup.add(edit self, id: StationId, time: Start) {
+  require @horizon == 0
+
   @ready[id] = time
-  if time >= @horizon {
-    hint.cold_path()
-    @back.set(id, time)
-    return
-  }
-
-  @insert(@key(id, time))
+  @back.set(id, time)
 }
 
-inline fn Lineup.insert(edit self, key: u32) {
-  for row in reverse 0..row_count {
-    @front[row] =
-      inserted(if row == 0 { 0 } else { @front[row - 1][row_size - 1] }, @front[row], key)
-  }
-}
-
-// Takes out the station at rank 0, and adds one, which may be the same.
-pub inline fn Lineup.replace_first(edit self, id: StationId, time: Int) {
+// Gives a later time to the station at rank 0.
+pub inline fn Lineup.delay_first(edit self, id: StationId, time: Start) {
   @ready[id] = time
+  var key = no_key
   if time < @horizon {
-    @shift_in(@key(id, time))
+    key = @key(id, time)
   } else {
     hint.cold_path()
     @back.set(id, time)
-    @shift_in(no_key)
   }
+
+  @shift_in(key)
 }
 
-// Gives new times to the stations at ranks 0 and 1.
-pub inline fn Lineup.replace_pair(
-  edit self,
-  id: StationId,
-  time: Int,
-  other: StationId,
-  other_time: Int,
-) {
-  // The first's new key mustn't pass for the second's old one.
+// Takes out the stations at ranks 0 and 1.
+pub inline fn Lineup.take_pair(edit self) {
   for k in 0..row_size {
-    @front[0][k] = if k < 2 { 0 } else { @front[0][k] }
+    @front[0][k] = if k < 2 { vacant } else { @front[0][k] }
   }
-
-  @replace_first(id, time)
-  @replace_first(other, other_time)
-}
-
-inline fn Lineup.shift_in(edit self, key: u32) {
-  for row in 0..row_count {
-    @front[row] =
-      shifted(@front[row], if row + 1 < row_count { @front[row + 1][0] } else { no_key }, key)
-  }
-}
-
-// Returns a row as it is once `key` has gone into the front, and pushed the later keys up.
-inline fn inserted(before: u32, row: Row, key: u32) -> Row {
-  var out = row
-  for k in 0..row_size {
-    out[k] = min(max(if k == 0 { before } else { row[k - 1] }, key), row[k])
-  }
-
-  out
-}
-
-// Returns a row as it is once `key` has gone into the front, and pushed the earlier keys down.
-inline fn shifted(row: Row, after: u32, key: u32) -> Row {
-  var out = row
-  for k in 0..row_size {
-    out[k] = min(max(row[k], key), if k + 1 < row_size { row[k + 1] } else { after })
-  }
-
-  out
 }
 
 // Takes out every station that's ready by `time`, and maybe a few more that are ready in its tick.
-pub inline fn Lineup.take_ready_by(edit self, time: Int, on_taken: fn(StationId, Int)) {
-  last_key = if time < @horizon { @key(@id_mask, time) } else { no_key - 1 }
-  while @front[0][0] <= last_key {
-    id = @id(0)
-    on_taken(id, @ready[id])
-    @shift_in(no_key)
+// They have to be put back in the same order, before anything else is asked.
+pub inline fn Lineup.take_ready_by(
+  edit self,
+  time: Int,
+  on_taken: fn(Size, StationId, Start),
+) -> Size {
+  var count: Size = 0
+  if time < @bound(row_size - 1) and time < @horizon {
+    last_key = @key(n - 1, time)
+    count = masks.first_set_bit(u64(masks.bitmask_x16(k => @front[0][k] > last_key)))
+    for rank in 0..count {
+      key = @front[0][rank]
+      if key == no_key { break }
+      on_taken(rank, Int(key) % n, @ready[Int(key) % n])
+    }
+
+    for k in 0..row_size {
+      @front[0][k] = if @front[0][k] <= last_key { vacant } else { @front[0][k] }
+    }
+
+    return count
   }
 
-  if time < @horizon { return }
-  while @back.first().due <= time {
-    timer = @back.first()
-    on_taken(timer.id, timer.due)
-    @back.set(timer.id, timers.off)
+  hint.cold_path()
+  while @take_next(count, time) is some(id) {
+    on_taken(count, id, @ready[id])
+    count += 1
   }
+
+  count
 }
 
-// Moves the soonest stations to the front. Every station that will be ready by `until` has to be in
-// the lineup. Returns false if there's none.
-pub simd fn Lineup.refill(edit self, until: Span) -> Bool {
-  for row in @front {
-    for key in row {
-      if key != no_key { @back.set(Int(key & @id_mask), @ready[Int(key & @id_mask)]) }
+// Takes out one more station, after `count` others, if it may be ready by `time`.
+fn Lineup.take_next(edit self, count: Size, time: Int) -> StationId? {
+  hint.no_inline()
+  if count < front_size {
+    key = @front[count / row_size][count % row_size]
+    if key != no_key and (time >= @horizon or key <= @key(n - 1, time)) {
+      @front[count / row_size][count % row_size] = vacant
+      return Int(key) % n
     }
   }
 
-  @front = [[no_key; row_size]; row_count]
-  if @back.first().due > until { return false }
-  @base = @back.first().due
-  reach = @base + (Int(no_key >> @id_bits) << @tick_bits)
-  for _ in 0..row_count * row_size {
-    timer = @back.first()
-    if timer.due >= reach { break }
-    @back.set(timer.id, timers.off)
-    @insert(@key(timer.id, timer.due))
+  timer = @back.first()
+  if timer.due > min(time, never_time - 1) { return none }
+  @back.set(timer.id, timers.off)
+  timer.id
+}
+
+// Puts back a station that was taken out, at a time that's no sooner than its last.
+pub inline fn Lineup.put_back(edit self, id: StationId, time: Start) {
+  @ready[id] = time
+  var key = no_key
+  if time < @horizon {
+    key = @key(id, time)
+  } else {
+    hint.cold_path()
+    @back.set(id, time)
+
+    // The front's stations were taken first, so if no place is vacant, this one wasn't among them.
+    if @front[0][0] != vacant { return }
   }
 
-  @horizon = min(reach, @back.first().due)
+  @shift_in(key)
+}
+
+// Drops the first key, and adds one in its sorted place.
+inline fn Lineup.shift_in(edit self, key: u32) {
+  @front[0] = shifted(@front[0], @front[1][0], key)
+  @front[1] = shifted(@front[1], @front[2][0], key)
+  @front[2] = shifted(@front[2], @front[3][0], key)
+  @front[3] = shifted(@front[3], no_key, key)
+}
+
+inline fn shifted(row: Row, after: u32, key: u32) -> Row {
+  var out = [vacant; row_size]
+  for k in 0..row_size {
+    out[k] = min(max(row[k], key), if k < row_size - 1 { row[k + 1] } else { after })
+  }
+
+  out
+}
+
+// Moves the soonest stations to the front. Returns false if none is ready by `until`.
+pub fn Lineup.refill(edit self, until: Span) -> Bool {
+  for rank in 0..front_size {
+    edit key = @front[rank / row_size][rank % row_size]
+    if key == no_key { break }
+    @back.set(Int(key) % n, @ready[Int(key) % n])
+    key = no_key
+  }
+
+  if @back.first().due > until { return false }
+
+  // The first tick is left empty, so that no key is `vacant`.
+  @base = @back.first().due - (n << @shift)
+  range_end = @base + ((Int(no_key) + 1 - n) << @shift)
+  var keys = [no_key; front_size]
+  for rank in 0..front_size {
+    timer = @back.first()
+    if timer.due >= min(range_end, never_time) { break }
+    @back.set(timer.id, timers.off)
+    keys[rank] = @key(timer.id, timer.due)
+  }
+
+  // The stations in one tick came out by their times, and their keys go by id.
+  keys.sort()
+  for rank, key in keys { @front[rank / row_size][rank % row_size] = key }
+
+  @horizon = min(min(range_end, never_time), @back.first().due)
   true
 }

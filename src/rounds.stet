@@ -6,29 +6,29 @@
 // again.
 //
 // Rounds follow cause and effect and not the clock, so they can't give a trace.
+import arrays
+import hint
 import random
-import ./contest { Contender, Contest, Start }
+import ./backoff { Backoff }
+import ./contest { Contest, Rules }
 import ./lineup { Lineup }
 import ./scenario { Scenario }
-import ./signals { Length, Place, Signal, Span, StationId, Time, delay, max_span }
+import ./signals { Length, Place, Signal, Span, StationId, Time, delay, max_span, never_time }
 import ./simulation { Attempt, Fate }
 import ./tally { Results, Tally }
+import ./wake { Wake }
 import ./traffic { Count, Frame, Queue }
-import ./timers
 
 // Returns what `tally.measure` does.
 pub fn measure(scenario: Scenario, seed: Int) -> Results {
-  if suits(scenario) {
-    measure_by_rounds(scenario, seed)
-  } else {
-    tally.measure(scenario, seed, _ => {})
+  // A round looks at every signal that's still spreading, so where the cable holds very many from
+  // each station, searching its lanes is faster.
+  if scenario.span() / 64 <= shortest_turn(scenario) {
+    if scenario.stations.size <= 64 { return measure_by_rounds<64>(scenario, seed) }
+    if scenario.stations.size <= 1024 { return measure_by_rounds<1024>(scenario, seed) }
   }
-}
 
-// A round looks at every signal that's still spreading, so where the cable holds very many from
-// each station, searching its lanes is faster.
-fn suits(scenario: Scenario) -> Bool {
-  scenario.stations.size <= lineup.max_stations and scenario.span() / 64 <= shortest_turn(scenario)
+  tally.measure(scenario, seed, _ => {})
 }
 
 // Returns the least time from one of a station's starts to its next.
@@ -37,31 +37,23 @@ fn shortest_turn(scenario: Scenario) -> Int {
   min(shortest_frame, scenario.jam) + scenario.gap
 }
 
-fn measure_by_rounds(scenario: Scenario, seed: Int) -> Results {
-  var run = Run.new(scenario, seed)
+// There's room for n stations. With that fixed, an id needs no bounds check and no pointer.
+fn measure_by_rounds<n>(scenario: Scenario, seed: Int) -> Results {
+  var run = Run.new<n>(scenario, seed)
   run.play()
-  run.settle(before: timers.off)
+  run.settle_all()
+  for edit station in run.stations { station.tally.add_retries(station.attempt_number - 1) }
   for index, flow in scenario.flows {
     run.stations[flow.sender].tally.add_flow(flow, run.deliveries[index], scenario)
   }
 
   Results {
-    outcomes: run.stations.map(station => station.tally.outcome(station.queue, scenario.duration)),
+    outcomes: run.stations[..scenario.stations.size].map(
+      station => station.tally.outcome(station.queue, scenario.duration)
+    ),
     first_loss: run.first_loss,
   }
 }
-
-// When some signals and their gaps have passed. Going each way, only the last tail matters, so
-// however many there are, they're two times at place 0.
-type Wake { rightward: WakeTime = -max_span, leftward: WakeTime = 0 }
-type WakeTime = Int where -max_span <= it <= 5 * max_span
-
-inline fn Wake.add(edit self, place: Place, quiet_at: Int) {
-  @rightward = max(@rightward, quiet_at - place)
-  @leftward = max(@leftward, quiet_at + place)
-}
-
-inline fn Wake.passes(self, place: Place) -> Int { max(@rightward + place, @leftward - place) }
 
 type Station {
   place: Place,
@@ -72,12 +64,19 @@ type Station {
   tally: Tally = Tally.new(),
 }
 
-type Run {
+type Run<n> {
+  lineup: Lineup<n>,
+  contest: Contest<n>,
+  stations: [Station; n],
   scenario: read Scenario,
-  stations: List<Station>,
-  lineup: Lineup,
-  contest: Contest = Contest.new(),
-  clear_until: Int,  // A signal that starts before this is over, everywhere, before the run is.
+
+  // These are the scenario's, kept at hand.
+  rules: Rules,
+  backoff: Backoff,
+  left_end: Place,
+  right_end: Place,
+
+  clear_until: Span,  // A signal that starts before this is over, everywhere, before the run is.
   deliveries: List<Int>,  // for each flow, how many frames `Tally.add_delivery` was given
 
   // A signal is spreading while a station might yet start before it arrives. The others are only
@@ -91,42 +90,53 @@ type Run {
   first_loss: Attempt? = none,
 }
 
-fn Run.new(scenario: read Scenario, seed: Int) -> Run {
+fn Run.new<n>(scenario: read Scenario, seed: Int) -> Run<n> {
   count = scenario.stations.size
   span = scenario.span()
   left = scenario.stations.min_by(station => station.place)?.place else 0
-  var stations = List<Station>()
-  var waiting = Lineup.new(count, precision: (shortest_turn(scenario) + span) / 128)
-  for queue in take traffic.queues(scenario.flows, count, scenario.duration, seed) {
-    id = stations.size
-    place = scenario.place(id)
-    waiting.add(id, queue.first()?.offered_at else timers.off)
-    stations.push(Station {
-      place,
-      reach: max(place - left, left + span - place),
-      rng: random.stream(seed, 2 * id),
-      queue,
-    })
-  }
-
   longest_frame = scenario.flows.max_by(flow => flow.length)?.length else 0
-  Run {
+  var run = Run {
+    lineup: Lineup.new<n>(count, precision: (shortest_turn(scenario) + span) / 128),
+    contest: Contest.new<n>(),
+    stations: arrays.filled_by<n, Station>(id => Station {
+      place: 0,
+      reach: 0,
+      rng: random.stream(seed, 2 * id),
+      queue: Queue.empty(),
+    }),
     scenario,
-    stations,
-    lineup: waiting,
-    clear_until: scenario.duration - longest_frame - scenario.jam - span,
+    rules: Rules { gap: scenario.gap, jam: scenario.jam, duration: scenario.duration },
+    left_end: left,
+    right_end: left + span,
+    backoff: scenario.backoff,
+    clear_until: max(scenario.duration - longest_frame - scenario.jam - span, 0),
     deliveries: List.filled(scenario.flows.size, 0),
   }
+
+  var id = 0
+  for queue in take traffic.queues(scenario.flows, count, scenario.duration, seed) {
+    edit station = run.stations[id]
+    station.place = scenario.place(id)
+    station.reach = max(station.place - left, left + span - station.place)
+    run.lineup.add(id, queue.oldest_at)
+    station.queue = queue
+    id += 1
+  }
+
+  run
 }
 
 simd fn Run.play(edit self) {
   loop {
     if @spreading.is_empty() { @play_small_rounds() }
-    if not @lineup.has(0) or @last_chance() >= @lineup.horizon {
-      if not @lineup.refill(@scenario.duration) { return }
+    var last_chance = @last_chance()
+    if not @lineup.has(0) or last_chance >= @lineup.horizon {
+      hint.cold_path()
+      if not @lineup.refill(@rules.duration) { return }
+      last_chance = @last_chance()
     }
 
-    @play_round()
+    @play_round(last_chance)
   }
 }
 
@@ -136,33 +146,26 @@ inline fn Run.play_small_rounds(edit self) {
   limit = min(@lineup.horizon, @clear_until)
   while @lineup.has(0) {
     id = @lineup.id(0)
-    place = @stations[id].place
-    start = max(@lineup.ready_at(id), @wake.passes(place))
+    start = max(@lineup.ready_at(id), @wake.passes(@stations[id].place))
     heard_by = start + @stations[id].reach
     if heard_by >= limit { break }
 
     if @lineup.bound(1) <= heard_by {
       if @lineup.bound(2) <= heard_by { break }
       rival = @lineup.id(1)
-      rival_place = @stations[rival].place
-      rival_start = max(@lineup.ready_at(rival), @wake.passes(rival_place))
-      travel = delay(place, rival_place)
-      lag = rival_start - start
-      if lag <= travel {
-        if lag < -travel
-            or travel + lag >= @stations[id].queue.length
-            or travel - lag >= @stations[rival].queue.length {
-          break
-        }
-
-        if max(@stations[id].attempt_number, @stations[rival].attempt_number)
-            >= @scenario.backoff.max_attempts {
-          break
-        }
-
-        ready = @retry(id, rival_start + travel + @scenario.jam)
-        rival_ready = @retry(rival, start + travel + @scenario.jam)
-        @lineup.replace_pair(id, ready, rival, rival_ready)
+      rival_start = max(@lineup.ready_at(rival), @wake.passes(@stations[rival].place))
+      travel = delay(@stations[id].place, @stations[rival].place)
+      if rival_start <= start + travel {
+        if start > rival_start + travel { break }
+        if not @will_retry(id, rival_start + travel - start) { break }
+        if not @will_retry(rival, start + travel - rival_start) { break }
+        @lineup.take_pair()
+        end = rival_start + travel + @rules.jam
+        rival_end = start + travel + @rules.jam
+        @wake = Wake.of(@stations[id].place, end + @rules.gap)
+        @wake.add(Wake.of(@stations[rival].place, rival_end + @rules.gap))
+        @back_off(id, end)
+        @back_off(rival, rival_end)
         continue
       }
     }
@@ -173,170 +176,193 @@ inline fn Run.play_small_rounds(edit self) {
   @whole_wake = @wake
 }
 
-// Backs a station off after a jam that ends at `end`, and returns when it's next ready.
-inline fn Run.retry(edit self, id: StationId, end: Span) -> Int {
+// Says whether a station jams and tries again, if it hears an edge this long after it starts.
+inline fn Run.will_retry(self, id: StationId, first_edge: Int) -> Bool {
+  first_edge < @stations[id].queue.length and @stations[id].attempt_number < @backoff.max_attempts
+}
+
+// Puts a station back in the lineup after a jam that ends at `end`.
+inline fn Run.back_off(edit self, id: StationId, end: Time) {
   edit station = @stations[id]
-  wait = @scenario.backoff.wait(station.attempt_number, edit station.rng)
-    else panic("it has attempts left")
-  station.tally.add_retry()
+  wait = @backoff.wait(station.attempt_number, edit station.rng) else panic("it has attempts left")
   station.attempt_number += 1
-  @wake.add(station.place, end + @scenario.gap)
-  end + max(wait, @scenario.gap)
+  @lineup.put_back(id, end + max(wait, @rules.gap))
+}
+
+// Counts a frame that meets no other signal, and returns when it ends.
+inline fn Run.deliver(edit self, id: StationId, start: Span) -> Time {
+  edit station = @stations[id]
+  end = start + station.queue.length
+  station.tally.add_retries(station.attempt_number - 1)
+  station.attempt_number = 1
+  station.tally.add_delivery(station.queue.oldest_at, start, end)
+  @deliveries[station.queue.flow] += 1
+  end
 }
 
 // Sends the frame of the first station in the lineup, which every other one will hear in time.
-inline fn Run.send_alone(edit self, id: StationId, start: Span, limit: Int) {
+inline fn Run.send_alone(edit self, id: StationId, start: Span, limit: Span) {
+  end = @deliver(id, start)
   edit station = @stations[id]
-  frame = station.queue.first() else panic("a station in the lineup has a frame")
-  var end = start + station.queue.length
-  station.tally.add_delivery(frame, start, end)
-  @deliveries[frame.flow] += 1
 
   // A station that sends nonstop keeps the cable until another is ready, so jump to that.
   if station.queue.nonstop_frames() > 1 {
-    turn = station.queue.length + @scenario.gap
+    turn = station.queue.length + @rules.gap
     room = min(@lineup.bound(1), limit) - 1 - (start + station.reach)
-    more = min(max(room, 0) / turn, station.queue.nonstop_frames() - 1)
-    if more > 0 {
-      last_end = end + more * turn
-      station.queue.skip(more, last_end - turn)
-      station.tally.add_burst(@scenario.gap, end, last_end)
-      @deliveries[frame.flow] += more
-      end = last_end
-    }
+    more = min(max(room, 0) / turn, station.queue.nonstop_frames() - 2)
+    last_end = end + more * turn
+    station.queue.skip(more + 1, last_end)
+    station.tally.add_burst(@rules.gap * Int(more > 0), end, last_end)
+    @deliveries[station.queue.flow] += more
+    @wake = Wake.of(station.place, last_end + @rules.gap)
+    @lineup.delay_first(id, last_end + @rules.gap)
+    return
   }
 
-  quiet_at = end + @scenario.gap
-  @wake = Wake { rightward: quiet_at - station.place, leftward: quiet_at + station.place }
-  station.attempt_number = 1
+  @wake = Wake.of(station.place, end + @rules.gap)
   station.queue.remove_first(end)
-  @lineup.replace_first(id, max(quiet_at, station.queue.oldest.due))
+  @lineup.delay_first(id, max(end + @rules.gap, station.queue.oldest_at))
 }
 
 // Returns a time by which every station has heard the first in the lineup, or one that stopped it.
 inline fn Run.last_chance(self) -> Int {
   id = @lineup.id(0)
-  station = @stations[id]
-  max(@lineup.ready_at(id), @whole_wake.passes(station.place)) + station.reach
+  max(@lineup.ready_at(id), @whole_wake.passes(@stations[id].place)) + @stations[id].reach
 }
 
-inline fn Run.play_round(edit self) {
-  duration = @scenario.duration
-  @contest.clear()
-  @lineup.take_ready_by(@last_chance(), (id, ready) => {
-    place = @stations[id].place
-    @contest.enter(id, place, max(ready, @wake.passes(place)))
+inline fn Run.play_round(edit self, last_chance: Int) {
+  count = @lineup.take_ready_by(last_chance, (index, id, ready) => {
+    @contest.enter(index, id, @stations[id].place, ready, @stations[id].queue.length)
   })
 
-  @contest.decide(@spreading, @scenario.gap, duration)
+  verdict = @contest.decide(count, @wake, @spreading, @rules)
+  @whole_wake.add(verdict.wake)
+  var old_attempts = @unsettled.size
+  for index in 0..count {
+    id = @contest.id[index] % n
+    first_edge = @contest.first_edge[index]
+    end = @contest.end[index]
+    if first_edge < 0 {
+      @lineup.put_back(id, @contest.start[index])
+    } else if @will_retry(id, first_edge) and end <= @rules.duration {
+      @back_off(id, end)
+    } else if end > @rules.duration {
+      @unsettled.push(@attempt(index, :unfinished))
+      @lineup.put_back(id, never_time)
+    } else {
+      if first_edge == contest.unheard and end < @clear_until {
+        // Every earlier signal has passed this one's sender, so nothing more can happen to them.
+        @settle_all()
+        old_attempts = 0
+        _ = @deliver(id, @contest.start[index])
+      } else {
+        @leave_unsettled(index)
+      }
 
-  // Whoever starts next waits for one of this round's signals to pass. If each of those lasts until
-  // all the others have reached it, there's no lull in which to start before hearing them all.
-  var has_lull = false
-  old_signals = @spreading.size
-  old_attempts = @unsettled.size
-  for index in 0..@contest.size {
-    contender = @contest.get(index)
-    if contender.start > duration { continue }
-    if contender.first_edge < 0 {
-      @lineup.add(contender.id, contender.start)
-      continue
+      @stations[id].queue.remove_first(end)
+      @lineup.put_back(id, max(end + @rules.gap, @stations[id].queue.oldest_at))
     }
-
-    signal = @send(contender)
-    has_lull |= contender.last_edge >= signal.end + @scenario.gap - signal.start
-    @spreading.push(signal)
-    @whole_wake.add(signal.place, signal.end + @scenario.gap)
   }
 
-  for index, edit attempt in @unsettled {
-    others = @spreading[if index < old_attempts { old_signals } else { 0 }..]
-    attempt.fate = fate_among(others, attempt, @scenario)
+  if not @unsettled.is_empty() { @find_garblers(count, old_attempts) }
+  if verdict.has_lull {
+    @settle_some(count)
+  } else {
+    @spreading.clear()
+    @wake = @whole_wake
+    @settle_all()
   }
-
-  @settle(
-    before: if has_lull or @spreading.size == old_signals { @lineup.floor() } else { timers.off }
-  )
 }
 
-// Sends a contender's frame, and puts the station back in the lineup.
-inline fn Run.send(edit self, contender: Contender) -> Signal {
-  Contender { id, place, start, first_edge, .. } = contender
-  edit station = @stations[id]
+fn Run.attempt(self, index: Size, fate: Fate) -> Attempt {
+  station = @stations[@contest.id[index]]
   frame = station.queue.first() else panic("a station in the lineup has a frame")
-  flow = @scenario.flows[frame.flow]
-  is_jammed = first_edge < flow.length
-  frame_stop = start + min(first_edge, flow.length)
-  end = if is_jammed { frame_stop + @scenario.jam } else { frame_stop }
-  signal = Signal { sender: id, place, start, frame_stop, end }
-  number = station.attempt_number
-  if end > @scenario.duration {
-    @unsettled.push(Attempt { frame, number, signal, fate: :unfinished })
-    return signal
-  }
+  Attempt { frame, number: station.attempt_number, signal: @contest.signal(index), fate }
+}
 
-  if is_jammed and @scenario.backoff.wait(number, edit station.rng) is some(wait) {
-    station.tally.add_retry()
-    station.attempt_number += 1
-    @lineup.add(id, end + max(wait, @scenario.gap))
-    return signal
-  }
-
-  fate: Fate = if is_jammed {
+// Notes that a contender's frame has left it, with its fate unless another signal garbles it.
+fn Run.leave_unsettled(edit self, index: Size) {
+  hint.no_inline()
+  signal = @contest.signal(index)
+  receiver = @scenario.flows[@stations[signal.sender].queue.flow].receiver
+  fate: Fate = if signal.is_jammed() {
     :abandoned
-  } else if end + delay(place, @scenario.place(flow.receiver)) > @scenario.duration {
+  } else if signal.end + @scenario.travel_time(signal.sender, receiver) > @rules.duration {
     :in_flight
-  } else if first_edge == contest.unheard {
+  } else if @contest.first_edge[index] == contest.unheard {
     :delivered
   } else {
     :crossed
   }
 
-  @unsettled.push(Attempt { frame, number, signal, fate })
+  @unsettled.push(@attempt(index, fate))
+  edit station = @stations[signal.sender]
+  station.tally.add_retries(station.attempt_number - 1)
   station.attempt_number = 1
-  station.queue.remove_first(end)
-  @lineup.add(id, max(end + @scenario.gap, station.queue.first()?.offered_at else timers.off))
-  signal
 }
 
-// Returns an attempt's fate, once some more signals are known.
-fn fate_among(others: [Signal], attempt: Attempt, scenario: Scenario) -> Fate {
-  var fate = attempt.fate
-  if fate is not :crossed | :lost(_) { return fate }
-  receiver = scenario.place(scenario.flows[attempt.frame.flow].receiver)
-  for other in others {
-    if other.sender != attempt.signal.sender and attempt.signal.overlaps_at(other, receiver) {
-      fate = :lost(if fate is :lost(known) { min(known, other.sender) } else { other.sender })
-    }
-  }
-
-  fate
-}
-
-// Forgets the signals that reached every station before a time, and counts their frames.
-inline fn Run.settle(edit self, before: Int) {
-  if before == timers.off {
-    @spreading.clear()
-    @wake = @whole_wake
-  } else {
-    var kept = 0
-    for index in 0..@spreading.size {
-      signal = @spreading[index]
-      if signal.start + @stations[signal.sender].reach < before {
-        @wake.add(signal.place, signal.end + @scenario.gap)
-      } else {
-        @spreading[kept] = signal
-        kept += 1
+// Tries the round's signals against every unsettled frame, and the earlier ones against its frames.
+fn Run.find_garblers(edit self, count: Size, old_attempts: Size) {
+  hint.no_inline()
+  for position, edit attempt in @unsettled {
+    if attempt.fate is not :crossed | :lost(_) { continue }
+    receiver = @scenario.place(@scenario.flows[attempt.frame.flow].receiver)
+    for index in 0..count {
+      if @contest.first_edge[index] >= 0 {
+        note_overlap(edit attempt, @contest.signal(index), receiver)
       }
     }
 
-    @spreading.truncate(kept)
+    if position < old_attempts { continue }
+    for other in @spreading { note_overlap(edit attempt, other, receiver) }
+  }
+}
+
+inline fn note_overlap(edit attempt: Attempt, other: Signal, receiver: Place) {
+  if other.sender == attempt.signal.sender or not attempt.signal.overlaps_at(other, receiver) {
+    return
   }
 
+  attempt.fate =
+    :lost(if attempt.fate is :lost(known) { min(known, other.sender) } else { other.sender })
+}
+
+// After a round with a lull, keeps just the signals that the next station to start may not have
+// heard.
+inline fn Run.settle_some(edit self, count: Size) {
+  var next = @contest.first_wake(count, @rules.gap)
+  floor = @lineup.floor().clamp(0, @rules.duration)
+  next.add(Wake { rightward: floor - @right_end, leftward: floor + @left_end })
+
+  var kept = 0
+  for index in 0..@spreading.size {
+    signal = @spreading[index]
+    if next.follows(signal.place, signal.start) {
+      @wake.add(Wake.of(signal.place, signal.end + @rules.gap))
+    } else {
+      @spreading[kept] = signal
+      kept += 1
+    }
+  }
+
+  @spreading.truncate(kept)
+  @contest.sort_out(count, @rules.gap, next, edit @wake, edit @spreading)
+  if not @unsettled.is_empty() { @settle(next) }
+}
+
+inline fn Run.settle_all(edit self) {
+  if not @unsettled.is_empty() {
+    @settle(Wake { rightward: 4 * max_span, leftward: 5 * max_span })
+  }
+}
+
+// Counts the frames whose signals `next` follows, as no later signal can meet those.
+fn Run.settle(edit self, next: Wake) {
+  hint.no_inline()
   var open = 0
   for index in 0..@unsettled.size {
     attempt = @unsettled[index]
-    if attempt.signal.start + @stations[attempt.signal.sender].reach < before {
+    if next.follows(attempt.signal.place, attempt.signal.start) {
       @count(attempt)
     } else {
       @unsettled[open] = attempt

@@ -4,7 +4,12 @@ import ./traffic { Flow, Pace }
 
 // Rounds are tried even on a scenario that doesn't suit them.
 fn expect_agreement(given: Scenario, seed: Int) {
-  expect measure_by_rounds(given, seed) == tally.measure(given, seed, _ => {})
+  expected = tally.measure(given, seed, _ => {})
+  expect measure_by_rounds<128>(given, seed) == expected
+
+  // With less room, the lineup's ticks can be finer, so the smallest times reach the short cuts
+  // too.
+  if given.stations.size <= 8 { expect measure_by_rounds<8>(given, seed) == expected }
 }
 
 test "rounds agree with single events on the model's scenarios" (seed: Int) {

@@ -15,6 +15,12 @@ pub type Place = Span
 // A run lasts for a Span, but a frame and its jam can be due to end after the run does.
 pub type Time = Int where 0 <= it <= 3 * max_span
 
+// When a station might start. A signal can hold it back until a span and a gap after its end.
+pub type Start = Int where 0 <= it <= never_time
+
+// This is after the end of every run.
+pub const never_time = 5 * max_span
+
 // A station's index in its scenario.
 pub type StationId = Size
 

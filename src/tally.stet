@@ -1,15 +1,15 @@
 // Adds up what happened to each station's frames.
 import ./scenario { Scenario }
-import ./signals { Span, Time }
+import ./signals { Span, Start, Time }
 import ./simulation { Attempt }
-import ./traffic { Flow, Frame, Queue }
+import ./traffic { Flow, Queue }
 
 // A station is stalled while it has a frame to send and isn't sending one that gets through. So
 // abandoning or losing a frame doesn't end a stall, unless that leaves the station with none.
-type Stalls { since: Time = 0, last_departure: Time = 0, longest: Int = 0 }
+type Stalls { since: Start = 0, last_departure: Time = 0, longest: Int = 0 }
 
-fn Stalls.wait_with(edit self, frame: Frame, until: Time) {
-  if frame.offered_at > @last_departure { @since = max(@since, frame.offered_at) }
+fn Stalls.wait_with(edit self, offered_at: Start, until: Time) {
+  if offered_at > @last_departure { @since = max(@since, offered_at) }
   @longest = max(@longest, until - @since)
 }
 
@@ -17,9 +17,9 @@ fn Stalls.add(edit self, attempt: Attempt) {
   signal = attempt.signal
   match attempt.fate {
     :collided(_) => return
-    :abandoned | :lost(_) => @wait_with(attempt.frame, until: signal.end)
+    :abandoned | :lost(_) => @wait_with(attempt.frame.offered_at, until: signal.end)
     :delivered | :crossed | :in_flight | :unfinished => {
-      @wait_with(attempt.frame, until: signal.start)
+      @wait_with(attempt.frame.offered_at, until: signal.start)
       @since = signal.end
     }
   }
@@ -87,21 +87,21 @@ pub fn Tally.add(edit self, attempt: Attempt, scenario: Scenario) {
   @stalls.add(attempt)
 }
 
-// Counts an attempt that collided, and is to be tried again.
-pub inline fn Tally.add_retry(edit self) { @counts.collisions += 1 }
+// Counts some attempts that collided, and were to be tried again.
+pub inline fn Tally.add_retries(edit self, count: Int) { @counts.collisions += count }
 
 // Counts what's particular to a frame that was sent from `start` to `end`, and met no other signal.
 // The rest is the same for all of its flow's frames, and is left for `add_flow`.
-pub inline fn Tally.add_delivery(edit self, frame: Frame, start: Span, end: Span) {
-  @counts.total_delay += end - frame.offered_at
-  @stalls.wait_with(frame, until: start)
+pub inline fn Tally.add_delivery(edit self, offered_at: Start, start: Span, end: Time) {
+  @counts.total_delay += Int(end - offered_at)
+  @stalls.wait_with(offered_at, until: start)
   @stalls.since = end
   @stalls.last_departure = end
 }
 
 // Does the same for a burst of frames that ends at `end`. Each was offered as the one before it
 // ended, and was sent a gap later.
-pub inline fn Tally.add_burst(edit self, gap: Span, from: Span, end: Span) {
+pub inline fn Tally.add_burst(edit self, gap: Span, from: Time, end: Time) {
   @counts.total_delay += end - from
   @stalls.longest = max(@stalls.longest, gap)
   @stalls.since = end
@@ -118,7 +118,7 @@ pub fn Tally.add_flow(edit self, flow: Flow, deliveries: Int, scenario: Scenario
 // `queue` is the station's, as the run left it.
 pub fn Tally.outcome(self, queue: Queue, duration: Span) -> Outcome {
   var stalls = copy @stalls
-  if queue.first() is some(frame) { stalls.wait_with(frame, until: duration) }
+  if queue.first() is some(frame) { stalls.wait_with(frame.offered_at, until: duration) }
   backlog = queue.backlog()
   Outcome {
     offered: backlog + queue.departures(),

@@ -2,9 +2,10 @@
 //
 // A queue isn't stored. Each flow knows only when it offers its next few frames, so a backlog of
 // any length takes no memory.
+import hint
 import random
-import ./signals { Length, Span, StationId }
-import ./timers { Timer, Timers }
+import ./signals { Length, Span, Start, StationId, Time, never_time }
+import ./timers { Timers }
 
 pub type Count = Int where it >= 1
 
@@ -36,86 +37,121 @@ type Source {
   index: Size,
   flow: Flow,
   rng: random.Rng,
-  next: Int = timers.off,  // when it offers the first frame that hasn't left, if it does
-  later: List<Span> = [],  // the offers after that which have been planned, with the soonest last
-  planned: Int = 0,        // how many it has planned, including those that have left
-  limit: Int,              // its count, or fewer once it's known that the run will end first
+  next: Start = never_time,  // when it offers the first frame that hasn't left, if it does
+  later: List<Span> = [],    // the offers after that which have been planned, with the soonest last
+  planned: Int = 0,          // how many it has planned, including those that have left
+  duration: Span,
+  limit: Int,  // its count, or fewer once it's known that the run will end first
 }
 
-// One station's frames, for a run that ends at `duration`. `oldest` is the soonest of the sources'
-// `next`. With two sources, the other's is `rival_due`, and with more, `offers` has them all.
+// One station's frames, for a run that ends at `duration`.
 pub type Queue {
-  sources: List<Source>,
-  pub readonly oldest: Timer,
-  pub readonly length: Length,  // how long the first frame takes to send
-  flow: Size,
-  rival_due: Int,
-  offers: Timers?,
-  is_nonstop: Bool,
-  duration: Span,
+  // These are about the first frame. If there's none, it's offered at `never_time`.
+  pub readonly oldest_at: Start = never_time,
+  pub readonly length: Length = 1,
+  pub readonly flow: Size = 0,
+
+  // `source` has the soonest `next`. With two, `rival_at` is the other's, and with more, `offers`
+  // has them all.
+  sources: List<Source> = [],
+  source: Size = 0,
+  rival_at: Start = never_time,
+  offers: Timers? = none,
+
+  // If this is set, the first frame has already been taken from its source, so that nothing has to
+  // wait for the next one to be found. A `nonstop` source can't do that.
+  is_ahead: Bool = false,
+  is_nonstop: Bool = false,
 }
+
+pub fn Queue.empty() -> Queue { Queue {} }
 
 // Returns each station's queue.
 pub fn queues(flows: [Flow], station_count: Size, duration: Span, seed: Int) -> List<Queue> {
   var by_station = List.filled(station_count, List<Source>())
   for index, flow in flows {
     // Backoffs use the even streams, so they don't disturb the offers.
-    var source = Source { index, flow, rng: random.stream(seed, 2 * index + 1), limit: flow.count }
+    var source = Source {
+      index,
+      flow,
+      rng: random.stream(seed, 2 * index + 1),
+      limit: flow.count,
+      duration,
+    }
+
     if flow.pace is :poisson(mean) {
-      source.plan_at_random(flow.from, mean, duration)
+      source.plan_at_random(flow.from, mean)
     } else {
-      source.plan_one(flow.from, duration)
+      source.plan_one(flow.from)
     }
 
     by_station[flow.sender].push(source)
   }
 
   var all = List<Queue>()
-  for sources in take by_station { all.push(Queue.new(sources, duration)) }
+  for sources in take by_station { all.push(Queue.new(sources)) }
   all
 }
 
-fn Queue.new(take sources: List<Source>, duration: Span) -> Queue {
+fn Queue.new(take sources: List<Source>) -> Queue {
+  if sources.is_empty() { return Queue {} }
   var offers = Timers.new(sources.size)
   for id, source in sources { offers.set(id, source.next) }
-  oldest = offers.first()
-  rival_due = sources.get(oldest.id ^ 1)?.next else timers.off
-  Queue {
-    length: sources.get(oldest.id)?.flow.length else 1,
-    flow: sources.get(oldest.id)?.index else 0,
-    is_nonstop: sources.size == 1 and sources[0].flow.pace is :nonstop,
+  oldest = offers.first().id
+  var queue = Queue {
+    rival_at: sources.get(oldest ^ 1)?.next else never_time,
     offers: if sources.size > 2 { offers } else { none },
+    source: oldest,
+    is_ahead: sources.all(source => source.flow.pace is not :nonstop),
+    is_nonstop: sources.size == 1 and sources[0].flow.pace is :nonstop,
     sources,
-    oldest,
-    rival_due,
-    duration,
   }
+
+  queue.note_first()
+  if queue.is_ahead and queue.oldest_at != never_time { queue.advance(0) }
+  queue
+}
+
+inline fn Queue.note_first(edit self) {
+  source = @sources[@source]
+  (@oldest_at, @length, @flow) = (source.next, source.flow.length, source.index)
 }
 
 // Returns the oldest frame, which may not have been offered yet, or none if no more will be. A tie
 // goes to the earlier flow.
 pub fn Queue.first(self) -> Frame? {
-  if @oldest.due == timers.off { return none }
-  Frame { flow: @flow, offered_at: @oldest.due }
+  if @oldest_at == never_time { return none }
+  Frame { flow: @flow, offered_at: @oldest_at }
 }
 
 // Removes the first frame, which left the station at `now`.
-pub inline fn Queue.remove_first(edit self, now: Span) {
-  id = @oldest.id
-  edit source = @sources[id]
-  source.advance(now, @duration)
+pub inline fn Queue.remove_first(edit self, now: Time) {
+  if @is_ahead {
+    @note_first()
+    if @oldest_at != never_time { @advance(now) }
+  } else {
+    @advance_in_step(now)
+  }
+}
+
+fn Queue.advance_in_step(edit self, now: Time) {
+  hint.no_inline()
+  @advance(now)
+  @note_first()
+}
+
+// Takes a frame from the source that has the soonest, and finds the source for the one after.
+inline fn Queue.advance(edit self, now: Time) {
+  next = @sources[@source].advance(now)
   if edit @offers is some(offers) {
-    offers.set(id, source.next)
-    @oldest = offers.first()
+    hint.cold_path()
+    offers.set(@source, next)
+    @source = offers.first().id
   } else {
     // Which is older is anyone's guess, so this has no branch. Source 0 wins a tie.
-    is_overtaken = Int(@rival_due - id < source.next)
-    @oldest = Timer { due: min(source.next, @rival_due), id: id ^ is_overtaken }
-    @rival_due = max(source.next, @rival_due)
+    @source ^= Int(@rival_at - @source < next)
+    @rival_at = max(next, @rival_at)
   }
-
-  @length = @sources[@oldest.id].flow.length
-  @flow = @sources[@oldest.id].index
 }
 
 // Returns how many frames the station could send back to back, if it has only a `nonstop` flow, and
@@ -128,52 +164,59 @@ pub inline fn Queue.nonstop_frames(self) -> Int {
 // Removes some frames of a `nonstop` flow that aren't its last. The final one left at `now`, which
 // is before the run ends.
 pub inline fn Queue.skip(edit self, frames: Size, now: Span) {
-  require frames < @nonstop_frames(), now < @duration
+  require frames < @nonstop_frames(), now < @sources[0].duration
 
   @sources[0].planned += frames
   @sources[0].next = now
-  @oldest.due = now
+  @oldest_at = now
 }
 
 // Returns how many frames haven't left, if the run ends with the queue as it is.
 pub fn Queue.backlog(self) -> i128 {
-  var total: i128 = 0
-  for source in @sources { total += source.backlog(@duration) }
+  var total: i128 = @frames_ahead()
+  for source in @sources { total += source.backlog() }
   total
 }
 
 // Returns how many frames have been removed.
-pub fn Queue.departures(self) -> Int { @sources.sum(source => source.departures()) }
+pub fn Queue.departures(self) -> Int {
+  @sources.sum(source => source.departures()) - @frames_ahead()
+}
 
-fn Source.departures(self) -> Int { @planned - @later.size - Int(@next != timers.off) }
+fn Queue.frames_ahead(self) -> Int { Int(@is_ahead and @oldest_at != never_time) }
 
-inline fn Source.advance(edit self, now: Span, duration: Span) {
+fn Source.departures(self) -> Int { @planned - @later.size - Int(@next != never_time) }
+
+// Moves on to the next offer, and returns its time.
+inline fn Source.advance(edit self, now: Time) -> ignorable Start {
   if @later.pop() is some(time) {
     @next = time
-    return
+    return time
   }
 
   last = Span.of(@next) else panic("a flow that has ended has no frame to remove")
   match @flow.pace {
-    :at_once => @plan_one(last, duration)
-    :periodic(period) => @plan_one(last + period, duration)
-    :poisson(mean) => @plan_at_random(last, mean, duration)
-    :nonstop => @plan_one(now, duration)
+    :at_once => @plan_one(last)
+    :periodic(period) => @plan_one(last + period)
+    :poisson(mean) => @plan_at_random(last, mean)
+    :nonstop => @plan_one(now)
   }
+
+  @next
 }
 
 // A frame that's due when the run ends, or after that, is never offered.
-inline fn Source.plan_one(edit self, time: Int, duration: Span) {
-  if time < duration and @planned < @limit {
+inline fn Source.plan_one(edit self, time: Int) {
+  if time < @duration and @planned < @limit {
     @next = time
     @planned += 1
   } else {
-    @next = timers.off
+    @next = never_time
   }
 }
 
 // Plans the offers that follow `last`, with exponentially distributed waits.
-simd fn Source.plan_at_random(edit self, last: Span, mean: Length, duration: Span) {
+simd fn Source.plan_at_random(edit self, last: Span, mean: Length) {
   var waits = [0.0; batch_size]
   for edit wait in waits { wait = @rng.float() }
   for edit wait in waits { wait = (-F64(mean) * (1.0 - wait).ln()).round() }
@@ -182,7 +225,7 @@ simd fn Source.plan_at_random(edit self, last: Span, mean: Length, duration: Spa
   for wait in waits[..min(batch_size, @limit - @planned)] {
     // A wait that's too long for an Int is past the end of any run.
     step = wait.to_int() else Int.max_value()
-    if step >= duration - time { break }
+    if step >= @duration - time { break }
     time += step
     @later.push(time)
   }
@@ -191,19 +234,19 @@ simd fn Source.plan_at_random(edit self, last: Span, mean: Length, duration: Spa
   @planned += @later.size
   if @later.size < batch_size { @limit = @planned }
   @later.reverse()
-  @next = @later.pop() else timers.off
+  @next = @later.pop() else never_time
 }
 
-fn Source.backlog(self, duration: Span) -> Int {
-  if @next == timers.off { return 0 }
+fn Source.backlog(self) -> Int {
+  if @next == never_time { return 0 }
   left = @limit - @departures()
   match @flow.pace {
     :at_once => left
-    :periodic(period) => min(left, (duration - @next).ceil_div(period))
+    :periodic(period) => min(left, (@duration - @next).ceil_div(period))
     :nonstop => 1
     :poisson(_) => {
       var rest = copy self
-      while rest.next != timers.off { rest.advance(duration, duration) }
+      while rest.next != never_time { rest.advance(@duration) }
       rest.planned - @departures()
     }
   }

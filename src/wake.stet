@@ -1,0 +1,31 @@
+// When some signals will have passed each place.
+//
+// Everything travels at one speed, so an edge that's going right is known by when it would have
+// passed place 0, and so is one that's going left. However many signals there are, only the last
+// edge each way matters.
+import ./signals { Place, Start, max_span }
+
+// When a sender's own place is quiet again, which is a gap after its signal ends.
+pub type QuietAt = Int where 0 <= it <= 4 * max_span
+
+pub type Rightward = Int where -max_span <= it <= 4 * max_span
+pub type Leftward = Int where 0 <= it <= 5 * max_span
+
+pub data Wake { rightward: Rightward = -max_span, leftward: Leftward = 0 }
+
+pub inline fn Wake.of(place: Place, quiet_at: QuietAt) -> Wake {
+  Wake { rightward: quiet_at - place, leftward: quiet_at + place }
+}
+
+pub inline fn Wake.add(edit self, other: Wake) {
+  @rightward = max(@rightward, other.rightward)
+  @leftward = max(@leftward, other.leftward)
+}
+
+pub inline fn Wake.passes(self, place: Place) -> Int { max(@rightward + place, @leftward - place) }
+
+// Says whether a signal's front edge is ahead of the wake both ways, so that a station that waits
+// for the wake will have heard that signal.
+pub inline fn Wake.follows(self, place: Place, start: Start) -> Bool {
+  (start - place < @rightward) & (start + place < @leftward)
+}
