@@ -26,6 +26,7 @@ pub type Rank = Int where 0 <= it < row_size
 // `base` and up to `horizon`, and the tree's from then on.
 pub type Lineup<n> {
   front: [Row; 4] = [[no_key; row_size]; 4],
+  taken: Row = [0; row_size],
   base: Base = 0,
   pub readonly horizon: Start = 0,
   shift: Shift,
@@ -106,14 +107,15 @@ pub inline fn Lineup.take_ready_by(
   if time < @bound(row_size - 1) and time < @horizon {
     last_key = @key(n - 1, time)
     count = masks.first_set_bit(u64(masks.bitmask_x16(k => @front[0][k] > last_key)))
-    for rank in 0..count {
-      key = @front[0][rank]
-      if key == no_key { break }
-      on_taken(rank, Int(key) % n, @ready[Int(key) % n])
-    }
 
+    // The ids are read from a copy, so that the row itself can stay in a register.
+    for k in 0..row_size { @taken[k] = @front[0][k] % u32(n) }
     for k in 0..row_size {
       @front[0][k] = if @front[0][k] <= last_key { vacant } else { @front[0][k] }
+    }
+
+    for rank in 0..count {
+      on_taken(rank, Int(@taken[rank]) % n, @ready[Int(@taken[rank]) % n])
     }
 
     return count

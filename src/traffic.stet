@@ -4,7 +4,7 @@
 // any length takes no memory.
 import hint
 import random
-import ./signals { Length, Span, Start, StationId, Time, never_time }
+import ./signals { Length, Span, Start, StationId, Time, max_span, never_time }
 import ./timers { Timers }
 
 pub type Count = Int where it >= 1
@@ -217,23 +217,31 @@ inline fn Source.plan_one(edit self, time: Int) {
 
 // Plans the offers that follow `last`, with exponentially distributed waits.
 simd fn Source.plan_at_random(edit self, last: Span, mean: Length) {
-  var waits = [0.0; batch_size]
-  for edit wait in waits { wait = @rng.float() }
-  for edit wait in waits { wait = (-F64(mean) * (1.0 - wait).ln()).round() }
+  // These are the bits of `rng.float()`, which are quicker to convert together.
+  var draws = [0; batch_size], waits: [Span; batch_size] = [0; batch_size]
+  for edit draw in draws { draw = Int(@rng.next() >> 11) }
+  for k in 0..batch_size {
+    wait = -F64(mean) * (1.0 - F64(draws[k]) / F64(1 << 53)).ln()
+    waits[k] = wait.round().to_int_clamped(0, max_span)  // No run outlasts the longest.
+  }
 
-  var time = last
-  for wait in waits[..min(batch_size, @limit - @planned)] {
-    // A wait that's too long for an Int is past the end of any run.
-    step = wait.to_int() else Int.max_value()
-    if step >= @duration - time { break }
-    time += step
-    @later.push(time)
+  @later.grow_to(batch_size, 0)
+  var time: Span = last, count = 0
+  for k in 0..batch_size {
+    if time + waits[k] >= @duration { break }
+    time += waits[k]
+    @later[batch_size - 1 - k] = time
+    count += 1
   }
 
   // Once an offer is too late, so are all the rest.
-  @planned += @later.size
-  if @later.size < batch_size { @limit = @planned }
-  @later.reverse()
+  count = min(count, @limit - @planned)
+  @planned += count
+  if count < batch_size {
+    @limit = @planned
+    @later.remove_range(0, batch_size - count)
+  }
+
   @next = @later.pop() else never_time
 }
 

@@ -1,5 +1,3 @@
-import ./signals { max_span }
-
 fn flow(pace: Pace, from: Span = 0, count: Count = Int.max_value()) -> Flow {
   Flow { sender: 0, receiver: 1, bits: 8, length: 8, from, pace, count }
 }
