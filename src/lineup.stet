@@ -26,7 +26,6 @@ pub type Rank = Int where 0 <= it < row_size
 // `base` and up to `horizon`, and the tree's from then on.
 pub type Lineup<n> {
   front: [Row; 4] = [[no_key; row_size]; 4],
-  taken: Row = [0; row_size],
   base: Base = 0,
   pub readonly horizon: Start = 0,
   shift: Shift,
@@ -104,30 +103,26 @@ pub inline fn Lineup.take_ready_by(
   on_taken: fn(Size, StationId, Start),
 ) -> Size {
   var count: Size = 0
-  if time < @bound(row_size - 1) and time < @horizon {
-    last_key = @key(n - 1, time)
-    count = masks.first_set_bit(u64(masks.bitmask_x16(k => @front[0][k] > last_key)))
-
-    // The ids are read from a copy, so that the row itself can stay in a register.
-    for k in 0..row_size { @taken[k] = @front[0][k] % u32(n) }
-    for k in 0..row_size {
-      @front[0][k] = if @front[0][k] <= last_key { vacant } else { @front[0][k] }
-    }
-
-    for rank in 0..count {
-      on_taken(rank, Int(@taken[rank]) % n, @ready[Int(@taken[rank]) % n])
-    }
-
-    return count
-  }
-
-  hint.cold_path()
   while @take_next(count, time) is some(id) {
     on_taken(count, id, @ready[id])
     count += 1
   }
 
   count
+}
+
+// Returns how many stations `take_ready_by` would take, if they're all in the first row.
+pub inline fn Lineup.count_ready_by(self, time: Start) -> Size {
+  last_key = @key(n - 1, time)
+  masks.first_set_bit(u64(masks.bitmask_x16(k => @front[0][k] > last_key)))
+}
+
+// Takes those out.
+pub inline fn Lineup.take_few(edit self, time: Start) {
+  last_key = @key(n - 1, time)
+  for k in 0..row_size {
+    @front[0][k] = if @front[0][k] <= last_key { vacant } else { @front[0][k] }
+  }
 }
 
 // Takes out one more station, after `count` others, if it may be ready by `time`.

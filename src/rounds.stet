@@ -10,13 +10,16 @@ import arrays
 import hint
 import random
 import ./backoff { Backoff }
-import ./contest { Contest, Rules }
+import ./contest { Contest, Entry, Verdict }
+import ./group { Rules }
 import ./lineup { Lineup }
 import ./scenario { Scenario }
-import ./signals { Length, Place, Signal, Span, StationId, Time, delay, max_span, never_time }
+import ./signals {
+  Length, Place, Signal, Span, Start, StationId, Time, delay, max_span, never_time,
+}
 import ./simulation { Attempt, Fate }
 import ./tally { Results, Tally }
-import ./wake { Wake }
+import ./wake { Wake, last_wake }
 import ./traffic { Count, Frame, Queue }
 
 // Returns what `tally.measure` does.
@@ -231,11 +234,35 @@ inline fn Run.last_chance(self) -> Int {
 }
 
 inline fn Run.play_round(edit self, last_chance: Int) {
+  if last_chance < @lineup.horizon {
+    if last_chance < @lineup.bound(4) { return @play_few<4>(last_chance) }
+    if last_chance < @lineup.bound(8) { return @play_few<8>(last_chance) }
+  }
+
   count = @lineup.take_ready_by(last_chance, (index, id, ready) => {
-    @contest.enter(index, id, @stations[id].place, ready, @stations[id].queue.length)
+    @contest.enter(index, @stations[id].entry(id, ready))
   })
 
   verdict = @contest.decide(count, @wake, @spreading, @rules)
+  @carry_out<8>(count, count.ceil_div(8), verdict)
+}
+
+inline fn Station.entry(self, id: StationId, ready: Start) -> Entry {
+  Entry { id, place: @place, length: @queue.length, ready }
+}
+
+inline fn Run.play_few<n, w>(edit self, last_chance: Start) {
+  count = @lineup.count_ready_by(last_chance)
+  verdict = @contest.decide_few<w>(rank => {
+    id = @lineup.id(rank)
+    @stations[id].entry(id, @lineup.ready_at(id))
+  }, count, @wake, @spreading, @rules)
+
+  @lineup.take_few(last_chance)
+  @carry_out<w>(count, 1, verdict)
+}
+
+inline fn Run.carry_out<n, w>(edit self, count: Size, groups: Size, verdict: Verdict) {
   @whole_wake.add(verdict.wake)
   var old_attempts = @unsettled.size
   for index in 0..count {
@@ -250,7 +277,7 @@ inline fn Run.play_round(edit self, last_chance: Int) {
       @unsettled.push(@attempt(index, :unfinished))
       @lineup.put_back(id, never_time)
     } else {
-      if first_edge == contest.unheard and end < @clear_until {
+      if first_edge == group.unheard and end < @clear_until {
         // Every earlier signal has passed this one's sender, so nothing more can happen to them.
         @settle_all()
         old_attempts = 0
@@ -266,7 +293,7 @@ inline fn Run.play_round(edit self, last_chance: Int) {
 
   if not @unsettled.is_empty() { @find_garblers(count, old_attempts) }
   if verdict.has_lull {
-    @settle_some(count)
+    @settle_some<w>(groups)
   } else {
     @spreading.clear()
     @wake = @whole_wake
@@ -289,7 +316,7 @@ fn Run.leave_unsettled(edit self, index: Size) {
     :abandoned
   } else if signal.end + @scenario.travel_time(signal.sender, receiver) > @rules.duration {
     :in_flight
-  } else if @contest.first_edge[index] == contest.unheard {
+  } else if @contest.first_edge[index] == group.unheard {
     :delivered
   } else {
     :crossed
@@ -329,8 +356,8 @@ inline fn note_overlap(edit attempt: Attempt, other: Signal, receiver: Place) {
 
 // After a round with a lull, keeps just the signals that the next station to start may not have
 // heard.
-inline fn Run.settle_some(edit self, count: Size) {
-  var next = @contest.first_wake(count, @rules.gap)
+inline fn Run.settle_some<n, w>(edit self, groups: Size) {
+  var next = @contest.first_wake<w>(groups, @rules.gap)
   floor = @lineup.floor().clamp(0, @rules.duration)
   next.add(Wake { rightward: floor - @right_end, leftward: floor + @left_end })
 
@@ -346,14 +373,12 @@ inline fn Run.settle_some(edit self, count: Size) {
   }
 
   @spreading.truncate(kept)
-  @contest.sort_out(count, @rules.gap, next, edit @wake, edit @spreading)
+  @contest.sort_out<w>(groups, @rules.gap, next, edit @wake, edit @spreading)
   if not @unsettled.is_empty() { @settle(next) }
 }
 
 inline fn Run.settle_all(edit self) {
-  if not @unsettled.is_empty() {
-    @settle(Wake { rightward: 4 * max_span, leftward: 5 * max_span })
-  }
+  if not @unsettled.is_empty() { @settle(last_wake) }
 }
 
 // Counts the frames whose signals `next` follows, as no later signal can meet those.

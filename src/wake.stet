@@ -13,6 +13,9 @@ pub type Leftward = Int where 0 <= it <= 5 * max_span
 
 pub data Wake { rightward: Rightward = -max_span, leftward: Leftward = 0 }
 
+// This follows every signal.
+pub const last_wake = Wake { rightward: 4 * max_span, leftward: 5 * max_span }
+
 pub inline fn Wake.of(place: Place, quiet_at: QuietAt) -> Wake {
   Wake { rightward: quiet_at - place, leftward: quiet_at + place }
 }
