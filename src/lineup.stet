@@ -26,6 +26,7 @@ pub type Rank = Int where 0 <= it < row_size
 // `base` and up to `horizon`, and the tree's from then on.
 pub type Lineup<n> {
   front: [Row; 4] = [[no_key; row_size]; 4],
+  head: u32 = no_key,  // a copy of the first key, which is known a little sooner
   base: Base = 0,
   pub readonly horizon: Start = 0,
   shift: Shift,
@@ -50,6 +51,10 @@ pub inline fn Lineup.ready_at(self, id: StationId) -> Start { @ready[id] }
 
 // Says whether the front has a station at this rank.
 pub inline fn Lineup.has(self, rank: Rank) -> Bool { @front[0][rank] != no_key }
+
+pub inline fn Lineup.first(self) -> StationId? {
+  if @head == no_key { none } else { Int(@head) % n }
+}
 
 pub inline fn Lineup.id(self, rank: Rank) -> StationId { Int(@front[0][rank]) % n }
 
@@ -161,6 +166,7 @@ pub inline fn Lineup.put_back(edit self, id: StationId, time: Start) {
 
 // Drops the first key, and adds one in its sorted place.
 inline fn Lineup.shift_in(edit self, key: u32) {
+  @head = min(key, @front[0][1])
   @front[0] = shifted(@front[0], @front[1][0], key)
   @front[1] = shifted(@front[1], @front[2][0], key)
   @front[2] = shifted(@front[2], @front[3][0], key)
@@ -185,6 +191,7 @@ pub fn Lineup.refill(edit self, until: Span) -> Bool {
     key = no_key
   }
 
+  @head = no_key
   if @back.first().due > until { return false }
 
   // The first tick is left empty, so that no key is `vacant`.
@@ -202,6 +209,7 @@ pub fn Lineup.refill(edit self, until: Span) -> Bool {
   keys.sort()
   for rank, key in keys { @front[rank / row_size][rank % row_size] = key }
 
+  @head = keys[0]
   @horizon = min(min(range_end, never_time), @back.first().due)
   true
 }

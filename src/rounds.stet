@@ -147,8 +147,7 @@ simd fn Run.play(edit self) {
 // leave no lull, so with no signal spreading, the wake is all that there is to know of the cable.
 inline fn Run.play_small_rounds(edit self) {
   limit = min(@lineup.horizon, @clear_until)
-  while @lineup.has(0) {
-    id = @lineup.id(0)
+  while @lineup.first() is some(id) {
     start = max(@lineup.ready_at(id), @wake.passes(@stations[id].place))
     heard_by = start + @stations[id].reach
     if heard_by >= limit { break }
