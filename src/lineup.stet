@@ -202,11 +202,18 @@ pub fn Lineup.refill(edit self, until: Span) -> Bool {
     timer = @back.first()
     if timer.due >= min(range_end, never_time) { break }
     @back.set(timer.id, timers.off)
-    keys[rank] = @key(timer.id, timer.due)
+
+    // The stations in one tick come out by their times, but their keys go by id.
+    key = @key(timer.id, timer.due)
+    var at = rank
+    while at > 0 and keys[at - 1] > key {
+      keys[at] = keys[at - 1]
+      at -= 1
+    }
+
+    keys[at] = key
   }
 
-  // The stations in one tick came out by their times, and their keys go by id.
-  keys.sort()
   for rank, key in keys { @front[rank / row_size][rank % row_size] = key }
 
   @head = keys[0]

@@ -217,13 +217,19 @@ inline fn Source.plan_one(edit self, time: Int) {
 
 // Plans the offers that follow `last`, with exponentially distributed waits.
 simd fn Source.plan_at_random(edit self, last: Span, mean: Length) {
-  // These are the bits of `rng.float()`, which are quicker to convert together.
-  var draws = [0; batch_size], waits: [Span; batch_size] = [0; batch_size]
+  // These are the bits of `rng.float()`. Each step has its own loop, so that the logarithms are
+  // vectorized even where the conversions can't be.
+  var draws = [0; batch_size]
+  var reals = [0.0; batch_size]
+  var waits: [Span; batch_size] = [0; batch_size]
   for edit draw in draws { draw = Int(@rng.next() >> 11) }
-  for k in 0..batch_size {
-    wait = -F64(mean) * (1.0 - F64(draws[k]) / F64(1 << 53)).ln()
-    waits[k] = wait.round().to_int_clamped(0, max_span)  // No run outlasts the longest.
+  for k in 0..batch_size { reals[k] = F64(draws[k]) }
+  for edit real in reals {
+    real = (-F64(mean) * (1.0 - real / F64(1 << 53)).ln()).round()
   }
+
+  // A wait that's longer than the longest run is as good as that long.
+  for k in 0..batch_size { waits[k] = reals[k].to_int_clamped(0, max_span) }
 
   @later.grow_to(batch_size, 0)
   var time: Span = last, count = 0
