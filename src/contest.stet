@@ -9,7 +9,7 @@ import ./wake { Wake, last_wake }
 pub type Contest<n> {
   pub readonly id: [StationId; n],
   place: [Place; n],
-  length: [Length; n],
+  length: [Span; n],
   pub readonly start: [Start; n],
   pub readonly first_edge: [Offset; n],
   pub readonly end: [Time; n],
@@ -24,7 +24,7 @@ pub fn Contest.new<n>() -> Contest<n> {
   Contest {
     id: [0; n],
     place: [0; n],
-    length: [1; n],
+    length: [0; n],
     start: [0; n],
     first_edge: [0; n],
     end: [0; n],

@@ -15,7 +15,7 @@ pub data Rules { gap: Span, jam: Length, duration: Span }
 // `first_edge` is negative has heard another by then, and doesn't start.
 pub data Group<w> {
   place: [Place; w],
-  length: [Length; w],
+  length: [Span; w],
   start: [Start; w],
   first_edge: [Offset; w],
   last_edge: [Offset; w],
@@ -25,7 +25,7 @@ pub data Group<w> {
 pub inline fn Group.new<w>() -> Group<w> {
   Group {
     place: [0; w],
-    length: [1; w],
+    length: [0; w],
     start: [0; w],
     first_edge: [unheard; w],
     last_edge: [0; w],

@@ -42,7 +42,7 @@ pub fn Lineup.new<n>(station_count: Size, precision: Span) -> Lineup<n> {
 
   Lineup {
     shift: ((precision / n).bit_width() - 1).clamp(0, 24),
-    ready: [never_time; n],
+    ready: [0; n],
     back: Timers.new(station_count),
   }
 }

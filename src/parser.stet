@@ -32,9 +32,14 @@ pub fn parse(text: Str) -> Scenario {
     stations.push(station)
   }
 
+  var flows = List<Flow>()
+  for line in lines {
+    if line.words[0] == "send" { flows.push(parse_flow(line, given, ids)) }
+  }
+
   Scenario {
     stations,
-    flows: lines.filter(line => line.words[0] == "send").map(line => parse_flow(line, given, ids)),
+    flows,
     duration: time_setting(given, :duration),
     rate: given.get(:rate),
     starvation: time_setting(given, :starvation),
@@ -97,7 +102,7 @@ fn parse_flow(line: Line, given: Settings, ids: Map<Text, StationId>) -> Flow {
 
 data FlowOptions { from: Span? = none, pace: Pace? = none, count: Count? = none }
 
-fn parse_flow_options(line: Line, words: [Text]) -> FlowOptions {
+fn parse_flow_options(line: Line, words: [Str]) -> FlowOptions {
   var options = FlowOptions {}, rest = words
   while not rest.is_empty() {
     match rest {

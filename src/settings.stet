@@ -6,12 +6,12 @@ import ./units { Amount, Kind }
 pub data Mistake { line: Int?, message: Text }
 
 // A line that isn't blank, without its comment.
-pub data Line { number: Int, words: List<Text> } where words.size > 0
+pub data Line { number: Int, words: List<Str> } where words.size > 0
 
 pub fn read_lines(text: Str) -> List<Line> {
   var lines = List<Line>()
   for index, line in text.trim_prefix("\u{feff}").lines() {
-    words: List<Text> = line.cut('#').0.words().map(word => "{word}")
+    words = line.cut('#').0.words().list()
     if not words.is_empty() { lines.push(Line { number: index + 1, words }) }
   }
 
