@@ -36,7 +36,7 @@ pub type Lineup<n> {
 
 type Base = Int where -(1 << 40) <= it <= signals.max_span
 
-// Makes an empty lineup, whose bounds are less than `precision` too early.
+// Makes an empty lineup, whose ticks are no longer than `precision`, or else n picoseconds.
 pub fn Lineup.new<n>(station_count: Size, precision: Span) -> Lineup<n> {
   require station_count <= n, n.is_power_of_two()
 
@@ -52,6 +52,7 @@ pub inline fn Lineup.ready_at(self, id: StationId) -> Start { @ready[id] }
 // Says whether the front has a station at this rank.
 pub inline fn Lineup.has(self, rank: Rank) -> Bool { @front[0][rank] != no_key }
 
+// Returns the station at rank 0.
 pub inline fn Lineup.first(self) -> StationId? {
   if @head == no_key { none } else { Int(@head) % n }
 }

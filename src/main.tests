@@ -142,6 +142,9 @@ test "times at their limits don't overflow" with scenarios {
   with_tool(() => {
     result = run_command("--trace", input: input)
     expect result.exit_code == 0 and result.stderr == ""
+
+    untraced = run_command("", input: input)
+    expect untraced.exit_code == 0 and result.stdout.ends_with("\n{untraced.stdout}")
   })
 }
 

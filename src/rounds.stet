@@ -6,6 +6,9 @@
 // again.
 //
 // Rounds follow cause and effect and not the clock, so they can't give a trace.
+//
+// Nearly everything is inlined into `Run.play`, which keeps the lineup in vector registers. The
+// rare steps are kept out of it, as they would crowd those registers out.
 import arrays
 import hint
 import random
@@ -14,13 +17,11 @@ import ./contest { Contest, Entry, Verdict }
 import ./group { Rules }
 import ./lineup { Lineup }
 import ./scenario { Scenario }
-import ./signals {
-  Length, Place, Signal, Span, Start, StationId, Time, delay, max_span, never_time,
-}
+import ./signals { Place, Signal, Span, Start, StationId, Time, delay, never_time }
 import ./simulation { Attempt, Fate }
 import ./tally { Results, Tally }
+import ./traffic { Count, Queue }
 import ./wake { Wake, last_wake }
-import ./traffic { Count, Frame, Queue }
 
 // Returns what `tally.measure` does.
 pub fn measure(scenario: Scenario, seed: Int) -> Results {
@@ -45,7 +46,7 @@ fn measure_by_rounds<n>(scenario: Scenario, seed: Int) -> Results {
   var run = Run.new<n>(scenario, seed)
   run.play()
   run.settle_all()
-  for edit station in run.stations { station.tally.add_retries(station.attempt_number - 1) }
+  for edit station in run.stations { station.count_retries() }
   for index, flow in scenario.flows {
     run.stations[flow.sender].tally.add_flow(flow, run.deliveries[index], scenario)
   }
@@ -58,6 +59,7 @@ fn measure_by_rounds<n>(scenario: Scenario, seed: Int) -> Results {
   }
 }
 
+// This takes 256 bytes, so that finding one needs only a shift.
 type Station {
   place: Place,
   reach: Span,  // how long its signal takes to reach the furthest station
@@ -67,16 +69,26 @@ type Station {
   tally: Tally = Tally.new(),
 }
 
+// Counts the collisions of the first frame, once it's leaving or the run is over.
+inline fn Station.count_retries(edit self) {
+  @tally.add_retries(@attempt_number - 1)
+  @attempt_number = 1
+}
+
+inline fn Station.entry(self, id: StationId, ready: Start) -> Entry {
+  Entry { id, place: @place, length: @queue.length, ready }
+}
+
 type Run<n> {
   lineup: Lineup<n>,
   contest: Contest<n>,
   stations: [Station; n],
   scenario: read Scenario,
 
-  // These are the scenario's, kept at hand.
+  // These come from the scenario, and are kept at hand.
   rules: Rules,
   backoff: Backoff,
-  left_end: Place,
+  left_end: Place,  // the outermost stations' places
   right_end: Place,
 
   clear_until: Span,  // A signal that starts before this is over, everywhere, before the run is.
@@ -157,6 +169,8 @@ inline fn Run.play_small_rounds(edit self) {
       rival = @lineup.id(1)
       rival_start = max(@lineup.ready_at(rival), @wake.passes(@stations[rival].place))
       travel = delay(@stations[id].place, @stations[rival].place)
+
+      // Otherwise the rival hears the first station in time, and stays where it is.
       if rival_start <= start + travel {
         if start > rival_start + travel { break }
         if not @will_retry(id, rival_start + travel - start) { break }
@@ -195,8 +209,7 @@ inline fn Run.back_off(edit self, id: StationId, end: Time) {
 inline fn Run.deliver(edit self, id: StationId, start: Span) -> Time {
   edit station = @stations[id]
   end = start + station.queue.length
-  station.tally.add_retries(station.attempt_number - 1)
-  station.attempt_number = 1
+  station.count_retries()
   station.tally.add_delivery(station.queue.oldest_at, start, end)
   @deliveries[station.queue.flow] += 1
   end
@@ -211,10 +224,10 @@ inline fn Run.send_alone(edit self, id: StationId, start: Span, limit: Span) {
   if station.queue.nonstop_frames() > 1 {
     turn = station.queue.length + @rules.gap
     room = min(@lineup.bound(1), limit) - 1 - (start + station.reach)
-    more = min(max(room, 0) / turn, station.queue.nonstop_frames() - 2)
+    more = min(max(room, 0) / turn, station.queue.nonstop_frames() - 2)  // The last isn't skipped.
     last_end = end + more * turn
     station.queue.skip(more + 1, last_end)
-    station.tally.add_burst(@rules.gap * Int(more > 0), end, last_end)
+    station.tally.add_burst(stall: @rules.gap * Int(more > 0), from: end, end: last_end)
     @deliveries[station.queue.flow] += more
     @wake = Wake.of(station.place, last_end + @rules.gap)
     @lineup.delay_first(id, last_end + @rules.gap)
@@ -232,6 +245,7 @@ inline fn Run.last_chance(self) -> Int {
   max(@lineup.ready_at(id), @whole_wake.passes(@stations[id].place)) + @stations[id].reach
 }
 
+// Plays a round of any kind, among the stations that are ready by `last_chance`.
 inline fn Run.play_round(edit self, last_chance: Int) {
   if last_chance < @lineup.horizon {
     if last_chance < @lineup.bound(4) { return @play_few<4>(last_chance) }
@@ -246,10 +260,7 @@ inline fn Run.play_round(edit self, last_chance: Int) {
   @carry_out<8>(count, count.ceil_div(8), verdict)
 }
 
-inline fn Station.entry(self, id: StationId, ready: Start) -> Entry {
-  Entry { id, place: @place, length: @queue.length, ready }
-}
-
+// Plays a round for which at most w stations are ready.
 inline fn Run.play_few<n, w>(edit self, last_chance: Start) {
   count = @lineup.count_ready_by(last_chance)
   verdict = @contest.decide_few<w>(rank => {
@@ -261,11 +272,12 @@ inline fn Run.play_few<n, w>(edit self, last_chance: Start) {
   @carry_out<w>(count, 1, verdict)
 }
 
+// Sends the signals that the contest decided on, and puts its stations back in the lineup.
 inline fn Run.carry_out<n, w>(edit self, count: Size, groups: Size, verdict: Verdict) {
   @whole_wake.add(verdict.wake)
   var old_attempts = @unsettled.size
   for index in 0..count {
-    id = @contest.id[index] % n
+    id = @contest.id[index] % n  // It's below n already, but this spares a bounds check.
     first_edge = @contest.first_edge[index]
     end = @contest.end[index]
     if first_edge < 0 {
@@ -322,9 +334,7 @@ fn Run.leave_unsettled(edit self, index: Size) {
   }
 
   @unsettled.push(@attempt(index, fate))
-  edit station = @stations[signal.sender]
-  station.tally.add_retries(station.attempt_number - 1)
-  station.attempt_number = 1
+  @stations[signal.sender].count_retries()
 }
 
 // Tries the round's signals against every unsettled frame, and the earlier ones against its frames.
@@ -357,6 +367,8 @@ inline fn note_overlap(edit attempt: Attempt, other: Signal, receiver: Place) {
 // heard.
 inline fn Run.settle_some<n, w>(edit self, groups: Size) {
   var next = @contest.first_wake<w>(groups, @rules.gap)
+
+  // Nobody starts before being ready, either.
   floor = @lineup.floor().clamp(0, @rules.duration)
   next.add(Wake { rightward: floor - @right_end, leftward: floor + @left_end })
 
@@ -397,6 +409,7 @@ fn Run.settle(edit self, next: Wake) {
   @unsettled.truncate(open)
 }
 
+// Frames aren't settled in the order that they ended, so the first loss can come after another.
 fn Run.count(edit self, attempt: Attempt) {
   signal = attempt.signal
   @stations[signal.sender].tally.add(attempt, @scenario)

@@ -1,5 +1,7 @@
 import ./backoff { Backoff }
+import ./layouts { layout, one_frame }
 import ./model { random_scenario }
+import ./signals { max_span }
 import ./traffic { Flow, Pace }
 
 // Rounds are tried even on a scenario that doesn't suit them.
@@ -62,4 +64,44 @@ fn larger_scenario(seed: Int) -> Scenario {
 test "rounds agree with single events on larger scenarios" (seed: Int) {
   set_time_limit(120s)
   expect_agreement(larger_scenario(seed), seed)
+}
+
+test "rounds agree with single events on many of both" {
+  set_time_limit(120s)
+  for seed in 0..400 { expect_agreement(random_scenario(seed), seed) }
+  for seed in 0..30 { expect_agreement(larger_scenario(seed), seed) }
+}
+
+test "rounds agree with single events when times are at their limits" (seed: Int) {
+  var rng = random.new(seed)
+  times = [1, max_span / 50, max_span / 3, max_span - 1, max_span]
+  places = List.filled_by(3, _ => Place(times[rng.below(5)] * rng.below(2)))
+  flows = List.filled_by(4, index => Flow {
+    ..one_frame(
+      index % 3,
+      (index + 1) % 3,
+      times[rng.below(5)],
+      times[rng.below(5)] * rng.below(2),
+    ),
+    pace: [Pace.at_once, :nonstop, :poisson(times[rng.below(5)])][rng.below(3)],
+    count: 5,
+  })
+
+  extreme = Scenario {
+    ..layout(places, flows, duration: times[rng.between(2, 4)]),
+    gap: times[rng.below(5)] * rng.below(2),
+    jam: times[rng.below(5)],
+    backoff: Backoff { slot: times[rng.below(5)], max_doublings: 1, max_attempts: 3 },
+  }
+
+  expect_agreement(extreme, seed)
+}
+
+test "the results are the same on both sides of each limit on the stations" {
+  set_time_limit(120s)
+  count = each(0, 64, 65, 1024, 1025)
+  senders = List.filled_by(min(count, 20), n => count - 1 - 3 * n)
+  flows = senders.map(sender => Flow { ..one_frame(sender, 0, 300, 0), pace: :nonstop, count: 3 })
+  crowd = layout(List.filled_by(count, id => Place(id % 200)), flows)
+  expect measure(crowd, 1) == tally.measure(crowd, 1, _ => {})
 }

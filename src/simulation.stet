@@ -1,4 +1,5 @@
-// Runs a scenario, by jumping from one station's timer to the next.
+// Runs a scenario, by jumping from one station's timer to the next. This gives the trace, and is
+// what rounds.stet is tested against.
 //
 // A station's timer is due when its signal ends, or else when it next listens. One that's waiting
 // for another's signal to end has no timer, since a collision may yet move that end.

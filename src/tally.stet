@@ -99,11 +99,11 @@ pub inline fn Tally.add_delivery(edit self, offered_at: Start, start: Span, end:
   @stalls.last_departure = end
 }
 
-// Does the same for a burst of frames that ends at `end`. Each was offered as the one before it
-// ended, and was sent a gap later.
-pub inline fn Tally.add_burst(edit self, gap: Span, from: Time, end: Time) {
+// Does the same for the frames that followed one that ended at `from`, until `end`. Each was
+// offered as the one before it ended, and waited for `stall`.
+pub inline fn Tally.add_burst(edit self, stall: Span, from: Time, end: Time) {
   @counts.total_delay += end - from
-  @stalls.longest = max(@stalls.longest, gap)
+  @stalls.longest = max(@stalls.longest, stall)
   @stalls.since = end
   @stalls.last_departure = end
 }

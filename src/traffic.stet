@@ -40,11 +40,11 @@ type Source {
   next: Start = never_time,  // when it offers the first frame that hasn't left, if it does
   later: List<Span> = [],    // the offers after that which have been planned, with the soonest last
   planned: Int = 0,          // how many it has planned, including those that have left
-  duration: Span,
-  limit: Int,  // its count, or fewer once it's known that the run will end first
+  duration: Span,            // the run's
+  limit: Int,                // its count, or fewer once it's known that the run will end first
 }
 
-// One station's frames, for a run that ends at `duration`.
+// One station's frames.
 pub type Queue {
   // These are about the first frame. If there's none, it's offered at `never_time`.
   pub readonly oldest_at: Start = never_time,
@@ -61,7 +61,7 @@ pub type Queue {
   // If this is set, the first frame has already been taken from its source, so that nothing has to
   // wait for the next one to be found. A `nonstop` source can't do that.
   is_ahead: Bool = false,
-  is_nonstop: Bool = false,
+  is_nonstop: Bool = false,  // Its only source is a `nonstop` one.
 }
 
 pub fn Queue.empty() -> Queue { Queue {} }
