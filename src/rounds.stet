@@ -275,7 +275,7 @@ inline fn Run.play_few<n, w>(edit self, last_chance: Start) {
 // Sends the signals that the contest decided on, and puts its stations back in the lineup.
 inline fn Run.carry_out<n, w>(edit self, count: Size, groups: Size, verdict: Verdict) {
   @whole_wake.add(verdict.wake)
-  var old_attempts = @unsettled.size
+  old_attempts = @unsettled.size
   for index in 0..count {
     id = @contest.id[index] % n  // It's below n already, but this spares a bounds check.
     first_edge = @contest.first_edge[index]
@@ -291,7 +291,6 @@ inline fn Run.carry_out<n, w>(edit self, count: Size, groups: Size, verdict: Ver
       if first_edge == group.unheard and end < @clear_until {
         // Every earlier signal has passed this one's sender, so nothing more can happen to them.
         @settle_all()
-        old_attempts = 0
         _ = @deliver(id, @contest.start[index])
       } else {
         @leave_unsettled(index)

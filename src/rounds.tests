@@ -105,3 +105,9 @@ test "the results are the same on both sides of each limit on the stations" {
   crowd = layout(List.filled_by(count, id => Place(id % 200)), flows)
   expect measure(crowd, 1) == tally.measure(crowd, 1, _ => {})
 }
+
+test "a nonstop station's stall is cut short if the run ends within its first gap" {
+  nonstop = Flow { ..one_frame(0, 1, 300, 0), pace: :nonstop, count: 9 }
+  short_run = Scenario { ..layout([0, 0], [nonstop], duration: 320), gap: 50 }
+  expect measure(short_run, 1).outcomes[0].longest_stall == 20
+}
