@@ -27,7 +27,7 @@ import ./wake { Wake, last_wake }
 pub fn measure(scenario: Scenario, seed: Int) -> Results {
   // A round looks at every signal that's still spreading, so where the cable holds very many from
   // each station, searching its lanes is faster.
-  if scenario.span() / 64 <= shortest_turn(scenario) {
+  if scenario.span() / 32 <= shortest_turn(scenario) {
     if scenario.stations.size <= 64 { return measure_by_rounds<64>(scenario, seed) }
     if scenario.stations.size <= 1024 { return measure_by_rounds<1024>(scenario, seed) }
   }

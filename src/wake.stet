@@ -23,7 +23,9 @@ pub inline fn Wake.of(place: Place, quiet_at: QuietAt) -> Wake {
 }
 
 pub inline fn Wake.add(edit self, other: Wake) {
-  claim every place: Place { @passes(place) == max((old self).passes(place), other.passes(place)) }
+  claim every place: Place {
+    @passes(place) == max((old self).passes(place), other.passes(place))
+  }
 
   @rightward = max(@rightward, other.rightward)
   @leftward = max(@leftward, other.leftward)
