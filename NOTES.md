@@ -16,7 +16,7 @@
 3. Every offered frame is counted exactly once: delivered, abandoned, silently lost or still waiting.
 4. A sender that hears another signal jams, and tries again after a random wait that grows.
 5. If I'm told that my layout has no blind spot, no frame is ever silently lost on it.
-6. The same scenario and seed give me the same report.
+6. The same scenario and seed give me the same report, with or without `--trace`.
 
 ## Other rules
 - The cable's ends absorb signals, and signals don't fade, so its length only limits the positions.

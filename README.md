@@ -78,32 +78,54 @@ The units are `ps ns us ms s min h`, `mm cm m km`, `m/s km/s m/us c`, `bps kbps 
 
 ## Speed
 
-The time depends on the number of attempts and of `poisson` offers, and quiet time is free. An hour
-of 20 stations at 10 Mbps takes about 1 second at half load, and 6 when they all send 64-byte frames
-nonstop, in under 1 MB. An hour of 1,024 such stations takes about 2 minutes.
+The time depends on the number of attempts and of `poisson` offers, and quiet time is free. These are
+hours at 10 Mbps, on one 2.1 GHz core with AVX-512. With only AVX2 they take up to 1.3 times as long.
+
+| Stations | Each sends | Frames | Time |
+|-|-|-|-|
+| 50 on 2.5 km | 64B `poisson 20ms` and 1500B `poisson 100ms` | 11 million | 0.9 s |
+| 50 on 10 km | the same | 11 million | 1.4 s |
+| 20 on 2.5 km | 64B `nonstop` | 55 million | 0.35 s |
+| 1,024 on 2.5 km | 64B `nonstop` | 36 million | 23 s |
+
+The first three need under 1 MB, most of which is the program's code, and the last about 2 MB.
+`slow/hours.sh tmp/main` checks the first three's reports.
+
+There are two simulators, which give the same report. The fast one (src/rounds.stet) settles a whole
+round of contenders at once. The plain one (src/simulation.stet) takes one event at a time, and is
+several times slower. It's used with `--trace`, with over 1,024 stations, and where a signal takes
+over 32 times as long to cross the cable as a station's shortest signal and gap last, which with the
+defaults and ordinary frames is over 82 km.
 
 ## What's proved, and what's tested
 
 Proved, for every input:
-- The cable lets a station start exactly when none of the signals that it remembers is heard there,
-  or was within the gap.
-- It finds a frame garbled exactly when a signal that it remembers from another station is at the
-  receiver at the same instant as the frame.
-- A signal that's old enough to forget can't be heard any more, and can't have met, unnoticed, a
-  frame that's recent enough to be still unjudged.
-- A backoff is a whole number of slots within its range, and a frame is abandoned exactly when its
-  attempts run out.
+- A backoff is a whole number of slots within its range, and none is given exactly when a frame's
+  attempts have run out.
 - If two stations listen before they start, one can miss their collision only if its frame takes no
   longer than their round trip. Every `send` for which that's so is found as a blind spot, and marked
   if its frames can be lost.
+- In the plain simulator:
+  - The cable lets a station start exactly when none of the signals that it remembers is heard there,
+    or was within the gap.
+  - It finds a frame garbled exactly when a signal that it remembers from another station is at the
+    receiver at the same instant as the frame.
+  - A signal that's old enough to forget can't be heard any more, and can't have met, unnoticed, a
+    frame that's recent enough to be still unjudged.
+- In the fast simulator, only two parts. Its test of whether two signals overlap at a receiver is
+  exact. And once some signals' front edges have reached a station, the two times that it keeps in
+  their place say exactly when that station is free of them.
 
 Checked on every run: each station's offered frames equal its delivered, abandoned, lost and waiting
 ones.
 
 Only tested:
-- That the simulator puts those parts together properly: it asks the cable at the right moments,
+- That the plain simulator puts its parts together properly: it asks the cable at the right moments,
   forgets only old signals, and has senders jam when an edge reaches them. Each attempt, count and
-  stall is compared, on random scenarios, with a plain model that moves signals along a row of cells
-  one picosecond at a time (src/model.tests).
+  stall is compared, on random scenarios, with a model that moves signals along a row of cells one
+  picosecond at a time (src/model.tests).
+- The rest of the fast simulator, which most runs use, including that no station starts while it hears
+  a signal, and that every overlap is looked for. Its counts, delays, stalls and first loss are
+  compared with the plain one's, on random scenarios from picoseconds to 240 hours (src/rounds.tests).
 - That each blind spot can really happen, and that the frame size it suggests is the smallest safe one.
 - The randomness of backoffs and offers, reading scenarios, and the report's arithmetic and wording.
