@@ -4,7 +4,6 @@
 // registers, so a station is put in its place without a branch. A key is a rounded-down time, and
 // then an id. Stations in one tick can be out of order, so callers get exact times from `ready_at`.
 // All the other stations wait in a tree.
-import hint
 import masks
 import ./signals { Span, StationId, Start, never_time }
 import ./timers { Timers }
@@ -84,12 +83,7 @@ pub fn Lineup.add(edit self, id: StationId, time: Start) {
 pub inline fn Lineup.delay_first(edit self, id: StationId, time: Start) {
   @ready[id] = time
   var key = no_key
-  if time < @horizon {
-    key = @key(id, time)
-  } else {
-    hint.cold_path()
-    @back.set(id, time)
-  }
+  if time < @horizon { key = @key(id, time) } else { @back.set(id, time) }
 
   @shift_in(key)
 }
@@ -133,7 +127,6 @@ pub inline fn Lineup.take_few(edit self, time: Start) {
 
 // Takes out one more station, after `count` others, if it may be ready by `time`.
 fn Lineup.take_next(edit self, count: Size, time: Int) -> StationId? {
-  hint.no_inline()
   if count < front_size {
     key = @front[count / row_size][count % row_size]
     if key != no_key and (time >= @horizon or key <= @key(n - 1, time)) {
@@ -155,7 +148,6 @@ pub inline fn Lineup.put_back(edit self, id: StationId, time: Start) {
   if time < @horizon {
     key = @key(id, time)
   } else {
-    hint.cold_path()
     @back.set(id, time)
 
     // The front's stations were taken first, so if no place is vacant, this one wasn't among them.

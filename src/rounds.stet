@@ -9,8 +9,6 @@
 //
 // Nearly everything is inlined into `Run.play`, which keeps the lineup in vector registers. The
 // rare steps are kept out of it, as they would crowd those registers out.
-import arrays
-import hint
 import random
 import ./backoff { Backoff }
 import ./contest { Contest, Entry, Verdict }
@@ -113,12 +111,7 @@ fn Run.new<n>(scenario: read Scenario, seed: Int) -> Run<n> {
   var run = Run {
     lineup: Lineup.new<n>(count, precision: (shortest_turn(scenario) + span) / 128),
     contest: Contest.new<n>(),
-    stations: arrays.filled_by<n, Station>(id => Station {
-      place: 0,
-      reach: 0,
-      rng: random.stream(seed, 2 * id),
-      queue: Queue.empty(),
-    }),
+    stations: [Station { place: 0, reach: 0, rng: random.new(0), queue: Queue.empty() }; n],
     scenario,
     rules: Rules { gap: scenario.gap, jam: scenario.jam, duration: scenario.duration },
     left_end: left,
@@ -133,6 +126,7 @@ fn Run.new<n>(scenario: read Scenario, seed: Int) -> Run<n> {
     edit station = run.stations[id]
     station.place = scenario.place(id)
     station.reach = max(station.place - left, left + span - station.place)
+    station.rng = random.stream(seed, 2 * id)
     run.lineup.add(id, queue.oldest_at)
     station.queue = queue
     id += 1
@@ -146,7 +140,6 @@ simd fn Run.play(edit self) {
     if @spreading.is_empty() { @play_small_rounds() }
     var last_chance = @last_chance()
     if not @lineup.has(0) or last_chance >= @lineup.horizon {
-      hint.cold_path()
       if not @lineup.refill(@rules.duration) { return }
       last_chance = @last_chance()
     }
@@ -319,7 +312,6 @@ fn Run.attempt(self, index: Size, fate: Fate) -> Attempt {
 
 // Notes that a contender's frame has left it, with its fate unless another signal garbles it.
 fn Run.leave_unsettled(edit self, index: Size) {
-  hint.no_inline()
   signal = @contest.signal(index)
   receiver = @scenario.flows[@stations[signal.sender].queue.flow].receiver
   fate: Fate = if signal.is_jammed() {
@@ -338,7 +330,6 @@ fn Run.leave_unsettled(edit self, index: Size) {
 
 // Tries the round's signals against every unsettled frame, and the earlier ones against its frames.
 fn Run.find_garblers(edit self, count: Size, old_attempts: Size) {
-  hint.no_inline()
   for position, edit attempt in @unsettled {
     if attempt.fate is not :crossed | :lost(_) { continue }
     receiver = @scenario.place(@scenario.flows[attempt.frame.flow].receiver)
@@ -393,7 +384,6 @@ inline fn Run.settle_all(edit self) {
 
 // Counts the frames whose signals `next` follows, as no later signal can meet those.
 fn Run.settle(edit self, next: Wake) {
-  hint.no_inline()
   var open = 0
   for index in 0..@unsettled.size {
     attempt = @unsettled[index]

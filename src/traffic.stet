@@ -2,7 +2,6 @@
 //
 // A queue isn't stored. Each flow knows only when it offers its next few frames, so a backlog of
 // any length takes no memory.
-import hint
 import random
 import ./signals { Length, Span, Start, StationId, Time, max_span, never_time }
 import ./timers { Timers }
@@ -130,21 +129,15 @@ pub inline fn Queue.remove_first(edit self, now: Time) {
     @note_first()
     if @oldest_at != never_time { @advance(now) }
   } else {
-    @advance_in_step(now)
+    @advance(now)
+    @note_first()
   }
-}
-
-fn Queue.advance_in_step(edit self, now: Time) {
-  hint.no_inline()
-  @advance(now)
-  @note_first()
 }
 
 // Takes a frame from the source that has the soonest, and finds the source for the one after.
 inline fn Queue.advance(edit self, now: Time) {
   next = @sources[@source].advance(now)
   if edit @offers is some(offers) {
-    hint.cold_path()
     offers.set(@source, next)
     @source = offers.first().id
   } else {
