@@ -1,13 +1,15 @@
 import ./backoff { Backoff }
 import ./layouts { layout, one_frame }
 import ./model { random_scenario }
+import ./parser
 import ./signals { max_span }
 import ./traffic { Flow, Pace }
 
-// Rounds are tried even on a scenario that doesn't suit them.
+// Rounds are tried in each room that `measure` uses, even on a scenario that doesn't suit them.
 fn expect_agreement(given: Scenario, seed: Int) {
   expected = tally.measure(given, seed, _ => {})
-  expect measure_by_rounds<128>(given, seed) == expected
+  expect measure_by_rounds<1024>(given, seed) == expected
+  if given.stations.size <= 64 { expect measure_by_rounds<64>(given, seed) == expected }
 
   // With less room, the lineup's ticks can be finer, so the smallest times reach the short cuts
   // too.
@@ -110,4 +112,28 @@ test "a nonstop station's stall is cut short if the run ends within its first ga
   nonstop = Flow { ..one_frame(0, 1, 300, 0), pace: :nonstop, count: 9 }
   short_run = Scenario { ..layout([0, 0], [nonstop], duration: 320), gap: 50 }
   expect measure(short_run, 1).outcomes[0].longest_stall == 20
+}
+
+// The front holds 64 stations, so the 65th's time is the lineup's horizon.
+test "a station that's ready at the horizon, just as an edge reaches it, collides" {
+  var text = "cable 2.5km\nduration 100ms\n"
+  for i in 0..64 {
+    text.add("station s{i} at 0\nsend 64B from s{i} to far at {i}ms\n")
+  }
+
+  text.add("station far at 2.5km\nsend 64B from far to s0 at 63012.5us\n")
+  given = parser.parse(text)
+  outcomes = measure(given, 1).outcomes
+  expect outcomes[63].counts.collisions > 0 and outcomes[64].counts.collisions > 0
+  expect_agreement(given, 1)
+}
+
+// A key has 32 bits, so the horizon is also where the keys run out.
+test "stations that are ready around the last key are still played in order" {
+  room = each(64, 1024)
+  last_key = (1 << 32) - 2 * room
+  late = last_key + each(-1, 0, 1)
+  early = late - 100 - each(-1, 0, 1)
+  flows = [one_frame(0, 1, 300, 0), one_frame(1, 2, 300, early), one_frame(2, 0, 300, late)]
+  expect_agreement(layout([50, 0, 100], flows, duration: 1 << 33), 1)
 }
