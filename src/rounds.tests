@@ -1,4 +1,5 @@
 import ./backoff { Backoff }
+import ./edge_model
 import ./layouts { layout, one_frame }
 import ./model { random_scenario }
 import ./parser
@@ -7,7 +8,8 @@ import ./traffic { Flow, Pace }
 
 // Rounds are tried in each room that `measure` uses, even on a scenario that doesn't suit them.
 fn expect_agreement(given: Scenario, seed: Int) {
-  expected = tally.measure(given, seed, _ => {})
+  expected = edge_model.results(given, seed)
+  expect tally.measure(given, seed, _ => {}) == expected
   expect measure_by_rounds<1024>(given, seed) == expected
   if given.stations.size <= 64 { expect measure_by_rounds<64>(given, seed) == expected }
 
@@ -16,7 +18,7 @@ fn expect_agreement(given: Scenario, seed: Int) {
   if given.stations.size <= 8 { expect measure_by_rounds<8>(given, seed) == expected }
 }
 
-test "rounds agree with single events on the model's scenarios" (seed: Int) {
+test "both simulators agree with the edge model on the cell model's scenarios" (seed: Int) {
   expect_agreement(random_scenario(seed), seed)
 }
 
@@ -63,18 +65,18 @@ fn larger_scenario(seed: Int) -> Scenario {
   }
 }
 
-test "rounds agree with single events on larger scenarios" (seed: Int) {
+test "both simulators agree with the edge model on larger scenarios" (seed: Int) {
   set_time_limit(120s)
   expect_agreement(larger_scenario(seed), seed)
 }
 
-test "rounds agree with single events on many of both" {
+test "both simulators agree with the edge model on many of both" {
   set_time_limit(120s)
   for seed in 0..400 { expect_agreement(random_scenario(seed), seed) }
   for seed in 0..30 { expect_agreement(larger_scenario(seed), seed) }
 }
 
-test "rounds agree with single events when times are at their limits" (seed: Int) {
+test "both simulators agree with the edge model when times are at their limits" (seed: Int) {
   var rng = random.new(seed)
   times = [1, max_span / 50, max_span / 3, max_span - 1, max_span]
   places = List.filled_by(3, _ => Place(times[rng.below(5)] * rng.below(2)))
@@ -106,6 +108,7 @@ test "the results are the same on both sides of each limit on the stations" {
   flows = senders.map(sender => Flow { ..one_frame(sender, 0, 300, 0), pace: :nonstop, count: 3 })
   crowd = layout(List.filled_by(count, id => Place(id % 200)), flows)
   expect measure(crowd, 1) == tally.measure(crowd, 1, _ => {})
+  expect measure(crowd, 1) == edge_model.results(crowd, 1)
 }
 
 test "a nonstop station's stall is cut short if the run ends within its first gap" {
@@ -136,4 +139,34 @@ test "stations that are ready around the last key are still played in order" {
   early = late - 100 - each(-1, 0, 1)
   flows = [one_frame(0, 1, 300, 0), one_frame(1, 2, 300, early), one_frame(2, 0, 300, late)]
   expect_agreement(layout([50, 0, 100], flows, duration: 1 << 33), 1)
+}
+
+// More stations than the front holds send now and then, at times and places on a grid, so that an
+// edge often reaches a station just as it's ready.
+fn quiet_crowd(seed: Int) -> Scenario {
+  var rng = random.new(seed)
+  unit = [1, 1000, 1 << 30][rng.below(3)]
+  count = [64, 65, 66, 130][rng.below(4)]
+  places = List.filled_by(count, _ => Place(rng.below(3) * unit))
+  var flows = List<Flow>(), time = 0
+  for sender in 0..count {
+    time += [0, 1, 2, 2, 30, 30][rng.below(6)] * unit
+    flows.push(Flow {
+      ..one_frame(sender, (sender + 1) % count, [1, 5][rng.below(2)] * unit, time),
+      pace: [Pace.nonstop, :periodic(30 * unit), :periodic(600 * unit)][rng.below(3)],
+      count: [1, 1, 1, 6][rng.below(4)],
+    })
+  }
+
+  Scenario {
+    ..layout(places, flows, duration: time + 600 * unit),
+    gap: rng.below(2) * unit,
+    jam: unit,
+    backoff: Backoff { slot: 4 * unit, max_doublings: 3, max_attempts: 5 },
+  }
+}
+
+test "both simulators agree with the edge model on a quiet crowd" (seed: Int) {
+  set_time_limit(120s)
+  expect_agreement(quiet_crowd(seed), seed)
 }
