@@ -69,7 +69,8 @@ pub fn results(scenario: Scenario, seed: Int) -> Results {
     scenario,
     stations: List.filled_by(scenario.stations.size, id => Listener {
       rng: random.stream(seed, 2 * id),
-      flows: List.filled_by(scenario.flows.size, index => Int(index))
+      flows: List
+        .filled_by(scenario.flows.size, index => Int(index))
         .filter(index => scenario.flows[index].sender == id),
     }),
     offers: List.filled_by(scenario.flows.size, index => {
@@ -92,7 +93,8 @@ pub fn results(scenario: Scenario, seed: Int) -> Results {
     outcomes: List.filled_by(model.stations.size, id => {
       model.outcome(id, attempts.filter(each => each.signal.sender == id))
     }),
-    first_loss: attempts.filter(each => each.fate is :lost(_))
+    first_loss: attempts
+      .filter(each => each.fate is :lost(_))
       .min_by(each => (each.signal.end, each.signal.sender)),
   }
 }

@@ -9,22 +9,83 @@ pub data Timer { due: Int, id: Size }
 // The leaves are the second half of the nodes. Each node n before those, from 1 on, is a copy of
 // the earlier of nodes 2n and 2n + 1.
 pub type Timers { nodes: List<Timer> } where nodes.size >= 2
+  claim @nodes.size % 2 == 0
+  claim every node in 1..@nodes.size / 2 { has_winner(@nodes, node) }
+  claim every node in @nodes.size / 2..@nodes.size {
+    @nodes[node].due == off or @nodes[node].id == node - @nodes.size / 2
+  }
+
+spec fn has_winner(nodes: [Timer], node: Int) -> Bool {
+  0 <= node
+    and 2 * node + 1 < nodes.size
+    and (nodes[node] == nodes[2 * node] or nodes[node] == nodes[2 * node + 1])
+    and nodes[node].due <= min(nodes[2 * node].due, nodes[2 * node + 1].due)
+}
+
+pub spec fn Timers.due(self, id: Int) -> Int {
+  if 0 <= id < @nodes.size / 2 { @nodes[@nodes.size / 2 + id].due } else { off }
+}
 
 pub fn Timers.new(count: Size) -> Timers {
+  claim every id: Size { result.due(id) == off }
+
   var leaves = 1
   while leaves < count { leaves *= 2 }
   Timers { nodes: List.filled(2 * leaves, Timer { due: off, id: 0 }) }
 }
 
 // Returns the timer that's due first. A tie goes to the lowest id.
-pub fn Timers.first(self) -> Timer { @nodes[1] }
+pub fn Timers.first(self) -> Timer {
+  claim every id: Size { result.due <= @due(id) }
+  claim result.due == off or result.due == @due(result.id)
+
+  prove every node in 1..@nodes.size { @nodes[1].due <= @nodes[node].due } by {
+    root_is_soonest(self, node)
+  }
+
+  proof comes_from_a_leaf(self, 1)
+  @nodes[1]
+}
+
+proof fn root_is_soonest(timers: Timers, node: Int) {
+  require 1 <= node < timers.nodes.size
+  claim timers.nodes[1].due <= timers.nodes[node].due
+
+  if node > 1 {
+    root_is_soonest(timers, node / 2)
+    prove has_winner(timers.nodes, node / 2)
+  }
+}
+
+proof fn comes_from_a_leaf(timers: Timers, node: Int) {
+  require 1 <= node < timers.nodes.size
+  claim timers.nodes[node].due == off or timers.nodes[node].due == timers.due(timers.nodes[node].id)
+  decreases timers.nodes.size - node
+
+  if node < timers.nodes.size / 2 {
+    prove has_winner(timers.nodes, node)
+    comes_from_a_leaf(timers, 2 * node)
+    comes_from_a_leaf(timers, 2 * node + 1)
+  }
+}
 
 pub fn Timers.set(edit self, id: Size, due: Int) {
   require due >= 0
+  claim every other: Size {
+    @due(other) == if other == id { due } else { (old self).due(other) }
+  }
 
   var node = @nodes.size / 2 + id, winner = Timer { due, id }
   @nodes[node] = winner
   while node > 1 {
+    invariant 1 <= node < @nodes.size and @nodes[node] == winner
+    invariant every other in 1..@nodes.size / 2 { other == node / 2 or has_winner(@nodes, other) }
+    invariant every leaf in @nodes.size / 2..@nodes.size {
+      @nodes[leaf]
+        == if leaf == @nodes.size / 2 + id { Timer { due, id } } else { (old @nodes)[leaf] }
+    }
+
+    prove node ^ 1 == if node % 2 == 0 { node + 1 } else { node - 1 }
     rival = @nodes[node ^ 1]
 
     // An odd node's rival is on its left, and so also wins a tie.
