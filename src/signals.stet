@@ -42,6 +42,12 @@ pub spec fn Signal.is_at(self, place: Place, time: Int) -> Bool {
   @start <= time - delay(@place, place) < @end
 }
 
+// Returns when the signal's front edge reaches `place`.
+pub spec fn Signal.reaches(self, place: Int) -> Int { @start + (@place - place).abs() }
+
+// Returns when the signal and the gap after it have passed `place`.
+pub spec fn Signal.clears(self, place: Int, gap: Int) -> Int { @end + gap + (@place - place).abs() }
+
 // Says whether a station at `place` hears the signal at `now`, or did less than `gap` ago. A front
 // edge that arrives at exactly `now` hasn't been heard yet (see NOTES.md).
 pub fn Signal.holds_back(self, place: Place, now: Time, gap: Span) -> Bool {

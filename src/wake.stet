@@ -33,6 +33,11 @@ pub inline fn Wake.add(edit self, other: Wake) {
 
 pub inline fn Wake.passes(self, place: Place) -> Int { max(@rightward + place, @leftward - place) }
 
+// Says whether a station that waits for the wake has waited for the signal too.
+pub spec fn Wake.covers(self, signal: Signal, gap: Int) -> Bool {
+  @rightward >= signal.end + gap - signal.place and @leftward >= signal.end + gap + signal.place
+}
+
 // Says whether a signal's front edge is ahead of the wake both ways, so that a station that waits
 // for the wake will have heard that signal.
 pub inline fn Wake.follows(self, place: Place, start: Start) -> Bool {
