@@ -42,12 +42,11 @@ test "stations come out by their times, however many there are and however far a
       lineup.take_pair()
     } else {
       limit = times[first] + rng.below(spread) / [1, 50][rng.below(2)]
-      taken_count = lineup.take_ready_by(limit, (index, id, time) => {
-        expect index == taken.size and time == times[id] and time < limit + tick
+      while lineup.take_next(taken.size, limit) is some(id) {
+        expect lineup.ready_at(id) == times[id] < limit + tick
         taken.push(id)
-      })
+      }
 
-      expect taken_count == taken.size
       for id, time in times { expect taken.count(each => each == id) == 1 or time > limit }
     }
 

@@ -12,7 +12,7 @@
 import random
 import ./backoff { Backoff }
 import ./contest { Contest, Entry, Verdict }
-import ./group { Rules }
+import ./group { Rules, is_first_chance }
 import ./lineup { Lineup }
 import ./scenario { Scenario }
 import ./signals { Place, Signal, Span, Start, StationId, Time, delay, never_time }
@@ -104,6 +104,8 @@ type Run<n> {
 }
 
 fn Run.new<n>(scenario: read Scenario, seed: Int) -> Run<n> {
+  claim result.lineup.taken.is_empty()
+
   count = scenario.stations.size
   span = scenario.span()
   left = scenario.stations.min_by(station => station.place)?.place else 0
@@ -121,22 +123,26 @@ fn Run.new<n>(scenario: read Scenario, seed: Int) -> Run<n> {
     deliveries: List.filled(scenario.flows.size, 0),
   }
 
-  var id = 0
-  for queue in take traffic.queues(scenario.flows, count, scenario.duration, seed) {
+  for id, queue in take traffic.queues(scenario.flows, count, scenario.duration, seed) {
+    invariant run.lineup.is_new() and every later in id..n { run.lineup.ready[later] == never_time }
+
     edit station = run.stations[id]
     station.place = scenario.place(id)
     station.reach = max(station.place - left, left + span - station.place)
     station.rng = random.stream(seed, 2 * id)
     run.lineup.add(id, queue.oldest_at)
     station.queue = queue
-    id += 1
   }
 
   run
 }
 
 simd fn Run.play(edit self) {
+  proved require @lineup.taken.is_empty()
+
   loop {
+    invariant @lineup.taken.is_empty()
+
     if @spreading.is_empty() { @play_small_rounds() }
     var last_chance = @last_chance()
     if not @lineup.has(0) or last_chance >= @lineup.horizon {
@@ -151,8 +157,13 @@ simd fn Run.play(edit self) {
 // Plays rounds of one station, or of two that hear each other, until another kind comes. Those
 // leave no lull, so with no signal spreading, the wake is all that there is to know of the cable.
 inline fn Run.play_small_rounds(edit self) {
+  proved require @lineup.taken.is_empty()
+  claim @lineup.taken.is_empty()
+
   limit = min(@lineup.horizon, @clear_until)
   while @lineup.first() is some(id) {
+    invariant @lineup.taken.is_empty()
+
     start = max(@lineup.ready_at(id), @wake.passes(@stations[id].place))
     heard_by = start + @stations[id].reach
     if heard_by >= limit { break }
@@ -192,6 +203,11 @@ inline fn Run.will_retry(self, id: StationId, first_edge: Int) -> Bool {
 
 // Puts a station back in the lineup after a jam that ends at `end`.
 inline fn Run.back_off(edit self, id: StationId, end: Time) {
+  proved require @lineup.taken.first() == id and end >= @lineup.ready[id]
+  claim @lineup.taken == (old @lineup).taken[1..]
+  claim @lineup.ready == (old @lineup).ready.with_item_at(id, @lineup.ready[id])
+  claim @lineup.ready[id] >= end + @rules.gap
+
   edit station = @stations[id]
   wait = @backoff.wait(station.attempt_number, edit station.rng) else panic("it has attempts left")
   station.attempt_number += 1
@@ -210,6 +226,10 @@ inline fn Run.deliver(edit self, id: StationId, start: Span) -> Time {
 
 // Sends the frame of the first station in the lineup, which every other one will hear in time.
 inline fn Run.send_alone(edit self, id: StationId, start: Span, limit: Span) {
+  proved require @lineup.taken.is_empty() and @lineup.has(0) and id == @lineup.id(0)
+  proved require start >= @lineup.ready[id]
+  claim @lineup.taken.is_empty()
+
   end = @deliver(id, start)
   edit station = @stations[id]
 
@@ -240,14 +260,24 @@ inline fn Run.last_chance(self) -> Int {
 
 // Plays a round of any kind, among the stations that are ready by `last_chance`.
 inline fn Run.play_round(edit self, last_chance: Int) {
+  proved require @lineup.taken.is_empty() and @lineup.ready[@lineup.id(0)] <= last_chance
+  claim @lineup.taken.is_empty()
+
   if last_chance < @lineup.horizon {
     if last_chance < @lineup.bound(4) { return @play_few<4>(last_chance) }
     if last_chance < @lineup.bound(8) { return @play_few<8>(last_chance) }
   }
 
-  count = @lineup.take_ready_by(last_chance, (index, id, ready) => {
-    @contest.enter(index, @stations[id].entry(id, ready))
-  })
+  var count: Size = 0
+  while @lineup.take_next(count, last_chance) is some(id) {
+    invariant @lineup.is_taking() and @lineup.taken.size == count <= n
+    invariant every index in 0..count {
+      @has_entered(index) and @contest.start[index] == @lineup.ready[@contest.id[index]]
+    }
+
+    @contest.enter(count, @stations[id].entry(id, @lineup.ready_at(id)))
+    count += 1
+  }
 
   verdict = @contest.decide(count, @wake, @spreading, @rules)
   @carry_out<8>(count, count.ceil_div(8), verdict)
@@ -255,21 +285,57 @@ inline fn Run.play_round(edit self, last_chance: Int) {
 
 // Plays a round for which at most w stations are ready.
 inline fn Run.play_few<n, w>(edit self, last_chance: Start) {
+  proved require @lineup.has_few_ready_by(last_chance) and last_chance < @lineup.bound_at(w)
+  claim @lineup.taken.is_empty()
+
   count = @lineup.count_ready_by(last_chance)
   verdict = @contest.decide_few<w>(rank => {
     id = @lineup.id(rank)
     @stations[id].entry(id, @lineup.ready_at(id))
   }, count, @wake, @spreading, @rules)
 
-  @lineup.take_few(last_chance)
+  @lineup.take_few(count, last_chance)
   @carry_out<w>(count, 1, verdict)
+}
+
+// Says whether a contender is the station that was taken from the lineup at that index.
+spec fn Run.has_entered(self, index: Int) -> Bool {
+  0 <= index < min(n, @lineup.taken.size)
+    and @contest.id[index] == @lineup.taken[index] < n
+    and @contest.place[index] == @stations[@contest.id[index]].place
+    and @contest.length[index] == @stations[@contest.id[index]].queue.length
+}
+
+// Says whether the contest is among the stations that were taken from the lineup, and is decided.
+spec fn Run.has_contest(self, count: Int, verdict: Verdict) -> Bool {
+  @lineup.taken.size == count
+    and @contest.is_decided(count, verdict, @spreading, @rules)
+    and every index in 0..count {
+      @has_entered(index)
+        and is_first_chance(
+          @contest.start[index],
+          @lineup.ready[@contest.id[index]],
+          @contest.place[index],
+          @wake,
+          @spreading,
+          @rules,
+        )
+    }
 }
 
 // Sends the signals that the contest decided on, and puts its stations back in the lineup.
 inline fn Run.carry_out<n, w>(edit self, count: Size, groups: Size, verdict: Verdict) {
+  proved require @has_contest(count, verdict)
+  claim @lineup.taken.is_empty()
+
   @whole_wake.add(verdict.wake)
   old_attempts = @unsettled.size
   for index in 0..count {
+    invariant @lineup.taken == (old @lineup).taken[index..]
+    invariant every later in index..count {
+      @lineup.ready[@contest.id[later]] == (old @lineup).ready[@contest.id[later]]
+    }
+
     id = @contest.id[index] % n  // It's below n already, but this spares a bounds check.
     first_edge = @contest.first_edge[index]
     end = @contest.end[index]
