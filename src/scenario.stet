@@ -20,6 +20,10 @@ pub fn Scenario.name(self, station: StationId) -> Str { @stations[station].name 
 
 pub fn Scenario.place(self, station: StationId) -> Place { @stations[station].place }
 
+pub spec fn Scenario.place_or_zero(self, station: Int) -> Place {
+  if 0 <= station < @stations.size { @stations[station].place } else { 0 }
+}
+
 // Returns how long a signal takes from one station to another.
 pub fn Scenario.travel_time(self, from: StationId, to: StationId) -> Span {
   delay(@place(from), @place(to))
