@@ -9,6 +9,9 @@ import ./scenario { Scenario }
 import ./signals { Place, Signal, Span, Start, max_span, never_time }
 import ./wake { Wake }
 
+// No list in a program is longer.
+const max_stations = 1 << 48
+
 // A time in which a station is sending, waiting out its own gap or backoff, or has no frame.
 pub spec data Rest { station: Int, from: Int, until: Int }
 
@@ -23,6 +26,7 @@ pub spec data History {
 pub spec fn History.new(scenario: Scenario, ready: [Start]) -> History {
   opaque
 
+  require ready.size <= max_stations
   claim result.scenario == scenario and result.ready == ready and result.sent.is_empty()
   claim result.is_calm(Wake {}) by {
     prove every id in 0..ready.size {
@@ -84,7 +88,8 @@ pub spec fn History.has_senders(self) -> Bool {
 }
 
 pub spec fn History.is_sound(self) -> Bool {
-  all_listened(@sent, @scenario.gap)
+  @ready.size <= max_stations
+    and all_listened(@sent, @scenario.gap)
     and all_jammed(@sent, @scenario.jam)
     and @wastes_no_time()
     and @is_final()
@@ -210,7 +215,8 @@ pub spec fn History.after(self, fresh: [Signal], ready: [Start]) -> History {
 }
 
 spec fn rest_after(signal: Signal, ready: [Start]) -> Rest {
-  Rest { station: signal.sender, from: signal.start, until: ready.get(signal.sender) else 0 }
+  until = if signal.sender < ready.size { ready[signal.sender] } else { 0 }
+  Rest { station: signal.sender, from: signal.start, until }
 }
 
 // Says whether `later` is this history, with more signals that nobody will start ahead of.
