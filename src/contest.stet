@@ -38,8 +38,7 @@ pub spec fn Contest.is_timed(
   spreading: [Signal],
   rules: Rules,
 ) -> Bool {
-  require 0 <= index < n
-
+  if not 0 <= index < n { return false }
   (place, start, first_edge) = (@place[index], @start[index], @first_edge[index])
   if start > rules.duration { return start == never_time and first_edge == -1 }
   (every signal in spreading { first_edge <= earlier_edge(place, start, signal) })
@@ -52,8 +51,7 @@ pub spec fn Contest.is_timed(
 
 // Says whether every edge that a contender will meet comes before its own signal and gap are over.
 pub spec fn Contest.outlasts(self, index: Int, count: Int, spreading: [Signal], gap: Int) -> Bool {
-  require 0 <= index < n
-
+  if not 0 <= index < n { return false }
   quiet_at = @end[index] + gap
   (every signal in spreading { signal.reaches(@place[index]) < quiet_at })
     and every other in 0..count {

@@ -10,7 +10,7 @@ import ./signals { Place, Signal, Span, Start, max_span, never_time }
 import ./wake { Wake }
 
 // No list in a program is longer.
-const max_stations = 1 << 48
+const max_items = 1 << 48
 
 // A time in which a station is sending, waiting out its own gap or backoff, or has no frame.
 pub spec data Rest { station: Int, from: Int, until: Int }
@@ -26,7 +26,7 @@ pub spec data History {
 pub spec fn History.new(scenario: Scenario, ready: [Start]) -> History {
   opaque
 
-  require ready.size <= max_stations
+  require ready.size <= max_items
   claim result.scenario == scenario and result.ready == ready and result.sent.is_empty()
   claim result.is_calm(Wake {}) by {
     prove every id in 0..ready.size {
@@ -88,7 +88,7 @@ pub spec fn History.has_senders(self) -> Bool {
 }
 
 pub spec fn History.is_sound(self) -> Bool {
-  @ready.size <= max_stations
+  @ready.size <= max_items
     and all_listened(@sent, @scenario.gap)
     and all_jammed(@sent, @scenario.jam)
     and @wastes_no_time()
@@ -252,14 +252,15 @@ pub proof fn round_is_sound(
 ) {
   require history.is_sound() and history.is_summed_up(wake, spreading)
   require history.is_round(wake, spreading, fresh, ready)
+  require spreading.size <= max_items and fresh.size <= max_items and ready.size <= max_items
   claim history.after(fresh, ready).is_sound()
   claim history.leads_to(history.after(fresh, ready), fresh)
 
+  round_wastes_no_time(history, wake, spreading, fresh, ready)
   round_leads_on(history, wake, spreading, fresh, ready)
   round_listens(history, wake, spreading, fresh, ready)
   round_jams(history, wake, spreading, fresh, ready)
   round_is_final(history, wake, spreading, fresh, ready)
-  round_wastes_no_time(history, wake, spreading, fresh, ready)
   prove history.after(fresh, ready).has_senders()
 }
 
@@ -421,4 +422,86 @@ pub proof fn round_ends_calm(
     prove every signal in spreading { signal.reaches(later.place(id)) < time }
     prove every signal in later.sent { signal.reaches(later.place(id)) < time }
   }
+}
+
+// Says whether whoever starts next will have waited for one of these signals.
+pub spec fn History.awaits_one_of(self, fresh: [Signal]) -> Bool {
+  opaque
+  every id: Size, time: Span {
+    if @may_start(id, time) {
+      any signal in fresh { time >= signal.clears(@place(id), @scenario.gap) }
+    }
+  }
+}
+
+// After any round, its signals can be taken to be spreading.
+pub proof fn round_spreads(
+  history: History,
+  wake: Wake,
+  spreading: [Signal],
+  fresh: [Signal],
+  later: History,
+) {
+  require history.is_summed_up(wake, spreading) and history.leads_to(later, fresh)
+  claim later.is_summed_up(wake, spreading + fresh) and later.awaits_one_of(fresh)
+
+  prove every signal in history.sent { later.sent.has(signal) }
+  prove later.awaits(wake) and is_real(wake, later.sent, later.scenario.gap)
+}
+
+// Says whether the signals that `next` follows have been moved from `spreading` to the wake, which
+// leaves `kept`.
+pub spec fn are_sorted_out(
+  next: Wake,
+  before: Wake,
+  spreading: [Signal],
+  wake: Wake,
+  kept: [Signal],
+  gap: Span,
+) -> Bool {
+  wake.rightward >= before.rightward
+    and wake.leftward >= before.leftward
+    and (every signal in kept { spreading.has(signal) })
+    and (every signal in spreading {
+      if next.follows(signal.place, signal.start) {
+        wake.covers(signal, gap)
+      } else {
+        kept.has(signal)
+      }
+    })
+    and (wake.rightward == before.rightward or any signal in spreading {
+      next.follows(signal.place, signal.start) and wake.rightward == signal.end + gap - signal.place
+    })
+    and (wake.leftward == before.leftward or any signal in spreading {
+      next.follows(signal.place, signal.start) and wake.leftward == signal.end + gap + signal.place
+    })
+}
+
+// A signal can join the wake once it's sure to reach every station before that could start.
+pub proof fn sorting_out_is_safe(
+  history: History,
+  next: Wake,
+  before: Wake,
+  spreading: [Signal],
+  wake: Wake,
+  kept: [Signal],
+) {
+  require history.is_summed_up(before, spreading) and history.awaits(next)
+  require are_sorted_out(next, before, spreading, wake, kept, history.scenario.gap)
+  claim history.is_summed_up(wake, kept)
+
+  gap = history.scenario.gap
+  prove every id: Size, time: Span {
+    if history.may_start(id, time) { time >= wake.passes(history.place(id)) }
+  } by {
+    prove time >= next.passes(history.place(id)) and time >= before.passes(history.place(id))
+    prove is_quiet(spreading, history.place(id), time, gap)
+    prove every signal in spreading {
+      if next.follows(signal.place, signal.start) { time >= signal.clears(history.place(id), gap) }
+    }
+  }
+
+  prove history.awaits(wake)
+  prove is_real(before, history.sent, gap)
+  prove is_real(wake, history.sent, gap)
 }

@@ -25,7 +25,7 @@ pub spec fn signals_of<n>(
 
   require 0 <= upto <= count <= n
   require every index in 0..count { contest.is_timed(index, count, spreading, rules) }
-  claim are_sent(contest, upto, result)
+  claim are_sent(contest, upto, result) and result.size <= upto
 
   if upto == 0 { return [] }
   index = upto - 1

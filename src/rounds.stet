@@ -9,17 +9,23 @@
 //
 // Nearly everything is inlined into `Run.play`, which keeps the lineup in vector registers. The
 // rare steps are kept out of it, as they would crowd those registers out.
+part round_proofs
+
 import random
 import ./backoff { Backoff }
 import ./contest { Contest, Entry, Verdict }
 import ./group { Rules, is_first_chance }
+import ./history { History, are_sorted_out, is_whole }
 import ./lineup { Lineup }
+import ./rivals { are_sent }
 import ./scenario { Scenario }
+import ./shortcuts { cut_short, is_due, is_heard_in_time }
 import ./signals { Place, Signal, Span, Start, StationId, Time, delay, never_time }
 import ./simulation { Attempt, Fate }
 import ./tally { Results, Tally }
 import ./traffic { Count, Queue }
 import ./wake { Wake, last_wake }
+import ./laws
 
 // Returns what `tally.measure` does.
 pub fn measure(scenario: Scenario, seed: Int) -> Results {
@@ -101,19 +107,56 @@ type Run<n> {
   // The spreading signals with which a frame left its sender, with their fates so far.
   unsettled: List<Attempt> = [],
   first_loss: Attempt? = none,
+
+  history: ProofOnly<History>,
 }
+  claim @rules == Rules { gap: @scenario.gap, jam: @scenario.jam, duration: @scenario.duration }
+  claim @clear_until <= @scenario.duration
+  claim every id in 0..n { @stations[id].place == @scenario.place_or_zero(id) }
+  claim every id in 0..n {
+    if id < @scenario.stations.size {
+      @left_end <= @stations[id].place <= @right_end
+        and @stations[id].reach
+          == max(@stations[id].place - @left_end, @right_end - @stations[id].place)
+    } else {
+      @lineup.ready[id] == never_time
+    }
+  }
 
 fn Run.new<n>(scenario: read Scenario, seed: Int) -> Run<n> {
-  claim result.lineup.taken.is_empty()
+  claim result.is_between_rounds() and result.scenario == scenario
 
   count = scenario.stations.size
   span = scenario.span()
   left = scenario.stations.min_by(station => station.place)?.place else 0
   longest_frame = scenario.flows.max_by(flow => flow.length)?.length else 0
-  var run = Run {
-    lineup: Lineup.new<n>(count, precision: (shortest_turn(scenario) + span) / 128),
+  var lineup = Lineup.new<n>(count, precision: (shortest_turn(scenario) + span) / 128)
+  var stations = [Station { place: 0, reach: 0, rng: random.new(0), queue: Queue.empty() }; n]
+  prove every station in scenario.stations { left <= station.place <= left + span }
+  for id, queue in take traffic.queues(scenario.flows, count, scenario.duration, seed) {
+    invariant lineup.is_new() and every later in id..n { lineup.ready[later] == never_time }
+    invariant every each in 0..n {
+      stations[each].place == if each < id { scenario.place_or_zero(each) } else { 0 }
+    }
+
+    invariant every done in 0..min(id, n) {
+      stations[done].reach == max(stations[done].place - left, left + span - stations[done].place)
+    }
+
+    edit station = stations[id]
+    station.place = scenario.place(id)
+    station.reach = max(station.place - left, left + span - station.place)
+    station.rng = random.stream(seed, 2 * id)
+    lineup.add(id, queue.oldest_at)
+    station.queue = queue
+  }
+
+  spec past = History.new(scenario, lineup.ready)
+  proof history.calm_is_summed_up(past, Wake {})
+  Run {
+    lineup,
     contest: Contest.new<n>(),
-    stations: [Station { place: 0, reach: 0, rng: random.new(0), queue: Queue.empty() }; n],
+    stations,
     scenario,
     rules: Rules { gap: scenario.gap, jam: scenario.jam, duration: scenario.duration },
     left_end: left,
@@ -121,27 +164,18 @@ fn Run.new<n>(scenario: read Scenario, seed: Int) -> Run<n> {
     backoff: scenario.backoff,
     clear_until: max(scenario.duration - longest_frame - scenario.jam - span, 0),
     deliveries: List.filled(scenario.flows.size, 0),
+    history: proof_only(past),
   }
-
-  for id, queue in take traffic.queues(scenario.flows, count, scenario.duration, seed) {
-    invariant run.lineup.is_new() and every later in id..n { run.lineup.ready[later] == never_time }
-
-    edit station = run.stations[id]
-    station.place = scenario.place(id)
-    station.reach = max(station.place - left, left + span - station.place)
-    station.rng = random.stream(seed, 2 * id)
-    run.lineup.add(id, queue.oldest_at)
-    station.queue = queue
-  }
-
-  run
 }
 
 simd fn Run.play(edit self) {
-  proved require @lineup.taken.is_empty()
+  proved require @is_between_rounds()
+  claim laws.all_listened(@history.sent, @scenario.gap)
+  claim laws.all_jammed(@history.sent, @scenario.jam)
+  claim @history.wastes_no_time() and every time in @history.ready { time > @scenario.duration }
 
   loop {
-    invariant @lineup.taken.is_empty()
+    invariant @is_between_rounds()
 
     if @spreading.is_empty() { @play_small_rounds() }
     var last_chance = @last_chance()
@@ -157,12 +191,13 @@ simd fn Run.play(edit self) {
 // Plays rounds of one station, or of two that hear each other, until another kind comes. Those
 // leave no lull, so with no signal spreading, the wake is all that there is to know of the cable.
 inline fn Run.play_small_rounds(edit self) {
-  proved require @lineup.taken.is_empty()
-  claim @lineup.taken.is_empty()
+  proved require @is_between_rounds() and @spreading.is_empty()
+  claim @is_between_rounds()
 
+  proof history.calm_is_summed_up(@history, @wake)
   limit = min(@lineup.horizon, @clear_until)
   while @lineup.first() is some(id) {
-    invariant @lineup.taken.is_empty()
+    invariant @is_calm() and limit <= @lineup.horizon
 
     start = max(@lineup.ready_at(id), @wake.passes(@stations[id].place))
     heard_by = start + @stations[id].reach
@@ -173,19 +208,14 @@ inline fn Run.play_small_rounds(edit self) {
       rival = @lineup.id(1)
       rival_start = max(@lineup.ready_at(rival), @wake.passes(@stations[rival].place))
       travel = delay(@stations[id].place, @stations[rival].place)
+      prove is_heard_in_time(@history, @wake, id, start, rival)
 
       // Otherwise the rival hears the first station in time, and stays where it is.
       if rival_start <= start + travel {
         if start > rival_start + travel { break }
         if not @will_retry(id, rival_start + travel - start) { break }
         if not @will_retry(rival, start + travel - rival_start) { break }
-        @lineup.take_pair()
-        end = rival_start + travel + @rules.jam
-        rival_end = start + travel + @rules.jam
-        @wake = Wake.of(@stations[id].place, end + @rules.gap)
-        @wake.add(Wake.of(@stations[rival].place, rival_end + @rules.gap))
-        @back_off(id, end)
-        @back_off(rival, rival_end)
+        @collide(id, start, rival, rival_start, travel)
         continue
       }
     }
@@ -193,7 +223,39 @@ inline fn Run.play_small_rounds(edit self) {
     @send_alone(id, start, limit)
   }
 
+  proof history.calm_is_summed_up(@history, @wake)
   @whole_wake = @wake
+}
+
+// Has the first two stations in the lineup jam, each from when the other's edge reaches it.
+inline fn Run.collide(
+  edit self,
+  id: StationId,
+  start: Int,
+  rival: StationId,
+  rival_start: Int,
+  travel: Span,
+) {
+  proved require @is_calm() and @lineup.has(1) and id == @lineup.id(0) and rival == @lineup.id(1)
+  proved require is_due(@history, @wake, id, start) and is_due(@history, @wake, rival, rival_start)
+  proved require travel == delay(@stations[id].place, @stations[rival].place)
+  proved require (start - rival_start).abs() <= travel
+  proved require is_heard_in_time(@history, @wake, id, start, rival)
+  claim @is_calm() and @lineup.horizon == (old @lineup).horizon
+
+  spec first = cut_short(@history, id, start, rival, rival_start)
+  spec second = cut_short(@history, rival, rival_start, id, start)
+  @lineup.take_pair()
+  prove @lineup.taken[0] != @lineup.taken[1]
+  end = rival_start + travel + @rules.jam
+  rival_end = start + travel + @rules.jam
+  @wake = Wake.of(@stations[id].place, end + @rules.gap)
+  @wake.add(Wake.of(@stations[rival].place, rival_end + @rules.gap))
+  @back_off(id, end)
+  @back_off(rival, rival_end)
+
+  proof shortcuts.pair_is_a_round(@history, old @wake, first, second, @lineup.ready, @wake)
+  @history = proof_only(@history.after([first, second], @lineup.ready))
 }
 
 // Says whether a station jams and tries again, if it hears an edge this long after it starts.
@@ -206,7 +268,7 @@ inline fn Run.back_off(edit self, id: StationId, end: Time) {
   proved require @lineup.taken.first() == id and end >= @lineup.ready[id]
   claim @lineup.taken == (old @lineup).taken[1..]
   claim @lineup.ready == (old @lineup).ready.with_item_at(id, @lineup.ready[id])
-  claim @lineup.ready[id] >= end + @rules.gap
+  claim @lineup.ready[id] >= end + @rules.gap and @lineup.horizon == (old @lineup).horizon
 
   edit station = @stations[id]
   wait = @backoff.wait(station.attempt_number, edit station.rng) else panic("it has attempts left")
@@ -226,10 +288,12 @@ inline fn Run.deliver(edit self, id: StationId, start: Span) -> Time {
 
 // Sends the frame of the first station in the lineup, which every other one will hear in time.
 inline fn Run.send_alone(edit self, id: StationId, start: Span, limit: Span) {
-  proved require @lineup.taken.is_empty() and @lineup.has(0) and id == @lineup.id(0)
-  proved require start >= @lineup.ready[id]
-  claim @lineup.taken.is_empty()
+  proved require @is_calm() and @lineup.has(0) and id == @lineup.id(0)
+  proved require is_due(@history, @wake, id, start) and limit <= min(@lineup.horizon, @clear_until)
+  proved require is_heard_in_time(@history, @wake, id, start, id)
+  claim @is_calm() and @lineup.horizon == (old @lineup).horizon
 
+  spec length = @stations[id].queue.length
   end = @deliver(id, start)
   edit station = @stations[id]
 
@@ -242,14 +306,18 @@ inline fn Run.send_alone(edit self, id: StationId, start: Span, limit: Span) {
     station.queue.skip(more + 1, last_end)
     station.tally.add_burst(stall: @rules.gap * Int(more > 0), from: end, end: last_end)
     @deliveries[station.queue.flow] += more
+    prove more >= 0 and (more == 0 or more * turn <= room)
+    @history = proof_only(shortcuts.after_burst(@history, @wake, id, start, length, more))
     @wake = Wake.of(station.place, last_end + @rules.gap)
     @lineup.delay_first(id, last_end + @rules.gap)
     return
   }
 
-  @wake = Wake.of(station.place, end + @rules.gap)
   station.queue.remove_first(end)
-  @lineup.delay_first(id, max(end + @rules.gap, station.queue.oldest_at))
+  ready = max(end + @rules.gap, station.queue.oldest_at)
+  @history = proof_only(shortcuts.after_lone(@history, @wake, id, start, length, ready))
+  @wake = Wake.of(station.place, end + @rules.gap)
+  @lineup.delay_first(id, ready)
 }
 
 // Returns a time by which every station has heard the first in the lineup, or one that stopped it.
@@ -260,14 +328,16 @@ inline fn Run.last_chance(self) -> Int {
 
 // Plays a round of any kind, among the stations that are ready by `last_chance`.
 inline fn Run.play_round(edit self, last_chance: Int) {
-  proved require @lineup.taken.is_empty() and @lineup.ready[@lineup.id(0)] <= last_chance
-  claim @lineup.taken.is_empty()
+  proved require @is_between_rounds() and @lineup.has(0) and last_chance == @heard_by(@lineup.id(0))
+  claim @is_between_rounds()
 
   if last_chance < @lineup.horizon {
     if last_chance < @lineup.bound(4) { return @play_few<4>(last_chance) }
     if last_chance < @lineup.bound(8) { return @play_few<8>(last_chance) }
   }
 
+  spec leader = @lineup.id(0)
+  prove @lineup.ready[leader] < never_time
   var count: Size = 0
   while @lineup.take_next(count, last_chance) is some(id) {
     invariant @lineup.is_taking() and @lineup.taken.size == count <= n
@@ -279,6 +349,7 @@ inline fn Run.play_round(edit self, last_chance: Int) {
     count += 1
   }
 
+  prove @lineup.taken.has(leader) and @has_left_nobody_out()
   verdict = @contest.decide(count, @wake, @spreading, @rules)
   @carry_out<8>(count, count.ceil_div(8), verdict)
 }
@@ -286,8 +357,11 @@ inline fn Run.play_round(edit self, last_chance: Int) {
 // Plays a round for which at most w stations are ready.
 inline fn Run.play_few<n, w>(edit self, last_chance: Start) {
   proved require @lineup.has_few_ready_by(last_chance) and last_chance < @lineup.bound_at(w)
-  claim @lineup.taken.is_empty()
+  proved require @is_between_rounds() and @lineup.has(0) and last_chance == @heard_by(@lineup.id(0))
+  claim @is_between_rounds()
 
+  spec leader = @lineup.id(0)
+  prove @lineup.ready[leader] < never_time
   count = @lineup.count_ready_by(last_chance)
   verdict = @contest.decide_few<w>(rank => {
     id = @lineup.id(rank)
@@ -295,78 +369,100 @@ inline fn Run.play_few<n, w>(edit self, last_chance: Start) {
   }, count, @wake, @spreading, @rules)
 
   @lineup.take_few(count, last_chance)
+  prove @lineup.taken.has(leader) and @has_left_nobody_out()
   @carry_out<w>(count, 1, verdict)
-}
-
-// Says whether a contender is the station that was taken from the lineup at that index.
-spec fn Run.has_entered(self, index: Int) -> Bool {
-  0 <= index < min(n, @lineup.taken.size)
-    and @contest.id[index] == @lineup.taken[index] < n
-    and @contest.place[index] == @stations[@contest.id[index]].place
-    and @contest.length[index] == @stations[@contest.id[index]].queue.length
-}
-
-// Says whether the contest is among the stations that were taken from the lineup, and is decided.
-spec fn Run.has_contest(self, count: Int, verdict: Verdict) -> Bool {
-  @lineup.taken.size == count
-    and @contest.is_decided(count, verdict, @spreading, @rules)
-    and every index in 0..count {
-      @has_entered(index)
-        and is_first_chance(
-          @contest.start[index],
-          @lineup.ready[@contest.id[index]],
-          @contest.place[index],
-          @wake,
-          @spreading,
-          @rules,
-        )
-    }
 }
 
 // Sends the signals that the contest decided on, and puts its stations back in the lineup.
 inline fn Run.carry_out<n, w>(edit self, count: Size, groups: Size, verdict: Verdict) {
-  proved require @has_contest(count, verdict)
-  claim @lineup.taken.is_empty()
+  proved require @knows_cable() and @has_contest(count, verdict) and @has_left_nobody_out()
+  proved require count <= groups * w
+    and every index in count..groups * w { not @contest.starts(index) }
+  claim @is_between_rounds()
 
+  spec before = self
+  spec past = @history
+  spec fresh = rivals.signals_of(@contest, count, @spreading, @rules, count)
   @whole_wake.add(verdict.wake)
   old_attempts = @unsettled.size
-  for index in 0..count {
-    invariant @lineup.taken == (old @lineup).taken[index..]
-    invariant every later in index..count {
-      @lineup.ready[@contest.id[later]] == (old @lineup).ready[@contest.id[later]]
-    }
+  @send_all(count, proof_only(verdict))
+  if not @unsettled.is_empty() { @find_garblers(count, old_attempts) }
 
-    id = @contest.id[index] % n  // It's below n already, but this spares a bounds check.
-    first_edge = @contest.first_edge[index]
-    end = @contest.end[index]
-    if first_edge < 0 {
-      @lineup.put_back(id, @contest.start[index])
-    } else if @will_retry(id, first_edge) and end <= @rules.duration {
-      @back_off(id, end)
-    } else if end > @rules.duration {
-      @unsettled.push(@attempt(index, :unfinished))
-      @lineup.put_back(id, never_time)
-    } else {
-      if first_edge == group.unheard and end < @clear_until {
-        // Every earlier signal has passed this one's sender, so nothing more can happen to them.
-        @settle_all()
-        _ = @deliver(id, @contest.start[index])
-      } else {
-        @leave_unsettled(index)
-      }
-
-      @stations[id].queue.remove_first(end)
-      @lineup.put_back(id, max(end + @rules.gap, @stations[id].queue.oldest_at))
-    }
+  @history = proof_only(past.after(fresh, @lineup.ready))
+  proof {
+    contest_is_a_round(before, count, verdict, fresh, @lineup.ready)
+    history.round_is_sound(past, @wake, @spreading, fresh, @lineup.ready)
+    wake_stays_whole(
+      @contest, count, fresh, past.sent, before.whole_wake, verdict.wake, @whole_wake, @rules.gap,
+    )
   }
 
-  if not @unsettled.is_empty() { @find_garblers(count, old_attempts) }
   if verdict.has_lull {
-    @settle_some<w>(groups)
+    proof history.round_spreads(past, @wake, @spreading, fresh, @history)
+    @settle_some<w>(groups, proof_only(fresh))
   } else {
+    proof history.round_ends_calm(past, @wake, @spreading, fresh, @history, @whole_wake)
+    proof history.calm_is_summed_up(@history, @whole_wake)
     @spreading.clear()
     @wake = @whole_wake
     @settle_all()
+  }
+}
+
+inline fn Run.send_all(edit self, count: Size, verdict: ProofOnly<Verdict>) {
+  proved require @has_contest(count, verdict)
+  claim @lineup.taken.is_empty()
+  claim are_put_back(@contest, count, (old @lineup).ready, @lineup.ready)
+
+  prove every index in 0..count {
+    @has_entered(index) and @contest.is_timed(index, count, @spreading, @rules)
+  }
+
+  for index in 0..count {
+    invariant @lineup.taken == (old @lineup).taken[index..]
+    invariant are_put_back(@contest, index, (old @lineup).ready, @lineup.ready)
+
+    prove @lineup.ready[@contest.id[index]] == (old @lineup).ready[@contest.id[index]]
+    @send(index)
+  }
+}
+
+// Sends one contender's signal, if it has one, and puts it back in the lineup.
+inline fn Run.send(edit self, index: Size) {
+  spec own = (old @contest).id[index]
+  proved require index < n
+    and @lineup.taken.first() == own
+    and @contest.start[index] >= @lineup.ready[own]
+  proved require not @contest.starts(index) or @contest.start[index] < @contest.end[index]
+  claim @lineup.taken == (old @lineup).taken[1..]
+  claim @lineup.ready == (old @lineup).ready.with_item_at(own, @lineup.ready[own])
+  claim if @contest.starts(index) {
+    @lineup.ready[own] >= @contest.end[index] + @rules.gap
+  } else {
+    @lineup.ready[own] == @contest.start[index]
+  }
+
+  id = @contest.id[index] % n  // It's below n already, but this spares a bounds check.
+  first_edge = @contest.first_edge[index]
+  end = @contest.end[index]
+  if first_edge < 0 {
+    @lineup.put_back(id, @contest.start[index])
+  } else if @will_retry(id, first_edge) and end <= @rules.duration {
+    @back_off(id, end)
+  } else if end > @rules.duration {
+    @unsettled.push(@attempt(index, :unfinished))
+    @lineup.put_back(id, never_time)
+  } else {
+    if first_edge == group.unheard and end < @clear_until {
+      // Every earlier signal has passed this one's sender, so nothing more can happen to them.
+      @settle_all()
+      _ = @deliver(id, @contest.start[index])
+    } else {
+      @leave_unsettled(index)
+    }
+
+    @stations[id].queue.remove_first(end)
+    @lineup.put_back(id, max(end + @rules.gap, @stations[id].queue.oldest_at))
   }
 }
 
@@ -421,27 +517,109 @@ inline fn note_overlap(edit attempt: Attempt, other: Signal, receiver: Place) {
 
 // After a round with a lull, keeps just the signals that the next station to start may not have
 // heard.
-inline fn Run.settle_some<n, w>(edit self, groups: Size) {
+inline fn Run.settle_some<n, w>(edit self, groups: Size, fresh: ProofOnly<[Signal]>) {
+  proved require @lineup.taken.is_empty()
+    and @is_tracked()
+    and are_sent(@contest, groups * w, fresh)
+  proved require @history.is_summed_up(@wake, @spreading + fresh) and @history.awaits_one_of(fresh)
+  claim @history.is_summed_up(@wake, @spreading)
+
+  next = @next_wake<w>(groups, fresh)
+  @sort_out<w>(groups, next, fresh)
+  proof history.sorting_out_is_safe(
+    @history,
+    next,
+    old @wake,
+    old @spreading + fresh,
+    @wake,
+    @spreading,
+  )
+  if not @unsettled.is_empty() { @settle(next) }
+}
+
+// Returns a wake that the next station to start will have waited for.
+inline fn Run.next_wake<n, w>(self, groups: Size, fresh: ProofOnly<[Signal]>) -> Wake {
+  proved require @lineup.taken.is_empty()
+    and @is_tracked()
+    and are_sent(@contest, groups * w, fresh)
+  proved require @history.awaits_one_of(fresh)
+  claim @history.awaits(result)
+
   var next = @contest.first_wake<w>(groups, @rules.gap)
+  prove every signal in fresh {
+    next.rightward <= signal.end + @rules.gap - signal.place
+      and next.leftward <= signal.end + @rules.gap + signal.place
+  }
+
+  prove @history.awaits(next)
 
   // Nobody starts before being ready, either.
   floor = @lineup.floor().clamp(0, @rules.duration)
   next.add(Wake { rightward: floor - @right_end, leftward: floor + @left_end })
+  prove every id: Size, time: Span {
+    if @history.may_start(id, time) {
+      id < min(n, @scenario.stations.size)
+        and floor <= time
+        and @left_end <= @history.place(id) <= @right_end
+    }
+  } by {
+    prove id < n and @stations[id].place == @history.place(id)
+  }
+
+  next
+}
+
+// Moves the signals that `next` follows to the wake, and keeps the others as spreading.
+inline fn Run.sort_out<n, w>(edit self, groups: Size, next: Wake, fresh: ProofOnly<[Signal]>) {
+  proved require are_sent(@contest, groups * w, fresh)
+  claim are_sorted_out(next, old @wake, old @spreading + fresh, @wake, @spreading, @rules.gap)
+
+  sort_out_earlier(next, @rules.gap, edit @wake, edit @spreading)
+  spec (wake, kept) = (@wake, @spreading)
+  @contest.sort_out<w>(groups, @rules.gap, next, edit @wake, edit @spreading)
+
+  spec all = old @spreading + fresh
+  prove every signal in old @spreading { all.has(signal) }
+  prove every signal in fresh { all.has(signal) }
+  prove every signal in @spreading { kept.has(signal) or fresh.has(signal) }
+  prove every signal in fresh {
+    if next.follows(signal.place, signal.start) {
+      @wake.covers(signal, @rules.gap)
+    } else {
+      @spreading.has(signal)
+    }
+  }
+
+  prove @wake.rightward == wake.rightward or any signal in fresh {
+    next.follows(signal.place, signal.start)
+      and @wake.rightward == signal.end + @rules.gap - signal.place
+  }
+
+  prove @wake.leftward == wake.leftward or any signal in fresh {
+    next.follows(signal.place, signal.start)
+      and @wake.leftward == signal.end + @rules.gap + signal.place
+  }
+}
+
+inline fn sort_out_earlier(next: Wake, gap: Span, edit wake: Wake, edit spreading: List<Signal>) {
+  claim are_sorted_out(next, old wake, old spreading, wake, spreading, gap)
 
   var kept = 0
-  for index in 0..@spreading.size {
-    signal = @spreading[index]
+  for index in 0..spreading.size {
+    invariant 0 <= kept <= index and spreading.size == (old spreading).size
+    invariant every later in index..spreading.size { spreading[later] == (old spreading)[later] }
+    invariant are_sorted_out(next, old wake, (old spreading)[..index], wake, spreading[..kept], gap)
+
+    signal = spreading[index]
     if next.follows(signal.place, signal.start) {
-      @wake.add(Wake.of(signal.place, signal.end + @rules.gap))
+      wake.add(Wake.of(signal.place, signal.end + gap))
     } else {
-      @spreading[kept] = signal
+      spreading[kept] = signal
       kept += 1
     }
   }
 
-  @spreading.truncate(kept)
-  @contest.sort_out<w>(groups, @rules.gap, next, edit @wake, edit @spreading)
-  if not @unsettled.is_empty() { @settle(next) }
+  spreading.truncate(kept)
 }
 
 inline fn Run.settle_all(edit self) {

@@ -67,6 +67,8 @@ pub fn Queue.empty() -> Queue { Queue {} }
 
 // Returns each station's queue.
 pub fn queues(flows: [Flow], station_count: Size, duration: Span, seed: Int) -> List<Queue> {
+  claim result.size == station_count
+
   var by_station = List.filled(station_count, List<Source>())
   for index, flow in flows {
     // Backoffs use the even streams, so they don't disturb the offers.

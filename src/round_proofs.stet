@@ -1,0 +1,213 @@
+// What's true of a Run between its rounds, and why a contest makes a round. Nothing here runs.
+part of rounds
+
+// Says whether the history is this run's, and keeps the laws.
+spec fn Run.is_tracked(self) -> Bool {
+  @history.scenario == @scenario and @history.ready == @lineup.ready[..] and @history.is_sound()
+}
+
+// Says whether the wakes and the spreading signals stand for all that were sent.
+spec fn Run.knows_cable(self) -> Bool {
+  @is_tracked()
+    and @history.is_summed_up(@wake, @spreading)
+    and is_whole(@whole_wake, @history.sent, @rules.gap)
+}
+
+spec fn Run.is_between_rounds(self) -> Bool { @lineup.taken.is_empty() and @knows_cable() }
+
+// The same, where no signal is spreading and `whole_wake` isn't kept up.
+spec fn Run.is_calm(self) -> Bool {
+  @lineup.taken.is_empty() and @is_tracked() and @history.is_calm(@wake)
+}
+
+// Says whether a contender is the station that was taken from the lineup at that index.
+spec fn Run.has_entered(self, index: Int) -> Bool {
+  0 <= index < min(n, @lineup.taken.size)
+    and @contest.id[index] == @lineup.taken[index] < n
+    and @contest.place[index] == @stations[@contest.id[index]].place
+    and @contest.length[index] == @stations[@contest.id[index]].queue.length
+}
+
+// Says whether the contest is among the stations that were taken from the lineup, and is decided.
+spec fn Run.has_contest(self, count: Int, verdict: Verdict) -> Bool {
+  @lineup.taken.size == count
+    and @contest.is_decided(count, verdict, @spreading, @rules)
+    and every index in 0..count {
+      @has_entered(index)
+        and is_first_chance(
+          @contest.start[index],
+          @lineup.ready[@contest.id[index]],
+          @contest.place[index],
+          @wake,
+          @spreading,
+          @rules,
+        )
+    }
+}
+
+// Returns a time by which every station has heard this one, or one that stopped it.
+spec fn Run.heard_by(self, id: Int) -> Int {
+  require 0 <= id < n
+
+  max(@lineup.ready[id], @whole_wake.passes(@stations[id].place)) + @stations[id].reach
+}
+
+// Says whether the stations that are still in the lineup will all hear one that was taken from it.
+spec fn Run.has_left_nobody_out(self) -> Bool {
+  any leader in 0..n {
+    @lineup.taken.has(leader)
+      and @lineup.ready[leader] < never_time
+      and @lineup.has_taken_all_by(@heard_by(leader))
+  }
+}
+
+// Says whether the first `count` contenders have been given their next times, and no other has.
+spec fn are_put_back<n>(contest: Contest<n>, count: Int, before: [Start], ready: [Start]) -> Bool {
+  0 <= count <= n
+    and ready.size == before.size
+    and (every id in 0..ready.size {
+      ready[id] == before[id] or any index in 0..count { contest.id[index] == id }
+    })
+    and every index in 0..count {
+      contest.id[index] < ready.size
+        and if contest.starts(index) {
+          ready[contest.id[index]] > contest.start[index]
+        } else {
+          ready[contest.id[index]] == contest.start[index]
+        }
+    }
+}
+
+// The whole wake is clear of every signal, so a leader starts by then, or has given way to another.
+proof fn others_hear_the_leader<n>(
+  run: Run<n>,
+  count: Size,
+  verdict: Verdict,
+  fresh: [Signal],
+  index: Size,
+) {
+  require run.knows_cable() and run.has_contest(count, verdict) and index < count <= n
+  require run.lineup.ready[run.contest.id[index]] < never_time
+  require run.lineup.has_taken_all_by(run.heard_by(run.contest.id[index]))
+  require run.contest.start[index] > run.rules.duration or any signal in fresh {
+    signal.reaches(run.contest.place[index]) <= run.contest.start[index]
+  }
+
+  claim every id in 0..n {
+    run.lineup.taken.has(id) or run.lineup.ready[id] > run.rules.duration or any signal in fresh {
+      signal.reaches(run.stations[id].place) < run.lineup.ready[id]
+    }
+  }
+
+  leader = run.contest.id[index]
+  place = run.stations[leader].place
+  latest = max(run.lineup.ready[leader], run.whole_wake.passes(place))
+  prove run.has_entered(index)
+  prove every signal in run.spreading { run.whole_wake.covers(signal, run.rules.gap) }
+  prove latest >= run.wake.passes(place)
+  prove group.is_clear(place, latest, run.wake, run.spreading, run.rules.gap)
+  prove latest > run.rules.duration or run.contest.start[index] <= latest
+}
+
+proof fn contest_is_a_round<n>(
+  run: Run<n>,
+  count: Size,
+  verdict: Verdict,
+  fresh: [Signal],
+  ready: [Start],
+) {
+  require run.knows_cable() and run.has_contest(count, verdict) and run.has_left_nobody_out()
+  require are_sent(run.contest, count, fresh)
+  require are_put_back(run.contest, count, run.lineup.ready, ready)
+  claim run.history.is_round(run.wake, run.spreading, fresh, ready)
+  claim verdict.has_lull or history.leave_no_lull(fresh, run.spreading, run.rules.gap)
+
+  past = run.history
+  prove every index in 0..count {
+    run.has_entered(index) and run.contest.id[index] == run.lineup.taken[index]
+  }
+
+  rivals.contest_makes_rivals(run.contest, count, verdict, run.spreading, run.rules, fresh)
+  prove every index in 0..count {
+    run.contest.start[index] > run.rules.duration or any signal in fresh {
+      signal.reaches(run.contest.place[index]) <= run.contest.start[index]
+    }
+  }
+
+  prove every index in 0..count {
+    leader = run.contest.id[index]
+    if run.lineup.ready[leader] < never_time and run.lineup.has_taken_all_by(run.heard_by(leader)) {
+      every id in 0..n {
+        run.lineup.taken.has(id)
+          or run.lineup.ready[id] > run.rules.duration
+          or any signal in fresh {
+            signal.reaches(run.stations[id].place) < run.lineup.ready[id]
+          }
+      }
+    }
+  } by {
+    others_hear_the_leader(run, count, verdict, fresh, index)
+  }
+
+  prove every index in 0..count {
+    id = run.contest.id[index]
+    ready[id] > run.rules.duration
+      or any signal in fresh { signal.reaches(past.place(id)) < ready[id] }
+  }
+
+  prove every id in 0..n {
+    ready[id] > run.rules.duration
+      or any signal in fresh { signal.reaches(past.place(id)) < ready[id] }
+  } by {
+    cases run.lineup.taken.has(id)
+  }
+
+  prove every signal in fresh {
+    signal.sender < n
+      and signal.place == past.place(signal.sender)
+      and is_first_chance(
+        signal.start,
+        past.ready[signal.sender],
+        signal.place,
+        run.wake,
+        run.spreading,
+        past.rules(),
+      )
+      and ready[signal.sender] > signal.start
+  }
+
+  prove every id in 0..n {
+    ready[id] == past.ready[id]
+      or is_first_chance(
+        ready[id],
+        past.ready[id],
+        past.place(id),
+        run.wake,
+        run.spreading,
+        past.rules(),
+      )
+      or any signal in fresh { signal.sender == id }
+  }
+}
+
+proof fn wake_stays_whole<n>(
+  contest: Contest<n>,
+  count: Size,
+  fresh: [Signal],
+  sent: [Signal],
+  before: Wake,
+  added: Wake,
+  whole: Wake,
+  gap: Span,
+) {
+  require is_whole(before, sent, gap) and contest.has_wake(count, added, gap)
+  require are_sent(contest, count, fresh)
+  require whole.rightward == max(before.rightward, added.rightward)
+  require whole.leftward == max(before.leftward, added.leftward)
+  claim is_whole(whole, sent + fresh, gap)
+
+  prove history.is_real(added, fresh, gap) and history.is_real(before, sent, gap)
+  prove every signal in fresh { (sent + fresh).has(signal) and added.covers(signal, gap) }
+  prove every signal in sent { (sent + fresh).has(signal) }
+  prove history.is_real(whole, sent + fresh, gap)
+}
