@@ -106,26 +106,38 @@ Proved, for every input:
   longer than their round trip. Every `send` for which that's so is found as a blind spot, and marked
   if its frames can be lost.
 - In the plain simulator:
-  - The cable lets a station start exactly when none of the signals that it remembers is heard there,
-    or was within the gap.
-  - It finds a frame garbled exactly when a signal that it remembers from another station is at the
-    receiver at the same instant as the frame.
-  - A signal that's old enough to forget can't be heard any more, and can't have met, unnoticed, a
-    frame that's recent enough to be still unjudged.
-- In the fast simulator, only two parts. Its test of whether two signals overlap at a receiver is
-  exact. And once some signals' front edges have reached a station, the two times that it keeps in
-  their place say exactly when that station is free of them.
+  - The cable lets a station start exactly when no signal that was ever sent is heard there, or was
+    within the gap. It keeps each new signal, and forgets only those that can't matter.
+  - Each frame on the cable stops at the first edge that reaches its sender, and a full jam follows.
+    No sender jams otherwise.
+  - Asked in time, the cable finds a whole frame garbled exactly when another station's signal is at
+    the receiver at the same instant. No later start changes that answer.
+- In the fast simulator, of all the signals in a run:
+  - No station starts while it hears a signal, or within the gap after one.
+  - Each frame stops at the first edge that reaches its sender, and a full jam follows. No sender
+    jams otherwise.
+  - Once a station is ready, it starts at the first moment that it may. When it's next ready, after
+    its own signal, is only tested.
+  - Those hold for the shortcuts too: a lone frame, a nonstop burst and a colliding pair.
+
+The rules are in src/laws.stet. Each simulator keeps a list of its signals that only proofs can see,
+and they're proved of that list. They say nothing of a run that panics or never ends.
 
 Checked on every run: each station's offered frames equal its delivered, abandoned, lost and waiting
-ones.
+ones. The plain simulator also checks that its starts come in order, and that it asks about each
+frame before the cable could forget what garbled it.
 
 Only tested:
 - That the plain simulator puts its parts together properly: it asks the cable at the right moments,
-  forgets only old signals, and has senders jam when an edge reaches them. Each attempt, count and
-  stall is compared, on random scenarios, with a model that moves signals along a row of cells one
-  picosecond at a time (src/model.tests).
-- The rest of the fast simulator, which most runs use, including that no station starts while it hears
-  a signal, and that every overlap is looked for. Its counts, delays, stalls and first loss are
-  compared with the plain one's, on random scenarios from picoseconds to 240 hours (src/rounds.tests).
+  and reports the signals that the cable has. Each attempt, count and stall is compared, on small
+  random scenarios, with a model that moves signals along a row of cells one picosecond at a time
+  (src/model.tests).
+- That the fast simulator looks for every overlap at a receiver.
+- That the two simulators give the same report, and that its counts, delays, stalls and first loss
+  are right. Both are compared with a second model, which follows each edge to each station and has
+  its own queues and tallies (src/edge_model.tests). The random scenarios have up to 130 stations,
+  and last from picoseconds to 240 hours.
+- That a layout with no blind spot loses no frame in a run. The proof above is about any two signals,
+  and isn't joined to the simulators'.
 - That each blind spot can really happen, and that the frame size it suggests is the smallest safe one.
 - The randomness of backoffs and offers, reading scenarios, and the report's arithmetic and wording.

@@ -18,12 +18,15 @@ pub spec fn Lane.has_any(self, test: fn(Signal) -> Bool) -> Bool {
   test(@latest) or any signal in @earlier { test(signal) }
 }
 
+pub spec fn Lane.has(self, signal: Signal) -> Bool { @latest == signal or @earlier.has(signal) }
+
 // Adds the station's next signal. Those that ended by `horizon` may be forgotten.
 pub fn Lane.push(edit self, signal: Signal, horizon: Int) {
   require signal.sender == @latest.sender, signal.place == @latest.place
   require signal.start >= @latest.end
   claim @latest == signal and @earlier.has(old @latest)
   claim every kept in old @earlier { kept.end <= horizon or @earlier.has(kept) }
+  claim every kept in @earlier { kept == old @latest or (old @earlier).has(kept) }
 
   // Waiting until half can go means that each signal is moved about once.
   half = @earlier.size / 2

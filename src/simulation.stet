@@ -74,10 +74,11 @@ fn Simulation.new(scenario: read Scenario, seed: Int) -> Simulation {
     stations.push(Station { queue, rng: random.stream(seed, 2 * id) })
   }
 
+  left = scenario.stations.min_by(station => station.place)?.place else 0
   Simulation {
     scenario,
     stations,
-    cable: Cable.new(scenario.span(), scenario.gap, scenario.jam),
+    cable: Cable.new(scenario.span(), scenario.gap, scenario.jam, left),
     timers: clocks,
   }
 }
