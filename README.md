@@ -119,6 +119,9 @@ Proved, for every input:
   - Once a station is ready, it starts at the first moment that it may. When it's next ready, after
     its own signal, is only tested.
   - Those hold for the shortcuts too: a lone frame, a nonstop burst and a colliding pair.
+- Each step that counts frames counts them once: removing one from a queue, skipping a burst, and
+  adding an attempt or a flow's deliveries to a tally. The shortcut for a lone frame or a burst counts
+  as many deliveries as it takes frames. That the steps add up over a run is only checked, as below.
 
 The rules are in src/laws.stet. Each simulator keeps a list of its signals that only proofs can see,
 and they're proved of that list. They say nothing of a run that panics or never ends.

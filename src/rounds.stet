@@ -278,6 +278,12 @@ inline fn Run.back_off(edit self, id: StationId, end: Time) {
 
 // Counts a frame that meets no other signal, and returns when it ends.
 inline fn Run.deliver(edit self, id: StationId, start: Span) -> Time {
+  claim @deliveries.sum() == (old @deliveries).sum() + 1
+  claim every each in 0..n {
+    @stations[each].queue.gone() == (old @stations)[each].queue.gone()
+      and @stations[each].queue.oldest_at == (old @stations)[each].queue.oldest_at
+  }
+
   edit station = @stations[id]
   end = start + station.queue.length
   station.count_retries()
@@ -292,6 +298,12 @@ inline fn Run.send_alone(edit self, id: StationId, start: Span, limit: Span) {
   proved require is_due(@history, @wake, id, start) and limit <= min(@lineup.horizon, @clear_until)
   proved require is_heard_in_time(@history, @wake, id, start, id)
   claim @is_calm() and @lineup.horizon == (old @lineup).horizon
+
+  // It counts a delivery for each frame that it takes from the queue.
+  claim if (old @stations)[id].queue.oldest_at != never_time {
+    @deliveries.sum() - (old @deliveries).sum()
+      == @stations[id].queue.gone() - (old @stations)[id].queue.gone()
+  }
 
   spec length = @stations[id].queue.length
   end = @deliver(id, start)

@@ -39,7 +39,7 @@ pub data Counts {
 }
 
 // Returns how many frames have left the station.
-fn Counts.departures(self) -> Int { @delivered + @abandoned + @lost + @in_flight }
+spec fn Counts.departures(self) -> Int { @delivered + @abandoned + @lost + @in_flight }
 
 fn Counts.add(edit self, attempt: Attempt, scenario: Scenario) {
   // A frame is counted once, by the attempt with which it leaves its sender.
@@ -81,8 +81,13 @@ pub type Tally { counts: Counts = Counts {}, stalls: Stalls = Stalls {} }
 
 pub fn Tally.new() -> Tally { Tally {} }
 
+pub spec fn Tally.departures(self) -> Int { @counts.departures() }
+
 // A station's attempts have to be added in order, apart from those that are tried again.
 pub fn Tally.add(edit self, attempt: Attempt, scenario: Scenario) {
+  claim @departures()
+    == (old self).departures() + Int(attempt.fate is not :collided(_) | :unfinished)
+
   @counts.add(attempt, scenario)
   @stalls.add(attempt)
 }
@@ -93,6 +98,8 @@ pub inline fn Tally.add_retries(edit self, count: Int) { @counts.collisions += c
 // Counts what's particular to a frame that was sent from `start` to `end`, and met no other signal.
 // The rest is the same for all of its flow's frames, and is left for `add_flow`.
 pub inline fn Tally.add_delivery(edit self, offered_at: Start, start: Span, end: Time) {
+  claim @departures() == (old self).departures()
+
   @counts.total_delay += Int(end - offered_at)
   @stalls.wait_with(offered_at, until: start)
   @stalls.since = end
@@ -102,6 +109,8 @@ pub inline fn Tally.add_delivery(edit self, offered_at: Start, start: Span, end:
 // Does the same for the frames that followed one that ended at `from`, until `end`. Each was
 // offered as the one before it ended, and waited for `stall`.
 pub inline fn Tally.add_burst(edit self, stall: Span, from: Time, end: Time) {
+  claim @departures() == (old self).departures()
+
   @counts.total_delay += end - from
   @stalls.longest = max(@stalls.longest, stall)
   @stalls.since = end
@@ -110,6 +119,8 @@ pub inline fn Tally.add_burst(edit self, stall: Span, from: Time, end: Time) {
 
 // Finishes counting a number of one flow's deliveries.
 pub fn Tally.add_flow(edit self, flow: Flow, deliveries: Int, scenario: Scenario) {
+  claim @departures() == (old self).departures() + deliveries
+
   @counts.delivered += deliveries
   @counts.delivered_bits += i128(deliveries) * flow.bits
   @counts.total_delay += i128(deliveries) * scenario.travel_time(flow.sender, flow.receiver)

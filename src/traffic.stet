@@ -42,6 +42,9 @@ type Source {
   duration: Span,            // the run's
   limit: Int,                // its count, or fewer once it's known that the run will end first
 }
+  claim @next != never_time or @later.is_empty()
+
+spec fn Source.gone(self) -> Int { @planned - @later.size - Int(@next != never_time) }
 
 // One station's frames.
 pub type Queue {
@@ -61,6 +64,11 @@ pub type Queue {
   // wait for the next one to be found. A `nonstop` source can't do that.
   is_ahead: Bool = false,
   is_nonstop: Bool = false,  // Its only source is a `nonstop` one.
+}
+
+// How many frames have been removed.
+pub spec fn Queue.gone(self) -> Int {
+  @sources.sum(source => source.gone()) - Int(@is_ahead and @oldest_at != never_time)
 }
 
 pub fn Queue.empty() -> Queue { Queue {} }
@@ -127,6 +135,8 @@ pub fn Queue.first(self) -> Frame? {
 
 // Removes the first frame, which left the station at `now`.
 pub inline fn Queue.remove_first(edit self, now: Time) {
+  claim if old @oldest_at != never_time { @gone() == (old self).gone() + 1 }
+
   if @is_ahead {
     @note_first()
     if @oldest_at != never_time { @advance(now) }
@@ -138,6 +148,8 @@ pub inline fn Queue.remove_first(edit self, now: Time) {
 
 // Takes a frame from the source that has the soonest, and finds the source for the one after.
 inline fn Queue.advance(edit self, now: Time) {
+  claim @sources.sum(source => source.gone()) == (old @sources).sum(source => source.gone()) + 1
+
   next = @sources[@source].advance(now)
   if edit @offers is some(offers) {
     offers.set(@source, next)
@@ -160,6 +172,8 @@ pub inline fn Queue.nonstop_frames(self) -> Int {
 // is before the run ends.
 pub inline fn Queue.skip(edit self, frames: Size, now: Span) {
   require frames < @nonstop_frames(), now < @sources[0].duration
+  require not @is_ahead and @sources[0].next != never_time
+  claim @gone() == (old self).gone() + frames
 
   @sources[0].planned += frames
   @sources[0].next = now
@@ -180,10 +194,16 @@ pub fn Queue.departures(self) -> Int {
 
 fn Queue.frames_ahead(self) -> Int { Int(@is_ahead and @oldest_at != never_time) }
 
-fn Source.departures(self) -> Int { @planned - @later.size - Int(@next != never_time) }
+fn Source.departures(self) -> Int {
+  claim result == @gone()
+
+  @planned - @later.size - Int(@next != never_time)
+}
 
 // Moves on to the next offer, and returns its time.
 inline fn Source.advance(edit self, now: Time) -> ignorable Start {
+  claim @gone() == (old self).gone() + 1
+
   if @later.pop() is some(time) {
     @next = time
     return time
@@ -202,6 +222,9 @@ inline fn Source.advance(edit self, now: Time) -> ignorable Start {
 
 // A frame that's due when the run ends, or after that, is never offered.
 inline fn Source.plan_one(edit self, time: Int) {
+  proved require @later.is_empty()
+  claim @gone() == old @planned
+
   if time < @duration and @planned < @limit {
     @next = time
     @planned += 1
@@ -212,6 +235,9 @@ inline fn Source.plan_one(edit self, time: Int) {
 
 // Plans the offers that follow `last`, with exponentially distributed waits.
 simd fn Source.plan_at_random(edit self, last: Span, mean: Length) {
+  proved require @later.is_empty()
+  claim @gone() == old @planned
+
   // These are the bits of `rng.float()`. Each step has its own loop, so that the logarithms are
   // vectorized even where the conversions can't be.
   var draws = [0; batch_size]
