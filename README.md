@@ -113,6 +113,7 @@ Proved, for every input:
   - Asked in time, the cable finds a whole frame garbled exactly when another station's signal is at
     the receiver at the same instant. No later start changes that answer.
 - In the fast simulator, of all the signals in a run:
+  - A frame that's counted as delivered met no other station's signal at its receiver.
   - No station starts while it hears a signal, or within the gap after one.
   - Each frame stops at the first edge that reaches its sender, and a full jam follows. No sender
     jams otherwise.
@@ -135,7 +136,8 @@ Only tested:
   and reports the signals that the cable has. Each attempt, count and stall is compared, on small
   random scenarios, with a model that moves signals along a row of cells one picosecond at a time
   (src/model.tests).
-- That the fast simulator looks for every overlap at a receiver.
+- That a frame which the fast simulator counts as lost really was garbled, and that the frames which
+  its proof takes as delivered are just those in the report.
 - That the two simulators give the same report, and that its counts, delays, stalls and first loss
   are right. Both are compared with a second model, which follows each edge to each station and has
   its own queues and tallies (src/edge_model.tests). The random scenarios have up to 130 stations,

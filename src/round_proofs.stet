@@ -13,11 +13,17 @@ spec fn Run.knows_cable(self) -> Bool {
     and is_whole(@whole_wake, @history.sent, @rules.gap)
 }
 
-spec fn Run.is_between_rounds(self) -> Bool { @lineup.taken.is_empty() and @knows_cable() }
+spec fn Run.is_between_rounds(self) -> Bool {
+  @lineup.taken.is_empty() and @knows_cable() and @has_judged()
+}
 
 // The same, where no signal is spreading and `whole_wake` isn't kept up.
 spec fn Run.is_calm(self) -> Bool {
-  @lineup.taken.is_empty() and @is_tracked() and @history.is_calm(@wake)
+  @lineup.taken.is_empty()
+    and @is_tracked()
+    and @history.is_calm(@wake)
+    and @unsettled.is_empty()
+    and are_intact(@received, @history.sent)
 }
 
 // Says whether a contender is the station that was taken from the lineup at that index.
@@ -210,4 +216,206 @@ proof fn wake_stays_whole<n>(
   prove every signal in fresh { (sent + fresh).has(signal) and added.covers(signal, gap) }
   prove every signal in sent { (sent + fresh).has(signal) }
   prove history.is_real(whole, sent + fresh, gap)
+}
+
+spec fn arrives(attempt: Attempt) -> Bool { attempt.fate is :delivered | :crossed }
+
+spec fn receiver_of(scenario: Scenario, flow: Int) -> Place {
+  opaque
+  if 0 <= flow < scenario.flows.size {
+    scenario.place_or_zero(scenario.flows[flow].receiver)
+  } else {
+    0
+  }
+}
+
+spec fn reception(scenario: Scenario, attempt: Attempt) -> Reception {
+  Reception { frame: attempt.signal, receiver: receiver_of(scenario, attempt.frame.flow) }
+}
+
+spec fn spare(sent: [Signal], scenario: Scenario, attempt: Attempt) -> Bool {
+  laws.is_intact(sent, attempt.signal, receiver_of(scenario, attempt.frame.flow))
+}
+
+// Says whether the counted frames are intact and out of reach, and the unsettled ones' fates are
+// right so far.
+spec fn Run.has_judged(self) -> Bool {
+  are_intact(@received, @history.sent)
+    and (every each in @received { @wake.covers(each.frame, @rules.gap) })
+    and every attempt in @unsettled {
+      @spreading.has(attempt.signal)
+        and attempt.fate is not :delivered
+        and (not arrives(attempt) or spare(@history.sent, @scenario, attempt))
+    }
+}
+
+// Says whether a round has only added its own signals to the attempts and the receptions, apart
+// from settling earlier attempts if it has a lone sender.
+spec fn has_noted(
+  scenario: Scenario,
+  fresh: [Signal],
+  is_lone: Bool,
+  attempts: [Attempt],
+  unsettled: [Attempt],
+  counted: [Reception],
+  received: [Reception],
+) -> Bool {
+  if is_lone {
+    (every attempt in unsettled { attempts.has(attempt) or fresh.has(attempt.signal) })
+      and every each in received {
+        counted.has(each)
+          or fresh.has(each.frame)
+          or any attempt in attempts { arrives(attempt) and each == reception(scenario, attempt) }
+      }
+  } else {
+    received == counted and attempts.size <= unsettled.size and every i in 0..unsettled.size {
+      if i < attempts.size {
+        unsettled[i] == attempts[i]
+      } else {
+        fresh.has(unsettled[i].signal) and unsettled[i].fate is not :delivered
+      }
+    }
+  }
+}
+
+// Says whether `attempt` is `before`, or else has turned out to be lost.
+spec fn is_same_or_lost(before: Attempt, attempt: Attempt) -> Bool {
+  attempt.signal == before.signal
+    and attempt.frame == before.frame
+    and (attempt.fate == before.fate or attempt.fate is :lost(_))
+}
+
+// Says whether an attempt has been tried against the new signals, and if it's new, the earlier
+// ones.
+spec fn is_tried(
+  scenario: Scenario,
+  fresh: [Signal],
+  spreading: [Signal],
+  is_new: Bool,
+  attempt: Attempt,
+) -> Bool {
+  attempt.fate is not :crossed
+    or (spare(fresh, scenario, attempt) and (not is_new or spare(spreading, scenario, attempt)))
+}
+
+proof fn round_is_judged<n>(
+  run: Run<n>,
+  fresh: [Signal],
+  is_lone: Bool,
+  noted: [Attempt],
+  tried: [Attempt],
+  received: [Reception],
+) {
+  require run.has_judged()
+    and run.history.is_summed_up(run.wake, run.spreading)
+    and run.history.scenario == run.scenario
+  require every signal in fresh { signal.start >= run.wake.passes(signal.place) }
+  require not is_lone or every signal in fresh {
+    (every other in fresh { other.sender == signal.sender })
+      and every other in run.spreading { signal.start >= other.clears(signal.place, 0) }
+  }
+
+  require has_noted(run.scenario, fresh, is_lone, run.unsettled, noted, run.received, received)
+  require tried.size == noted.size and every i in 0..tried.size {
+    is_same_or_lost(noted[i], tried[i])
+      and is_tried(run.scenario, fresh, run.spreading, i >= run.unsettled.size, tried[i])
+  }
+
+  claim are_intact(received, run.history.sent + fresh)
+  claim every attempt in tried {
+    (run.spreading + fresh).has(attempt.signal)
+      and (run.history.sent + fresh).has(attempt.signal)
+      and (is_lone or attempt.fate is not :delivered)
+      and (not arrives(attempt) or spare(run.history.sent + fresh, run.scenario, attempt))
+  }
+
+  sent = run.history.sent
+  all = sent + fresh
+  receptions.later_signals_spare(run.received, sent, fresh)
+  prove every other in run.spreading {
+    sent.has(other) and all.has(other) and (run.spreading + fresh).has(other)
+  }
+
+  prove every signal in fresh { all.has(signal) and (run.spreading + fresh).has(signal) }
+  prove every signal in fresh {
+    every other in sent {
+      run.spreading.has(other) or signal.start >= other.clears(signal.place, 0)
+    }
+  }
+
+  if is_lone {
+    prove every signal in fresh {
+      every other in sent { not signal.meets(other) and not other.meets(signal) }
+    }
+
+    prove every signal in fresh {
+      every place: Place { laws.is_intact(all, signal, place) }
+    }
+
+    prove every attempt in run.unsettled {
+      not arrives(attempt) or spare(all, run.scenario, attempt)
+    } by {
+      prove sent.has(attempt.signal) and spare(fresh, run.scenario, attempt)
+    }
+
+    prove every attempt in noted { not arrives(attempt) or spare(all, run.scenario, attempt) }
+  } else {
+    prove every i in 0..tried.size {
+      not arrives(tried[i]) or spare(sent, run.scenario, tried[i])
+    } by {
+      cases i < run.unsettled.size
+    }
+
+    prove every i in 0..tried.size {
+      not arrives(tried[i]) or spare(fresh, run.scenario, tried[i])
+    }
+  }
+}
+
+proof fn lone_sender_follows_all<n>(
+  run: Run<n>,
+  count: Size,
+  verdict: Verdict,
+  fresh: [Signal],
+  index: Size,
+) {
+  require run.has_contest(count, verdict) and are_sent(run.contest, count, fresh)
+  require index < count <= n and run.contest.first_edge[index] == group.unheard
+  claim not verdict.has_lull
+  claim every signal in fresh {
+    signal.sender == run.contest.id[index]
+      and every other in run.spreading { signal.start >= other.clears(signal.place, 0) }
+  }
+
+  rivals.unheard_is_alone(run.contest, count, verdict, run.spreading, run.rules, index)
+  prove every signal in fresh { run.contest.sends(index, signal) }
+  prove run.contest.is_timed(index, count, run.spreading, run.rules)
+  prove group.is_clear(
+    run.contest.place[index],
+    run.contest.start[index],
+    run.wake,
+    run.spreading,
+    run.rules.gap,
+  )
+}
+
+// Says whether just the attempts whose signals `next` follows have been settled.
+spec fn has_settled(
+  scenario: Scenario,
+  next: Wake,
+  attempts: [Attempt],
+  unsettled: [Attempt],
+  counted: [Reception],
+  received: [Reception],
+) -> Bool {
+  (every attempt in unsettled {
+    attempts.has(attempt) and not next.follows(attempt.signal.place, attempt.signal.start)
+  })
+    and every each in received {
+      counted.has(each) or any attempt in attempts {
+        arrives(attempt)
+          and next.follows(attempt.signal.place, attempt.signal.start)
+          and each == reception(scenario, attempt)
+      }
+    }
 }

@@ -17,6 +17,7 @@ import ./contest { Contest, Entry, Verdict }
 import ./group { Rules, is_first_chance }
 import ./history { History, are_sorted_out, is_whole }
 import ./lineup { Lineup }
+import ./receptions { Reception, are_intact, with_frames }
 import ./rivals { are_sent }
 import ./scenario { Scenario }
 import ./shortcuts { cut_short, is_due, is_heard_in_time }
@@ -109,6 +110,7 @@ type Run<n> {
   first_loss: Attempt? = none,
 
   history: ProofOnly<History>,
+  received: ProofOnly<List<Reception>> = proof_only([]),
 }
   claim @rules == Rules { gap: @scenario.gap, jam: @scenario.jam, duration: @scenario.duration }
   claim @clear_until <= @scenario.duration
@@ -170,6 +172,7 @@ fn Run.new<n>(scenario: read Scenario, seed: Int) -> Run<n> {
 
 simd fn Run.play(edit self) {
   proved require @is_between_rounds()
+  claim are_intact(@received, @history.sent)
   claim laws.all_listened(@history.sent, @scenario.gap)
   claim laws.all_jammed(@history.sent, @scenario.jam)
   claim @history.wastes_no_time() and every time in @history.ready { time > @scenario.duration }
@@ -224,6 +227,7 @@ inline fn Run.play_small_rounds(edit self) {
   }
 
   proof history.calm_is_summed_up(@history, @wake)
+  prove every signal in @history.sent { @wake.covers(signal, @rules.gap) }
   @whole_wake = @wake
 }
 
@@ -255,6 +259,8 @@ inline fn Run.collide(
   @back_off(rival, rival_end)
 
   proof shortcuts.pair_is_a_round(@history, old @wake, first, second, @lineup.ready, @wake)
+  prove every signal in @history.sent { (old @wake).covers(signal, @rules.gap) }
+  proof receptions.later_signals_spare(@received, @history.sent, [first, second])
   @history = proof_only(@history.after([first, second], @lineup.ready))
 }
 
@@ -306,6 +312,8 @@ inline fn Run.send_alone(edit self, id: StationId, start: Span, limit: Span) {
   }
 
   spec length = @stations[id].queue.length
+  spec sent = @history.sent
+  spec receiver = receiver_of(@scenario, @stations[id].queue.flow)
   end = @deliver(id, start)
   edit station = @stations[id]
 
@@ -320,6 +328,8 @@ inline fn Run.send_alone(edit self, id: StationId, start: Span, limit: Span) {
     @deliveries[station.queue.flow] += more
     prove more >= 0 and (more == 0 or more * turn <= room)
     @history = proof_only(shortcuts.after_burst(@history, @wake, id, start, length, more))
+    proof receptions.lone_frames_arrive(@received, sent, @history.sent, receiver)
+    @received = proof_only(with_frames(@received, @history.sent, sent.size, receiver))
     @wake = Wake.of(station.place, last_end + @rules.gap)
     @lineup.delay_first(id, last_end + @rules.gap)
     return
@@ -328,6 +338,8 @@ inline fn Run.send_alone(edit self, id: StationId, start: Span, limit: Span) {
   station.queue.remove_first(end)
   ready = max(end + @rules.gap, station.queue.oldest_at)
   @history = proof_only(shortcuts.after_lone(@history, @wake, id, start, length, ready))
+  proof receptions.lone_frames_arrive(@received, sent, @history.sent, receiver)
+  @received = proof_only(with_frames(@received, @history.sent, sent.size, receiver))
   @wake = Wake.of(station.place, end + @rules.gap)
   @lineup.delay_first(id, ready)
 }
@@ -387,6 +399,7 @@ inline fn Run.play_few<n, w>(edit self, last_chance: Start) {
 
 // Sends the signals that the contest decided on, and puts its stations back in the lineup.
 inline fn Run.carry_out<n, w>(edit self, count: Size, groups: Size, verdict: Verdict) {
+  proved require @has_judged()
   proved require @knows_cable() and @has_contest(count, verdict) and @has_left_nobody_out()
   proved require count <= groups * w
     and every index in count..groups * w { not @contest.starts(index) }
@@ -397,13 +410,24 @@ inline fn Run.carry_out<n, w>(edit self, count: Size, groups: Size, verdict: Ver
   spec fresh = rivals.signals_of(@contest, count, @spreading, @rules, count)
   @whole_wake.add(verdict.wake)
   old_attempts = @unsettled.size
-  @send_all(count, proof_only(verdict))
-  if not @unsettled.is_empty() { @find_garblers(count, old_attempts) }
+  spec lone =
+    range_list(0, count).find_where(index => @contest.first_edge[index % n] == group.unheard)
+  spec is_lone = lone is not none
+  prove is_lone or every index in 0..count { @contest.first_edge[index] != group.unheard } by {
+    prove every index in 0..count { range_list(0, count)[index] == index and index % n == index }
+  }
+
+  proof if lone is some(index) { lone_sender_follows_all(self, count, verdict, fresh, index) }
+  @send_all(count, proof_only(verdict), proof_only(fresh), proof_only(is_lone))
+  spec noted = @unsettled
+  if not @unsettled.is_empty() { @find_garblers(count, old_attempts, proof_only(fresh)) }
 
   @history = proof_only(past.after(fresh, @lineup.ready))
   proof {
     contest_is_a_round(before, count, verdict, fresh, @lineup.ready)
     history.round_is_sound(past, @wake, @spreading, fresh, @lineup.ready)
+    receptions.wake_is_out_of_reach(past, @wake, fresh, @history)
+    round_is_judged(before, fresh, is_lone, noted, @unsettled, @received)
     wake_stays_whole(
       @contest, count, fresh, past.sent, before.whole_wake, verdict.wake, @whole_wake, @rules.gap,
     )
@@ -417,11 +441,22 @@ inline fn Run.carry_out<n, w>(edit self, count: Size, groups: Size, verdict: Ver
     proof history.calm_is_summed_up(@history, @whole_wake)
     @spreading.clear()
     @wake = @whole_wake
+    prove every signal in @history.sent { @wake.covers(signal, @rules.gap) }
     @settle_all()
+    prove are_intact(@received, @history.sent)
   }
 }
 
-inline fn Run.send_all(edit self, count: Size, verdict: ProofOnly<Verdict>) {
+inline fn Run.send_all(
+  edit self,
+  count: Size,
+  verdict: ProofOnly<Verdict>,
+  fresh: ProofOnly<[Signal]>,
+  is_lone: ProofOnly<Bool>,
+) {
+  proved require count <= n and are_sent(@contest, count, fresh)
+  proved require is_lone or every index in 0..count { @contest.first_edge[index] != group.unheard }
+  claim has_noted(@scenario, fresh, is_lone, old @unsettled, @unsettled, old @received, @received)
   proved require @has_contest(count, verdict)
   claim @lineup.taken.is_empty()
   claim are_put_back(@contest, count, (old @lineup).ready, @lineup.ready)
@@ -432,9 +467,19 @@ inline fn Run.send_all(edit self, count: Size, verdict: ProofOnly<Verdict>) {
 
   for index in 0..count {
     invariant @lineup.taken == (old @lineup).taken[index..]
+    invariant has_noted(
+      @scenario,
+      fresh,
+      is_lone,
+      old @unsettled,
+      @unsettled,
+      old @received,
+      @received,
+    )
     invariant are_put_back(@contest, index, (old @lineup).ready, @lineup.ready)
 
     prove @lineup.ready[@contest.id[index]] == (old @lineup).ready[@contest.id[index]]
+    prove every signal: Signal { not @contest.sends(index, signal) or fresh.has(signal) }
     @send(index)
   }
 }
@@ -445,9 +490,33 @@ inline fn Run.send(edit self, index: Size) {
   proved require index < n
     and @lineup.taken.first() == own
     and @contest.start[index] >= @lineup.ready[own]
+  proved require @contest.first_edge[index] != group.unheard
+    or @contest.end[index] > @rules.duration
+    or @contest.end[index] == @contest.start[index] + @contest.length[index]
   proved require not @contest.starts(index) or @contest.start[index] < @contest.end[index]
   claim @lineup.taken == (old @lineup).taken[1..]
   claim @lineup.ready == (old @lineup).ready.with_item_at(own, @lineup.ready[own])
+  claim every attempt in @unsettled {
+    (old @unsettled).has(attempt) or @contest.sends(index, attempt.signal)
+  }
+
+  claim every each in @received {
+    (old @received).has(each)
+      or @contest.sends(index, each.frame)
+      or any attempt in old @unsettled {
+        arrives(attempt) and each == reception(@scenario, attempt)
+      }
+  }
+
+  claim if @contest.first_edge[index] != group.unheard {
+    @received == old @received
+      and (@unsettled == old @unsettled
+        or (@unsettled.last() is some(last)
+          and @unsettled == old @unsettled + [last]
+          and @contest.sends(index, last.signal)
+          and last.fate is not :delivered))
+  }
+
   claim if @contest.starts(index) {
     @lineup.ready[own] >= @contest.end[index] + @rules.gap
   } else {
@@ -469,6 +538,18 @@ inline fn Run.send(edit self, index: Size) {
       // Every earlier signal has passed this one's sender, so nothing more can happen to them.
       @settle_all()
       _ = @deliver(id, @contest.start[index])
+      spec frame = Signal {
+        sender: id,
+        place: @contest.place[index],
+        start: @contest.start[index],
+        frame_stop: end,
+        end,
+      }
+
+      @received = proof_only(
+        @received
+          + [Reception { frame, receiver: receiver_of(@scenario, @stations[id].queue.flow) }]
+      )
     } else {
       @leave_unsettled(index)
     }
@@ -479,6 +560,8 @@ inline fn Run.send(edit self, index: Size) {
 }
 
 fn Run.attempt(self, index: Size, fate: Fate) -> Attempt {
+  claim result.fate == fate and if @contest.starts(index) { @contest.sends(index, result.signal) }
+
   station = @stations[@contest.id[index]]
   frame = station.queue.first() else panic("a station in the lineup has a frame")
   Attempt { frame, number: station.attempt_number, signal: @contest.signal(index), fate }
@@ -486,6 +569,11 @@ fn Run.attempt(self, index: Size, fate: Fate) -> Attempt {
 
 // Notes that a contender's frame has left it, with its fate unless another signal garbles it.
 fn Run.leave_unsettled(edit self, index: Size) {
+  claim @unsettled.last() is some(last)
+    and @unsettled == old @unsettled + [last]
+    and (not @contest.starts(index) or @contest.sends(index, last.signal))
+    and (last.fate is not :delivered or @contest.first_edge[index] == group.unheard)
+
   signal = @contest.signal(index)
   receiver = @scenario.flows[@stations[signal.sender].queue.flow].receiver
   fate: Fate = if signal.is_jammed() {
@@ -503,18 +591,65 @@ fn Run.leave_unsettled(edit self, index: Size) {
 }
 
 // Tries the round's signals against every unsettled frame, and the earlier ones against its frames.
-fn Run.find_garblers(edit self, count: Size, old_attempts: Size) {
-  for position, edit attempt in @unsettled {
-    if attempt.fate is not :crossed | :lost(_) { continue }
-    receiver = @scenario.place(@scenario.flows[attempt.frame.flow].receiver)
-    for index in 0..count {
-      if @contest.first_edge[index] >= 0 {
-        note_overlap(edit attempt, @contest.signal(index), receiver)
-      }
+fn Run.find_garblers(edit self, count: Size, old_attempts: Size, fresh: ProofOnly<[Signal]>) {
+  proved require are_sent(@contest, count, fresh)
+  claim @unsettled.size == (old @unsettled).size and every i in 0..@unsettled.size {
+    is_same_or_lost((old @unsettled)[i], @unsettled[i])
+      and is_tried(@scenario, fresh, @spreading, i >= old_attempts, @unsettled[i])
+  }
+
+  for position in 0..@unsettled.size {
+    invariant @unsettled.size == (old @unsettled).size
+    invariant every i in position..@unsettled.size { @unsettled[i] == (old @unsettled)[i] }
+    invariant every i in 0..position {
+      is_same_or_lost((old @unsettled)[i], @unsettled[i])
+        and is_tried(@scenario, fresh, @spreading, i >= old_attempts, @unsettled[i])
     }
 
-    if position < old_attempts { continue }
-    for other in @spreading { note_overlap(edit attempt, other, receiver) }
+    edit attempt = @unsettled[position]
+    if attempt.fate is not :crossed | :lost(_) { continue }
+    receiver = @scenario.place(@scenario.flows[attempt.frame.flow].receiver)
+    prove receiver == receiver_of(@scenario, attempt.frame.flow)
+    try_contest(edit attempt, @contest, count, receiver, fresh)
+    if position >= old_attempts { try_spreading(edit attempt, @spreading, receiver) }
+  }
+}
+
+inline fn try_contest<n>(
+  edit attempt: Attempt,
+  contest: Contest<n>,
+  count: Size,
+  receiver: Place,
+  fresh: ProofOnly<[Signal]>,
+) {
+  proved require are_sent(contest, count, fresh)
+  claim is_same_or_lost(old attempt, attempt)
+  claim attempt.fate is :lost(_) or laws.is_intact(fresh, attempt.signal, receiver)
+
+  for index in 0..count {
+    invariant is_same_or_lost(old attempt, attempt)
+    invariant attempt.fate is :lost(_) or every other in fresh {
+      other.sender == attempt.signal.sender
+        or not attempt.signal.overlaps_at(other, receiver)
+        or every done in 0..index { not contest.sends(done, other) }
+    }
+
+    if contest.first_edge[index] >= 0 {
+      note_overlap(edit attempt, contest.signal(index), receiver)
+    }
+  }
+}
+
+inline fn try_spreading(edit attempt: Attempt, spreading: [Signal], receiver: Place) {
+  claim is_same_or_lost(old attempt, attempt)
+  claim attempt.fate is :lost(_) or laws.is_intact(spreading, attempt.signal, receiver)
+
+  for index, other in spreading {
+    invariant is_same_or_lost(old attempt, attempt)
+    invariant attempt.fate is :lost(_)
+      or laws.is_intact(spreading[..index], attempt.signal, receiver)
+
+    note_overlap(edit attempt, other, receiver)
   }
 }
 
@@ -534,7 +669,16 @@ inline fn Run.settle_some<n, w>(edit self, groups: Size, fresh: ProofOnly<[Signa
     and @is_tracked()
     and are_sent(@contest, groups * w, fresh)
   proved require @history.is_summed_up(@wake, @spreading + fresh) and @history.awaits_one_of(fresh)
-  claim @history.is_summed_up(@wake, @spreading)
+  proved require are_intact(@received, @history.sent)
+    and every each in @received { @wake.covers(each.frame, @rules.gap) }
+  proved require every attempt in @unsettled {
+    (@spreading + fresh).has(attempt.signal)
+      and @history.sent.has(attempt.signal)
+      and attempt.fate is not :delivered
+      and (not arrives(attempt) or spare(@history.sent, @scenario, attempt))
+  }
+
+  claim @history.is_summed_up(@wake, @spreading) and @has_judged()
 
   next = @next_wake<w>(groups, fresh)
   @sort_out<w>(groups, next, fresh)
@@ -635,13 +779,32 @@ inline fn sort_out_earlier(next: Wake, gap: Span, edit wake: Wake, edit spreadin
 }
 
 inline fn Run.settle_all(edit self) {
+  claim has_settled(@scenario, last_wake, old @unsettled, @unsettled, old @received, @received)
+  claim @unsettled.is_empty() by {
+    prove @unsettled.size == 0
+      or last_wake.follows(@unsettled[0].signal.place, @unsettled[0].signal.start)
+  }
+
   if not @unsettled.is_empty() { @settle(last_wake) }
 }
 
 // Counts the frames whose signals `next` follows, as no later signal can meet those.
 fn Run.settle(edit self, next: Wake) {
+  claim has_settled(@scenario, next, old @unsettled, @unsettled, old @received, @received)
+
   var open = 0
   for index in 0..@unsettled.size {
+    invariant 0 <= open <= index and @unsettled.size == (old @unsettled).size
+    invariant every later in index..@unsettled.size { @unsettled[later] == (old @unsettled)[later] }
+    invariant has_settled(
+      @scenario,
+      next,
+      old @unsettled,
+      @unsettled[..open],
+      old @received,
+      @received,
+    )
+
     attempt = @unsettled[index]
     if next.follows(attempt.signal.place, attempt.signal.start) {
       @count(attempt)
@@ -656,8 +819,18 @@ fn Run.settle(edit self, next: Wake) {
 
 // Frames aren't settled in the order that they ended, so the first loss can come after another.
 fn Run.count(edit self, attempt: Attempt) {
+  claim @received
+    == if arrives(attempt) {
+      old @received + [reception(@scenario, attempt)]
+    } else {
+      old @received
+    }
+
   signal = attempt.signal
   @stations[signal.sender].tally.add(attempt, @scenario)
+  @received = proof_only(
+    if arrives(attempt) { @received + [reception(@scenario, attempt)] } else { @received }
+  )
   if attempt.fate is not :lost(_) { return }
   if @first_loss is some(first)
       and (first.signal.end, first.signal.sender) < (signal.end, signal.sender) {

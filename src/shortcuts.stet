@@ -1,6 +1,7 @@
 // Why the rounds that rounds.stet plays without a contest are right. Nothing here runs.
 import ./group { is_first_chance }
 import ./history { History, are_rivals, is_whole, leave_no_lull }
+import ./receptions { go_on_alone }
 import ./signals { Length, Signal, Span, Start, StationId, Time }
 import ./wake { Wake }
 
@@ -75,6 +76,7 @@ pub spec fn after_lone(
   claim result.scenario == past.scenario and result.ready == past.ready.with_item_at(id, ready)
   claim result.is_calm(wake_of(whole_frame(past, id, start, length), past.scenario.gap))
   claim past.leads_to(result, [whole_frame(past, id, start, length)])
+  claim go_on_alone(past.sent, result.sent)
 
   signal = whole_frame(past, id, start, length)
   later = past.after([signal], past.ready.with_item_at(id, ready))
@@ -87,6 +89,10 @@ pub spec fn after_lone(
   history.round_is_sound(past, wake, [], [signal], past.ready.with_item_at(id, ready))
   prove later.sent.has(signal) and is_whole(whole, later.sent, past.scenario.gap)
   history.round_ends_calm(past, wake, [], [signal], later, whole)
+  prove every other in past.sent {
+    wake.covers(other, past.scenario.gap) and not other.meets(signal)
+  }
+
   later
 }
 
@@ -114,6 +120,8 @@ pub spec fn after_burst(
   }
 
   decreases more
+
+  claim go_on_alone(past.sent, result.sent)
 
   claim result.scenario == past.scenario
   claim result.ready == past.ready.with_item_at(id, last_start + length + gap)

@@ -1,0 +1,80 @@
+// Why the frames that rounds.stet counts as delivered stay intact. Nothing here runs.
+import ./history { History }
+import ./laws { is_intact }
+import ./signals { Place, Signal }
+import ./wake { Wake }
+
+// A frame that has been counted as delivered.
+pub spec data Reception { frame: Signal, receiver: Place }
+
+pub spec fn are_intact(received: [Reception], sent: [Signal]) -> Bool {
+  every each in received {
+    sent.has(each.frame) and is_intact(sent, each.frame, each.receiver)
+  }
+}
+
+// Says whether `sent` goes on from `before` with signals that each meet no other.
+pub spec fn go_on_alone(before: [Signal], sent: [Signal]) -> Bool {
+  before.size <= sent.size
+    and (every i in 0..before.size { sent[i] == before[i] })
+    and every j in before.size..sent.size {
+      every i in 0..j { not sent[i].meets(sent[j]) }
+    }
+}
+
+// Returns `received` with each signal from `from` on.
+pub spec fn with_frames(
+  received: [Reception],
+  sent: [Signal],
+  from: Int,
+  receiver: Place,
+) -> [Reception] {
+  opaque
+
+  require 0 <= from <= sent.size
+  claim every each in result {
+    received.has(each) or any j in from..sent.size { each.frame == sent[j] }
+  }
+
+  received + sent[from..].map(frame => Reception { frame, receiver })
+}
+
+pub proof fn lone_frames_arrive(
+  received: [Reception],
+  before: [Signal],
+  sent: [Signal],
+  receiver: Place,
+) {
+  require are_intact(received, before) and go_on_alone(before, sent)
+  claim are_intact(with_frames(received, sent, before.size, receiver), sent)
+
+  prove every each in received {
+    sent.has(each.frame) and is_intact(sent, each.frame, each.receiver)
+  } by {
+    prove every j in before.size..sent.size { not each.frame.meets(sent[j]) }
+  }
+
+  prove every j in before.size..sent.size {
+    every place: Place { is_intact(sent, sent[j], place) }
+  }
+}
+
+// No later signal meets one that has joined the wake.
+pub proof fn wake_is_out_of_reach(past: History, wake: Wake, fresh: [Signal], later: History) {
+  require past.awaits(wake) and past.leads_to(later, fresh)
+  claim later.sent == past.sent + fresh
+  claim every signal in fresh { signal.start >= wake.passes(signal.place) }
+
+  prove every signal in fresh { past.may_start(signal.sender, signal.start) }
+}
+
+pub proof fn later_signals_spare(received: [Reception], sent: [Signal], fresh: [Signal]) {
+  require are_intact(received, sent)
+  require every each in received {
+    every signal in fresh { signal.start >= each.frame.clears(signal.place, 0) }
+  }
+
+  claim are_intact(received, sent + fresh)
+
+  prove every each in received { is_intact(fresh, each.frame, each.receiver) }
+}
