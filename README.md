@@ -104,7 +104,8 @@ Proved, for every input:
   attempts have run out.
 - If two stations listen before they start, one can miss their collision only if its frame takes no
   longer than their round trip. Every `send` for which that's so is found as a blind spot, and marked
-  if its frames can be lost.
+  if its frames can be lost. So among signals that listen and jam as below, a whole frame from any
+  other `send` reaches its receiver intact.
 - In the plain simulator:
   - The cable lets a station start exactly when no signal that was ever sent is heard there, or was
     within the gap. It keeps each new signal, and forgets only those that can't matter.
@@ -142,7 +143,7 @@ Only tested:
   are right. Both are compared with a second model, which follows each edge to each station and has
   its own queues and tallies (src/edge_model.tests). The random scenarios have up to 130 stations,
   and last from picoseconds to 240 hours.
-- That a layout with no blind spot loses no frame in a run. The proof above is about any two signals,
-  and isn't joined to the simulators'.
+- That each signal in a run has its own `send`'s sender and length, which the proof about blind spots
+  takes as given. So that a report with no blind spot shows no lost frame is tested too.
 - That each blind spot can really happen, and that the frame size it suggests is the smallest safe one.
 - The randomness of backoffs and offers, reading scenarios, and the report's arithmetic and wording.

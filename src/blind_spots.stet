@@ -1,4 +1,5 @@
 // Finds where a layout lets a collision go unnoticed, whether or not that happens in a given run.
+import ./laws
 import ./scenario { Scenario }
 import ./signals { Place, Signal, Span, StationId, delay }
 import ./traffic { Flow }
@@ -89,6 +90,34 @@ pub fn find(scenario: Scenario) -> List<BlindSpot?> {
 
   senders = Senders.of(scenario) else return []
   scenario.flows.map(flow => senders.blind_spot(scenario, flow))
+}
+
+// Rule 5. Take any signals from the scenario's senders that keep the laws, as both simulators' do.
+// A frame that went out whole is intact at its receiver, unless its flow was warned of.
+pub proof fn only_blind_spots_lose(scenario: Scenario, sent: [Signal], frame: Signal, index: Size) {
+  require index < scenario.flows.size
+  require laws.all_listened(sent, scenario.gap) and laws.all_jammed(sent, scenario.jam)
+  require every other in sent {
+    any flow in scenario.flows { other.place == scenario.place(flow.sender) }
+  }
+
+  require sent.has(frame) and not frame.is_jammed()
+  require frame.place == scenario.place(scenario.flows[index].sender)
+  require frame.end - frame.start == scenario.flows[index].length
+  claim (find(scenario)[index] is some(spot) and spot.can_lose)
+    or laws.is_intact(sent, frame, scenario.place(scenario.flows[index].receiver))
+
+  receiver = scenario.place(scenario.flows[index].receiver)
+  prove every other in sent {
+    other.sender == frame.sender
+      or not frame.overlaps_at(other, receiver)
+      or can_garble(frame.end - frame.start, frame.place, other.place, receiver)
+  } by {
+    prove not other.holds_back(frame.place, frame.start, scenario.gap)
+    prove not frame.holds_back(other.place, other.start, scenario.gap)
+    prove not laws.misses(frame, other)
+    if other.sender != frame.sender { rules_miss_nothing(frame, other, scenario.gap, receiver) }
+  }
 }
 
 // Returns the fewest whole bytes with which no flow has a blind spot.

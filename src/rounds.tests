@@ -1,4 +1,5 @@
 import ./backoff { Backoff }
+import ./blind_spots
 import ./edge_model
 import ./layouts { layout, one_frame }
 import ./model { random_scenario }
@@ -169,4 +170,22 @@ fn quiet_crowd(seed: Int) -> Scenario {
 test "both simulators agree with the edge model on a quiet crowd" (seed: Int) {
   set_time_limit(120s)
   expect_agreement(quiet_crowd(seed), seed)
+}
+
+test "rounds lose no frame, and miss no collision, that wasn't warned of" (seed: Int) {
+  set_time_limit(120s)
+  for given in [random_scenario(seed), larger_scenario(seed)] {
+    spots = blind_spots.find(given)
+    var can_lose = Set<Int>(), can_cross = Set<Int>()
+    for index, flow in given.flows {
+      spot = spots[index] else continue
+      can_cross.add(flow.sender)
+      if spot.can_lose { can_lose.add(flow.sender) }
+    }
+
+    for id, outcome in measure(given, seed).outcomes {
+      expect outcome.counts.lost == 0 or can_lose.has(id)
+      expect outcome.counts.crossed == 0 or can_cross.has(id)
+    }
+  }
 }
