@@ -189,6 +189,8 @@ pub fn Queue.backlog(self) -> i128 {
 
 // Returns how many frames have been removed.
 pub fn Queue.departures(self) -> Int {
+  claim result == @gone()
+
   @sources.sum(source => source.departures()) - @frames_ahead()
 }
 
