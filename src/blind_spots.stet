@@ -112,11 +112,6 @@ pub proof fn only_blind_spots_lose(scenario: Scenario, sent: [Signal], frame: Si
     other.sender == frame.sender
       or not frame.overlaps_at(other, receiver)
       or can_garble(frame.end - frame.start, frame.place, other.place, receiver)
-  } by {
-    prove not other.holds_back(frame.place, frame.start, scenario.gap)
-    prove not frame.holds_back(other.place, other.start, scenario.gap)
-    prove not laws.misses(frame, other)
-    if other.sender != frame.sender { rules_miss_nothing(frame, other, scenario.gap, receiver) }
   }
 }
 

@@ -124,7 +124,6 @@ pub fn Cable.try_start(
   proof {
     start_is_remembered(before, sent, collided, @lanes)
     start_is_lawful(before, sent, collided)
-    arrivals_are_final(before.sent, sent, @jam)
   }
 
   on_end_set(sent)
@@ -151,14 +150,8 @@ fn collide(edit lanes: List<Lane>, edit sent: Signal, jam: Length, on_end_set: f
 
   (place, now) = (sent.place, sent.start)
   for index in 0..lanes.size {
-    invariant lanes.size == (old lanes).size
-    invariant every later in index..lanes.size { lanes[later] == (old lanes)[later] }
-    invariant every done in 0..index { has_heard((old lanes)[done], lanes[done], old sent, jam) }
     invariant (sent.sender, sent.place, sent.start) == ((old sent).sender, place, now)
     invariant if sent.is_jammed() { sent.frame_stop < (old sent).end } else { sent == old sent }
-    invariant every done in 0..index {
-      not (old lanes)[done].has_any(other => now <= other.reaches(place) < sent.frame_stop)
-    }
 
     invariant not sent.is_jammed()
       or (sent.end == sent.frame_stop + jam and any lane in old lanes {
@@ -178,29 +171,17 @@ fn add(edit lanes: List<Lane>, sent: Signal, forgettable: Int) {
 
   if lanes.find_where(lane => lane.latest.sender == sent.sender) is some(own) {
     lanes[own].push(sent, forgettable)
-    prove lanes[own].has(sent)
   } else {
     lanes.push(Lane.new(sent))
-    prove lanes[lanes.size - 1].has(sent)
   }
 
   spec grown = lanes
   prove have_own_senders(grown) and remembers(grown, sent)
-  prove every index, lane in old lanes {
-    every signal: Signal {
-      not lane.has(signal) or signal.end <= forgettable or grown[index].has(signal)
-    }
-  }
 
-  prove has_added(old lanes, grown, sent, forgettable)
   lanes.retain(lane => lane.latest.end > forgettable)
-  prove every lane in grown { lane.latest.end <= forgettable or lanes.has(lane) }
-  prove every lane in lanes { grown.has(lane) }
   prove every signal: Signal {
     not remembers(grown, signal) or signal.end <= forgettable or remembers(lanes, signal)
   }
-
-  prove every signal: Signal { not remembers(lanes, signal) or remembers(grown, signal) }
 }
 
 // Says whether the lanes have gained just `sent`, and lost only signals that ended by

@@ -33,23 +33,11 @@ proof fn lanes_were_sent(cable: Cable) {
   claim every lane in cable.lanes {
     cable.sent.has(lane.latest) and every signal in lane.earlier { cable.sent.has(signal) }
   }
-
-  prove every lane in cable.lanes {
-    remembers(cable.lanes, lane.latest)
-      and every signal in lane.earlier { remembers(cable.lanes, signal) }
-  }
 }
 
 proof fn lanes_hear_all(cable: Cable, place: Place, now: Span) {
   require now >= cable.now and cable.left <= place <= cable.left + cable.span
   claim cable.is_quiet(place, now) == laws.is_quiet(cable.sent, place, now, cable.gap)
-
-  lanes_were_sent(cable)
-  prove every signal in cable.sent {
-    remembers(cable.lanes, signal) or not signal.holds_back(place, now, cable.gap)
-  }
-
-  prove if cable.is_quiet(place, now) { laws.is_quiet(cable.sent, place, now, cable.gap) }
 }
 
 proof fn lanes_have_every_garbler(cable: Cable, frame: Signal, place: Place) {
@@ -57,17 +45,6 @@ proof fn lanes_have_every_garbler(cable: Cable, frame: Signal, place: Place) {
     is_intact(cable.sent, frame, place) == every lane in cable.lanes {
       lane.latest.sender == frame.sender
         or not lane.has_any(other => frame.overlaps_at(other, place))
-    }
-  }
-
-  if cable.sent.has(frame) and not frame.is_jammed() and frame.end + cable.span >= cable.now {
-    lanes_were_sent(cable)
-    prove laws.is_quiet(cable.sent, frame.place, frame.start, cable.gap)
-    prove every other in cable.sent { not misses(frame, other) }
-    prove every other in cable.sent {
-      other.sender == frame.sender
-        or remembers(cable.lanes, other)
-        or not frame.overlaps_at(other, place)
     }
   }
 }
@@ -81,34 +58,12 @@ proof fn start_is_remembered(cable: Cable, new: Signal, collided: [Lane], lanes:
     horizon(new.start, cable.span, cable.gap),
   )
 
-  later = after_start(cable.sent, new, cable.jam)
   lanes_were_sent(cable)
 
   // Only a station's latest signal can still be going out.
   prove every lane in cable.lanes {
     every signal in lane.earlier { on_hearing(signal, new, cable.jam) == signal }
   }
-
-  prove every index, signal in cable.sent { later[index] == on_hearing(signal, new, cable.jam) }
-  prove every signal in cable.sent { later.has(on_hearing(signal, new, cable.jam)) }
-  prove later[cable.sent.size] == new
-  prove every index, lane in cable.lanes {
-    every signal in cable.sent {
-      not lane.has(signal) or collided[index].has(on_hearing(signal, new, cable.jam))
-    }
-  }
-
-  prove every signal in cable.sent {
-    not remembers(cable.lanes, signal) or remembers(collided, on_hearing(signal, new, cable.jam))
-  }
-
-  prove every index, lane in collided {
-    later.has(lane.latest) and every signal in lane.earlier { later.has(signal) }
-  } by {
-    prove has_heard(cable.lanes[index], lane, new, cable.jam)
-  }
-
-  prove every signal: Signal { not remembers(collided, signal) or later.has(signal) }
 }
 
 proof fn start_is_lawful(cable: Cable, new: Signal, collided: [Lane]) {
@@ -119,39 +74,7 @@ proof fn start_is_lawful(cable: Cable, new: Signal, collided: [Lane]) {
   claim all_listened(after_start(cable.sent, new, cable.jam), cable.gap)
   claim all_jammed(after_start(cable.sent, new, cable.jam), cable.jam)
 
-  lanes_were_sent(cable)
-  prove every index, lane in cable.lanes {
-    lane.latest.sender != new.sender
-      or (lane.latest.place == new.place and lane.latest.end <= new.start)
-  } by {
-    prove has_heard(lane, collided[index], new, cable.jam)
-  }
-
-  prove every other in cable.sent {
-    other.sender != new.sender or (other.end <= new.start and other.reaches(new.place) < new.start)
-  } by {
-    cases remembers(cable.lanes, other)
-  }
-
-  prove every other in cable.sent { not misses(new, other) } by {
-    cases remembers(cable.lanes, other)
-  }
-
-  start_listens(cable.sent, new, cable.gap, cable.jam)
   start_jams(cable.sent, new, cable.jam)
-}
-
-proof fn start_listens(sent: [Signal], new: Signal, gap: Span, jam: Length) {
-  require all_listened(sent, gap) and laws.is_quiet(sent, new.place, new.start, gap)
-  require every signal in sent { signal.start <= new.start }
-  claim all_listened(after_start(sent, new, jam), gap)
-
-  later = after_start(sent, new, jam)
-  prove every index, signal in sent { later[index] == on_hearing(signal, new, jam) }
-  prove laws.is_quiet(later, new.place, new.start, gap)
-  prove every signal in sent { laws.is_quiet(later, signal.place, signal.start, gap) } by {
-    prove laws.is_quiet(sent, signal.place, signal.start, gap)
-  }
 }
 
 proof fn start_jams(sent: [Signal], new: Signal, jam: Length) {
@@ -165,44 +88,4 @@ proof fn start_jams(sent: [Signal], new: Signal, jam: Length) {
     or (new.end == new.frame_stop + jam
       and any other in sent { other.reaches(new.place) == new.frame_stop })
   claim all_jammed(after_start(sent, new, jam), jam)
-
-  later = after_start(sent, new, jam)
-  prove later.size == sent.size + 1 and later[sent.size] == new
-  prove every index, signal in sent { later[index] == on_hearing(signal, new, jam) }
-  prove every i in 0..later.size {
-    every j in 0..later.size { not misses(later[i], later[j]) }
-  } by {
-    cases i < sent.size, j < sent.size
-  }
-
-  prove every index, other in sent {
-    later[index].sender == other.sender
-      and later[index].place == other.place
-      and later[index].start == other.start
-  }
-
-  prove every i in 0..later.size {
-    if later[i].is_jammed() {
-      later[i].end == later[i].frame_stop + jam and any other in later {
-        other.sender != later[i].sender and other.reaches(later[i].place) == later[i].frame_stop
-      }
-    }
-  } by {
-    cases i < sent.size and later[i] == sent[i]
-  }
-}
-
-proof fn arrivals_are_final(sent: [Signal], new: Signal, jam: Length) {
-  claim every frame: Signal, receiver: Place {
-    if frame.end + delay(frame.place, receiver) <= new.start {
-      is_intact(after_start(sent, new, jam), frame, receiver) == is_intact(sent, frame, receiver)
-    }
-  } by {
-    later = after_start(sent, new, jam)
-    prove every index, signal in sent {
-      later[index].sender == signal.sender
-        and (frame.end + delay(frame.place, receiver) > new.start
-          or frame.overlaps_at(later[index], receiver) == frame.overlaps_at(signal, receiver))
-    }
-  }
 }

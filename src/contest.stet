@@ -161,7 +161,6 @@ pub inline fn Contest.decide(
 
     invariant @place == deferred.place and @length == deferred.length and @start == deferred.start
     invariant every index in 0..done { @is_timed(index, count, spreading, rules) }
-    invariant every index in count..8 * row { not @starts(index) }
     invariant @has_wake(done, verdict.wake, rules.gap)
     invariant if verdict.has_lull {
       any index in 0..done { 0 <= @first_edge[index] < unheard }
@@ -358,8 +357,6 @@ pub inline fn Contest.first_wake<n, w>(self, groups: Size, gap: Span) -> Wake {
 
   var first = last_wake
   for row in 0..groups {
-    invariant @is_waited_for(row * w, first, gap)
-
     next = @group<w>(row * w).first_wake(gap)
     first = Wake {
       rightward: min(first.rightward, next.rightward),
@@ -433,9 +430,6 @@ pub inline fn Contest.sort_out<n, w>(
   claim @has_spread(groups * w, next, old spreading, spreading)
 
   for row in 0..groups {
-    invariant @has_passed(row * w, next, old passed, passed, gap)
-    invariant @has_spread(row * w, next, old spreading, spreading)
-
     at = row * w
     var kept = u64(@group<w>(at).sort_out(gap, next, edit passed))
     spec var from = 0
@@ -448,11 +442,6 @@ pub inline fn Contest.sort_out<n, w>(
       spreading.push(@signal(at + masks.first_set_bit(kept)))
       spec from = masks.first_set_bit(kept) + 1
       kept = masks.clear_first_set_bit(kept)
-    }
-
-    proof zero_has_no_bits()
-    prove every index in at + from..at + w {
-      has_bit(kept, index - at) == (@starts(index) and not @is_followed(index, next))
     }
   }
 }

@@ -56,7 +56,6 @@ pub inline fn Front.of(keys: [u32; front_size]) -> Front {
     rows[rank / row_size][rank % row_size] = key
   }
 
-  prove every rank in 0..front_size { key_in(rows, rank) == keys[rank] }
   Front { rows, head: keys[0] }
 }
 
@@ -134,19 +133,11 @@ pub inline fn Front.shift_in(edit self, key: u32) {
 
   prove every rank in 0..front_size {
     key_in(@rows, rank) == min(max(key_in(before, rank), key), key_in(before, rank + 1))
-  } by {
-    unfold key_in(@rows, rank)
-    unfold key_in(before, rank)
-    unfold key_in(before, rank + 1)
-    cases rank / row_size
   }
 
   prove key_in(before, front_size) == no_key
   spec place = place_for(before, key, 0)
   prove key_in(@rows, place) == key
-  prove every rank in 1..front_size {
-    key_in(before, rank) == key_in(@rows, if rank <= place { rank - 1 } else { rank })
-  }
 }
 
 // Returns the first rank, from `from` on, whose next key is at least `key`.

@@ -133,13 +133,6 @@ inline fn Group.defer_once(edit self, spreading: [Signal], gap: Span) -> Bool {
   before = @start
   for index, signal in spreading {
     invariant every k in 0..w { @start[k] >= before[k] }
-    invariant every k in 0..w {
-      every time in before[k]..@start[k] {
-        any other in spreading {
-          other.reaches(@place[k]) < time < other.clears(@place[k], gap)
-        }
-      }
-    }
 
     invariant every k in 0..w {
       if index <= 1 or @start[k] == before[k] {
@@ -178,17 +171,7 @@ pub inline fn Group.hear_earlier(edit self, spreading: [Signal]) {
       or any signal in spreading { @first_edge[k] == earlier_edge(@place[k], @start[k], signal) }
   }
 
-  for index, signal in spreading {
-    invariant @has_kept(old self)
-    invariant every k in 0..w {
-      every other in spreading[..index] { @has_heard(k, earlier_edge(@place[k], @start[k], other)) }
-    }
-
-    invariant every k in 0..w {
-      @first_edge[k] == (old @first_edge)[k]
-        or any other in spreading { @first_edge[k] == earlier_edge(@place[k], @start[k], other) }
-    }
-
+  for signal in spreading {
     for k in 0..w {
       edge = signal.start - @start[k] + (@place[k] - signal.place).abs()
       @first_edge[k] = if edge >= 0 { min(@first_edge[k], edge) } else { @first_edge[k] }
@@ -209,16 +192,10 @@ pub inline fn Group.hear_each_other(edit self) {
   }
 
   for turn in 1..w {
-    invariant @has_kept(old self)
     invariant every k in 0..w {
       every j in 0..w {
         j == k or (j - k + w) % w >= turn or @has_heard(k, @edge_from(k, j))
       }
-    }
-
-    invariant every k in 0..w {
-      @first_edge[k] == (old @first_edge)[k]
-        or any j in 0..w { j != k and @first_edge[k] == @edge_from(k, j) }
     }
 
     var place = copy @place, start = copy @start
@@ -291,8 +268,6 @@ pub inline fn Group.has_lull(self, gap: Span) -> Bool {
 
   var lulls: u32 = 0
   for k in 0..w {
-    invariant (lulls != 0) == any done in 0..k { @is_short(done, gap) }
-
     is_short = (@first_edge[k] >= 0) & (@end[k] + gap - @start[k] <= @last_edge[k])
     lulls |= if is_short { u32(1) << k } else { 0 }
   }

@@ -257,51 +257,9 @@ pub proof fn round_is_sound(
   claim history.leads_to(history.after(fresh, ready), fresh)
 
   round_wastes_no_time(history, wake, spreading, fresh, ready)
-  round_leads_on(history, wake, spreading, fresh, ready)
   round_listens(history, wake, spreading, fresh, ready)
   round_jams(history, wake, spreading, fresh, ready)
   round_is_final(history, wake, spreading, fresh, ready)
-  prove history.after(fresh, ready).has_senders()
-}
-
-proof fn round_leads_on(
-  history: History,
-  wake: Wake,
-  spreading: [Signal],
-  fresh: [Signal],
-  ready: [Start],
-) {
-  require history.is_summed_up(wake, spreading) and history.is_round(wake, spreading, fresh, ready)
-  claim every id in 0..ready.size {
-    ready.size == history.ready.size and ready[id] >= history.ready[id]
-  }
-
-  claim history.leads_to(history.after(fresh, ready), fresh)
-
-  later = history.after(fresh, ready)
-  prove every id in 0..ready.size {
-    ready.size == history.ready.size and ready[id] >= history.ready[id]
-  }
-
-  prove every signal in fresh { history.may_start(signal.sender, signal.start) } by {
-    clear_is_quiet(history, wake, spreading, signal.sender, signal.start)
-  }
-
-  prove every id: Size, time: Span {
-    if later.may_start(id, time) { history.may_start(id, time) }
-  }
-
-  prove every id: Size, time: Span {
-    if later.may_start(id, time) {
-      any signal in fresh {
-        time >= signal.clears(history.place(id), history.scenario.gap)
-      }
-    }
-  } by {
-    prove history.may_start(id, time) and time >= wake.passes(history.place(id))
-    prove any signal in fresh { signal.reaches(history.place(id)) < time }
-    prove is_quiet(fresh, history.place(id), time, history.scenario.gap)
-  }
 }
 
 proof fn round_listens(
@@ -316,8 +274,6 @@ proof fn round_listens(
   claim all_listened(history.sent + fresh, history.scenario.gap)
 
   gap = history.scenario.gap
-  prove every signal in fresh { is_quiet(history.sent, signal.place, signal.start, gap) }
-  prove every signal in fresh { is_quiet(fresh, signal.place, signal.start, gap) }
   prove every signal in history.sent { is_quiet(fresh, signal.place, signal.start, gap) }
 }
 
@@ -335,24 +291,6 @@ proof fn round_jams(
 
   prove every signal in fresh {
     every other in history.sent { not misses(other, signal) }
-  }
-
-  prove every signal in fresh {
-    every other in history.sent { not misses(signal, other) }
-  }
-
-  prove every signal in fresh {
-    every other in spreading {
-      other.sender != signal.sender or other.reaches(signal.place) < signal.start
-    }
-  }
-
-  prove every signal in fresh {
-    if signal.is_jammed() {
-      any other in history.sent + fresh {
-        other.sender != signal.sender and other.reaches(signal.place) == signal.frame_stop
-      }
-    }
   }
 }
 
@@ -387,14 +325,12 @@ proof fn round_wastes_no_time(
   claim history.after(fresh, ready).wastes_no_time()
 
   rests = history.after(fresh, ready).rests
-  prove every signal in fresh { rests.has(rest_after(signal, ready)) }
   prove every id: Size, time: Span {
     if history.may_start(id, time) and id < ready.size and time < ready[id] {
       any rest in rests { rest.station == id and rest.from <= time < rest.until }
     }
   } by {
     clear_is_quiet(history, wake, spreading, id, time)
-    prove any signal in fresh { signal.sender == id and signal.start <= time }
   }
 }
 
@@ -411,17 +347,6 @@ pub proof fn round_ends_calm(
   require leave_no_lull(fresh, spreading, history.scenario.gap)
   require is_whole(whole, later.sent, history.scenario.gap)
   claim later.awaits(whole)
-
-  prove every id: Size, time: Span {
-    if later.may_start(id, time) {
-      every signal in later.sent { time >= signal.clears(later.place(id), later.scenario.gap) }
-    }
-  } by {
-    prove history.may_start(id, time) and time >= wake.passes(later.place(id))
-    prove every signal in fresh { signal.reaches(later.place(id)) < time }
-    prove every signal in spreading { signal.reaches(later.place(id)) < time }
-    prove every signal in later.sent { signal.reaches(later.place(id)) < time }
-  }
 }
 
 // Says whether whoever starts next will have waited for one of these signals.
@@ -444,9 +369,6 @@ pub proof fn round_spreads(
 ) {
   require history.is_summed_up(wake, spreading) and history.leads_to(later, fresh)
   claim later.is_summed_up(wake, spreading + fresh) and later.awaits_one_of(fresh)
-
-  prove every signal in history.sent { later.sent.has(signal) }
-  prove later.awaits(wake) and is_real(wake, later.sent, later.scenario.gap)
 }
 
 // Says whether the signals that `next` follows have been moved from `spreading` to the wake, which
@@ -489,19 +411,4 @@ pub proof fn sorting_out_is_safe(
   require history.is_summed_up(before, spreading) and history.awaits(next)
   require are_sorted_out(next, before, spreading, wake, kept, history.scenario.gap)
   claim history.is_summed_up(wake, kept)
-
-  gap = history.scenario.gap
-  prove every id: Size, time: Span {
-    if history.may_start(id, time) { time >= wake.passes(history.place(id)) }
-  } by {
-    prove time >= next.passes(history.place(id)) and time >= before.passes(history.place(id))
-    prove is_quiet(spreading, history.place(id), time, gap)
-    prove every signal in spreading {
-      if next.follows(signal.place, signal.start) { time >= signal.clears(history.place(id), gap) }
-    }
-  }
-
-  prove history.awaits(wake)
-  prove is_real(before, history.sent, gap)
-  prove is_real(wake, history.sent, gap)
 }

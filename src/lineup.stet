@@ -39,7 +39,6 @@ spec fn Ticks.is_for(self, key: Int, time: Int) -> Bool {
 inline fn Ticks.begins(self, key: u32) -> Int {
   claim result == @time_of(key)
 
-  prove Int(key & ~u32(n - 1)) == key / n * n
   @base + (Int(key & ~u32(n - 1)) << @shift)
 }
 
@@ -50,17 +49,12 @@ inline fn Ticks.key(self, id: StationId, time: Start) -> u32 {
 
   exact = u32((time - @base) >> @shift)
   key = (exact & ~u32(n - 1)) | u32(id)
-  prove key == exact / n * n + id
-  prove key / n == exact / n
-  prove @is_for(key, time) and n <= key < no_key by { cases @shift }
   key
 }
 
 proof fn ticks_are_in_order<n>(ticks: Ticks<n>) {
   claim every a: u32, b: u32 {
     if a / n < b / n { ticks.time_of(a) + (n << ticks.shift) <= ticks.time_of(b) }
-  } by {
-    cases ticks.shift
   }
 
   claim every a: u32, b: u32 {
@@ -297,7 +291,6 @@ pub inline fn Lineup.put_back(edit self, id: StationId, time: Start) {
   proved require @taken.first() == id and time >= @ready[id]
   claim @taken == (old @taken)[1..] and @ready == (old @ready).with_item_at(id, time)
 
-  proof ticks_are_in_order(@ticks)
   @ready[id] = time
   @taken = proof_only(@taken[1..])
   var key = no_key
@@ -410,10 +403,6 @@ inline fn insert(edit keys: [u32; front_size], count: Size, key: u32) {
 
   var at = count
   while at > 0 and keys[at - 1] > key {
-    invariant every j in 0..front_size {
-      if at < j <= count { keys[j] == (old keys)[j - 1] > key } else { keys[j] == (old keys)[j] }
-    }
-
     keys[at] = keys[at - 1]
     at -= 1
   }

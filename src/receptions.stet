@@ -47,16 +47,6 @@ pub proof fn lone_frames_arrive(
 ) {
   require are_intact(received, before) and go_on_alone(before, sent)
   claim are_intact(with_frames(received, sent, before.size, receiver), sent)
-
-  prove every each in received {
-    sent.has(each.frame) and is_intact(sent, each.frame, each.receiver)
-  } by {
-    prove every j in before.size..sent.size { not each.frame.meets(sent[j]) }
-  }
-
-  prove every j in before.size..sent.size {
-    every place: Place { is_intact(sent, sent[j], place) }
-  }
 }
 
 // No later signal meets one that has joined the wake.
@@ -64,8 +54,6 @@ pub proof fn wake_is_out_of_reach(past: History, wake: Wake, fresh: [Signal], la
   require past.awaits(wake) and past.leads_to(later, fresh)
   claim later.sent == past.sent + fresh
   claim every signal in fresh { signal.start >= wake.passes(signal.place) }
-
-  prove every signal in fresh { past.may_start(signal.sender, signal.start) }
 }
 
 pub proof fn later_signals_spare(received: [Reception], sent: [Signal], fresh: [Signal]) {
@@ -75,6 +63,4 @@ pub proof fn later_signals_spare(received: [Reception], sent: [Signal], fresh: [
   }
 
   claim are_intact(received, sent + fresh)
-
-  prove every each in received { is_intact(fresh, each.frame, each.receiver) }
 }

@@ -59,12 +59,6 @@ proof fn first_edge_is_sent<n>(
   require contest.start[index] <= rules.duration
   require contest.first_edge[index] == contest.edge(index, other) < unheard
   claim contest.starts(other)
-
-  prove contest.is_timed(index, count, spreading, rules)
-    and contest.is_timed(other, count, spreading, rules)
-  prove every third in 0..count { contest.edge(other, third) >= 0 } by {
-    prove contest.first_edge[index] <= contest.edge(index, third)
-  }
 }
 
 pub proof fn contest_makes_rivals<n>(
@@ -99,8 +93,6 @@ pub proof fn contest_makes_rivals<n>(
         contest.starts(other)
       }
     }
-  } by {
-    first_edge_is_sent(contest, count, spreading, rules, index, other)
   }
 
   prove every index in 0..count {
@@ -110,8 +102,18 @@ pub proof fn contest_makes_rivals<n>(
           and contest.id[index] != contest.id[other]
       }
     }
+  }
+
+  // So every jam, and every giving way, is caused by a signal that's really sent.
+  prove every index in 0..count {
+    every other in 0..count {
+      if contest.start[index] <= rules.duration
+          and contest.first_edge[index] == contest.edge(index, other) < unheard {
+        contest.starts(other)
+      }
+    }
   } by {
-    prove contest.first_edge[other] <= contest.edge(other, index)
+    first_edge_is_sent(contest, count, spreading, rules, index, other)
   }
 }
 
@@ -129,11 +131,4 @@ pub proof fn unheard_is_alone<n>(
   claim not verdict.has_lull
   claim every other in 0..count { other == index or not contest.starts(other) }
   claim every signal in spreading { signal.reaches(contest.place[index]) < contest.start[index] }
-
-  prove contest.is_timed(index, count, spreading, rules)
-  prove every other in 0..count { other == index or not contest.starts(other) } by {
-    prove contest.is_timed(other, count, spreading, rules)
-    prove contest.edge(index, other) == unheard
-      and contest.first_edge[other] <= contest.edge(other, index)
-  }
 }

@@ -108,11 +108,7 @@ proof fn others_hear_the_leader<n>(
   leader = run.contest.id[index]
   place = run.stations[leader].place
   latest = max(run.lineup.ready[leader], run.whole_wake.passes(place))
-  prove run.has_entered(index)
-  prove every signal in run.spreading { run.whole_wake.covers(signal, run.rules.gap) }
-  prove latest >= run.wake.passes(place)
   prove group.is_clear(place, latest, run.wake, run.spreading, run.rules.gap)
-  prove latest > run.rules.duration or run.contest.start[index] <= latest
 }
 
 proof fn contest_is_a_round<n>(
@@ -134,11 +130,6 @@ proof fn contest_is_a_round<n>(
   }
 
   rivals.contest_makes_rivals(run.contest, count, verdict, run.spreading, run.rules, fresh)
-  prove every index in 0..count {
-    run.contest.start[index] > run.rules.duration or any signal in fresh {
-      signal.reaches(run.contest.place[index]) <= run.contest.start[index]
-    }
-  }
 
   prove every index in 0..count {
     leader = run.contest.id[index]
@@ -164,22 +155,6 @@ proof fn contest_is_a_round<n>(
   prove every id in 0..n {
     ready[id] > run.rules.duration
       or any signal in fresh { signal.reaches(past.place(id)) < ready[id] }
-  } by {
-    cases run.lineup.taken.has(id)
-  }
-
-  prove every signal in fresh {
-    signal.sender < n
-      and signal.place == past.place(signal.sender)
-      and is_first_chance(
-        signal.start,
-        past.ready[signal.sender],
-        signal.place,
-        run.wake,
-        run.spreading,
-        past.rules(),
-      )
-      and ready[signal.sender] > signal.start
   }
 
   prove every id in 0..n {
@@ -211,11 +186,6 @@ proof fn wake_stays_whole<n>(
   require whole.rightward == max(before.rightward, added.rightward)
   require whole.leftward == max(before.leftward, added.leftward)
   claim is_whole(whole, sent + fresh, gap)
-
-  prove history.is_real(added, fresh, gap) and history.is_real(before, sent, gap)
-  prove every signal in fresh { (sent + fresh).has(signal) and added.covers(signal, gap) }
-  prove every signal in sent { (sent + fresh).has(signal) }
-  prove history.is_real(whole, sent + fresh, gap)
 }
 
 spec fn arrives(attempt: Attempt) -> Bool { attempt.fate is :delivered | :crossed }
@@ -328,48 +298,6 @@ proof fn round_is_judged<n>(
       and (is_lone or attempt.fate is not :delivered)
       and (not arrives(attempt) or spare(run.history.sent + fresh, run.scenario, attempt))
   }
-
-  sent = run.history.sent
-  all = sent + fresh
-  receptions.later_signals_spare(run.received, sent, fresh)
-  prove every other in run.spreading {
-    sent.has(other) and all.has(other) and (run.spreading + fresh).has(other)
-  }
-
-  prove every signal in fresh { all.has(signal) and (run.spreading + fresh).has(signal) }
-  prove every signal in fresh {
-    every other in sent {
-      run.spreading.has(other) or signal.start >= other.clears(signal.place, 0)
-    }
-  }
-
-  if is_lone {
-    prove every signal in fresh {
-      every other in sent { not signal.meets(other) and not other.meets(signal) }
-    }
-
-    prove every signal in fresh {
-      every place: Place { laws.is_intact(all, signal, place) }
-    }
-
-    prove every attempt in run.unsettled {
-      not arrives(attempt) or spare(all, run.scenario, attempt)
-    } by {
-      prove sent.has(attempt.signal) and spare(fresh, run.scenario, attempt)
-    }
-
-    prove every attempt in noted { not arrives(attempt) or spare(all, run.scenario, attempt) }
-  } else {
-    prove every i in 0..tried.size {
-      not arrives(tried[i]) or spare(sent, run.scenario, tried[i])
-    } by {
-      cases i < run.unsettled.size
-    }
-
-    prove every i in 0..tried.size {
-      not arrives(tried[i]) or spare(fresh, run.scenario, tried[i])
-    }
-  }
 }
 
 proof fn lone_sender_follows_all<n>(
@@ -388,15 +316,6 @@ proof fn lone_sender_follows_all<n>(
   }
 
   rivals.unheard_is_alone(run.contest, count, verdict, run.spreading, run.rules, index)
-  prove every signal in fresh { run.contest.sends(index, signal) }
-  prove run.contest.is_timed(index, count, run.spreading, run.rules)
-  prove group.is_clear(
-    run.contest.place[index],
-    run.contest.start[index],
-    run.wake,
-    run.spreading,
-    run.rules.gap,
-  )
 }
 
 // Says whether just the attempts whose signals `next` follows have been settled.

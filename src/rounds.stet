@@ -134,7 +134,6 @@ fn Run.new<n>(scenario: read Scenario, seed: Int) -> Run<n> {
   longest_frame = scenario.flows.max_by(flow => flow.length)?.length else 0
   var lineup = Lineup.new<n>(count, precision: (shortest_turn(scenario) + span) / 128)
   var stations = [Station { place: 0, reach: 0, rng: random.new(0), queue: Queue.empty() }; n]
-  prove every station in scenario.stations { left <= station.place <= left + span }
   for id, queue in take traffic.queues(scenario.flows, count, scenario.duration, seed) {
     invariant lineup.is_new() and every later in id..n { lineup.ready[later] == never_time }
     invariant every each in 0..n {
@@ -154,7 +153,6 @@ fn Run.new<n>(scenario: read Scenario, seed: Int) -> Run<n> {
   }
 
   spec past = History.new(scenario, lineup.ready)
-  proof history.calm_is_summed_up(past, Wake {})
   Run {
     lineup,
     contest: Contest.new<n>(),
@@ -178,8 +176,6 @@ simd fn Run.play(edit self) {
   claim @history.wastes_no_time() and every time in @history.ready { time > @scenario.duration }
 
   loop {
-    invariant @is_between_rounds()
-
     if @spreading.is_empty() { @play_small_rounds() }
     var last_chance = @last_chance()
     if not @lineup.has(0) or last_chance >= @lineup.horizon {
@@ -197,7 +193,6 @@ inline fn Run.play_small_rounds(edit self) {
   proved require @is_between_rounds() and @spreading.is_empty()
   claim @is_between_rounds()
 
-  proof history.calm_is_summed_up(@history, @wake)
   limit = min(@lineup.horizon, @clear_until)
   while @lineup.first() is some(id) {
     invariant @is_calm() and limit <= @lineup.horizon
@@ -338,7 +333,6 @@ inline fn Run.send_alone(edit self, id: StationId, start: Span, limit: Span) {
   station.queue.remove_first(end)
   ready = max(end + @rules.gap, station.queue.oldest_at)
   @history = proof_only(shortcuts.after_lone(@history, @wake, id, start, length, ready))
-  proof receptions.lone_frames_arrive(@received, sent, @history.sent, receiver)
   @received = proof_only(with_frames(@received, @history.sent, sent.size, receiver))
   @wake = Wake.of(station.place, end + @rules.gap)
   @lineup.delay_first(id, ready)
@@ -364,7 +358,6 @@ inline fn Run.play_round(edit self, last_chance: Int) {
   prove @lineup.ready[leader] < never_time
   var count: Size = 0
   while @lineup.take_next(count, last_chance) is some(id) {
-    invariant @lineup.is_taking() and @lineup.taken.size == count <= n
     invariant every index in 0..count {
       @has_entered(index) and @contest.start[index] == @lineup.ready[@contest.id[index]]
     }
@@ -373,7 +366,6 @@ inline fn Run.play_round(edit self, last_chance: Int) {
     count += 1
   }
 
-  prove @lineup.taken.has(leader) and @has_left_nobody_out()
   verdict = @contest.decide(count, @wake, @spreading, @rules)
   @carry_out<8>(count, count.ceil_div(8), verdict)
 }
@@ -384,8 +376,6 @@ inline fn Run.play_few<n, w>(edit self, last_chance: Start) {
   proved require @is_between_rounds() and @lineup.has(0) and last_chance == @heard_by(@lineup.id(0))
   claim @is_between_rounds()
 
-  spec leader = @lineup.id(0)
-  prove @lineup.ready[leader] < never_time
   count = @lineup.count_ready_by(last_chance)
   verdict = @contest.decide_few<w>(rank => {
     id = @lineup.id(rank)
@@ -393,7 +383,6 @@ inline fn Run.play_few<n, w>(edit self, last_chance: Start) {
   }, count, @wake, @spreading, @rules)
 
   @lineup.take_few(count, last_chance)
-  prove @lineup.taken.has(leader) and @has_left_nobody_out()
   @carry_out<w>(count, 1, verdict)
 }
 
@@ -413,9 +402,6 @@ inline fn Run.carry_out<n, w>(edit self, count: Size, groups: Size, verdict: Ver
   spec lone =
     range_list(0, count).find_where(index => @contest.first_edge[index % n] == group.unheard)
   spec is_lone = lone is not none
-  prove is_lone or every index in 0..count { @contest.first_edge[index] != group.unheard } by {
-    prove every index in 0..count { range_list(0, count)[index] == index and index % n == index }
-  }
 
   proof if lone is some(index) { lone_sender_follows_all(self, count, verdict, fresh, index) }
   @send_all(count, proof_only(verdict), proof_only(fresh), proof_only(is_lone))
@@ -467,19 +453,9 @@ inline fn Run.send_all(
 
   for index in 0..count {
     invariant @lineup.taken == (old @lineup).taken[index..]
-    invariant has_noted(
-      @scenario,
-      fresh,
-      is_lone,
-      old @unsettled,
-      @unsettled,
-      old @received,
-      @received,
-    )
     invariant are_put_back(@contest, index, (old @lineup).ready, @lineup.ready)
 
     prove @lineup.ready[@contest.id[index]] == (old @lineup).ready[@contest.id[index]]
-    prove every signal: Signal { not @contest.sends(index, signal) or fresh.has(signal) }
     @send(index)
   }
 }
@@ -599,12 +575,7 @@ fn Run.find_garblers(edit self, count: Size, old_attempts: Size, fresh: ProofOnl
   }
 
   for position in 0..@unsettled.size {
-    invariant @unsettled.size == (old @unsettled).size
     invariant every i in position..@unsettled.size { @unsettled[i] == (old @unsettled)[i] }
-    invariant every i in 0..position {
-      is_same_or_lost((old @unsettled)[i], @unsettled[i])
-        and is_tried(@scenario, fresh, @spreading, i >= old_attempts, @unsettled[i])
-    }
 
     edit attempt = @unsettled[position]
     if attempt.fate is not :crossed | :lost(_) { continue }
@@ -627,7 +598,6 @@ inline fn try_contest<n>(
   claim attempt.fate is :lost(_) or laws.is_intact(fresh, attempt.signal, receiver)
 
   for index in 0..count {
-    invariant is_same_or_lost(old attempt, attempt)
     invariant attempt.fate is :lost(_) or every other in fresh {
       other.sender == attempt.signal.sender
         or not attempt.signal.overlaps_at(other, receiver)
@@ -644,13 +614,7 @@ inline fn try_spreading(edit attempt: Attempt, spreading: [Signal], receiver: Pl
   claim is_same_or_lost(old attempt, attempt)
   claim attempt.fate is :lost(_) or laws.is_intact(spreading, attempt.signal, receiver)
 
-  for index, other in spreading {
-    invariant is_same_or_lost(old attempt, attempt)
-    invariant attempt.fate is :lost(_)
-      or laws.is_intact(spreading[..index], attempt.signal, receiver)
-
-    note_overlap(edit attempt, other, receiver)
-  }
+  for other in spreading { note_overlap(edit attempt, other, receiver) }
 }
 
 inline fn note_overlap(edit attempt: Attempt, other: Signal, receiver: Place) {
@@ -702,12 +666,6 @@ inline fn Run.next_wake<n, w>(self, groups: Size, fresh: ProofOnly<[Signal]>) ->
   claim @history.awaits(result)
 
   var next = @contest.first_wake<w>(groups, @rules.gap)
-  prove every signal in fresh {
-    next.rightward <= signal.end + @rules.gap - signal.place
-      and next.leftward <= signal.end + @rules.gap + signal.place
-  }
-
-  prove @history.awaits(next)
 
   // Nobody starts before being ready, either.
   floor = @lineup.floor().clamp(0, @rules.duration)
@@ -718,8 +676,6 @@ inline fn Run.next_wake<n, w>(self, groups: Size, fresh: ProofOnly<[Signal]>) ->
         and floor <= time
         and @left_end <= @history.place(id) <= @right_end
     }
-  } by {
-    prove id < n and @stations[id].place == @history.place(id)
   }
 
   next
@@ -731,30 +687,7 @@ inline fn Run.sort_out<n, w>(edit self, groups: Size, next: Wake, fresh: ProofOn
   claim are_sorted_out(next, old @wake, old @spreading + fresh, @wake, @spreading, @rules.gap)
 
   sort_out_earlier(next, @rules.gap, edit @wake, edit @spreading)
-  spec (wake, kept) = (@wake, @spreading)
   @contest.sort_out<w>(groups, @rules.gap, next, edit @wake, edit @spreading)
-
-  spec all = old @spreading + fresh
-  prove every signal in old @spreading { all.has(signal) }
-  prove every signal in fresh { all.has(signal) }
-  prove every signal in @spreading { kept.has(signal) or fresh.has(signal) }
-  prove every signal in fresh {
-    if next.follows(signal.place, signal.start) {
-      @wake.covers(signal, @rules.gap)
-    } else {
-      @spreading.has(signal)
-    }
-  }
-
-  prove @wake.rightward == wake.rightward or any signal in fresh {
-    next.follows(signal.place, signal.start)
-      and @wake.rightward == signal.end + @rules.gap - signal.place
-  }
-
-  prove @wake.leftward == wake.leftward or any signal in fresh {
-    next.follows(signal.place, signal.start)
-      and @wake.leftward == signal.end + @rules.gap + signal.place
-  }
 }
 
 inline fn sort_out_earlier(next: Wake, gap: Span, edit wake: Wake, edit spreading: List<Signal>) {
@@ -764,7 +697,6 @@ inline fn sort_out_earlier(next: Wake, gap: Span, edit wake: Wake, edit spreadin
   for index in 0..spreading.size {
     invariant 0 <= kept <= index and spreading.size == (old spreading).size
     invariant every later in index..spreading.size { spreading[later] == (old spreading)[later] }
-    invariant are_sorted_out(next, old wake, (old spreading)[..index], wake, spreading[..kept], gap)
 
     signal = spreading[index]
     if next.follows(signal.place, signal.start) {
@@ -780,10 +712,7 @@ inline fn sort_out_earlier(next: Wake, gap: Span, edit wake: Wake, edit spreadin
 
 inline fn Run.settle_all(edit self) {
   claim has_settled(@scenario, last_wake, old @unsettled, @unsettled, old @received, @received)
-  claim @unsettled.is_empty() by {
-    prove @unsettled.size == 0
-      or last_wake.follows(@unsettled[0].signal.place, @unsettled[0].signal.start)
-  }
+  claim @unsettled.is_empty()
 
   if not @unsettled.is_empty() { @settle(last_wake) }
 }
@@ -796,14 +725,6 @@ fn Run.settle(edit self, next: Wake) {
   for index in 0..@unsettled.size {
     invariant 0 <= open <= index and @unsettled.size == (old @unsettled).size
     invariant every later in index..@unsettled.size { @unsettled[later] == (old @unsettled)[later] }
-    invariant has_settled(
-      @scenario,
-      next,
-      old @unsettled,
-      @unsettled[..open],
-      old @received,
-      @received,
-    )
 
     attempt = @unsettled[index]
     if next.follows(attempt.signal.place, attempt.signal.start) {

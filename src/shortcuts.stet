@@ -173,12 +173,6 @@ pub proof fn pair_is_a_round(
 
   pair = [first, second]
   later = past.after(pair, ready)
-  history.calm_is_summed_up(past, wake)
-  prove is_first_chance(first.start, past.ready[id], first.place, wake, [], past.rules())
-  prove is_first_chance(second.start, past.ready[rival], second.place, wake, [], past.rules())
-  prove are_rivals(pair, [], past.scenario.jam) and leave_no_lull(pair, [], gap)
-  prove past.is_round(wake, [], pair, ready)
   history.round_is_sound(past, wake, [], pair, ready)
-  prove later.sent.has(first) and later.sent.has(second) and is_whole(whole, later.sent, gap)
   history.round_ends_calm(past, wake, [], pair, later, whole)
 }

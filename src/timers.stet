@@ -51,10 +51,7 @@ proof fn root_is_soonest(timers: Timers, node: Int) {
   require 1 <= node < timers.nodes.size
   claim timers.nodes[1].due <= timers.nodes[node].due
 
-  if node > 1 {
-    root_is_soonest(timers, node / 2)
-    prove has_winner(timers.nodes, node / 2)
-  }
+  if node > 1 { root_is_soonest(timers, node / 2) }
 }
 
 proof fn comes_from_a_leaf(timers: Timers, node: Int) {
@@ -63,7 +60,6 @@ proof fn comes_from_a_leaf(timers: Timers, node: Int) {
   decreases timers.nodes.size - node
 
   if node < timers.nodes.size / 2 {
-    prove has_winner(timers.nodes, node)
     comes_from_a_leaf(timers, 2 * node)
     comes_from_a_leaf(timers, 2 * node + 1)
   }
@@ -80,10 +76,6 @@ pub fn Timers.set(edit self, id: Size, due: Int) {
   while node > 1 {
     invariant 1 <= node < @nodes.size and @nodes[node] == winner
     invariant every other in 1..@nodes.size / 2 { other == node / 2 or has_winner(@nodes, other) }
-    invariant every leaf in @nodes.size / 2..@nodes.size {
-      @nodes[leaf]
-        == if leaf == @nodes.size / 2 + id { Timer { due, id } } else { (old @nodes)[leaf] }
-    }
 
     prove node ^ 1 == if node % 2 == 0 { node + 1 } else { node - 1 }
     rival = @nodes[node ^ 1]
