@@ -69,6 +69,21 @@ test "a trace words the other fates" with scenarios {
   })
 }
 
+test "a run that ends during a jam has that collision, and the stall goes on" with scenarios {
+  with_tool(() => {
+    input = one_loss.replace("1ms", "102us").replace("200us", "12us")
+    report = run_command("", input: input).stdout
+    expect report.lines()[4].words().list() == ["B", "1", "0", "0", "0", "1", "1", "0", "-", "12us"]
+    expect report.contains("Starvation: B went 12us or more")
+
+    attempts = """
+      at 0us, 64B from A to B, try 1: still on its way
+      at 90us, 64B from B to A, try 1: heard a collision at 100us, still jamming
+      """
+    expect run_command("--trace", input: input).stdout == "{attempts}\n\n{report}"
+  })
+}
+
 test "a station is starved once its stall reaches the setting" with scenarios {
   with_tool(() => {
     result = run_command("", input: one_loss.replace("200us", "70.8us"))
