@@ -1,5 +1,7 @@
+import random
 import ./layouts { layout, one_frame }
 import ./model { Model, random_scenario }
+import ./rounds
 import ./traffic { Flow }
 
 fn outcomes_of(scenario: Scenario, seed: Int = 1) -> List<Outcome> {
@@ -66,4 +68,48 @@ test "each station's numbers are as the model has them" (seed: Int) {
     expect outcome.longest_stall
       == plain_longest_stall(sent, plain.offer_times(id), scenario.duration)
   }
+}
+
+// This takes what happened from the signals of a run that went on, so it needs no rule of its own
+// for the ones that the end cuts off.
+test "a run that's stopped early reports all that had happened by then" (seed: Int) {
+  whole = random_scenario(seed)
+  longer = Model.run(whole, seed)
+  var rng = random.new(seed)
+  for _ in 0..5 {
+    cut = rng.between(1, whole.duration)
+
+    // The shorter run wouldn't offer that frame, so it would be a different run.
+    if whole.flows.any(flow => longer.offer_times(flow.sender).has(cut)) { continue }
+
+    stopped = Scenario { ..whole, duration: cut }
+    outcomes = outcomes_of(stopped, seed)
+    expect rounds.measure(stopped, seed).outcomes == outcomes
+    for id, outcome in outcomes {
+      sent = longer.attempts().filter(each => each.signal.sender == id)
+      arrived = sent.filter(each => has_arrived(whole, each, cut))
+      expect outcome.counts.collisions == sent.count(each => has_collided(each, cut))
+      expect outcome.counts.lost == arrived.count(each => each.fate is :lost(_))
+      expect outcome.counts.delivered == arrived.count(each => each.fate is :delivered | :crossed)
+      expect outcome.counts.abandoned
+        == sent.count(each => each.fate is :abandoned and each.signal.end <= cut)
+
+      // Only an attempt whose fate is still open gets the benefit of the doubt.
+      known = sent.map(each => {
+        is_known = has_collided(each, cut) or has_arrived(whole, each, cut)
+        if is_known { each } else { Attempt { ..each, fate: :in_flight } }
+      })
+
+      expect outcome.longest_stall == plain_longest_stall(known, longer.offer_times(id), cut)
+    }
+  }
+}
+
+fn has_collided(attempt: Attempt, by: Int) -> Bool {
+  attempt.signal.is_jammed() and attempt.signal.frame_stop <= by
+}
+
+fn has_arrived(scenario: Scenario, attempt: Attempt, by: Int) -> Bool {
+  flow = scenario.flows[attempt.frame.flow]
+  attempt.signal.end + scenario.travel_time(flow.sender, flow.receiver) <= by
 }
