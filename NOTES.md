@@ -29,6 +29,8 @@
 - A `poisson` flow's first frame comes a random wait after its `at`, and any other flow's comes at it.
 - Changing the backoff settings doesn't change when `poisson` frames are offered.
 - A frame that's being sent or on its way when the run ends is taken to end its sender's stall.
+- If a station is jamming when the run ends, that collision counts, its stall goes on, and its frame
+  is waiting, even on its last attempt.
 - If several stations garble a frame, the report names the one that's listed first.
 - A station with no `send` line can't cause a blind spot.
 - Each station's position is rounded to the nearest picosecond of travel, and each time to send is

@@ -216,7 +216,7 @@ fn EdgeModel.attempt(self, index: Int) -> Attempt {
     number,
     signal,
     fate: if signal.end > @scenario.duration {
-      :unfinished
+      if signal.end > signal.frame_stop { :jamming } else { :unfinished }
     } else if signal.end > signal.frame_stop {
       if is_retried { :collided(0) } else { :abandoned }
     } else if not has_arrived {
@@ -238,7 +238,7 @@ fn EdgeModel.outcome(self, id: Int, sent: [Attempt]) -> Outcome {
     lost: sent.count(each => each.fate is :lost(_)),
     in_flight: sent.count(each => each.fate is :in_flight),
     crossed: sent.count(each => each.fate is :crossed),
-    collisions: sent.count(each => each.fate is :collided(_) | :abandoned),
+    collisions: sent.count(each => each.fate is :collided(_) | :jamming | :abandoned),
   }
 
   for each in sent {
@@ -264,7 +264,7 @@ fn EdgeModel.longest_stall(self, id: Int, sent: [Attempt]) -> Int {
   var changes: List<(Int, Int, Int)> = [(@scenario.duration, 0, 1)]
   if @oldest_frame(id) is some(frame) { changes.push((frame.offered_at, 1, 0)) }
   for each in sent {
-    if each.fate is not :collided(_) | :unfinished {
+    if each.fate is not :collided(_) | :jamming | :unfinished {
       changes.extend([(each.frame.offered_at, 1, 0), (each.signal.end, -1, 0)])
     }
 

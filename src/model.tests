@@ -194,7 +194,10 @@ fn Model.listen(edit self, id: Int, here: [Int], now: Int) {
 }
 
 fn Model.fate(self, sending: Sending) -> Fate {
-  if sending.end > @scenario.duration { return :unfinished }
+  if sending.end > @scenario.duration {
+    return if sending.has_heard { :jamming } else { :unfinished }
+  }
+
   if sending.backoff is some(wait) { return :collided(wait) }
   if sending.has_heard { return :abandoned }
   if sending.received < sending.end - sending.start { return :in_flight }
@@ -289,7 +292,7 @@ test "every attempt is as the model has it" (seed: Int) { expect_agreement(seed)
 
 test "the comparison with the model sees plenty of every fate" {
   set_time_limit(120s)
-  var seen = [0; 7]
+  var seen = [0; 8]
   for seed in 0..500 {
     for attempt in expect_agreement(seed) {
       seen[
@@ -301,6 +304,7 @@ test "the comparison with the model sees plenty of every fate" {
           :abandoned => 4
           :in_flight => 5
           :unfinished => 6
+          :jamming => 7
         }
       ] += 1
     }

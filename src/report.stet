@@ -131,8 +131,8 @@ fn describe_flow(scenario: Scenario, flow: Flow) -> Text {
 pub fn describe(scenario: Scenario, attempt: Attempt) -> Text {
   flow = scenario.flows[attempt.frame.flow]
   signal = attempt.signal
-  jam =
-    "heard a collision at {exact_time(signal.frame_stop)}, jammed until {exact_time(signal.end)}"
+  heard = "heard a collision at {exact_time(signal.frame_stop)}"
+  jam = "{heard}, jammed until {exact_time(signal.end)}"
   ending = match attempt.fate {
     :delivered => "delivered"
     :crossed => "delivered, though it crossed another signal unnoticed"
@@ -142,6 +142,7 @@ pub fn describe(scenario: Scenario, attempt: Attempt) -> Text {
     :abandoned => "{jam}, abandoned"
     :in_flight => "still on its way"
     :unfinished => "still being sent"
+    :jamming => "{heard}, still jamming"
   }
 
   "at {exact_time(signal.start)}, {describe_flow(scenario, flow)}, try {attempt.number}: {ending}"

@@ -22,7 +22,7 @@ import ./rivals { are_sent }
 import ./scenario { Scenario }
 import ./shortcuts { cut_short, is_due, is_heard_in_time }
 import ./signals { Place, Signal, Span, Start, StationId, Time, delay, never_time }
-import ./simulation { Attempt, Fate }
+import ./simulation { Attempt, Fate, fate_if_cut_off }
 import ./tally { Results, Tally }
 import ./traffic { Count, Queue }
 import ./wake { Wake, last_wake }
@@ -507,7 +507,7 @@ inline fn Run.send(edit self, index: Size) {
   } else if @will_retry(id, first_edge) and end <= @rules.duration {
     @back_off(id, end)
   } else if end > @rules.duration {
-    @unsettled.push(@attempt(index, :unfinished))
+    @unsettled.push(@attempt(index, fate_if_cut_off(@contest.signal(index), @rules.duration)))
     @lineup.put_back(id, never_time)
   } else {
     if first_edge == group.unheard and end < @clear_until {

@@ -17,10 +17,17 @@ pub type Fate =
   | collided(backoff: Span)
   | abandoned
   | in_flight   // sent, but the run ended before it had all arrived
-  | unfinished  // the run ended before the signal did
+  | unfinished  // the run ended while the frame was going out
+  | jamming     // the run ended after its sender heard a collision, and before the jam was over
 
 // One try at sending a frame. A frame's first has the number 1.
 pub data Attempt { frame: Frame, number: Count, signal: Signal, fate: Fate }
+
+// Returns the fate of a signal that outlasts the run. Its `frame_stop` may be for an edge that
+// hasn't arrived yet.
+pub fn fate_if_cut_off(signal: Signal, duration: Span) -> Fate {
+  if signal.frame_stop <= duration { :jamming } else { :unfinished }
+}
 
 type Station {
   queue: Queue,
@@ -40,7 +47,7 @@ type Simulation {
   unjudged: Deque<Attempt> = Deque(),
 }
 
-// Passes each attempt to `report`, in the order that they ended, with the unfinished ones last.
+// Passes each attempt to `report`, in the order that they ended, and last those that hadn't.
 // Returns each station's queue as the run left it.
 pub fn run<E>(scenario: Scenario, seed: Int, report: fn(Attempt) fails E) -> List<Queue> {
   var simulation = Simulation.new(scenario, seed)
@@ -59,7 +66,8 @@ pub fn run<E>(scenario: Scenario, seed: Int, report: fn(Attempt) fails E) -> Lis
 
   simulation.judge_ended_by(scenario.duration, report)
   for station in simulation.stations {
-    if station.signal is some(signal) { report(station.attempt(signal, :unfinished)) }
+    signal = station.signal else continue
+    report(station.attempt(signal, fate_if_cut_off(signal, scenario.duration)))
   }
 
   simulation.stations.map(station => station.queue)

@@ -16,7 +16,7 @@ fn Stalls.wait_with(edit self, offered_at: Start, until: Time) {
 fn Stalls.add(edit self, attempt: Attempt) {
   signal = attempt.signal
   match attempt.fate {
-    :collided(_) => return
+    :collided(_) | :jamming => return
     :abandoned | :lost(_) => @wait_with(attempt.frame.offered_at, until: signal.end)
     :delivered | :crossed | :in_flight | :unfinished => {
       @wait_with(attempt.frame.offered_at, until: signal.start)
@@ -33,7 +33,7 @@ pub data Counts {
   lost: Int = 0,
   in_flight: Int = 0,
   crossed: Int = 0,     // These are among the delivered.
-  collisions: Int = 0,  // attempts that ended in a jam
+  collisions: Int = 0,  // attempts in which the sender heard one
   delivered_bits: i128 = 0,
   total_delay: i128 = 0,  // from each delivered frame's offer until its tail reached the receiver
 }
@@ -44,7 +44,7 @@ spec fn Counts.departures(self) -> Int { @delivered + @abandoned + @lost + @in_f
 fn Counts.add(edit self, attempt: Attempt, scenario: Scenario) {
   // A frame is counted once, by the attempt with which it leaves its sender.
   claim @departures()
-    == (old self).departures() + Int(attempt.fate is not :collided(_) | :unfinished)
+    == (old self).departures() + Int(attempt.fate is not :collided(_) | :jamming | :unfinished)
 
   match attempt.fate {
     :delivered | :crossed => {
@@ -56,7 +56,7 @@ fn Counts.add(edit self, attempt: Attempt, scenario: Scenario) {
       @total_delay += arrived_at - attempt.frame.offered_at
     }
     :lost(_) => @lost += 1
-    :collided(_) => @collisions += 1
+    :collided(_) | :jamming => @collisions += 1
     :abandoned => {
       @collisions += 1
       @abandoned += 1
@@ -86,7 +86,7 @@ pub spec fn Tally.departures(self) -> Int { @counts.departures() }
 // A station's attempts have to be added in order, apart from those that are tried again.
 pub fn Tally.add(edit self, attempt: Attempt, scenario: Scenario) {
   claim @departures()
-    == (old self).departures() + Int(attempt.fate is not :collided(_) | :unfinished)
+    == (old self).departures() + Int(attempt.fate is not :collided(_) | :jamming | :unfinished)
 
   @counts.add(attempt, scenario)
   @stalls.add(attempt)

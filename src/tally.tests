@@ -63,7 +63,8 @@ test "each station's numbers are as the model has them" (seed: Int) {
     expect counts.abandoned == sent.count(each => each.fate is :abandoned)
     expect counts.lost == sent.count(each => each.fate is :lost(_))
     expect counts.crossed == sent.count(each => each.fate is :crossed)
-    expect counts.collisions == sent.count(each => each.fate is :collided(_) | :abandoned)
+    expect counts.collisions
+      == sent.count(each => each.fate is :collided(_) | :jamming | :abandoned)
     expect counts.delivered_bits == delivered.sum(each => Int(scenario.flows[each.frame.flow].bits))
     expect outcome.longest_stall
       == plain_longest_stall(sent, plain.offer_times(id), scenario.duration)
