@@ -79,6 +79,11 @@ test mistake_in {
   "slot 9999999kB"                        => "the longest backoff {too_long}"
 }
 
+// With 16 attempts, no wait is over 2^15 - 1 slots, which is under 2s.
+test "doublings that the attempts never reach aren't held against a scenario" {
+  expect mistake_in("doublings {each(34, 64, 1000)}") == "no mistake"
+}
+
 test "a misspelled line is refused, with the words that it could begin with" {
   expect mistake_in("sation C at 0")
     .starts_with("'sation' isn't station, send or a setting (cable, ")
