@@ -84,6 +84,36 @@ test "doublings that the attempts never reach aren't held against a scenario" {
   expect mistake_in("doublings {each(34, 64, 1000)}") == "no mistake"
 }
 
+type Small = Int where 0 <= it <= 70
+
+// At this rate, a bit takes a picosecond.
+test "backoff settings are refused just if a wait could be too long, and else are kept" (
+  slot_power: Small,
+  doublings: Small,
+  retries: Small,
+) {
+  slot = 2.pow(slot_power % 60)
+  text = "{two_stations}rate 1000Gbps\nslot {slot}bits\n"
+    + "doublings {doublings}\nattempts {retries + 1}"
+
+  // Follow a frame that collides every time, and always draws the longest wait.
+  var longest: List<Int> = [0]
+  for collisions in 1..=retries {
+    last = longest[collisions - 1]
+    longest.push(if collisions <= doublings { 2 * last + slot } else { last })
+    if longest[collisions] > signals.max_span {
+      expect parse(text) fails settings.Mistake { .. }
+      return
+    }
+  }
+
+  rules = parse(text).backoff
+  expect rules.max_attempts == retries + 1
+  for collisions in 1..=retries {
+    expect (2.pow(min(collisions, rules.max_doublings)) - 1) * rules.slot == longest[collisions]
+  }
+}
+
 test "a misspelled line is refused, with the words that it could begin with" {
   expect mistake_in("sation C at 0")
     .starts_with("'sation' isn't station, send or a setting (cable, ")
