@@ -58,8 +58,12 @@ fn time_setting(given: Settings, setting: Setting) -> Span {
 
 fn backoff_settings(given: Settings) -> Backoff {
   slot = time_setting(given, :slot)
-  if Doublings.of(given.get(:doublings)) is some(doublings) and backoff.can_wait(slot, doublings) {
-    return Backoff { slot, max_doublings: doublings, max_attempts: given.get(:attempts) }
+  attempts = given.get(:attempts)
+
+  // No wait follows a frame's last attempt, so any further doublings never happen.
+  reached = min(given.get(:doublings), attempts - 1)
+  if Doublings.of(reached) is some(doublings) and backoff.can_wait(slot, doublings) {
+    return Backoff { slot, max_doublings: doublings, max_attempts: attempts }
   }
 
   fail settings.too_long("the longest backoff", given.line(:doublings) else given.line(:slot))

@@ -73,9 +73,9 @@ test mistake_in {
   "send 1B from A to B at 241h"           => "241h {too_long}"
   "send 9999999999kB from A to B"         => "sending 9999999999kB {too_long}"
   "jam 9999999999kB"                      => "jam {too_long}"
-  "doublings 33"                          => "no mistake"
-  "doublings 34"                          => "the longest backoff {too_long}"
-  "doublings 64"                          => "the longest backoff {too_long}"
+  "doublings 33\nattempts 99"             => "no mistake"
+  "doublings 34\nattempts 99"             => "the longest backoff {too_long}"
+  "doublings 64\nattempts 99"             => "the longest backoff {too_long}"
   "slot 9999999kB"                        => "the longest backoff {too_long}"
 }
 
