@@ -124,6 +124,7 @@ Proved, for every input:
 - Each step that counts frames counts them once: removing one from a queue, skipping a burst, and
   adding an attempt or a flow's deliveries to a tally. The shortcut for a lone frame or a burst counts
   as many deliveries as it takes frames. That the steps add up over a run is only checked, as below.
+- A tally counts each attempt under its own fate, so a lost frame can't be added as a delivered one.
 
 The rules are in src/laws.stet. Each simulator keeps a list of its signals that only proofs can see,
 and they're proved of that list. They say nothing of a run that panics or never ends.

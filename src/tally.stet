@@ -1,7 +1,7 @@
 // Adds up what happened to each station's frames.
 import ./scenario { Scenario }
 import ./signals { Span, Start, Time }
-import ./simulation { Attempt }
+import ./simulation { Attempt, Fate }
 import ./traffic { Flow, Queue }
 
 // A station is stalled while it has a frame to send and isn't sending one that gets through. So
@@ -41,7 +41,19 @@ pub data Counts {
 // Returns how many frames have left the station.
 spec fn Counts.departures(self) -> Int { @delivered + @abandoned + @lost + @in_flight }
 
+// Says whether each count has gone up just if it's the one for this fate.
+spec fn Counts.has_counted(self, before: Counts, fate: Fate) -> Bool {
+  @delivered == before.delivered + Int(fate is :delivered | :crossed)
+    and @crossed == before.crossed + Int(fate is :crossed)
+    and @lost == before.lost + Int(fate is :lost(_))
+    and @abandoned == before.abandoned + Int(fate is :abandoned)
+    and @in_flight == before.in_flight + Int(fate is :in_flight)
+    and @collisions == before.collisions + Int(fate is :collided(_) | :jamming | :abandoned)
+}
+
 fn Counts.add(edit self, attempt: Attempt, scenario: Scenario) {
+  claim @has_counted(old self, attempt.fate)
+
   // A frame is counted once, by the attempt with which it leaves its sender.
   claim @departures()
     == (old self).departures() + Int(attempt.fate is not :collided(_) | :jamming | :unfinished)
@@ -85,6 +97,7 @@ pub spec fn Tally.departures(self) -> Int { @counts.departures() }
 
 // A station's attempts have to be added in order, apart from those that are tried again.
 pub fn Tally.add(edit self, attempt: Attempt, scenario: Scenario) {
+  claim @counts.has_counted(old @counts, attempt.fate)
   claim @departures()
     == (old self).departures() + Int(attempt.fate is not :collided(_) | :jamming | :unfinished)
 
@@ -120,6 +133,7 @@ pub inline fn Tally.add_burst(edit self, stall: Span, from: Time, end: Time) {
 // Finishes counting a number of one flow's deliveries.
 pub fn Tally.add_flow(edit self, flow: Flow, deliveries: Int, scenario: Scenario) {
   claim @departures() == (old self).departures() + deliveries
+  claim @counts.delivered == (old @counts).delivered + deliveries
 
   @counts.delivered += deliveries
   @counts.delivered_bits += i128(deliveries) * flow.bits
