@@ -9,6 +9,17 @@
   pass through each other away from their receivers. Here that's an undetected collision, and the
   frames are delivered. Only a frame that's overlapped at its receiver is silently lost.
 - **Whom is a frame for?** The spec doesn't say. Here each has one receiver, and there's no broadcast.
+- **Is a station starved if it loses every frame, but is idle between them?** Here it isn't, as a
+  stall ends when the queue empties. In examples/one-loss.txt with `duration 10s` and `every 1ms` on
+  both sends, A loses all 10,000 frames and no station is called starved. The alternative is to
+  measure from the first undelivered offer to the next delivery, idle time included.
+- **Does a frame that's still on its way at the end count as getting through?** Here it ends its
+  sender's stall, so a stall can be short by up to the frame's time to send and arrive. On 36,000 km,
+  two `nonstop` senders to a station in the middle deliver nothing in 180ms, yet stall for only 90ms.
+  The alternative is to follow those frames past the end, and go by their real fate.
+- **Should a huge `poisson` backlog be counted in one draw?** Here each offer is drawn, so an hour of
+  `poisson 1us` takes half a minute, and one of `poisson 1ns` would take hours. One draw would be
+  instant, but then the backoff settings could change how many frames are offered.
 
 ## Rules that must always hold
 1. A station receives a frame only if no other signal overlapped it at that station's position.
@@ -27,6 +38,8 @@
 - Queues have no limit, and a lost or abandoned frame is never sent again.
 - A frame that's due exactly when the run ends isn't offered. One whose last bit arrives then counts.
 - A `poisson` flow's first frame comes a random wait after its `at`, and any other flow's comes at it.
+- A delivered frame is an undetected collision even if the signal that it crosses only meets it after
+  the run ends.
 - Changing the backoff settings doesn't change when `poisson` frames are offered.
 - A frame that's being sent or on its way when the run ends is taken to end its sender's stall.
 - If a station is jamming when the run ends, that collision counts, its stall goes on, and its frame

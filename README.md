@@ -31,8 +31,8 @@ The last of those prints:
       64B from A to B can be silently lost: it's sent in 51.2us, and the round trip to B is 200us.
       64B from B to A can be silently lost: it's sent in 51.2us, and the round trip to A is 200us.
 
-With no file, it reads standard input. It exits with 1 for a mistake in the scenario, and with 2 for
-a bad command line or a file that it can't read.
+With no file, it reads standard input. It exits with 1 for a mistake in the scenario, with 2 for a
+bad command line or a file that it can't read, and with 3 if it can't write its output.
 
 ## Scenarios
 
@@ -73,7 +73,8 @@ The units are `ps ns us ms s min h`, `mm cm m km`, `m/s km/s m/us c`, `bps kbps 
 - **Collisions** are the attempts in which the sender heard one and jammed.
 - **Mean delay** runs from a delivered frame's offer until its last bit arrives.
 - A **stall** is a stretch in which a station has frames, and isn't sending one that gets through.
-- **Undetected collisions** are the frames that met another signal without their sender hearing.
+- **Undetected collisions** are the frames that met another signal without their sender hearing. One
+  that's still on its way when the run ends isn't among them.
 - A **blind spot** is a `send` whose frames take no longer than the round trip to another sender.
 
 ## Speed
@@ -90,6 +91,10 @@ hours at 10 Mbps, on one 2.1 GHz core with AVX-512. With only AVX2 they take up 
 
 The first three need under 1 MB, most of which is the program's code, and the last about 2 MB.
 `slow/hours.sh tmp/main` checks the first three's reports.
+
+Each `poisson` offer is drawn even if it only joins the queue, which takes about 8 s for a billion.
+To saturate the cable, use `nonstop`. An attempt also costs more when many stations contend at once:
+1,000 `nonstop` stations on 2.5 km at 1 Gbps take about 3 s for 20 ms.
 
 There are two simulators, which give the same report. The fast one (src/rounds.stet) settles a whole
 round of contenders at once. The plain one (src/simulation.stet) takes one event at a time, and is
@@ -114,7 +119,8 @@ Proved, for every input:
   - Asked in time, the cable finds a whole frame garbled exactly when another station's signal is at
     the receiver at the same instant. No later start changes that answer.
 - In the fast simulator, of all the signals in a run:
-  - A frame that's counted as delivered met no other station's signal at its receiver.
+  - A frame that it judges to be delivered met no other station's signal at its receiver. That the
+    report counts just those frames as delivered is only tested.
   - No station starts while it hears a signal, or within the gap after one.
   - Each frame stops at the first edge that reaches its sender, and a full jam follows. No sender
     jams otherwise.
@@ -138,12 +144,12 @@ Only tested:
   and reports the signals that the cable has. Each attempt, count and stall is compared, on small
   random scenarios, with a model that moves signals along a row of cells one picosecond at a time
   (src/model.tests).
-- That a frame which the fast simulator counts as lost really was garbled, and that the frames which
-  its proof takes as delivered are just those in the report.
+- That a frame which the fast simulator counts as lost really was garbled.
 - That the two simulators give the same report, and that its counts, delays, stalls and first loss
   are right. Both are compared with a second model, which follows each edge to each station and has
   its own queues and tallies (src/edge_model.tests). The random scenarios have up to 130 stations,
   and last from picoseconds to 240 hours.
+- That a run which is stopped early reports all that had happened by then.
 - That each signal in a run has its own `send`'s sender and length, which the proof about blind spots
   takes as given. So that a report with no blind spot shows no lost frame is tested too.
 - That each blind spot can really happen, and that the frame size it suggests is the smallest safe one.
