@@ -1,25 +1,10 @@
 # Notes
 
 ## Open questions
-- **Does a station hear a signal at the very instant that it arrives?** Here it doesn't, so it may
-  start at that instant, and then detects the collision at once. This tie is common: a station that
-  defers to a frame is ready exactly when the same sender's next frame reaches it. If it heard that
-  one, a busy sender would keep the cable forever without a collision, which real Ethernet doesn't do.
-- **Is a collision "undetected" if the frame still arrives?** On a long cable, two short frames can
-  pass through each other away from their receivers. Here that's an undetected collision, and the
-  frames are delivered. Only a frame that's overlapped at its receiver is silently lost.
-- **Whom is a frame for?** The spec doesn't say. Here each has one receiver, and there's no broadcast.
 - **Is a station starved if it loses every frame, but is idle between them?** Here it isn't, as a
   stall ends when the queue empties. In examples/one-loss.txt with `duration 10s` and `every 1ms` on
   both sends, A loses all 10,000 frames and no station is called starved. The alternative is to
   measure from the first undelivered offer to the next delivery, idle time included.
-- **Does a frame that's still on its way at the end count as getting through?** Here it ends its
-  sender's stall, so a stall can be short by up to the frame's time to send and arrive. On 36,000 km,
-  two `nonstop` senders to a station in the middle deliver nothing in 180ms, yet stall for only 90ms.
-  The alternative is to follow those frames past the end, and go by their real fate.
-- **Should a huge `poisson` backlog be counted in one draw?** Here each offer is drawn, so an hour of
-  `poisson 1us` takes half a minute, and one of `poisson 1ns` would take hours. One draw would be
-  instant, but then the backoff settings could change how many frames are offered.
 
 ## Rules that must always hold
 1. A station receives a frame only if no other signal overlapped it at that station's position.
@@ -30,6 +15,10 @@
 6. The same scenario and seed give me the same report, with or without `--trace`.
 
 ## Other rules
+- A station doesn't yet hear an edge that arrives at the very instant that it starts. It starts, and
+  detects the collision at once.
+- Frames that cross and still arrive are delivered, and are undetected collisions.
+- A frame has one receiver. There's no broadcast.
 - The cable's ends absorb signals, and signals don't fade, so its length only limits the positions.
 - A station's own signal garbles a frame that's arriving for it, and it waits a gap after its own too.
 - A sender jams as soon as an edge reaches it, unless its frame's last bit has already gone.
@@ -40,8 +29,10 @@
 - A `poisson` flow's first frame comes a random wait after its `at`, and any other flow's comes at it.
 - A delivered frame is an undetected collision even if the signal that it crosses only meets it after
   the run ends.
-- Changing the backoff settings doesn't change when `poisson` frames are offered.
-- A frame that's being sent or on its way when the run ends is taken to end its sender's stall.
+- Each `poisson` offer is drawn, however long the queue, so backoff settings never change what a
+  `poisson` flow offers, or when.
+- A frame that's being sent or on its way when the run ends counts as getting through for the stall,
+  though it isn't delivered.
 - If a station is jamming when the run ends, that collision counts, its stall goes on, and its frame
   is waiting, even on its last attempt.
 - If several stations garble a frame, the report names the one that's listed first.

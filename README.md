@@ -34,6 +34,10 @@ The last of those prints:
 With no file, it reads standard input. It exits with 1 for a mistake in the scenario, with 2 for a
 bad command line or a file that it can't read, and with 3 if it can't write its output.
 
+No station starts while it hears a signal, but it doesn't yet hear an edge that arrives at the very
+instant that it starts. So it starts, and detects the collision at once. That tie is common: a station
+that defers to a frame is ready just as the same sender's next frame reaches it.
+
 ## Scenarios
 
     cable 2.5km
@@ -73,6 +77,8 @@ The units are `ps ns us ms s min h`, `mm cm m km`, `m/s km/s m/us c`, `bps kbps 
 - **Collisions** are the attempts in which the sender heard one and jammed.
 - **Mean delay** runs from a delivered frame's offer until its last bit arrives.
 - A **stall** is a stretch in which a station has frames, and isn't sending one that gets through.
+  A frame that's being sent or on its way when the run ends counts as getting through, though it isn't
+  delivered and might yet be lost. So a run's last stall can be shorter than a longer run would show.
 - **Undetected collisions** are the frames that met another signal without their sender hearing. One
   that's still on its way when the run ends isn't among them.
 - A **blind spot** is a `send` whose frames take no longer than the round trip to another sender.
