@@ -91,6 +91,25 @@ test "a station is starved once its stall reaches the setting" with scenarios {
   })
 }
 
+// B starts just before each of A's frames reaches it, so A loses them all.
+const all_lost = """
+  cable 20km
+  station A at 0
+  station B at 20km
+  duration 10s
+  send 64B from A to B every 1ms
+  send 64B from B to A at 90us every 1ms
+  """
+
+test "a station that loses every frame is starved, though it's idle between them" with scenarios {
+  with_tool(() => {
+    report = run_command("", input: all_lost).stdout
+    expect report.lines()[3].words().list()
+      == ["A", "10000", "0", "0", "10000", "0", "0", "0", "-", "512ms"]
+    expect report.contains("Starvation: A went 100ms or more")
+  })
+}
+
 test "a layout is called safe, or its harmless collisions are told from its losses" with scenarios {
   with_tool(() => {
     expect run_command("busy").stdout
