@@ -276,7 +276,8 @@ fn EdgeModel.longest_stall(self, id: Int, sent: [Attempt]) -> Int {
   var frames = 0, getting_through = 0, last = 0, stall = 0, longest = 0
   for (time, more_frames, more_through) in changes.sorted() {
     if last < time <= @scenario.duration {
-      stall = if frames > 0 and getting_through == 0 { stall + time - last } else { 0 }
+      if frames > 0 { stall += time - last }
+      if getting_through > 0 { stall = 0 }
       longest = max(longest, stall)
     }
 

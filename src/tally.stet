@@ -8,6 +8,35 @@ import ./traffic { Flow, Queue }
 // abandoning or losing a frame doesn't end a stall, unless that leaves the station with none.
 type Stalls { since: Start = 0, last_departure: Time = 0, longest: Int = 0 }
 
+// Returns how long the current stall had lasted when the last frame left.
+spec fn Stalls.so_far(self) -> Int { @last_departure - @since }
+
+// Returns how long it has lasted at `now`, which adds just the time for which the next frame has
+// been first in the queue.
+spec fn Stalls.length_at(self, now: Int, offered_at: Int) -> Int {
+  @so_far() + now - max(offered_at, @last_departure)
+}
+
+// Says whether the stall ended at the start of an attempt that got through.
+spec fn Stalls.has_ended(self, before: Stalls, offered_at: Int, start: Int, end: Int) -> Bool {
+  @longest == max(before.longest, before.length_at(start, offered_at))
+    and @so_far() == 0
+    and @last_departure == end
+}
+
+// Says whether the stall ended if the attempt got through, and otherwise went on.
+spec fn Stalls.has_counted(self, before: Stalls, attempt: Attempt) -> Bool {
+  (offered_at, signal) = (attempt.frame.offered_at, attempt.signal)
+  match attempt.fate {
+    :collided(_) | :jamming => self == before
+    :abandoned | :lost(_) => @so_far() == before.length_at(signal.end, offered_at)
+      and @longest == max(before.longest, @so_far())
+      and @last_departure == signal.end
+    :delivered | :crossed | :in_flight | :unfinished =>
+      @has_ended(before, offered_at, signal.start, signal.end)
+  }
+}
+
 fn Stalls.wait_with(edit self, offered_at: Start, until: Time) {
   if offered_at > @last_departure { @since = max(@since, offered_at) }
   @longest = max(@longest, until - @since)
@@ -98,6 +127,7 @@ pub spec fn Tally.departures(self) -> Int { @counts.departures() }
 // A station's attempts have to be added in order, apart from those that are tried again.
 pub fn Tally.add(edit self, attempt: Attempt, scenario: Scenario) {
   claim @counts.has_counted(old @counts, attempt.fate)
+  claim @stalls.has_counted(old @stalls, attempt)
   claim @departures()
     == (old self).departures() + Int(attempt.fate is not :collided(_) | :jamming | :unfinished)
 
@@ -112,6 +142,7 @@ pub inline fn Tally.add_retries(edit self, count: Int) { @counts.collisions += c
 // The rest is the same for all of its flow's frames, and is left for `add_flow`.
 pub inline fn Tally.add_delivery(edit self, offered_at: Start, start: Span, end: Time) {
   claim @departures() == (old self).departures()
+  claim @stalls.has_ended(old @stalls, offered_at, start, end)
 
   @counts.total_delay += Int(end - offered_at)
   @stalls.wait_with(offered_at, until: start)
@@ -142,6 +173,9 @@ pub fn Tally.add_flow(edit self, flow: Flow, deliveries: Int, scenario: Scenario
 
 // `queue` is the station's, as the run left it.
 pub fn Tally.outcome(self, queue: Queue, duration: Span) -> Outcome {
+  spec last_stall = queue.first().map(frame => @stalls.length_at(duration, frame.offered_at))
+  claim result.longest_stall == max(@stalls.longest, last_stall else 0)
+
   var stalls = copy @stalls
   if queue.first() is some(frame) { stalls.wait_with(frame.offered_at, until: duration) }
   backlog = queue.backlog()

@@ -1,5 +1,5 @@
 import random
-import ./layouts { layout, one_frame }
+import ./layouts { attempts_of, layout, one_frame }
 import ./model { Model, random_scenario }
 import ./rounds
 import ./traffic { Flow }
@@ -40,7 +40,7 @@ fn plain_longest_stall(sent: [Attempt], offers: [Int], duration: Int) -> Int {
         and each.fate is :delivered | :crossed | :in_flight | :unfinished
     })
 
-    stall = if has_frame and not is_getting_through { stall + 1 } else { 0 }
+    stall = if is_getting_through { 0 } else { stall + Int(has_frame) }
     longest = max(longest, stall)
   }
 
@@ -68,6 +68,23 @@ test "each station's numbers are as the model has them" (seed: Int) {
     expect counts.delivered_bits == delivered.sum(each => Int(scenario.flows[each.frame.flow].bits))
     expect outcome.longest_stall
       == plain_longest_stall(sent, plain.offer_times(id), scenario.duration)
+  }
+}
+
+// This needs no model of the queue, as a station that's sending must have a frame.
+test "no stall is shorter than the time spent sending in vain" (seed: Int) {
+  scenario = random_scenario(seed)
+  outcomes = rounds.measure(scenario, seed).outcomes
+  var wasted = List.filled(outcomes.size, 0)
+  for attempt in attempts_of(scenario, seed) {
+    signal = attempt.signal
+    if attempt.fate is :lost(_) | :collided(_) | :abandoned {
+      wasted[signal.sender] += signal.end - signal.start
+    } else {
+      wasted[signal.sender] = 0
+    }
+
+    expect outcomes[signal.sender].longest_stall >= wasted[signal.sender]
   }
 }
 
