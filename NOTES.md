@@ -1,10 +1,7 @@
 # Notes
 
 ## Open questions
-- **Is a station starved if it loses every frame, but is idle between them?** Here it isn't, as a
-  stall ends when the queue empties. In examples/one-loss.txt with `duration 10s` and `every 1ms` on
-  both sends, A loses all 10,000 frames and no station is called starved. The alternative is to
-  measure from the first undelivered offer to the next delivery, idle time included.
+None.
 
 ## Rules that must always hold
 1. A station receives a frame only if no other signal overlapped it at that station's position.
@@ -13,6 +10,8 @@
 4. A sender that hears another signal jams, and tries again after a random wait that grows.
 5. If I'm told that my layout has no blind spot, no frame is ever silently lost on it.
 6. The same scenario and seed give me the same report, with or without `--trace`.
+7. A station that has had frames for `starvation` or longer in all, with none getting through in
+   between, is named as starved, and no other station is.
 
 ## Other rules
 - A station doesn't yet hear an edge that arrives at the very instant that it starts. It starts, and

@@ -76,9 +76,12 @@ The units are `ps ns us ms s min h`, `mm cm m km`, `m/s km/s m/us c`, `bps kbps 
 - **Waiting** frames were queued, being sent or still on their way when the run ended.
 - **Collisions** are the attempts in which the sender heard one and jammed.
 - **Mean delay** runs from a delivered frame's offer until its last bit arrives.
-- A **stall** is a stretch in which a station has frames, and isn't sending one that gets through.
+- A **stall** is all the time that a station has frames, added up between one of its own that gets
+  through and the next, or the run's start or end. It ends when the attempt that gets through starts.
+  A lost or abandoned frame doesn't end it, and an empty queue pauses it, so idle time adds nothing.
   A frame that's being sent or on its way when the run ends counts as getting through, though it isn't
   delivered and might yet be lost. So a run's last stall can be shorter than a longer run would show.
+- A station is **starved** if its longest stall is `starvation` or more.
 - **Undetected collisions** are the frames that met another signal without their sender hearing. One
   that's still on its way when the run ends isn't among them.
 - A **blind spot** is a `send` whose frames take no longer than the round trip to another sender.
@@ -137,6 +140,10 @@ Proved, for every input:
   adding an attempt or a flow's deliveries to a tally. The shortcut for a lone frame or a burst counts
   as many deliveries as it takes frames. That the steps add up over a run is only checked, as below.
 - A tally counts each attempt under its own fate, so a lost frame can't be added as a delivered one.
+- Each frame that's added to a tally, and the one that's left at the run's end, lengthens the stall by
+  just its time at the head of the queue. An attempt that gets through ends the stall at its start, and
+  no other attempt ends it. That frames are added in order, so that these steps give the whole run's
+  stalls, is only tested, and so are the stalls within a nonstop burst.
 
 The rules are in src/laws.stet. Each simulator keeps a list of its signals that only proofs can see,
 and they're proved of that list. They say nothing of a run that panics or never ends.

@@ -4,9 +4,13 @@ import ./signals { Span, Start, Time }
 import ./simulation { Attempt, Fate }
 import ./traffic { Flow, Queue }
 
-// A station is stalled while it has a frame to send and isn't sending one that gets through. So
-// abandoning or losing a frame doesn't end a stall, unless that leaves the station with none.
-type Stalls { since: Start = 0, last_departure: Time = 0, longest: Int = 0 }
+// A stall is all the time that a station has frames, between one that gets through and the next. So
+// abandoning or losing a frame doesn't end a stall, and an empty queue only pauses it.
+type Stalls {
+  since: Start = 0,  // when the current stall began, plus all the time that it's been paused
+  last_departure: Time = 0,
+  longest: Int = 0,
+}
 
 // Returns how long the current stall had lasted when the last frame left.
 spec fn Stalls.so_far(self) -> Int { @last_departure - @since }
@@ -38,7 +42,8 @@ spec fn Stalls.has_counted(self, before: Stalls, attempt: Attempt) -> Bool {
 }
 
 fn Stalls.wait_with(edit self, offered_at: Start, until: Time) {
-  if offered_at > @last_departure { @since = max(@since, offered_at) }
+  idle = max(offered_at - @last_departure, 0)
+  @since += idle
   @longest = max(@longest, until - @since)
 }
 
