@@ -12,6 +12,7 @@ None.
 6. The same scenario and seed give me the same report, with or without `--trace`.
 7. A station that has had frames for `starvation` or longer in all, with none getting through in
    between, is named as starved, and no other station is.
+8. A station that was offered frames and had none delivered is always named.
 
 ## Other rules
 - A station doesn't yet hear an edge that arrives at the very instant that it starts. It starts, and

@@ -24,6 +24,7 @@ The last of those prints:
 
     Throughput: 512kbps, or 5.1% of the bit rate.
     Starvation: no station went 100ms or more with frames to send and none getting through.
+      Nothing was delivered from A.
     Undetected collisions: 1, of which 1 silently lost the frame and 0 left it intact.
       First loss: at 0us, 64B from A to B, try 1: silently lost, garbled by B
 
@@ -82,6 +83,8 @@ The units are `ps ns us ms s min h`, `mm cm m km`, `m/s km/s m/us c`, `bps kbps 
   A frame that's being sent or on its way when the run ends counts as getting through, though it isn't
   delivered and might yet be lost. So a run's last stall can be shorter than a longer run would show.
 - A station is **starved** if its longest stall is `starvation` or more.
+- **Nothing was delivered from** names each station that was offered a frame and has 0 delivered, even
+  if it isn't starved or its frames are all still waiting. If there's none, the line is left out.
 - **Undetected collisions** are the frames that met another signal without their sender hearing. One
   that's still on its way when the run ends isn't among them.
 - A **blind spot** is a `send` whose frames take no longer than the round trip to another sender.
@@ -162,6 +165,7 @@ Only tested:
   are right. Both are compared with a second model, which follows each edge to each station and has
   its own queues and tallies (src/edge_model.tests). The random scenarios have up to 130 stations,
   and last from picoseconds to 240 hours.
+- That the report names just the stations that are starved, and just those with nothing delivered.
 - That a run which is stopped early reports all that had happened by then.
 - That each signal in a run has its own `send`'s sender and length, which the proof about blind spots
   takes as given. So that a report with no blind spot shows no lost frame is tested too.

@@ -110,6 +110,19 @@ test "a station that loses every frame is starved, though it's idle between them
   })
 }
 
+// Each file has a scenario, a line with the command, and what that prints.
+const stall_cases = embed "golden/stalls/"
+
+test "whole reports on stations that get little or nothing through" with scenarios {
+  (_, contents) = stall_cases[each(0..stall_cases.size)]
+  text = contents.utf8_lossy()
+  (input, some(rest)) = text.cut_text("--- cablesim") else panic("a case has a command")
+  (options, some(stdout)) = rest.cut('\n') else panic("a case has its output")
+  with_tool(() => {
+    expect run_command(options.trim(), input: input) == CommandResult { stdout }
+  })
+}
+
 test "a layout is called safe, or its harmless collisions are told from its losses" with scenarios {
   with_tool(() => {
     expect run_command("busy").stdout

@@ -14,6 +14,7 @@ pub fn summary(scenario: Scenario, results: Results) -> Text {
     station_table(scenario, results.outcomes),
     throughput(scenario, results.outcomes)
       + starvation(scenario, results.outcomes)
+      + nothing_delivered(scenario, results.outcomes)
       + undetected_collisions(scenario, results),
     layout_warnings(scenario),
   ]
@@ -81,14 +82,29 @@ fn throughput(scenario: Scenario, outcomes: [Outcome]) -> Text {
   "Throughput: {Kind.rate.rounded(rate)}, or {percent.to_fixed(1)}% of the bit rate.\n"
 }
 
-fn starvation(scenario: Scenario, outcomes: [Outcome]) -> Text {
-  var starved = List<Str>()
+// Returns the names of the stations whose outcomes pass a test, in the table's order.
+fn names_where(
+  scenario: Scenario,
+  outcomes: [Outcome],
+  is_named: fn(Outcome) -> Bool,
+) -> List<Str> {
+  var names = List<Str>()
   for id, outcome in outcomes {
-    if outcome.longest_stall >= scenario.starvation { starved.push(scenario.name(id)) }
+    if is_named(outcome) { names.push(scenario.name(id)) }
   }
 
+  names
+}
+
+fn starvation(scenario: Scenario, outcomes: [Outcome]) -> Text {
+  starved = names_where(scenario, outcomes, outcome => outcome.longest_stall >= scenario.starvation)
   who: Text = if starved.is_empty() { "no station" } else { starved.join(", ") }
   "Starvation: {who} went {brief(scenario.starvation)} or more with frames to send and none getting through.\n"
+}
+
+fn nothing_delivered(scenario: Scenario, outcomes: [Outcome]) -> Text {
+  names = names_where(scenario, outcomes, each => each.offered > 0 and each.counts.delivered == 0)
+  if names.is_empty() { "" } else { "  Nothing was delivered from {names.join(", ")}.\n" }
 }
 
 fn undetected_collisions(scenario: Scenario, results: Results) -> Text {

@@ -7,6 +7,7 @@ B              1          1          0     0        0           1     512kbps   
 
 Throughput: 512kbps, or 5.1% of the bit rate.
 Starvation: no station went 200us or more with frames to send and none getting through.
+  Nothing was delivered from A.
 Undetected collisions: 1, of which 1 silently lost the frame and 0 left it intact.
   First loss: at 0us, 64B from A to B, try 1: silently lost, garbled by B
 
