@@ -13,6 +13,10 @@ None.
 7. A station that has had frames for `starvation` or longer in all, with none getting through in
    between, is named as starved, and no other station is.
 8. A station that was offered frames and had none delivered is always named.
+9. Each run in a sweep gives just what that scenario and seed give alone, whatever else is swept.
+10. In every row of a sweep, offered equals delivered, abandoned, lost and waiting together, and a
+    row with 0 blind spots has lost nothing.
+11. A sweep never hides a station that was starved, or had nothing delivered, in even one run.
 
 ## Other rules
 - A station doesn't yet hear an edge that arrives at the very instant that it starts. It starts, and
@@ -40,3 +44,15 @@ None.
 - Each station's position is rounded to the nearest picosecond of travel, and each time to send is
   rounded up to one.
 - Throughput can be over 100% on a long cable, where frames cross and still arrive.
+- A percentage's seventh decimal is a mistake even if it's 0, and so is any position over 100%, even
+  one that would round down onto the cable.
+- A value can be any word, such as a station's name or `nonstop`. It's put in once, so a value that
+  looks like `$NAME` stays as written. A value that's listed twice makes two points.
+- A `$NAME` in a comment, in a `vary` line or as a line's first word doesn't count as a use.
+- A mistake in the `vary` lines names no point. Any other names the first point that has it, even if
+  they all do.
+- `--trace` with `--csv` or several `--runs` is refused before the scenario is read. With several
+  points, a mistake in the scenario is reported first.
+- A NAME has no meaning of its own, so `vary seed` sets no seed, and gives `--csv` two such columns.
+- `--csv` converts a value by how it reads, wherever it's used, so a station named `5km` is 5000 in
+  its varied column. The last two columns keep the name.
