@@ -52,7 +52,8 @@ that defers to a frame is ready just as the same sender's next frame reaches it.
 
 Lines can come in any order. A `send` begins `at` 0 unless it says otherwise. Its `count` is 1, or
 with `every`, `poisson` or `nonstop`, unlimited. A frame's size is all that goes on the wire, so add
-any preamble yourself.
+any preamble yourself. A station can also be `at` 0% to 100% of the cable, with up to six decimals.
+That's rounded down to a micrometer.
 
 | Setting | Default | Meaning |
 |-|-|-|

@@ -4,7 +4,7 @@ import ./scenario { Scenario, Station }
 import ./settings { Line, Setting, Settings, checked_span }
 import ./signals { Span, StationId }
 import ./traffic { Count, Flow, Pace }
-import ./units { Kind }
+import ./units { Amount, Kind, hundred_percent }
 
 const send_usage = "expected 'send SIZE from NAME to NAME', and then any of 'at TIME', 'count N' and one of 'every TIME', 'poisson TIME' and 'nonstop'"
 
@@ -75,10 +75,36 @@ fn parse_station(line: Line, given: Settings) -> Station {
     fail line.mistake("a station's name can't have control characters")
   }
 
-  distance = line.amount(word, :distance)
-  if distance > given.get(:cable) { fail line.mistake("{word} is past the end of the cable") }
+  distance = position(line, word, given.get(:cable))
+    else fail line.mistake("{word} is past the end of the cable")
   place = checked_span(given.travel_time(distance), "a signal's trip to {name}", line.number)
   Station { name, place }
+}
+
+// Reads a distance or a percentage of the cable. Returns none if it's past the end.
+fn position(line: Line, word: Str, cable: Amount) -> Amount? {
+  claim if succeeds and result is some(distance) { distance <= cable }
+
+  if word.strip_suffix("%") is some(number) {
+    share = units.read_percent(number) catch problem {
+      if problem is :too_large { return none }
+      fail line.mistake("expected 0% to 100%, with up to six decimals, but found '{word}'")
+    }
+
+    return part_of(cable, share)
+  }
+
+  distance = line.amount(word, :distance)
+  if distance <= cable { distance } else { none }
+}
+
+// Returns a share of the cable, rounded down, or none if that's over 100%.
+fn part_of(cable: Amount, share: Amount) -> Amount? {
+  claim (result is none) == (share > 100_000_000)
+  claim if result is some(part) { 0 <= cable * share - part * 100_000_000 < 100_000_000 }
+
+  if share > hundred_percent { return none }
+  Amount(i128(cable) * share / hundred_percent)
 }
 
 fn parse_flow(line: Line, given: Settings, ids: Map<Text, StationId>) -> Flow {

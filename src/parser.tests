@@ -57,6 +57,8 @@ test mistake_in {
   "station C"                             => "expected 'station NAME at DISTANCE'"
   "station A at 5m"                       => "there's already a station A"
   "station C at 1000.001m"                => "1000.001m is past the end of the cable"
+  "station C at 100.000001%"              => "100.000001% is past the end of the cable"
+  "station C at 99999999999999%"          => "99999999999999% is past the end of the cable"
   "station C\u{1b} at 0"                  => "a station's name can't have control characters"
   "station Zoë at 1km"                    => "no mistake"
   "send 64B from A to C"                  => "there's no station C"
@@ -77,6 +79,32 @@ test mistake_in {
   "doublings 34\nattempts 99"             => "the longest backoff {too_long}"
   "doublings 64\nattempts 99"             => "the longest backoff {too_long}"
   "slot 9999999kB"                        => "the longest backoff {too_long}"
+}
+
+// At this speed, a micrometer takes a picosecond.
+fn place_at(cable: Str, position: Str) -> Int {
+  parse("cable {cable}\nspeed 1000km/s\nduration 1s\nstation A at {position}").stations[0].place
+}
+
+test place_at {
+  "20km", "0%"           => 0
+  "20km", "100%"         => 20_000_000_000
+  "20km", "100.000000%"  => 20_000_000_000
+  "20km", "33.333333%"   => 6_666_666_600
+  "1m", "0.000199%"      => 1
+  "1m", "99.999999%"     => 999_999
+  "0", "50%"             => 0
+  "800000000km", "12.5%" => 100_000_000_000_000_000
+}
+
+test "a percentage over 100 is refused, even where it would round down onto the cable" {
+  expect place_at(each("0", "1mm"), "100.000001%") fails settings.Mistake { .. }
+}
+
+test "a percentage is a plain number with up to six decimals" {
+  word = each("%", "-1%", "+1%", ".5%", "5.%", "5%%", "5m%", "33.3333333%", "50.0000000%")
+  expect mistake_in("station C at {word}")
+    == "expected 0% to 100%, with up to six decimals, but found '{word}'"
 }
 
 // With 16 attempts, no wait is over 2^15 - 1 slots, which is under 2s.

@@ -80,6 +80,16 @@ fn scaled(decimal: Str, scale: Int) -> Amount {
   Amount.of(i128(count) * scale + part) else fail Problem.too_large
 }
 
+// Percentages are counted in millionths of a percent.
+pub const hundred_percent = 100_000_000
+
+// Reads the number before a percent sign, which has up to six decimals.
+pub fn read_percent(number: Str) -> Amount {
+  if not is_decimal(number) { fail Problem.malformed }
+  if (number.cut('.').1 else "").size > 6 { fail Problem.too_fine }
+  scaled(number, hundred_percent / 100)
+}
+
 // Writes a time in microseconds with nothing rounded off, so that it reads back the same.
 pub fn exact_time(time: Amount) -> Text {
   us = Unit.us.scale
