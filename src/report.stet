@@ -5,6 +5,7 @@ import ./scenario { Scenario }
 import ./signals { second }
 import ./simulation { Attempt }
 import ./tally { Outcome, Results }
+import ./totals { Totals }
 import ./traffic { Flow }
 import ./units { Kind, exact_size, exact_time }
 
@@ -49,35 +50,23 @@ fn station_table(scenario: Scenario, outcomes: [Outcome]) -> Text {
 
 // Returns a row that covers some stations together.
 fn row(label: Str, outcomes: [Outcome], scenario: Scenario) -> List<Text> {
-  delivered = total(outcomes, outcome => outcome.counts.delivered)
-  delay = total(outcomes, outcome => outcome.counts.total_delay)
-  [
-    label,
-    "{total(outcomes, outcome => outcome.offered)}",
-    "{delivered}",
-    "{total(outcomes, outcome => outcome.counts.abandoned)}",
-    "{total(outcomes, outcome => outcome.counts.lost)}",
-    "{total(outcomes, outcome => outcome.waiting)}",
-    "{total(outcomes, outcome => outcome.counts.collisions)}",
-    Kind.rate.rounded(bits_per_second(outcomes, scenario)),
-    if delivered == 0 { "-" } else { Kind.time.rounded(F64(delay) / F64(delivered)) },
-    brief(outcomes.map(outcome => outcome.longest_stall).max() else 0),
-  ]
+  totals = Totals.of(outcomes)
+  rate = Kind.rate.rounded(bits_per_second(totals.delivered_bits, scenario.duration))
+  var cells: List<Text> = [label]
+  cells.append(totals.count_cells())
+  cells.append([rate, mean_delay(totals), brief(totals.longest_stall)])
+  cells
 }
 
-fn total(outcomes: [Outcome], part: fn(Outcome) -> i128) -> i128 {
-  var sum: i128 = 0
-  for outcome in outcomes { sum += part(outcome) }
-  sum
+fn mean_delay(totals: Totals) -> Text {
+  if totals.delivered == 0 { return "-" }
+  Kind.time.rounded(F64(totals.total_delay) / F64(totals.delivered))
 }
 
-fn bits_per_second(outcomes: [Outcome], scenario: Scenario) -> F64 {
-  F64(total(outcomes, outcome => outcome.counts.delivered_bits)) * F64(second)
-    / F64(scenario.duration)
-}
+fn bits_per_second(bits: i128, time: i128) -> F64 { F64(bits) * F64(second) / F64(time) }
 
 fn throughput(scenario: Scenario, outcomes: [Outcome]) -> Text {
-  rate = bits_per_second(outcomes, scenario)
+  rate = bits_per_second(Totals.of(outcomes).delivered_bits, scenario.duration)
   percent = 100.0 * rate / F64(scenario.rate)
   "Throughput: {Kind.rate.rounded(rate)}, or {percent.to_fixed(1)}% of the bit rate.\n"
 }
@@ -108,12 +97,11 @@ fn nothing_delivered(scenario: Scenario, outcomes: [Outcome]) -> Text {
 }
 
 fn undetected_collisions(scenario: Scenario, results: Results) -> Text {
-  lost = results.outcomes.sum(outcome => outcome.counts.lost)
-  crossed = results.outcomes.sum(outcome => outcome.counts.crossed)
-  if lost + crossed == 0 { return "Undetected collisions: none.\n" }
+  totals = Totals.of(results.outcomes)
+  if totals.undetected() == 0 { return "Undetected collisions: none.\n" }
 
-  var text = "Undetected collisions: {lost + crossed}, "
-    + "of which {lost} silently lost the frame and {crossed} left it intact.\n"
+  var text = "Undetected collisions: {totals.undetected()}, "
+    + "of which {totals.lost} silently lost the frame and {totals.crossed} left it intact.\n"
   if results.first_loss is some(attempt) {
     text.add("  First loss: {describe(scenario, attempt)}\n")
   }
