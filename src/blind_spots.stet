@@ -92,6 +92,9 @@ pub fn find(scenario: Scenario) -> List<BlindSpot?> {
   scenario.flows.map(flow => senders.blind_spot(scenario, flow))
 }
 
+// Returns how many flows have a blind spot.
+pub fn count(scenario: Scenario) -> Int { find(scenario).count(spot => spot is not none) }
+
 // Rule 5. Take any signals from the scenario's senders that keep the laws, as both simulators' do.
 // A frame that went out whole is intact at its receiver, unless its flow was warned of.
 pub proof fn only_blind_spots_lose(scenario: Scenario, sent: [Signal], frame: Signal, index: Size) {

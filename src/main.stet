@@ -7,15 +7,21 @@ import system
 import ./parser
 import ./report
 import ./rounds
+import ./scenario { Scenario }
+import ./series { RunCount, Seeds }
 import ./settings { Mistake }
+import ./sweep_table
 import ./tally
 
 // Simulates stations that contend for one cable, and finds collisions that go unnoticed.
 data Options {
   file: cli.FileOrDash?,  // the scenario, which is otherwise read from standard input
   seed: Int = 1,  // chooses the random backoffs and offers
+  runs: RunCount = 1,  // run with this many seeds, from --seed up, and print a table
   trace: Bool,  // first print a line for each attempt to send a frame, in the order that they end
 }
+  where series.fit(seed, runs), "--runs goes past the largest seed",
+    not trace or runs == 1, "--trace needs a single run"
 
 Options is cli.Cli { file as "SCENARIO" }
 
@@ -26,6 +32,21 @@ fn read_text(path: Path?) -> Text {
 
 fn refuse(exit_code: u8, message: Str) -> u8 {
   io.report(exit_code, "cablesim: {system.unquoted_line(message)}")
+}
+
+fn print_report(scenario: Scenario, options: Options, print: fn([u8]) fails io.Error) {
+  results = if options.trace {
+    tally.measure(
+      scenario,
+      options.seed,
+      attempt => print("{report.describe(scenario, attempt)}\n"),
+    )
+  } else {
+    rounds.measure(scenario, options.seed)
+  }
+
+  if options.trace { print("\n") }
+  print(report.summary(scenario, results))
 }
 
 fn main() -> u8 {
@@ -39,18 +60,11 @@ fn main() -> u8 {
   }
 
   io.with_stdout(print => {
-    results = if options.trace {
-      tally.measure(
-        scenario,
-        options.seed,
-        attempt => print("{report.describe(scenario, attempt)}\n"),
-      )
+    if options.runs > 1 {
+      print(sweep_table.text(scenario, Seeds { first: options.seed, count: options.runs }))
     } else {
-      rounds.measure(scenario, options.seed)
+      print_report(scenario, options, print)
     }
-
-    if options.trace { print("\n") }
-    print(report.summary(scenario, results))
   }) catch e {
     return refuse(3, "the output is incomplete: {e}")
   }

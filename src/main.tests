@@ -110,16 +110,49 @@ test "a station that loses every frame is starved, though it's idle between them
   })
 }
 
-// Each file has a scenario, a line with the command, and what that prints.
-const stall_cases = embed "golden/stalls/"
-
-test "whole reports on stations that get little or nothing through" with scenarios {
-  (_, contents) = stall_cases[each(0..stall_cases.size)]
+// A case has a scenario, a line with the command, and what that prints.
+fn expect_case(contents: [u8]) {
   text = contents.utf8_lossy()
   (input, some(rest)) = text.cut_text("--- cablesim") else panic("a case has a command")
   (options, some(stdout)) = rest.cut('\n') else panic("a case has its output")
   with_tool(() => {
     expect run_command(options.trim(), input: input) == CommandResult { stdout }
+  })
+}
+
+const stall_cases = embed "golden/stalls/"
+
+test "whole reports on stations that get little or nothing through" with scenarios {
+  expect_case(stall_cases[each(0..stall_cases.size)].1)
+}
+
+const sweep_cases = embed "golden/sweeps/"
+
+test "whole outputs of sweeps" with scenarios {
+  expect_case(sweep_cases[each(0..sweep_cases.size)].1)
+}
+
+test "one run prints the report, and the seeds can go up to the largest" with scenarios {
+  with_tool(() => {
+    expect run_command("one-loss --runs 1 --trace") == run_command("one-loss --trace")
+    expect run_command("one-loss --runs 2 --seed {Int.max_value() - 1}").exit_code == 0
+    expect run_command("one-loss --runs 2 --seed {Int.min_value()}").exit_code == 0
+  })
+}
+
+test "bad runs, a seed past the largest, and a trace of several runs exit with 2" with scenarios {
+  (options, named) = each(
+    ("--runs 0", "--runs"),
+    ("--runs -1", "--runs"),
+    ("--runs 10001", "--runs"),
+    ("--runs 1.5", "--runs"),
+    ("--runs 2 --seed 9223372036854775807", "seed"),
+    ("--runs 2 --trace", "--trace"),
+  )
+
+  with_tool(() => {
+    result = run_command("one-loss {options}")
+    expect result.exit_code == 2 and result.stdout == "" and result.stderr.contains(named)
   })
 }
 

@@ -23,7 +23,7 @@ pub fn summary(scenario: Scenario, results: Results) -> Text {
   paragraphs.join("\n")
 }
 
-fn brief(time: Int) -> Text { Kind.time.rounded(F64(time)) }
+pub fn brief(time: Int) -> Text { Kind.time.rounded(F64(time)) }
 
 fn heading(scenario: Scenario) -> Text {
   "Simulated {brief(scenario.duration)} at {Kind.rate.rounded(F64(scenario.rate))}. "
@@ -58,12 +58,12 @@ fn row(label: Str, outcomes: [Outcome], scenario: Scenario) -> List<Text> {
   cells
 }
 
-fn mean_delay(totals: Totals) -> Text {
+pub fn mean_delay(totals: Totals) -> Text {
   if totals.delivered == 0 { return "-" }
   Kind.time.rounded(F64(totals.total_delay) / F64(totals.delivered))
 }
 
-fn bits_per_second(bits: i128, time: i128) -> F64 { F64(bits) * F64(second) / F64(time) }
+pub fn bits_per_second(bits: i128, time: i128) -> F64 { F64(bits) * F64(second) / F64(time) }
 
 fn throughput(scenario: Scenario, outcomes: [Outcome]) -> Text {
   rate = bits_per_second(Totals.of(outcomes).delivered_bits, scenario.duration)
@@ -71,28 +71,24 @@ fn throughput(scenario: Scenario, outcomes: [Outcome]) -> Text {
   "Throughput: {Kind.rate.rounded(rate)}, or {percent.to_fixed(1)}% of the bit rate.\n"
 }
 
-// Returns the names of the stations whose outcomes pass a test, in the table's order.
-fn names_where(
-  scenario: Scenario,
-  outcomes: [Outcome],
-  is_named: fn(Outcome) -> Bool,
-) -> List<Str> {
+// Returns the names of the stations whose items pass a test, in the scenario's order.
+pub fn names_where<T>(scenario: Scenario, items: [T], is_named: fn(T) -> Bool) -> List<Str> {
   var names = List<Str>()
-  for id, outcome in outcomes {
-    if is_named(outcome) { names.push(scenario.name(id)) }
+  for id, item in items {
+    if is_named(item) { names.push(scenario.name(id)) }
   }
 
   names
 }
 
 fn starvation(scenario: Scenario, outcomes: [Outcome]) -> Text {
-  starved = names_where(scenario, outcomes, outcome => outcome.longest_stall >= scenario.starvation)
+  starved = names_where(scenario, outcomes, outcome => outcome.is_starved(scenario))
   who: Text = if starved.is_empty() { "no station" } else { starved.join(", ") }
   "Starvation: {who} went {brief(scenario.starvation)} or more with frames to send and none getting through.\n"
 }
 
 fn nothing_delivered(scenario: Scenario, outcomes: [Outcome]) -> Text {
-  names = names_where(scenario, outcomes, each => each.offered > 0 and each.counts.delivered == 0)
+  names = names_where(scenario, outcomes, outcome => outcome.has_nothing_delivered())
   if names.is_empty() { "" } else { "  Nothing was delivered from {names.join(", ")}.\n" }
 }
 

@@ -117,6 +117,12 @@ fn Counts.add(edit self, attempt: Attempt, scenario: Scenario) {
 pub data Outcome { offered: i128, waiting: i128, counts: Counts, longest_stall: Span }
   where offered == waiting + counts.delivered + counts.abandoned + counts.lost
 
+pub fn Outcome.is_starved(self, scenario: Scenario) -> Bool {
+  @longest_stall >= scenario.starvation
+}
+
+pub fn Outcome.has_nothing_delivered(self) -> Bool { @offered > 0 and @counts.delivered == 0 }
+
 pub data Results {
   outcomes: List<Outcome>,  // one for each station
   first_loss: Attempt?,

@@ -1,0 +1,52 @@
+// Runs one scenario with a series of seeds, and sums up the runs.
+import ./rounds
+import ./scenario { Scenario }
+import ./tally { Outcome }
+import ./totals { Totals }
+
+pub type RunCount = Int where 1 <= it <= 10_000
+
+// Consecutive seeds.
+pub data Seeds { first: Int, count: RunCount } where fit(first, count)
+
+// Says whether the last of these seeds is still an Int.
+pub fn fit(first: Int, count: RunCount) -> Bool { first <= Int.max_value() - (count - 1) }
+
+pub data Series {
+  totals: Totals,
+
+  // These are the bits that single runs delivered.
+  fewest_bits: i128,
+  most_bits: i128,
+
+  // These say, for each station, whether that was so in any run.
+  was_starved: List<Bool>,
+  had_nothing_delivered: List<Bool>,
+}
+
+pub fn measure(scenario: Scenario, seeds: Seeds) -> Series {
+  var series = Series {
+    totals: Totals.of([]),
+    fewest_bits: i128.max_value(),
+    most_bits: 0,
+    was_starved: List.filled(scenario.stations.size, false),
+    had_nothing_delivered: List.filled(scenario.stations.size, false),
+  }
+
+  for run in 0..seeds.count {
+    series.add(rounds.measure(scenario, seeds.first + run).outcomes, scenario)
+  }
+
+  series
+}
+
+fn Series.add(edit self, outcomes: [Outcome], scenario: Scenario) {
+  @totals.add(outcomes)
+  bits = Totals.of(outcomes).delivered_bits
+  @fewest_bits = min(@fewest_bits, bits)
+  @most_bits = max(@most_bits, bits)
+  for id, outcome in outcomes {
+    if outcome.is_starved(scenario) { @was_starved[id] = true }
+    if outcome.has_nothing_delivered() { @had_nothing_delivered[id] = true }
+  }
+}
