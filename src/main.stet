@@ -4,12 +4,12 @@
 import cli
 import io
 import system
-import ./parser
 import ./report
 import ./rounds
 import ./scenario { Scenario }
 import ./series { RunCount, Seeds }
 import ./settings { Mistake }
+import ./sweep { Sweep }
 import ./sweep_table
 import ./tally
 
@@ -34,6 +34,10 @@ fn refuse(exit_code: u8, message: Str) -> u8 {
   io.report(exit_code, "cablesim: {system.unquoted_line(message)}")
 }
 
+fn refuse_mistake(mistake: Mistake) -> u8 {
+  refuse(1, "{mistake.line.map(n => "line {n}: ") else ""}{mistake.message}")
+}
+
 fn print_report(scenario: Scenario, options: Options, print: fn([u8]) fails io.Error) {
   results = if options.trace {
     tally.measure(
@@ -51,19 +55,24 @@ fn print_report(scenario: Scenario, options: Options, print: fn([u8]) fails io.E
 
 fn main() -> u8 {
   options = cli.read<Options>("cablesim") catch e { return cli.report(e) }
-  scenario = parser.parse(read_text(options.file?.path())) catch e {
+  text = read_text(options.file?.path()) catch e {
     return match e {
-      Mistake(mistake) =>
-        refuse(1, "{mistake.line.map(n => "line {n}: ") else ""}{mistake.message}")
+      Mistake(mistake) => refuse_mistake(mistake)
       io.Error(error) => refuse(2, "{error}")
     }
   }
 
+  var sweep = Sweep.read(text) catch mistake { return refuse_mistake(mistake) }
+  if options.trace and sweep.point_count > 1 {
+    return refuse(2, "--trace needs a single run, but the scenario has {sweep.point_count} points")
+  }
+
+  seeds = Seeds { first: options.seed, count: options.runs }
   io.with_stdout(print => {
-    if options.runs > 1 {
-      print(sweep_table.text(scenario, Seeds { first: options.seed, count: options.runs }))
+    if sweep.point_count > 1 or seeds.count > 1 {
+      print(sweep_table.text(edit sweep, seeds))
     } else {
-      print_report(scenario, options, print)
+      print_report(sweep.first, options, print)
     }
   }) catch e {
     return refuse(3, "the output is incomplete: {e}")

@@ -156,6 +156,29 @@ test "bad runs, a seed past the largest, and a trace of several runs exit with 2
   })
 }
 
+test "a bad point prints nothing, and nor does a trace of several points" with scenarios {
+  input = """
+    vary length 10km 2km 1km
+    vary size 64B 1500B
+    cable $length
+    duration 1ms
+    station A at 0
+    station B at 2.5km
+    send $size from A to B
+    """
+  with_tool(() => {
+    expect run_command("", input: input) == CommandResult {
+      exit_code: 1,
+      stderr: "cablesim: line 6: 2.5km is past the end of the cable (with length=2km size=64B)\n",
+    }
+
+    expect run_command("--trace", input: input.replace("2.5km", "100%")) == CommandResult {
+      exit_code: 2,
+      stderr: "cablesim: --trace needs a single run, but the scenario has 6 points\n",
+    }
+  })
+}
+
 test "a layout is called safe, or its harmless collisions are told from its losses" with scenarios {
   with_tool(() => {
     expect run_command("busy").stdout
@@ -186,7 +209,7 @@ test "a seed repeats its run, and another gives a different one" with scenarios 
 const examples = embed "../examples/"
 
 test "the examples are well formed" {
-  for (_, contents) in examples { expect parser.parse(contents.utf8_lossy()) succeeds }
+  for (_, contents) in examples { expect Sweep.read(contents.utf8_lossy()) succeeds }
 }
 
 test "a cable with no stations has a report too" with scenarios {

@@ -8,9 +8,11 @@ import ./units { Amount, Kind, hundred_percent }
 
 const send_usage = "expected 'send SIZE from NAME to NAME', and then any of 'at TIME', 'count N' and one of 'every TIME', 'poisson TIME' and 'nonstop'"
 
+// Reads a scenario that has no `vary` lines.
+pub fn parse(text: Str) -> Scenario { parse_lines(settings.read_lines(text)) }
+
 // Lines can come in any order, so this reads the settings, then the stations, and then the flows.
-pub fn parse(text: Str) -> Scenario {
-  lines = settings.read_lines(text)
+pub fn parse_lines(lines: [Line]) -> Scenario {
   for line in lines {
     keyword = line.words[0]
     if keyword is not "station" | "send" and Setting.from_name(keyword) is none {

@@ -4,6 +4,7 @@ import ./blind_spots
 import ./report { bits_per_second, brief, mean_delay, names_where }
 import ./scenario { Scenario }
 import ./series { Seeds, Series }
+import ./sweep { Point, Sweep }
 import ./units { Kind }
 
 const columns: List<Text> = [
@@ -11,21 +12,29 @@ const columns: List<Text> = [
   "Lowest", "Highest", "Mean delay", "Longest stall", "Blind spots",
 ]
 
-// Runs the scenario with each seed, and returns all that's to be printed.
-pub fn text(scenario: Scenario, seeds: Seeds) -> Text {
-  runs = series.measure(scenario, seeds)
-  var paragraphs = List<Text>()
-  paragraphs.push(
-    "Points: 1. Runs of each: {seeds.count}, from seed {seeds.first}. "
-      + "Counts are totals over the runs.\n"
-  )
+// Runs each point with each seed, and returns all that's to be printed.
+pub fn text(edit sweep: Sweep, seeds: Seeds) -> Text {
+  var results = Table { names: sweep.names(), seeds }
+  sweep.each_point((point, scenario) => results.run(point, scenario))
+  results.text()
+}
 
-  rows = [columns, figures(scenario, runs, seeds)]
-  paragraphs.push(unicode.format_table(rows, List.filled(columns.size, unicode.Align.right)))
-  warnings = warning("Starved", scenario, runs.was_starved)
-    + warning("Nothing delivered", scenario, runs.had_nothing_delivered)
-  if not warnings.is_empty() { paragraphs.push(warnings) }
-  paragraphs.join("\n")
+type Table { names: List<Text>, seeds: Seeds, rows: List<List<Text>> = [], warnings: Text = "" }
+
+fn Table.run(edit self, point: Point, scenario: Scenario) {
+  runs = series.measure(scenario, @seeds)
+  @rows.push(point.choices.map(choice => "{choice.value}") + figures(scenario, runs, @seeds))
+  @warnings.add(warning("Starved", point, scenario, runs.was_starved))
+  @warnings.add(warning("Nothing delivered", point, scenario, runs.had_nothing_delivered))
+}
+
+fn Table.text(self) -> Text {
+  alignments =
+    List.filled(@names.size, unicode.Align.left) + List.filled(columns.size, unicode.Align.right)
+  "Points: {@rows.size}. Runs of each: {@seeds.count}, from seed {@seeds.first}. "
+    + "Counts are totals over the runs.\n\n"
+    + unicode.format_table([@names + columns] + @rows, alignments)
+    + if @warnings.is_empty() { "" } else { "\n{@warnings}" }
 }
 
 // Returns a cell for each of `columns`.
@@ -50,7 +59,8 @@ fn figures(scenario: Scenario, runs: Series, seeds: Seeds) -> List<Text> {
 }
 
 // Returns a line that names the marked stations, or nothing if there are none.
-fn warning(label: Str, scenario: Scenario, marks: [Bool]) -> Text {
+fn warning(harm: Str, point: Point, scenario: Scenario, marks: [Bool]) -> Text {
   names = names_where(scenario, marks, is_marked => is_marked)
-  if names.is_empty() { "" } else { "{label}: {names.join(", ")}.\n" }
+  if names.is_empty() { return "" }
+  "{harm}{point.label().map(label => " {label}") else ""}: {names.join(", ")}.\n"
 }

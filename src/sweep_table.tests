@@ -4,6 +4,12 @@ import ./parser
 import ./series { RunCount }
 import ./signals { second }
 
+fn table_of(scenario: Scenario, seeds: Seeds) -> Text {
+  var results = Table { names: [], seeds }
+  results.run(Point { choices: [] }, scenario)
+  results.text()
+}
+
 fn only_row(printed: Str) -> List<Text> { printed.lines()[3].words().map(word => "{word}") }
 
 type FewRuns = RunCount where it <= 4
@@ -45,7 +51,7 @@ test "a row and its names sum up the model's separate runs" (seed: i32, count: F
   if starved.size > 0 { below.push("Starved: {starved.join(", ")}.") }
   if shut_out.size > 0 { below.push("Nothing delivered: {shut_out.join(", ")}.") }
 
-  printed = text(scenario, Seeds { first: seed, count })
+  printed = table_of(scenario, Seeds { first: seed, count })
   expect only_row(printed) == expected
   expect printed.lines()[4..].map(line => "{line}") == below
   expect spots > 0 or lost == 0
@@ -57,6 +63,6 @@ test "runs that are all alike have their own throughput as the mean" {
     "cable 0\nduration 10s\nstation A at 0\nstation B at 0\nsend 98385000bits from A to B"
   )
 
-  row = only_row(text(scenario, Seeds { first: 1, count: 3 }))
+  row = only_row(table_of(scenario, Seeds { first: 1, count: 3 }))
   expect row[7] == row[8] and row[8] == row[9]
 }
