@@ -18,7 +18,7 @@ pub fn Point.label(self) -> Text? {
 }
 
 // The lines other than `vary`, and where each `$NAME` was in them.
-type Template { lines: List<Line>, blanks: List<Blank> }
+type Template { lines: List<Line> = [], blanks: List<Blank> = [] }
 data Blank { line: Size, word: Size, variable: Size }
 
 // A sweep in which every point has been checked.
@@ -34,6 +34,16 @@ pub type Sweep {
 pub fn Sweep.read(text: Str) -> Sweep {
   var lines = settings.read_lines(text)
   variables = read_variables(lines)
+  if variables.is_empty() {
+    // A long file needn't be searched for blanks, or kept while it runs.
+    return Sweep {
+      variables,
+      template: Template {},
+      point_count: 1,
+      first: parser.parse_lines(lines),
+    }
+  }
+
   point_count = count_points(variables)
   lines.retain(line => line.words[0] != "vary")
   var template = Template.new(lines, variables)

@@ -69,9 +69,10 @@ fn scaled(decimal: Str, scale: Int) -> Amount {
   (whole, fraction) = decimal.cut('.')
 
   // From the last digit to the first. If any step leaves a remainder, so does the whole fraction.
-  var part: i128 = 0
+  // `part` stays below `scale`, so an Int holds these, and divides much faster than an i128.
+  var part = 0
   for digit in reverse (fraction else "").bytes {
-    tenfold = part + i128(digit - '0') * scale
+    tenfold = part + Int(digit - '0') * scale
     if tenfold % 10 != 0 { fail Problem.too_fine }
     part = tenfold / 10
   }

@@ -5,6 +5,7 @@ test "quantities are read exactly" {
   expect Kind.distance.read("2.5km") == Kind.distance.read("2500000mm")
   expect Kind.speed.read("200m/us") == Kind.speed.read("200000km/s")
   expect Kind.speed.read("0.77c") == 230_840_192_660_000
+  expect Kind.time.read("0.99999999999999h") == 3600 * second - 36
   expect Kind.rate.read("2.94Mbps") == 2_940_000
   expect Kind.size.read("1.5kB") == 12_000 and Kind.size.read("0.125B") == 1
   expect Kind.number.read("16") == 16 and Kind.time.read("0") == 0
