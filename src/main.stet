@@ -10,6 +10,7 @@ import ./scenario { Scenario }
 import ./series { RunCount, Seeds }
 import ./settings { Mistake }
 import ./sweep { Sweep }
+import ./sweep_csv
 import ./sweep_table
 import ./tally
 
@@ -18,10 +19,11 @@ data Options {
   file: cli.FileOrDash?,  // the scenario, which is otherwise read from standard input
   seed: Int = 1,  // chooses the random backoffs and offers
   runs: RunCount = 1,  // run with this many seeds, from --seed up, and print a table
+  csv: Bool,  // print a line for each run, for a spreadsheet
   trace: Bool,  // first print a line for each attempt to send a frame, in the order that they end
 }
   where series.fit(seed, runs), "--runs goes past the largest seed",
-    not trace or runs == 1, "--trace needs a single run"
+    not trace or (runs == 1 and not csv), "--trace needs a single run, without --csv"
 
 Options is cli.Cli { file as "SCENARIO" }
 
@@ -69,7 +71,9 @@ fn main() -> u8 {
 
   seeds = Seeds { first: options.seed, count: options.runs }
   io.with_stdout(print => {
-    if sweep.point_count > 1 or seeds.count > 1 {
+    if options.csv {
+      sweep_csv.write(edit sweep, seeds, print)
+    } else if sweep.point_count > 1 or seeds.count > 1 {
       print(sweep_table.text(edit sweep, seeds))
     } else {
       print_report(sweep.first, options, print)

@@ -140,7 +140,7 @@ test "one run prints the report, and the seeds can go up to the largest" with sc
   })
 }
 
-test "bad runs, a seed past the largest, and a trace of several runs exit with 2" with scenarios {
+test "bad runs, a seed past the largest, and a trace of a sweep exit with 2" with scenarios {
   (options, named) = each(
     ("--runs 0", "--runs"),
     ("--runs -1", "--runs"),
@@ -148,6 +148,7 @@ test "bad runs, a seed past the largest, and a trace of several runs exit with 2
     ("--runs 1.5", "--runs"),
     ("--runs 2 --seed 9223372036854775807", "seed"),
     ("--runs 2 --trace", "--trace"),
+    ("--csv --trace", "--trace"),
   )
 
   with_tool(() => {
@@ -167,7 +168,7 @@ test "a bad point prints nothing, and nor does a trace of several points" with s
     send $size from A to B
     """
   with_tool(() => {
-    expect run_command("", input: input) == CommandResult {
+    expect run_command(each("", "--csv", "--trace"), input: input) == CommandResult {
       exit_code: 1,
       stderr: "cablesim: line 6: 2.5km is past the end of the cable (with length=2km size=64B)\n",
     }
@@ -266,7 +267,7 @@ test "a mistake exits with 1, and a bad command line or file with 2" with scenar
 
 test "a reader that goes away ends the tool with 141" with scenarios {
   with_tool(() => {
-    process = start_command("busy")
+    process = start_command(each("busy", "busy --runs 2", "busy --csv"))
     process.close_output()
     expect process.wait_for_exit(1m) == 141
   })

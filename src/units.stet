@@ -92,9 +92,32 @@ pub fn read_percent(number: Str) -> Amount {
 }
 
 // Writes a time in microseconds with nothing rounded off, so that it reads back the same.
-pub fn exact_time(time: Amount) -> Text {
-  us = Unit.us.scale
-  "{time / us}.{(time % us).zero_pad(6)}".without_trailing_zeros() + "us"
+pub fn exact_time(time: Amount) -> Text { with_point(time, places: 6) + "us" }
+
+// Writes an amount with its point moved left by some places.
+fn with_point(amount: Amount, places: Int) -> Text {
+  one = 10.pow(places)
+  "{amount / one}.{(amount % one).zero_pad(places)}".without_trailing_zeros()
+}
+
+// Writes an amount exactly, as a number of seconds, meters, m/s, bps or bits.
+pub fn Kind.plain_number(self, amount: Amount) -> Text {
+  match self {
+    :time => with_point(amount, places: 12)
+    :distance | :speed => with_point(amount, places: 6)
+    :rate | :size | :number => "{amount}"
+  }
+}
+
+// Returns that number for a word that reads as a time, distance, speed, rate or size.
+pub fn as_plain_number(word: Str) -> Text? {
+  for kind in Kind.all {
+    if kind is :number { continue }
+    amount = kind.read(word) catch _ { continue }
+    return kind.plain_number(amount)
+  }
+
+  none
 }
 
 // Writes an amount to about four digits, in the largest of its kind's units that it fills.

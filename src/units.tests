@@ -38,3 +38,28 @@ test "amounts are written briefly" {
   expect Kind.rate.rounded(100_000.0) == "100kbps" and Kind.rate.rounded(0.25) == "0.25bps"
   expect Kind.rate.rounded(0.0) == "0"
 }
+
+test as_plain_number {
+  "1ps"     => "0.000000000001"
+  "51.20us" => "0.0000512"
+  "240h"    => "864000"
+  "0.001mm" => "0.000001"
+  "2.5km"   => "2500"
+  "200m/us" => "200000000"
+  "0.77c"   => "230840192.66"
+  "0.1Gbps" => "100000000"
+  "0.1kB"   => "800"
+  "0"       => "0"
+  "0.0s"    => "0"
+  "016"     => none
+  "1.0"     => none
+  "50%"     => none
+  "0.5ps"   => none
+  "nonstop" => none
+}
+
+test "plain numbers read back the same" (amount: Amount) {
+  (kind, symbol) =
+    each((Kind.time, "s"), (:distance, "m"), (:speed, "m/s"), (:rate, "bps"), (:size, "bits"))
+  expect kind.read(kind.plain_number(amount) + symbol) == amount
+}
