@@ -24,7 +24,22 @@ pub data Series {
   had_nothing_delivered: List<Bool>,
 }
 
+// Says whether the series marks each station that this run starved, or delivered nothing from.
+spec fn Series.shows(self, outcomes: [Outcome], scenario: Scenario) -> Bool {
+  every id, outcome in outcomes {
+    (outcome.longest_stall < scenario.starvation or @was_starved.get(id) == true)
+      and (outcome.offered <= 0
+        or outcome.counts.delivered != 0
+        or @had_nothing_delivered.get(id) == true)
+  }
+}
+
 pub fn measure(scenario: Scenario, seeds: Seeds) -> Series {
+  // Rule 11.
+  claim every run in 0..seeds.count {
+    result.shows(rounds.measure(scenario, seeds.first + run).outcomes, scenario)
+  }
+
   var series = Series {
     totals: Totals.of([]),
     fewest_bits: i128.max_value(),
@@ -34,6 +49,10 @@ pub fn measure(scenario: Scenario, seeds: Seeds) -> Series {
   }
 
   for run in 0..seeds.count {
+    invariant every done in 0..run {
+      series.shows(rounds.measure(scenario, seeds.first + done).outcomes, scenario)
+    }
+
     series.add(rounds.measure(scenario, seeds.first + run).outcomes, scenario)
   }
 
@@ -41,6 +60,15 @@ pub fn measure(scenario: Scenario, seeds: Seeds) -> Series {
 }
 
 fn Series.add(edit self, outcomes: [Outcome], scenario: Scenario) {
+  claim @shows(outcomes, scenario)
+  claim every id, was in old @was_starved {
+    if was { @was_starved.get(id) == true }
+  }
+
+  claim every id, had in old @had_nothing_delivered {
+    if had { @had_nothing_delivered.get(id) == true }
+  }
+
   @totals.add(outcomes)
   bits = Totals.of(outcomes).delivered_bits
   @fewest_bits = min(@fewest_bits, bits)

@@ -74,5 +74,6 @@ fn mean_delay(totals: Totals) -> i128? {
     is_nearest(delay, totals.total_delay, totals.delivered)
   }
 
-  totals.total_delay.div_round(totals.delivered, :half_up)
+  if totals.delivered == 0 { return none }
+  totals.total_delay.div_round(totals.delivered, :half_up) else panic("a count isn't negative")
 }

@@ -29,6 +29,7 @@ pub fn Totals.add(edit self, outcomes: [Outcome]) {
   claim @abandoned == old @abandoned + outcomes.sum(each => each.counts.abandoned)
   claim @lost == old @lost + outcomes.sum(each => each.counts.lost)
   claim @waiting == old @waiting + outcomes.sum(each => each.waiting)
+  claim @collisions == old @collisions + outcomes.sum(each => each.counts.collisions)
 
   for outcome in outcomes {
     @offered += outcome.offered
