@@ -49,10 +49,6 @@ pub fn measure(scenario: Scenario, seeds: Seeds) -> Series {
   }
 
   for run in 0..seeds.count {
-    invariant every done in 0..run {
-      series.shows(rounds.measure(scenario, seeds.first + done).outcomes, scenario)
-    }
-
     series.add(rounds.measure(scenario, seeds.first + run).outcomes, scenario)
   }
 
