@@ -90,6 +90,68 @@ The units are `ps ns us ms s min h`, `mm cm m km`, `m/s km/s m/us c`, `bps kbps 
   that's still on its way when the run ends isn't among them.
 - A **blind spot** is a `send` whose frames take no longer than the round trip to another sender.
 
+## Sweeps
+
+One run can mislead, so a scenario can be run over several values and seeds. This is
+examples/lengths.txt:
+
+    vary length 1km 5km 20km
+    vary size 64B 251B
+
+    cable $length
+    duration 1s
+
+    station A at 0%
+    station B at 100%
+
+    send $size from A to B poisson 1ms
+    send $size from B to A poisson 1ms
+
+`tmp/cablesim examples/lengths.txt --runs 20` prints:
+
+    Points: 6. Runs of each: 20, from seed 1. Counts are totals over the runs.
+
+    length  size  Offered  Delivered  Abandoned  Lost  Waiting  Collisions  Undetected  Throughput     Lowest    Highest  Mean delay  Longest stall  Blind spots
+    1km     64B     40132      40128          0     0        4        1224           0   1.027Mbps  992.8kbps  1.055Mbps     63.12us        1.396ms            0
+    1km     251B    40132      40118          0     0       14        8352           0   4.028Mbps  3.892Mbps  4.136Mbps     322.3us        7.551ms            0
+    5km     64B     40132      40127          0     0        5        5722           0   1.027Mbps  992.8kbps  1.055Mbps     108.4us        7.435ms            0
+    5km     251B    40132      40109          0     0       23       16401           0   4.027Mbps  3.892Mbps  4.136Mbps     470.8us         15.8ms            0
+    20km    64B     40132      37649          0  2477        6        2765        5643   963.8kbps  935.9kbps  992.3kbps     162.5us        2.622ms            2
+    20km    251B    40132      39949          0     0      183       29407           0   4.011Mbps  3.881Mbps  4.126Mbps     5.242ms        121.5ms            0
+
+    Starved with length=20km size=251B: B.
+
+`vary NAME VALUE...` can go anywhere, and NAME is ASCII letters. In the other lines, each whole word
+`$NAME` after the first word stands for the value. A `$word` that no `vary` names stays as written.
+Each combination of values is a **point**. They're taken as listed, with the first `vary` changing
+slowest, and without `vary` there's one. It's a mistake to have a `vary` without values, a repeated or
+unused NAME, or over 10,000 points. Every point is checked before any is run, and the first bad one's
+message ends like ` (with length=5km size=64B)`.
+
+`--runs N`, from 1 to 10,000, runs every point with N consecutive seeds, from `--seed` up. Each run
+gives just what that scenario and seed give alone. A single run in all prints the usual report, and
+several print the table. `--trace` exits with 2 unless there's a single run and no `--csv`, and so
+does a seed past the largest.
+
+- The counts are totals over the point's stations and runs. **Undetected** is undetected collisions.
+- **Throughput** is the runs' mean. **Lowest** and **Highest** are single runs' throughputs.
+- **Mean delay** is over all delivered frames, and **Longest stall** is the longest anywhere.
+- **Blind spots** is how many `send` lines have one.
+- Below the table are each point's stations that were starved in any run, and then those that in any
+  run were offered frames and had none delivered.
+
+For a spreadsheet, `--csv` prints only a header and a line for each run, by point and then seed:
+
+    length,size,seed,offered,delivered,abandoned,lost,waiting,collisions,undetected,throughput_bps,mean_delay_s,longest_stall_s,blind_spots,starved,nothing_delivered
+    1000,512,1,2016,2016,0,0,0,42,0,1032192,0.00006149796,0.000285548678,0,,
+    1000,512,2,2034,2034,0,0,0,48,0,1041408,0.000062091202,0.00041068525,0,,
+
+A value that reads as a time, distance, speed, rate or size becomes an exact number of seconds,
+meters, m/s, bps or bits, and others stay as written. Throughput is rounded to a whole bps and delay
+to a picosecond, with halves going up. The delay is empty if nothing was delivered. The last two
+columns hold names, separated by spaces. A field with a comma or a double quote is put in double
+quotes, with its own doubled.
+
 ## Speed
 
 The time depends on the number of attempts and of `poisson` offers, and quiet time is free. These are
@@ -108,6 +170,11 @@ The first three need under 1 MB, most of which is the program's code, and the la
 Each `poisson` offer is drawn even if it only joins the queue, which takes about 8 s for a billion.
 To saturate the cable, use `nonstop`. An attempt also costs more when many stations contend at once:
 1,000 `nonstop` stations on 2.5 km at 1 Gbps take about 3 s for 20 ms.
+
+A sweep makes its runs one after another, and the shortest take about 2 microseconds each. It keeps only a row
+for each point, so 10,000 points take about 11 MB however many runs there are. It reads each point
+twice, once to check it, so a sweep of a very long file with very short runs can take about as long
+as those runs would separately.
 
 There are two simulators, which give the same report. The fast one (src/rounds.stet) settles a whole
 round of contenders at once. The plain one (src/simulation.stet) takes one event at a time, and is
@@ -148,8 +215,16 @@ Proved, for every input:
   just its time at the head of the queue. An attempt that gets through ends the stall at its start, and
   no other attempt ends it. That frames are added in order, so that these steps give the whole run's
   stalls, is only tested, and so are the stalls within a nonstop burst.
+- A position that's a percentage is refused just if it's over 100%, and otherwise is that share of
+  the cable, rounded down. Reading its digits is only tested.
+- In a sweep:
+  - The totals behind a row have as many frames offered as delivered, abandoned, lost and waiting
+    together. Adding a run raises each of those, and the collisions, by just its stations' counts.
+  - Each station that's starved or has nothing delivered, with any of a point's seeds, is marked to
+    be named below the table. Printing the names, and no others, is only tested.
+  - `--csv` rounds a throughput and a mean delay to the nearest, with halves going up.
 
-The rules are in src/laws.stet. Each simulator keeps a list of its signals that only proofs can see,
+The simulators' rules are in src/laws.stet. Each simulator keeps a list of its signals that only proofs can see,
 and they're proved of that list. They say nothing of a run that panics or never ends.
 
 Checked on every run: each station's offered frames equal its delivered, abandoned, lost and waiting
@@ -171,4 +246,7 @@ Only tested:
 - That each signal in a run has its own `send`'s sender and length, which the proof about blind spots
   takes as given. So that a report with no blind spot shows no lost frame is tested too.
 - That each blind spot can really happen, and that the frame size it suggests is the smallest safe one.
+- That each point is the scenario with its values written in, and that a run in a sweep gives what it
+  gives alone. A table's rows and names are compared with the second model's separate runs, and with
+  the lines of `--csv`. That a row with 0 blind spots has lost nothing is tested there too.
 - The randomness of backoffs and offers, reading scenarios, and the report's arithmetic and wording.

@@ -1,6 +1,7 @@
 // cablesim [SCENARIO]
 //
-// Simulates the stations that a scenario file describes, and prints a report.
+// Simulates the stations that a scenario file describes, and prints a report, or for several runs a
+// table.
 import cli
 import io
 import system
@@ -18,7 +19,7 @@ import ./tally
 data Options {
   file: cli.FileOrDash?,  // the scenario, which is otherwise read from standard input
   seed: Int = 1,  // chooses the random backoffs and offers
-  runs: RunCount = 1,  // run with this many seeds, from --seed up, and print a table
+  runs: RunCount = 1,  // run each point of the scenario with this many seeds, from --seed up
   csv: Bool,  // print a line for each run, for a spreadsheet
   trace: Bool,  // first print a line for each attempt to send a frame, in the order that they end
 }
