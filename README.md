@@ -171,10 +171,10 @@ Each `poisson` offer is drawn even if it only joins the queue, which takes about
 To saturate the cable, use `nonstop`. An attempt also costs more when many stations contend at once:
 1,000 `nonstop` stations on 2.5 km at 1 Gbps take about 3 s for 20 ms.
 
-A sweep makes its runs one after another, and the shortest take about 2 microseconds each. It keeps only a row
-for each point, so 10,000 points take about 11 MB however many runs there are. It reads each point
-twice, once to check it, so a sweep of a very long file with very short runs can take about as long
-as those runs would separately.
+A sweep makes its runs one after another, and the shortest take about 2 microseconds each. It keeps
+only a row for each point, so 10,000 points take about 11 MB however many runs there are. It reads
+each point twice, once to check it, so a sweep of a very long file with very short runs can take about
+as long as those runs would separately.
 
 There are two simulators, which give the same report. The fast one (src/rounds.stet) settles a whole
 round of contenders at once. The plain one (src/simulation.stet) takes one event at a time, and is
@@ -215,17 +215,18 @@ Proved, for every input:
   just its time at the head of the queue. An attempt that gets through ends the stall at its start, and
   no other attempt ends it. That frames are added in order, so that these steps give the whole run's
   stalls, is only tested, and so are the stalls within a nonstop burst.
-- A position that's a percentage is refused just if it's over 100%, and otherwise is that share of
-  the cable, rounded down. Reading its digits is only tested.
+- A percentage is past the end of the cable just if it's over 100%, and otherwise is that share of it,
+  rounded down. Reading its digits is only tested.
 - In a sweep:
   - The totals behind a row have as many frames offered as delivered, abandoned, lost and waiting
     together. Adding a run raises each of those, and the collisions, by just its stations' counts.
   - Each station that's starved or has nothing delivered, with any of a point's seeds, is marked to
     be named below the table. Printing the names, and no others, is only tested.
-  - `--csv` rounds a throughput and a mean delay to the nearest, with halves going up.
+  - `--csv` rounds a throughput and a mean delay to the nearest, with halves going up. Writing their
+    digits is only tested.
 
-The simulators' rules are in src/laws.stet. Each simulator keeps a list of its signals that only proofs can see,
-and they're proved of that list. They say nothing of a run that panics or never ends.
+The simulators' rules are in src/laws.stet. Each keeps a list of its signals that only proofs can see,
+and they're proved of that list. No proof says anything of a run that panics or never ends.
 
 Checked on every run: each station's offered frames equal its delivered, abandoned, lost and waiting
 ones. The plain simulator also checks that its starts come in order, and that it asks about each
