@@ -1,22 +1,28 @@
 # Notes
 
 ## Open questions
-None.
+- Should "Nothing was delivered from" also name a station whose only deliveries were in the warm-up?
+  The ticket doesn't mention that line, so it still covers the whole run, as starvation does. Such a
+  station isn't named, though its row can show frames offered and 0 delivered.
 
 ## Rules that must always hold
 1. A station receives a frame only if no other signal overlapped it at that station's position.
 2. No station starts while it hears a signal.
 3. Every offered frame is counted exactly once: delivered, abandoned, silently lost or still waiting.
+   The report leaves out just those that came and went during the warm-up, from Offered too.
 4. A sender that hears another signal jams, and tries again after a random wait that grows.
 5. If I'm told that my layout has no blind spot, no frame is ever silently lost on it.
 6. The same scenario and seed give me the same report, with or without `--trace`.
 7. A station that has had frames for `starvation` or longer in all, with none getting through in
    between, is named as starved, and no other station is.
-8. A station that was offered frames and had none delivered is always named.
+8. A station that was offered frames and had none delivered is always named, even if they all came
+   and went during the warm-up.
 9. Each run in a sweep gives just what that scenario and seed give alone, whatever else is swept.
 10. In every row of a sweep, offered equals delivered, abandoned, lost and waiting together, and a
     row with 0 blind spots has lost nothing.
 11. A sweep never hides a station that was starved, or had nothing delivered, in even one run.
+12. A warm-up never changes what the stations do: the trace's attempts are the same with it and without.
+13. A scenario with no warm-up, or `warmup 0`, has nothing left out, and isn't slowed by the setting.
 
 ## Other rules
 - A station doesn't yet hear an edge that arrives at the very instant that it starts. It starts, and
@@ -39,6 +45,12 @@ None.
   though it isn't delivered.
 - If a station is jamming when the run ends, that collision counts, its stall goes on, and its frame
   is waiting, even on its last attempt.
+- A frame that's offered during the warm-up and hasn't gone by its end counts in full: as offered, with
+  all of its bits, and with its delay from its offer. So a short time after it can show over 100%.
+- For the warm-up, a lost frame has gone when its last bit arrives, and an abandoned one when its last
+  jam ends. One that goes just as the warm-up ends is left out.
+- A collision that's heard just as the warm-up ends is counted, as one at 0 is with no warm-up. One
+  that's heard sooner is left out, even if its jam or its frame outlasts the warm-up.
 - If several stations garble a frame, the report names the one that's listed first.
 - A station with no `send` line can't cause a blind spot.
 - Each station's position is rounded to the nearest picosecond of travel, and each time to send is
