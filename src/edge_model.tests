@@ -94,7 +94,7 @@ pub fn results(scenario: Scenario, seed: Int) -> Results {
       model.outcome(id, attempts.filter(each => each.signal.sender == id))
     }),
     first_loss: attempts
-      .filter(each => each.fate is :lost(_))
+      .filter(each => each.fate is :lost(_) and not model.came_and_went(each))
       .min_by(each => (each.signal.end, each.signal.sender)),
   }
 }
@@ -231,14 +231,24 @@ fn EdgeModel.attempt(self, index: Int) -> Attempt {
   }
 }
 
-// `sent` has the station's attempts.
-fn EdgeModel.outcome(self, id: Int, sent: [Attempt]) -> Outcome {
+// Says whether this attempt finished with its frame during the warm-up.
+fn EdgeModel.came_and_went(self, attempt: Attempt) -> Bool {
+  if attempt.fate is :collided(_) | :jamming | :in_flight | :unfinished { return false }
+  trip = @distance(attempt.signal.sender, @scenario.flows[attempt.frame.flow].receiver)
+  went_at = attempt.signal.end + if attempt.fate is :abandoned { 0 } else { trip }
+  attempt.frame.offered_at < @scenario.warmup and went_at <= @scenario.warmup
+}
+
+// Counts what happened to a station either during the warm-up or after it.
+fn EdgeModel.counts(self, id: Int, all_sent: [Attempt], is_early: Bool) -> Counts {
+  sent = all_sent.filter(each => @came_and_went(each) == is_early)
+  heard = all_sent.filter(each => (each.signal.frame_stop < @scenario.warmup) == is_early)
   var counts = Counts {
     abandoned: sent.count(each => each.fate is :abandoned),
     lost: sent.count(each => each.fate is :lost(_)),
     in_flight: sent.count(each => each.fate is :in_flight),
     crossed: sent.count(each => each.fate is :crossed),
-    collisions: sent.count(each => each.fate is :collided(_) | :jamming | :abandoned),
+    collisions: heard.count(each => each.fate is :collided(_) | :jamming | :abandoned),
   }
 
   for each in sent {
@@ -249,13 +259,20 @@ fn EdgeModel.outcome(self, id: Int, sent: [Attempt]) -> Outcome {
     counts.total_delay += each.signal.end + @distance(id, flow.receiver) - each.frame.offered_at
   }
 
-  var offered: i128 = 0, waiting: i128 = counts.in_flight
+  counts
+}
+
+// `sent` has the station's attempts.
+fn EdgeModel.outcome(self, id: Int, sent: [Attempt]) -> Outcome {
+  counts = @counts(id, sent, is_early: false)
+  var offered: i128 = -sent.count(each => @came_and_went(each)), waiting: i128 = counts.in_flight
   for flow in @stations[id].flows {
     offered += @offers[flow].count
     waiting += @offers[flow].count - @offers[flow].gone
   }
 
-  Outcome { offered, waiting, counts, longest_stall: @longest_stall(id, sent) }
+  left_out = @counts(id, sent, is_early: true)
+  Outcome { offered, waiting, counts, longest_stall: @longest_stall(id, sent), left_out }
 }
 
 // Sweeps over the times at which the station gains or loses a frame, or a frame that gets through

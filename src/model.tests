@@ -5,7 +5,7 @@ import random
 import ./backoff { Backoff }
 import ./layouts { attempts_of }
 import ./scenario { Scenario, Station }
-import ./signals { Signal }
+import ./signals { Signal, Span }
 import ./simulation { Attempt, Fate }
 import ./traffic { Flow, Frame, Pace }
 
@@ -272,6 +272,23 @@ pub fn random_scenario(seed: Int) -> Scenario {
       max_attempts: rng.between(1, 5),
     },
   }
+}
+
+// Returns a warm-up of any length, and some that end just as something happens, or a picosecond
+// off.
+pub fn some_warmups(scenario: Scenario, seed: Int) -> List<Span> {
+  var rng = random.new(seed), times: List<Int> = [rng.below(scenario.duration)]
+  attempts = attempts_of(scenario, seed)
+  if rng.choice(attempts) is some(attempt) {
+    flow = scenario.flows[attempt.frame.flow]
+    signal = attempt.signal
+    arrival = signal.end + scenario.travel_time(flow.sender, flow.receiver)
+    for time in [signal.frame_stop, if signal.is_jammed() { signal.end } else { arrival }] {
+      times.push(time + rng.between(-1, 1))
+    }
+  }
+
+  times.filter(time => 0 < time < scenario.duration).map(time => Span(time))
 }
 
 // A signal that's unfinished may be due to hear an edge that the model hasn't come to.

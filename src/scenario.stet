@@ -9,12 +9,15 @@ pub data Scenario {
   stations: List<Station>,
   flows: List<Flow>,
   duration: Length,
+  warmup: Span = 0,             // how much of the run's start the report leaves out
   rate: Count = second,         // in bits per second
   starvation: Length = second,  // a station that's stalled for this long is starved
   gap: Span,                    // how long the cable has to be quiet before a station starts
   jam: Length,
   backoff: Backoff,
-} where flows.all(flow => flow.sender < stations.size and flow.receiver < stations.size)
+}
+  where flows.all(flow => flow.sender < stations.size and flow.receiver < stations.size),
+    warmup < duration
 
 pub fn Scenario.name(self, station: StationId) -> Str { @stations[station].name }
 

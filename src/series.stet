@@ -28,8 +28,9 @@ pub data Series {
 spec fn Series.shows(self, outcomes: [Outcome], scenario: Scenario) -> Bool {
   every id, outcome in outcomes {
     (outcome.longest_stall < scenario.starvation or @was_starved.get(id) == true)
-      and (outcome.offered <= 0
+      and (outcome.offered + outcome.left_out.abandoned + outcome.left_out.lost <= 0
         or outcome.counts.delivered != 0
+        or outcome.left_out.delivered != 0
         or @had_nothing_delivered.get(id) == true)
   }
 }

@@ -3,6 +3,7 @@ import ./scenario { Scenario }
 import ./signals { Span, Start, Time }
 import ./simulation { Attempt, Fate }
 import ./traffic { Flow, Queue }
+import ./warmup { Warmup }
 
 // A stall is all the time that a station has frames, between one that gets through and the next. So
 // abandoning or losing a frame doesn't end a stall, and an empty queue only pauses it.
@@ -85,7 +86,7 @@ spec fn Counts.has_counted(self, before: Counts, fate: Fate) -> Bool {
     and @collisions == before.collisions + Int(fate is :collided(_) | :jamming | :abandoned)
 }
 
-fn Counts.add(edit self, attempt: Attempt, scenario: Scenario) {
+pub fn Counts.add(edit self, attempt: Attempt, scenario: Scenario) {
   claim @has_counted(old self, attempt.fate)
 
   // A frame is counted once, by the attempt with which it leaves its sender.
@@ -114,18 +115,46 @@ fn Counts.add(edit self, attempt: Attempt, scenario: Scenario) {
 
 // The queue says what was offered, and the attempts say what became of it, so this `where` checks
 // one against the other.
-pub data Outcome { offered: i128, waiting: i128, counts: Counts, longest_stall: Span }
-  where offered == waiting + counts.delivered + counts.abandoned + counts.lost
+pub data Outcome {
+  offered: i128,
+  waiting: i128,
+  counts: Counts,
+  longest_stall: Span,
+  left_out: Counts = Counts {},  // the warm-up's, which aren't in `offered` or `counts`
+} where offered == waiting + counts.delivered + counts.abandoned + counts.lost
+
+// Takes a warm-up's counts out of a whole run's outcome.
+pub fn Outcome.without(self, early: Counts) -> Outcome {
+  Outcome {
+    ..self,
+    offered: @offered - early.delivered - early.abandoned - early.lost,
+    counts: Counts {
+      delivered: @counts.delivered - early.delivered,
+      abandoned: @counts.abandoned - early.abandoned,
+      lost: @counts.lost - early.lost,
+      in_flight: @counts.in_flight,
+      crossed: @counts.crossed - early.crossed,
+      collisions: @counts.collisions - early.collisions,
+      delivered_bits: @counts.delivered_bits - early.delivered_bits,
+      total_delay: @counts.total_delay - early.total_delay,
+    },
+    left_out: early,
+  }
+}
 
 pub fn Outcome.is_starved(self, scenario: Scenario) -> Bool {
   @longest_stall >= scenario.starvation
 }
 
-pub fn Outcome.has_nothing_delivered(self) -> Bool { @offered > 0 and @counts.delivered == 0 }
+// This covers the whole run, so that a warm-up can't hide a station (rule 8).
+pub fn Outcome.has_nothing_delivered(self) -> Bool {
+  @offered + @left_out.abandoned + @left_out.lost > 0
+    and @counts.delivered + @left_out.delivered == 0
+}
 
 pub data Results {
   outcomes: List<Outcome>,  // one for each station
-  first_loss: Attempt?,
+  first_loss: Attempt?,     // of those that aren't left out
 }
 
 // What has happened to one station so far.
@@ -201,13 +230,21 @@ pub fn Tally.outcome(self, queue: Queue, duration: Span) -> Outcome {
 // Runs the scenario, and also passes each attempt to `watch`.
 pub fn measure<E>(scenario: Scenario, seed: Int, watch: fn(Attempt) fails E) -> Results {
   var tallies = List.filled(scenario.stations.size, Tally.new())
+  var early = Warmup.new(scenario)
   var first_loss: Attempt? = none
   queues = simulation.run(scenario, seed, attempt => {
     tallies[attempt.signal.sender].add(attempt, scenario)
-    if attempt.fate is :lost(_) and first_loss is none { first_loss = attempt }
+    early.add(attempt, scenario)
+    if attempt.fate is :lost(_) and first_loss is none and not early.has_frame(attempt, scenario) {
+      first_loss = attempt
+    }
+
     watch(attempt)
   })
 
-  outcomes = List.filled_by(queues.size, id => tallies[id].outcome(queues[id], scenario.duration))
+  outcomes = List.filled_by(queues.size, id => {
+    tallies[id].outcome(queues[id], scenario.duration).without(early.counts[id])
+  })
+
   Results { outcomes, first_loss }
 }
