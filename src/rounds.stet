@@ -11,6 +11,7 @@
 // rare steps are kept out of it, as they would crowd those registers out.
 part round_proofs
 
+import hint
 import random
 import ./backoff { Backoff }
 import ./contest { Contest, Entry, Verdict }
@@ -26,6 +27,7 @@ import ./simulation { Attempt, Fate, fate_if_cut_off }
 import ./tally { Results, Tally }
 import ./traffic { Count, Queue }
 import ./wake { Wake, last_wake }
+import ./warmup { Warmup }
 import ./laws
 
 // Returns what `tally.measure` does.
@@ -57,9 +59,10 @@ fn measure_by_rounds<n>(scenario: Scenario, seed: Int) -> Results {
   }
 
   Results {
-    outcomes: run.stations[..scenario.stations.size].map(
-      station => station.tally.outcome(station.queue, scenario.duration)
-    ),
+    outcomes: List.filled_by(scenario.stations.size, id => {
+      station = run.stations[id]
+      station.tally.outcome(station.queue, scenario.duration).without(run.early.counts[id])
+    }),
     first_loss: run.first_loss,
   }
 }
@@ -98,6 +101,7 @@ type Run<n> {
 
   clear_until: Span,  // A signal that starts before this is over, everywhere, before the run is.
   deliveries: List<Int>,  // for each flow, how many frames `Tally.add_delivery` was given
+  early: Warmup,
 
   // A signal is spreading while a station might yet start before it arrives. The others are only
   // remembered by their wake.
@@ -164,6 +168,7 @@ fn Run.new<n>(scenario: read Scenario, seed: Int) -> Run<n> {
     backoff: scenario.backoff,
     clear_until: max(scenario.duration - longest_frame - scenario.jam - span, 0),
     deliveries: List.filled(scenario.flows.size, 0),
+    early: Warmup.new(scenario),
     history: proof_only(past),
   }
 }
@@ -274,6 +279,7 @@ inline fn Run.back_off(edit self, id: StationId, end: Time) {
   edit station = @stations[id]
   wait = @backoff.wait(station.attempt_number, edit station.rng) else panic("it has attempts left")
   station.attempt_number += 1
+  @early.add_collision(id, heard_at: end - @rules.jam)
   @lineup.put_back(id, end + max(wait, @rules.gap))
 }
 
@@ -290,6 +296,12 @@ inline fn Run.deliver(edit self, id: StationId, start: Span) -> Time {
   station.count_retries()
   station.tally.add_delivery(station.queue.oldest_at, start, end)
   @deliveries[station.queue.flow] += 1
+  if end <= @early.end {
+    hint.cold_path()
+    offered_at = station.queue.oldest_at
+    @early.add_deliveries(station.queue.flow, 1, offered_at, end - offered_at, @scenario)
+  }
+
   end
 }
 
@@ -321,6 +333,11 @@ inline fn Run.send_alone(edit self, id: StationId, start: Span, limit: Span) {
     station.queue.skip(more + 1, last_end)
     station.tally.add_burst(stall: @rules.gap * Int(more > 0), from: end, end: last_end)
     @deliveries[station.queue.flow] += more
+    if end < @early.end {
+      hint.cold_path()
+      @early.add_deliveries(station.queue.flow, more, end, turn, @scenario)
+    }
+
     prove more >= 0 and (more == 0 or more * turn <= room)
     @history = proof_only(shortcuts.after_burst(@history, @wake, id, start, length, more))
     proof receptions.lone_frames_arrive(@received, sent, @history.sent, receiver)
@@ -749,10 +766,11 @@ fn Run.count(edit self, attempt: Attempt) {
 
   signal = attempt.signal
   @stations[signal.sender].tally.add(attempt, @scenario)
+  @early.add(attempt, @scenario)
   @received = proof_only(
     if arrives(attempt) { @received + [reception(@scenario, attempt)] } else { @received }
   )
-  if attempt.fate is not :lost(_) { return }
+  if attempt.fate is not :lost(_) or @early.has_frame(attempt, @scenario) { return }
   if @first_loss is some(first)
       and (first.signal.end, first.signal.sender) < (signal.end, signal.sender) {
     return

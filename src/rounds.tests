@@ -2,7 +2,7 @@ import ./backoff { Backoff }
 import ./blind_spots
 import ./edge_model
 import ./layouts { layout, one_frame }
-import ./model { random_scenario }
+import ./model { random_scenario, some_warmups }
 import ./parser
 import ./signals { max_span }
 import ./traffic { Flow, Pace }
@@ -71,6 +71,25 @@ test "both simulators agree with the edge model on larger scenarios" (seed: Int)
   expect_agreement(larger_scenario(seed), seed)
 }
 
+test "both simulators agree with the edge model after a warm-up" (seed: Int) {
+  given = random_scenario(seed)
+  for warmup in some_warmups(given, seed) { expect_agreement(Scenario { ..given, warmup }, seed) }
+}
+
+test "both simulators agree with the edge model after a larger scenario's warm-up" (seed: Int) {
+  set_time_limit(120s)
+  given = larger_scenario(seed)
+  var rng = random.new(seed)
+  warmup = rng.choice(some_warmups(given, seed)) else 0
+  expect_agreement(Scenario { ..given, warmup }, seed)
+}
+
+test "a warm-up can end at any moment of a nonstop burst" {
+  burst = Flow { ..one_frame(0, 1, 7, 3), pace: :nonstop, count: each(9, 99) }
+  given = layout([0, each(0, 30)], [burst], duration: 200)
+  for warmup in 0..200 { expect_agreement(Scenario { ..given, warmup }, 1) }
+}
+
 test "both simulators agree with the edge model on many of both" {
   set_time_limit(120s)
   for seed in 0..400 { expect_agreement(random_scenario(seed), seed) }
@@ -100,6 +119,10 @@ test "both simulators agree with the edge model when times are at their limits" 
   }
 
   expect_agreement(extreme, seed)
+  expect_agreement(
+    Scenario { ..extreme, warmup: min(times[rng.below(5)], extreme.duration - 1) },
+    seed,
+  )
 }
 
 test "the results are the same on both sides of each limit on the stations" {

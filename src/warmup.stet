@@ -1,13 +1,14 @@
 // Counts what happened during the warm-up, so that the report can leave it out.
 //
 // The tallies still cover the whole run, as the stalls and the stations that are named do.
+import hint
 import ./scenario { Scenario }
 import ./signals { Span, StationId }
 import ./simulation { Attempt }
 import ./tally { Counts }
 
 pub type Warmup {
-  end: Span,
+  pub readonly end: Span,
   pub readonly counts: List<Counts>,  // one for each station
 }
 
@@ -28,8 +29,10 @@ pub fn Warmup.has_frame(self, attempt: Attempt, scenario: Scenario) -> Bool {
 }
 
 // Counts as much of an attempt as belongs to the warm-up.
-pub fn Warmup.add(edit self, attempt: Attempt, scenario: Scenario) {
+pub inline fn Warmup.add(edit self, attempt: Attempt, scenario: Scenario) {
   signal = attempt.signal
+  if signal.start >= @end { return }  // This is all that a run with no warm-up pays for.
+
   if @has_frame(attempt, scenario) {
     @counts[signal.sender].add(attempt, scenario)
   } else if attempt.fate is :collided(_) | :jamming | :abandoned {
@@ -39,5 +42,29 @@ pub fn Warmup.add(edit self, attempt: Attempt, scenario: Scenario) {
 
 // Counts a collision, if it was heard during the warm-up.
 pub inline fn Warmup.add_collision(edit self, station: StationId, heard_at: Int) {
-  if heard_at < @end { @counts[station].collisions += 1 }
+  if heard_at < @end {
+    hint.cold_path()
+    @counts[station].collisions += 1
+  }
+}
+
+// Counts those of some delivered frames that arrived during the warm-up. The first was offered at
+// `from`, and each of the others as the one before it ended. Each ended `turn` after its offer.
+pub fn Warmup.add_deliveries(
+  edit self,
+  flow_index: Size,
+  frames: Size,
+  from: Int,
+  turn: Int,
+  scenario: Scenario,
+) {
+  require turn > 0
+
+  flow = scenario.flows[flow_index]
+  travel = scenario.travel_time(flow.sender, flow.receiver)
+  arrived = min(max(@end - travel - from, 0) / turn, frames)
+  edit counts = @counts[flow.sender]
+  counts.delivered += arrived
+  counts.delivered_bits += i128(arrived) * flow.bits
+  counts.total_delay += i128(arrived) * (turn + travel)
 }
