@@ -132,6 +132,42 @@ test "whole outputs of sweeps" with scenarios {
   expect_case(sweep_cases[each(0..sweep_cases.size)].1)
 }
 
+const warmup_cases = embed "golden/warmups/"
+
+test "whole outputs with a warm-up" with scenarios {
+  expect_case(warmup_cases[each(0..warmup_cases.size)].1)
+}
+
+test "a warm-up that's too long for one point is a mistake on its own line" with scenarios {
+  input = """
+    vary T 5ms 2ms
+    cable 1km
+    duration $T
+    warmup 2ms
+    station A at 0
+    station B at 1km
+    send 64B from A to B at 3ms
+    """
+  with_tool(() => {
+    expect run_command("", input: input) == CommandResult {
+      exit_code: 1,
+      stderr: "cablesim: line 4: warmup has to be shorter than duration (with T=2ms)\n",
+    }
+  })
+}
+
+test "a station that lost its only frame during the warm-up is still named" with scenarios {
+  input = one_loss.replace("send 1500B from A to B at 900us", "warmup 800us")
+  with_tool(() => {
+    report = run_command("", input: input).stdout
+    expect report.lines()[3].words().list()
+      == ["A", "0", "0", "0", "0", "0", "0", "0", "-", "51.2us"]
+    expect report.contains("\n  Nothing was delivered from A.\nUndetected collisions: none.\n")
+    expect run_command("--runs 2", input: input).stdout.ends_with("\nNothing delivered: A.\n")
+    expect run_command("--csv", input: input).stdout.ends_with(",A\n")
+  })
+}
+
 test "one run prints the report, and the seeds can go up to the largest" with scenarios {
   with_tool(() => {
     expect run_command("one-loss --runs 1 --trace") == run_command("one-loss --trace")
@@ -249,6 +285,22 @@ test "times at their limits don't overflow" with scenarios {
 
     untraced = run_command("", input: input)
     expect untraced.exit_code == 0 and result.stdout.ends_with("\n{untraced.stdout}")
+  })
+}
+
+test "the largest frame can arrive in the last picosecond, after a warm-up" with scenarios {
+  input = """
+    cable 0
+    rate 9223372036854775807bps
+    duration 1s
+    warmup 0.999999999999s
+    station A at 0
+    station B at 0
+    send 9223372036854775807bits from A to B
+    """
+  with_tool(() => {
+    expect run_command(each("", "--runs 2"), input: input).exit_code == 0
+    expect run_command("--csv", input: input).stdout.contains(",9223372036854775807000000000000,")
   })
 }
 

@@ -1,7 +1,7 @@
 // Reads a scenario file. README.md describes the format.
 import ./backoff { Backoff, Doublings }
 import ./scenario { Scenario, Station }
-import ./settings { Line, Setting, Settings, checked_span }
+import ./settings { Line, Mistake, Setting, Settings, checked_span }
 import ./signals { Span, StationId }
 import ./traffic { Count, Flow, Pace }
 import ./units { Amount, Kind, hundred_percent }
@@ -39,10 +39,12 @@ pub fn parse_lines(lines: [Line]) -> Scenario {
     if line.words[0] == "send" { flows.push(parse_flow(line, given, ids)) }
   }
 
+  duration = time_setting(given, :duration)
   Scenario {
     stations,
     flows,
-    duration: time_setting(given, :duration),
+    duration,
+    warmup: warmup_setting(given, duration),
     rate: given.get(:rate),
     starvation: time_setting(given, :starvation),
     gap: time_setting(given, :gap),
@@ -56,6 +58,12 @@ fn time_setting(given: Settings, setting: Setting) -> Span {
   amount = given.get(setting)
   time: i128 = if setting.kind is :size { given.send_time(amount) } else { amount }
   checked_span(time, setting.name, given.line(setting))
+}
+
+fn warmup_setting(given: Settings, duration: Span) -> Span {
+  time = given.get(:warmup)
+  if time < duration { return time }
+  fail Mistake { line: given.line(:warmup), message: "warmup has to be shorter than duration" }
 }
 
 fn backoff_settings(given: Settings) -> Backoff {

@@ -14,6 +14,7 @@ test "a scenario with every kind of line" {
     attempts 4
     doublings 2
     starvation 5ms
+    warmup 30us
     duration 2ms
     station B at 2km
     station A at 150m
@@ -35,6 +36,7 @@ test "a scenario with every kind of line" {
       Flow { ..short, pace: :nonstop, from: us },
     ],
     duration: 2000 * us,
+    warmup: 30 * us,
     rate: 1_000_000,
     starvation: 5000 * us,
     gap: 8 * us,
@@ -75,6 +77,11 @@ test mistake_in {
   "send 1B from A to B at 241h"           => "241h {too_long}"
   "send 9999999999kB from A to B"         => "sending 9999999999kB {too_long}"
   "jam 9999999999kB"                      => "jam {too_long}"
+  "warmup 0"                              => "no mistake"
+  "warmup 0.999999999999s"                => "no mistake"
+  "warmup 1s"                             => "warmup has to be shorter than duration"
+  "warmup 241h"                           => "warmup has to be shorter than duration"
+  "warmup 64B"                            => "expected {Kind.time.example}, but found '64B'"
   "doublings 33\nattempts 99"             => "no mistake"
   "doublings 34\nattempts 99"             => "the longest backoff {too_long}"
   "doublings 64\nattempts 99"             => "the longest backoff {too_long}"

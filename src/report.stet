@@ -26,8 +26,9 @@ pub fn summary(scenario: Scenario, results: Results) -> Text {
 pub fn brief(time: Int) -> Text { Kind.time.rounded(F64(time)) }
 
 fn heading(scenario: Scenario) -> Text {
-  "Simulated {brief(scenario.duration)} at {Kind.rate.rounded(F64(scenario.rate))}. "
-    + "The longest round trip between stations is {brief(2 * scenario.span())}.\n"
+  var text = "Simulated {brief(scenario.duration)} at {Kind.rate.rounded(F64(scenario.rate))}"
+  if scenario.warmup > 0 { text.add(", leaving out the first {brief(scenario.warmup)}") }
+  text + ". The longest round trip between stations is {brief(2 * scenario.span())}.\n"
 }
 
 fn station_table(scenario: Scenario, outcomes: [Outcome]) -> Text {
@@ -51,7 +52,7 @@ fn station_table(scenario: Scenario, outcomes: [Outcome]) -> Text {
 // Returns a row that covers some stations together.
 fn row(label: Str, outcomes: [Outcome], scenario: Scenario) -> List<Text> {
   totals = Totals.of(outcomes)
-  rate = Kind.rate.rounded(bits_per_second(totals.delivered_bits, scenario.duration))
+  rate = Kind.rate.rounded(bits_per_second(totals.delivered_bits, scenario.measured_time()))
   var cells: List<Text> = [label]
   cells.append(totals.count_cells())
   cells.append([rate, mean_delay(totals), brief(totals.longest_stall)])
@@ -66,7 +67,7 @@ pub fn mean_delay(totals: Totals) -> Text {
 pub fn bits_per_second(bits: i128, time: i128) -> F64 { F64(bits) * F64(second) / F64(time) }
 
 fn throughput(scenario: Scenario, outcomes: [Outcome]) -> Text {
-  rate = bits_per_second(Totals.of(outcomes).delivered_bits, scenario.duration)
+  rate = bits_per_second(Totals.of(outcomes).delivered_bits, scenario.measured_time())
   percent = 100.0 * rate / F64(scenario.rate)
   "Throughput: {Kind.rate.rounded(rate)}, or {percent.to_fixed(1)}% of the bit rate.\n"
 }

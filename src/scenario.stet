@@ -19,6 +19,9 @@ pub data Scenario {
   where flows.all(flow => flow.sender < stations.size and flow.receiver < stations.size),
     warmup < duration
 
+// Returns the time that's left after the warm-up, which throughput is measured over.
+pub fn Scenario.measured_time(self) -> Length { @duration - @warmup }
+
 pub fn Scenario.name(self, station: StationId) -> Str { @stations[station].name }
 
 pub fn Scenario.place(self, station: StationId) -> Place { @stations[station].place }

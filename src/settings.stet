@@ -48,6 +48,7 @@ pub table Setting | kind: Kind | preset: Str? | may_be_zero: Bool {
   attempts        | :number    | "16"         | false
   doublings       | :number    | "10"         | true
   starvation      | :time      | "100ms"      | false
+  warmup          | :time      | "0"          | true
 }
 
 data Value { amount: Amount, line: Int? }

@@ -44,7 +44,7 @@ fn figures(scenario: Scenario, seed: Int, outcomes: [Outcome], spots: Int) -> Li
   fields.append(totals.count_cells())
   fields.append([
     "{totals.undetected()}",
-    "{throughput(totals.delivered_bits, scenario.duration)}",
+    "{throughput(totals.delivered_bits, scenario.measured_time())}",
     mean_delay(totals).map(delay => Kind.time.plain_number(Amount(delay))) else "",
     Kind.time.plain_number(totals.longest_stall),
     "{spots}",
@@ -61,10 +61,10 @@ spec fn is_nearest(rounded: Int, numerator: Int, denominator: Int) -> Bool {
 }
 
 // Returns bits per second.
-fn throughput(bits: i128, duration: Length) -> i128 {
-  claim if bits >= 0 { is_nearest(result, bits * second, duration) }
+fn throughput(bits: i128, time: Length) -> i128 {
+  claim if bits >= 0 { is_nearest(result, bits * second, time) }
 
-  bits.mul_div(second, duration, :half_up) else panic("no station sends faster than the bit rate")
+  bits.mul_div(second, time, :half_up) else panic("frames arrive no faster than they're sent")
 }
 
 // Returns picoseconds.

@@ -39,14 +39,14 @@ fn Table.text(self) -> Text {
 
 // Returns a cell for each of `columns`.
 fn figures(scenario: Scenario, runs: Series, seeds: Seeds) -> List<Text> {
-  lowest = bits_per_second(runs.fewest_bits, scenario.duration)
-  highest = bits_per_second(runs.most_bits, scenario.duration)
+  lowest = bits_per_second(runs.fewest_bits, scenario.measured_time())
+  highest = bits_per_second(runs.most_bits, scenario.measured_time())
 
   // Dividing the total can round the other way, and so print a mean that none of equal runs had.
   mean = if lowest == highest {
     lowest
   } else {
-    bits_per_second(runs.totals.delivered_bits, i128(scenario.duration) * seeds.count)
+    bits_per_second(runs.totals.delivered_bits, i128(scenario.measured_time()) * seeds.count)
   }
 
   var cells = runs.totals.count_cells()

@@ -15,7 +15,10 @@ fn only_row(printed: Str) -> List<Text> { printed.lines()[3].words().map(word =>
 type FewRuns = RunCount where it <= 4
 
 test "a row and its names sum up the model's separate runs" (seed: i32, count: FewRuns) {
-  scenario = Scenario { ..random_scenario(seed), starvation: 40 }
+  given = random_scenario(seed)
+  warmup = given.duration * each(0, 2) / 3
+  time = given.duration - warmup
+  scenario = Scenario { ..given, warmup, starvation: 40 }
   runs = List.filled_by(count, run => edge_model.results(scenario, Int(seed) + run).outcomes)
   all = runs.flatten()
   delivered = all.sum(each => each.counts.delivered)
@@ -31,18 +34,20 @@ test "a row and its names sum up the model's separate runs" (seed: i32, count: F
     "{all.sum(each => Int(each.waiting))}",
     "{all.sum(each => each.counts.collisions)}",
     "{lost + all.sum(each => each.counts.crossed)}",
-    Kind.rate.rounded(F64(bits.sum() * second) / F64(count * scenario.duration)),
-    Kind.rate.rounded(F64(bits[0] * second) / F64(scenario.duration)),
-    Kind.rate.rounded(F64(bits[count - 1] * second) / F64(scenario.duration)),
+    Kind.rate.rounded(F64(bits.sum() * second) / F64(count * time)),
+    Kind.rate.rounded(F64(bits[0] * second) / F64(time)),
+    Kind.rate.rounded(F64(bits[count - 1] * second) / F64(time)),
     if delivered == 0 { "-" } else { Kind.time.rounded(F64(delay) / F64(delivered)) },
     Kind.time.rounded(F64(all.map(each => each.longest_stall).sorted()[all.size - 1])),
     "{spots}",
   ]
 
+  // The names go by the whole run.
+  whole_runs = List.filled_by(count, run => edge_model.results(given, Int(seed) + run).outcomes)
   var starved = List<Text>(), shut_out = List<Text>(), below = List<Text>()
   for id in 0..scenario.stations.size {
-    if runs.any(run => run[id].longest_stall >= 40) { starved.push("s{id}") }
-    if runs.any(run => run[id].offered > 0 and run[id].counts.delivered == 0) {
+    if whole_runs.any(run => run[id].longest_stall >= 40) { starved.push("s{id}") }
+    if whole_runs.any(run => run[id].offered > 0 and run[id].counts.delivered == 0) {
       shut_out.push("s{id}")
     }
   }
