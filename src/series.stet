@@ -24,13 +24,14 @@ pub data Series {
   had_nothing_delivered: List<Bool>,
 }
 
-// Says whether the series marks each station that this run starved, or delivered nothing from.
+// Says whether the series marks each station that this run starved, or delivered nothing from,
+// warm-up included.
 spec fn Series.shows(self, outcomes: [Outcome], scenario: Scenario) -> Bool {
   every id, outcome in outcomes {
+    early = outcome.left_out
     (outcome.longest_stall < scenario.starvation or @was_starved.get(id) == true)
-      and (outcome.offered + outcome.left_out.abandoned + outcome.left_out.lost <= 0
-        or outcome.counts.delivered != 0
-        or outcome.left_out.delivered != 0
+      and (outcome.offered + early.delivered + early.abandoned + early.lost <= 0
+        or outcome.counts.delivered + early.delivered != 0
         or @had_nothing_delivered.get(id) == true)
   }
 }

@@ -125,6 +125,13 @@ pub data Outcome {
 
 // Takes a warm-up's counts out of a whole run's outcome.
 pub fn Outcome.without(self, early: Counts) -> Outcome {
+  require @left_out == Counts {}
+  claim result.longest_stall == @longest_stall and result.waiting == @waiting
+
+  // Rules 8 and 13.
+  claim result.has_nothing_delivered() == (@offered > 0 and @counts.delivered == 0)
+  claim if early == Counts {} { result == self }
+
   Outcome {
     ..self,
     offered: @offered - early.delivered - early.abandoned - early.lost,
@@ -148,7 +155,7 @@ pub fn Outcome.is_starved(self, scenario: Scenario) -> Bool {
 
 // This covers the whole run, so that a warm-up can't hide a station (rule 8).
 pub fn Outcome.has_nothing_delivered(self) -> Bool {
-  @offered + @left_out.abandoned + @left_out.lost > 0
+  @offered + @left_out.delivered + @left_out.abandoned + @left_out.lost > 0
     and @counts.delivered + @left_out.delivered == 0
 }
 

@@ -28,8 +28,37 @@ pub fn Warmup.has_frame(self, attempt: Attempt, scenario: Scenario) -> Bool {
   }
 }
 
+// Says whether each count has gone up just if the attempt has that to add by `end`.
+spec fn has_counted(
+  counts: Counts,
+  before: Counts,
+  attempt: Attempt,
+  end: Int,
+  scenario: Scenario,
+) -> Bool {
+  require attempt.frame.flow < scenario.flows.size
+
+  (signal, fate, flow) = (attempt.signal, attempt.fate, scenario.flows[attempt.frame.flow])
+  trip = (scenario.place_or_zero(flow.sender) - scenario.place_or_zero(flow.receiver)).abs()
+  has_arrived = signal.end + trip <= end
+  has_heard = signal.frame_stop < end and fate is :collided(_) | :jamming | :abandoned
+  counts.delivered == before.delivered + Int(has_arrived and fate is :delivered | :crossed)
+    and counts.crossed == before.crossed + Int(has_arrived and fate is :crossed)
+    and counts.lost == before.lost + Int(has_arrived and fate is :lost(_))
+    and counts.abandoned == before.abandoned + Int(signal.end <= end and fate is :abandoned)
+    and (not signal.is_jammed() or counts.collisions == before.collisions + Int(has_heard))
+}
+
 // Counts as much of an attempt as belongs to the warm-up.
 pub inline fn Warmup.add(edit self, attempt: Attempt, scenario: Scenario) {
+  spec id = attempt.signal.sender
+  claim if id < @counts.size and attempt.frame.flow < scenario.flows.size {
+    has_counted(@counts[id], (old @counts)[id], attempt, @end, scenario)
+  }
+
+  // Nothing is left out of an attempt that starts after the warm-up, nor of any if there's none.
+  claim if attempt.signal.start >= @end { self == old self }
+
   signal = attempt.signal
   if signal.start >= @end { return }  // This is all that a run with no warm-up pays for.
 
@@ -58,7 +87,15 @@ pub fn Warmup.add_deliveries(
   turn: Int,
   scenario: Scenario,
 ) {
-  require turn > 0
+  require turn > 0, flow_index < scenario.flows.size
+  spec id = scenario.flows[flow_index].sender
+  spec receiver = scenario.flows[flow_index].receiver
+  spec trip = (scenario.place_or_zero(id) - scenario.place_or_zero(receiver)).abs()
+  claim if id < @counts.size {
+    added = @counts[id].delivered - (old @counts)[id].delivered
+    0 <= added <= frames
+      and every nth in 1..=frames { (nth <= added) == (from + nth * turn + trip <= @end) }
+  }
 
   flow = scenario.flows[flow_index]
   travel = scenario.travel_time(flow.sender, flow.receiver)
