@@ -40,3 +40,16 @@ awk 'BEGIN {
   print "cable 1km\nduration 1h\nstation A at 0\nstation B at 1km"
   for (i = 0; i < 200000; i++) print "send 64B from A to B at " i * 7919 % 200000 "ms"
 }' | expect_totals 'a line for each frame' 'delivered == 200000'
+
+# A lone sender's frames arrive every 60.8us, so 10,000 do in the last 608ms.
+expect_totals 'a warm-up of nearly 240 hours' 'delivered == 10000 && waiting == 1' <<END
+cable 1km
+duration 240h
+warmup 863999.392s
+station A at 0
+station B at 1km
+send 64B from A to B nonstop
+END
+
+{ row_of_stations 20 2500 2h 500B 'poisson 16ms'; echo 'warmup 90min'; } |
+  expect_totals 'the last quarter of two hours' 'offered > 2245000 && offered < 2255000 && lost == 0'
