@@ -22,7 +22,7 @@
     row with 0 blind spots has lost nothing.
 11. A sweep never hides a station that was starved, or had nothing delivered, in even one run.
 12. A warm-up never changes what the stations do: the trace's attempts are the same with it and without.
-13. A scenario with no warm-up, or `warmup 0`, has nothing left out, and isn't slowed by the setting.
+13. A scenario with no warm-up, or `warmup 0`, has nothing left out, and keeps its speed.
 
 ## Other rules
 - A station doesn't yet hear an edge that arrives at the very instant that it starts. It starts, and
@@ -45,12 +45,10 @@
   though it isn't delivered.
 - If a station is jamming when the run ends, that collision counts, its stall goes on, and its frame
   is waiting, even on its last attempt.
-- A frame that's offered during the warm-up and hasn't gone by its end counts in full: as offered, with
-  all of its bits, and with its delay from its offer. So a short time after it can show over 100%.
-- For the warm-up, a lost frame has gone when its last bit arrives, and an abandoned one when its last
-  jam ends. One that goes just as the warm-up ends is left out.
-- A collision that's heard just as the warm-up ends is counted, as one at 0 is with no warm-up. One
-  that's heard sooner is left out, even if its jam or its frame outlasts the warm-up.
+- A frame that's arriving as the warm-up ends counts with all of its bits, so if little time is left,
+  throughput can be over 100%.
+- A collision that's heard during the warm-up is left out even if its jam or its frame outlasts it. So
+  a row can have an abandoned frame and 0 collisions.
 - If several stations garble a frame, the report names the one that's listed first.
 - A station with no `send` line can't cause a blind spot.
 - Each station's position is rounded to the nearest picosecond of travel, and each time to send is

@@ -67,6 +67,7 @@ That's rounded down to a micrometer.
 | `doublings` | `10` | the largest n that counts there |
 | `attempts` | `16` | a frame is abandoned after this many collisions |
 | `starvation` | `100ms` | a station that's stalled for this long is starved |
+| `warmup` | `0` | how much of the run's start the report leaves out |
 
 The units are `ps ns us ms s min h`, `mm cm m km`, `m/s km/s m/us c`, `bps kbps Mbps Gbps` and
 `bits B kB`. The clock counts picoseconds, and no length of time can be over 240 hours.
@@ -84,11 +85,31 @@ The units are `ps ns us ms s min h`, `mm cm m km`, `m/s km/s m/us c`, `bps kbps 
   A frame that's being sent or on its way when the run ends counts as getting through, though it isn't
   delivered and might yet be lost. So a run's last stall can be shorter than a longer run would show.
 - A station is **starved** if its longest stall is `starvation` or more.
-- **Nothing was delivered from** names each station that was offered a frame and has 0 delivered, even
-  if it isn't starved or its frames are all still waiting. If there's none, the line is left out.
+- **Nothing was delivered from** names each station that was offered a frame and had none delivered,
+  even if it isn't starved or its frames are all still waiting. If there's none, the line is left out.
 - **Undetected collisions** are the frames that met another signal without their sender hearing. One
   that's still on its way when the run ends isn't among them.
 - A **blind spot** is a `send` whose frames take no longer than the round trip to another sender.
+
+## Leaving out a warm-up
+
+A run's start isn't typical, because its stations all begin at once. `warmup 2ms` leaves the first
+2ms out of the report, whose first line then says so. It has to be shorter than `duration`, and can be
+varied like any other setting. The stations do just what they would without it, from 0 to `duration`,
+and `--trace` still lists every attempt.
+
+- Frames that came and went during the warm-up are left out of the counts, the mean delay, the
+  undetected collisions and "First loss". A frame has gone when its last bit arrives, or when the jam
+  ends after which it's abandoned.
+- Any other frame counts in full, even if it was offered during the warm-up. So Offered is still
+  Delivered, Abandoned, Lost and Waiting together.
+- Collisions that were heard during the warm-up are left out.
+- Throughput is the bits of the frames that were delivered after it, over the time that's left.
+- Just as the warm-up ends, a frame that's offered or a collision that's heard is counted, and a frame
+  that goes is left out.
+- Longest stall, starvation, "Nothing was delivered from" and blind spots still cover the whole run.
+
+A sweep's table and `--csv` use the same figures.
 
 ## Sweeps
 
@@ -215,6 +236,15 @@ Proved, for every input:
   just its time at the head of the queue. An attempt that gets through ends the stall at its start, and
   no other attempt ends it. That frames are added in order, so that these steps give the whole run's
   stalls, is only tested, and so are the stalls within a nonstop burst.
+- In counting what a warm-up leaves out:
+  - An attempt adds a delivered or lost frame just if its last bit had arrived when the warm-up ended,
+    an abandoned one just if its jam had ended, and a collision just if it was heard before then. One
+    that starts after the warm-up adds nothing. Of a nonstop burst, just the frames that had arrived
+    are added.
+  - Taking those counts out changes neither a station's longest stall, nor its waiting frames, nor
+    whether it had nothing delivered. Taking out nothing changes nothing.
+  - That the simulators hand over each attempt once, and that the figures which are left are right, is
+    only tested.
 - A percentage is past the end of the cable just if it's over 100%, and otherwise is that share of it,
   rounded down. Reading its digits is only tested.
 - In a sweep:
@@ -229,8 +259,8 @@ The simulators' rules are in src/laws.stet. Each keeps a list of its signals tha
 and they're proved of that list. No proof says anything of a run that panics or never ends.
 
 Checked on every run: each station's offered frames equal its delivered, abandoned, lost and waiting
-ones. The plain simulator also checks that its starts come in order, and that it asks about each
-frame before the cable could forget what garbled it.
+ones, both over the whole run and without its warm-up. The plain simulator also checks that its starts
+come in order, and that it asks about each frame before the cable could forget what garbled it.
 
 Only tested:
 - That the plain simulator puts its parts together properly: it asks the cable at the right moments,
@@ -241,7 +271,9 @@ Only tested:
 - That the two simulators give the same report, and that its counts, delays, stalls and first loss
   are right. Both are compared with a second model, which follows each edge to each station and has
   its own queues and tallies (src/edge_model.tests). The random scenarios have up to 130 stations,
-  and last from picoseconds to 240 hours.
+  and last from picoseconds to 240 hours. Some have a warm-up, which often ends within a picosecond
+  of an arrival or a collision.
+- That a warm-up changes no attempt.
 - That the report names just the stations that are starved, and just those with nothing delivered.
 - That a run which is stopped early reports all that had happened by then.
 - That each signal in a run has its own `send`'s sender and length, which the proof about blind spots
