@@ -11,7 +11,6 @@
 // rare steps are kept out of it, as they would crowd those registers out.
 part round_proofs
 
-import hint
 import random
 import ./backoff { Backoff }
 import ./contest { Contest, Entry, Verdict }
@@ -297,7 +296,6 @@ inline fn Run.deliver(edit self, id: StationId, start: Span) -> Time {
   station.tally.add_delivery(station.queue.oldest_at, start, end)
   @deliveries[station.queue.flow] += 1
   if end <= @early.end {
-    hint.cold_path()
     offered_at = station.queue.oldest_at
     @early.add_deliveries(station.queue.flow, 1, offered_at, end - offered_at, @scenario)
   }
@@ -334,7 +332,6 @@ inline fn Run.send_alone(edit self, id: StationId, start: Span, limit: Span) {
     station.tally.add_burst(stall: @rules.gap * Int(more > 0), from: end, end: last_end)
     @deliveries[station.queue.flow] += more
     if end < @early.end {
-      hint.cold_path()
       @early.add_deliveries(station.queue.flow, more, end, turn, @scenario)
     }
 

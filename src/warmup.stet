@@ -1,7 +1,6 @@
 // Counts what happened during the warm-up, so that the report can leave it out.
 //
 // The tallies still cover the whole run, as the stalls and the stations that are named do.
-import hint
 import ./scenario { Scenario }
 import ./signals { Span, StationId }
 import ./simulation { Attempt }
@@ -60,7 +59,7 @@ pub inline fn Warmup.add(edit self, attempt: Attempt, scenario: Scenario) {
   claim if attempt.signal.start >= @end { self == old self }
 
   signal = attempt.signal
-  if signal.start >= @end { return }  // This is all that a run with no warm-up pays for.
+  if signal.start >= @end { return }  // This keeps the rest of the run quick.
 
   if @has_frame(attempt, scenario) {
     @counts[signal.sender].add(attempt, scenario)
@@ -71,10 +70,7 @@ pub inline fn Warmup.add(edit self, attempt: Attempt, scenario: Scenario) {
 
 // Counts a collision, if it was heard during the warm-up.
 pub inline fn Warmup.add_collision(edit self, station: StationId, heard_at: Int) {
-  if heard_at < @end {
-    hint.cold_path()
-    @counts[station].collisions += 1
-  }
+  if heard_at < @end { @counts[station].collisions += 1 }
 }
 
 // Counts those of some delivered frames that arrived during the warm-up. The first was offered at
