@@ -185,7 +185,7 @@ hours at 10 Mbps, on one 2.1 GHz core with AVX-512. With only AVX2 they take up 
 | 20 on 2.5 km | 64B `nonstop` | 55 million | 0.35 s |
 | 1,024 on 2.5 km | 64B `nonstop` | 36 million | 23 s |
 
-The first three need under 1 MB, most of which is the program's code, and the last about 2 MB.
+The first three need about 1 MB, most of which is the program's code, and the last about 2.5 MB.
 `slow/hours.sh tmp/main` checks the first three's reports.
 
 Each `poisson` offer is drawn even if it only joins the queue, which takes about 8 s for a billion.

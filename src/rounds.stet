@@ -49,7 +49,15 @@ fn shortest_turn(scenario: Scenario) -> Int {
 
 // There's room for n stations. With that fixed, an id needs no bounds check and no pointer.
 fn measure_by_rounds<n>(scenario: Scenario, seed: Int) -> Results {
-  var run = Run.new<n>(scenario, seed)
+  if scenario.warmup == 0 {
+    measure_run<n, 0>(scenario, seed)
+  } else {
+    measure_run<n, 1>(scenario, seed)
+  }
+}
+
+fn measure_run<n, warmups>(scenario: Scenario, seed: Int) -> Results {
+  var run = Run.new<n, warmups>(scenario, seed)
   run.play()
   run.settle_all()
   for edit station in run.stations { station.count_retries() }
@@ -60,7 +68,7 @@ fn measure_by_rounds<n>(scenario: Scenario, seed: Int) -> Results {
   Results {
     outcomes: List.filled_by(scenario.stations.size, id => {
       station = run.stations[id]
-      station.tally.outcome(station.queue, scenario.duration).without(run.early.counts[id])
+      run.early.leave_out(id, station.tally.outcome(station.queue, scenario.duration))
     }),
     first_loss: run.first_loss,
   }
@@ -86,7 +94,8 @@ inline fn Station.entry(self, id: StationId, ready: Start) -> Entry {
   Entry { id, place: @place, length: @queue.length, ready }
 }
 
-type Run<n> {
+// `warmups` is 0 or 1. With 0, the hot loop is built without its checks for the warm-up.
+type Run<n, warmups> {
   lineup: Lineup<n>,
   contest: Contest<n>,
   stations: [Station; n],
@@ -128,7 +137,7 @@ type Run<n> {
     }
   }
 
-fn Run.new<n>(scenario: read Scenario, seed: Int) -> Run<n> {
+fn Run.new<n, warmups>(scenario: read Scenario, seed: Int) -> Run<n, warmups> {
   claim result.is_between_rounds() and result.scenario == scenario
 
   count = scenario.stations.size
@@ -278,7 +287,7 @@ inline fn Run.back_off(edit self, id: StationId, end: Time) {
   edit station = @stations[id]
   wait = @backoff.wait(station.attempt_number, edit station.rng) else panic("it has attempts left")
   station.attempt_number += 1
-  @early.add_collision(id, heard_at: end - @rules.jam)
+  if warmups > 0 { @early.add_collision(id, heard_at: end - @rules.jam) }
   @lineup.put_back(id, end + max(wait, @rules.gap))
 }
 
@@ -295,7 +304,7 @@ inline fn Run.deliver(edit self, id: StationId, start: Span) -> Time {
   station.count_retries()
   station.tally.add_delivery(station.queue.oldest_at, start, end)
   @deliveries[station.queue.flow] += 1
-  if end <= @early.end {
+  if warmups > 0 and end <= @early.end {
     offered_at = station.queue.oldest_at
     @early.add_deliveries(station.queue.flow, 1, offered_at, end - offered_at, @scenario)
   }
@@ -331,7 +340,7 @@ inline fn Run.send_alone(edit self, id: StationId, start: Span, limit: Span) {
     station.queue.skip(more + 1, last_end)
     station.tally.add_burst(stall: @rules.gap * Int(more > 0), from: end, end: last_end)
     @deliveries[station.queue.flow] += more
-    if end < @early.end {
+    if warmups > 0 and end < @early.end {
       @early.add_deliveries(station.queue.flow, more, end, turn, @scenario)
     }
 
@@ -385,7 +394,7 @@ inline fn Run.play_round(edit self, last_chance: Int) {
 }
 
 // Plays a round for which at most w stations are ready.
-inline fn Run.play_few<n, w>(edit self, last_chance: Start) {
+inline fn Run.play_few<n, warmups, w>(edit self, last_chance: Start) {
   proved require @lineup.has_few_ready_by(last_chance) and last_chance < @lineup.bound_at(w)
   proved require @is_between_rounds() and @lineup.has(0) and last_chance == @heard_by(@lineup.id(0))
   claim @is_between_rounds()
@@ -401,7 +410,7 @@ inline fn Run.play_few<n, w>(edit self, last_chance: Start) {
 }
 
 // Sends the signals that the contest decided on, and puts its stations back in the lineup.
-inline fn Run.carry_out<n, w>(edit self, count: Size, groups: Size, verdict: Verdict) {
+inline fn Run.carry_out<n, warmups, w>(edit self, count: Size, groups: Size, verdict: Verdict) {
   proved require @has_judged()
   proved require @knows_cable() and @has_contest(count, verdict) and @has_left_nobody_out()
   proved require count <= groups * w
@@ -642,7 +651,7 @@ inline fn note_overlap(edit attempt: Attempt, other: Signal, receiver: Place) {
 
 // After a round with a lull, keeps just the signals that the next station to start may not have
 // heard.
-inline fn Run.settle_some<n, w>(edit self, groups: Size, fresh: ProofOnly<[Signal]>) {
+inline fn Run.settle_some<n, warmups, w>(edit self, groups: Size, fresh: ProofOnly<[Signal]>) {
   proved require @lineup.taken.is_empty()
     and @is_tracked()
     and are_sent(@contest, groups * w, fresh)
@@ -672,7 +681,7 @@ inline fn Run.settle_some<n, w>(edit self, groups: Size, fresh: ProofOnly<[Signa
 }
 
 // Returns a wake that the next station to start will have waited for.
-inline fn Run.next_wake<n, w>(self, groups: Size, fresh: ProofOnly<[Signal]>) -> Wake {
+inline fn Run.next_wake<n, warmups, w>(self, groups: Size, fresh: ProofOnly<[Signal]>) -> Wake {
   proved require @lineup.taken.is_empty()
     and @is_tracked()
     and are_sent(@contest, groups * w, fresh)
@@ -696,7 +705,12 @@ inline fn Run.next_wake<n, w>(self, groups: Size, fresh: ProofOnly<[Signal]>) ->
 }
 
 // Moves the signals that `next` follows to the wake, and keeps the others as spreading.
-inline fn Run.sort_out<n, w>(edit self, groups: Size, next: Wake, fresh: ProofOnly<[Signal]>) {
+inline fn Run.sort_out<n, warmups, w>(
+  edit self,
+  groups: Size,
+  next: Wake,
+  fresh: ProofOnly<[Signal]>,
+) {
   proved require are_sent(@contest, groups * w, fresh)
   claim are_sorted_out(next, old @wake, old @spreading + fresh, @wake, @spreading, @rules.gap)
 

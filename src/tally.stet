@@ -250,7 +250,7 @@ pub fn measure<E>(scenario: Scenario, seed: Int, watch: fn(Attempt) fails E) -> 
   })
 
   outcomes = List.filled_by(queues.size, id => {
-    tallies[id].outcome(queues[id], scenario.duration).without(early.counts[id])
+    early.leave_out(id, tallies[id].outcome(queues[id], scenario.duration))
   })
 
   Results { outcomes, first_loss }

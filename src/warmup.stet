@@ -4,15 +4,21 @@
 import ./scenario { Scenario }
 import ./signals { Span, StationId }
 import ./simulation { Attempt }
-import ./tally { Counts }
+import ./tally { Counts, Outcome }
 
 pub type Warmup {
   pub readonly end: Span,
-  pub readonly counts: List<Counts>,  // one for each station
+  counts: List<Counts>,  // one for each station, or none if there's no warm-up
 }
 
 pub fn Warmup.new(scenario: Scenario) -> Warmup {
+  if scenario.warmup == 0 { return Warmup { end: 0, counts: [] } }
   Warmup { end: scenario.warmup, counts: List.filled(scenario.stations.size, Counts {}) }
+}
+
+// Returns what's left of a station's outcome for the whole run.
+pub inline fn Warmup.leave_out(self, station: StationId, whole: Outcome) -> Outcome {
+  if @end == 0 { whole } else { whole.without(@counts[station]) }
 }
 
 // Says whether the attempt was its frame's last, and the frame had gone when the warm-up ended.
