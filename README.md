@@ -205,69 +205,65 @@ defaults and ordinary frames is over 82 km.
 
 ## What's proved, and what's tested
 
+The proofs cover what signals do on the cable, and single steps of the counting. **That a whole
+report's figures are right is only tested.** No proof says anything of a run that panics or never ends.
+
 Proved, for every input:
-- A backoff is a whole number of slots within its range, and none is given exactly when a frame's
-  attempts have run out.
-- If two stations listen before they start, one can miss their collision only if its frame takes no
-  longer than their round trip. Every `send` for which that's so is found as a blind spot, and marked
-  if its frames can be lost. So among signals that listen and jam as below, a whole frame from any
-  other `send` reaches its receiver intact.
-- In the plain simulator:
-  - The cable lets a station start exactly when no signal that was ever sent is heard there, or was
-    within the gap. It keeps each new signal, and forgets only those that can't matter.
-  - Each frame on the cable stops at the first edge that reaches its sender, and a full jam follows.
-    No sender jams otherwise.
-  - Asked in time, the cable finds a whole frame garbled exactly when another station's signal is at
-    the receiver at the same instant. No later start changes that answer.
-- In the fast simulator, of all the signals in a run:
-  - A frame that it judges to be delivered met no other station's signal at its receiver. That the
-    report counts just those frames as delivered is only tested.
+- Listening and jamming, in both simulators (src/laws.stet has these rules):
   - No station starts while it hears a signal, or within the gap after one.
-  - Each frame stops at the first edge that reaches its sender, and a full jam follows. No sender
+  - A sender stops its frame as soon as another signal reaches it, and sends a full jam. No sender
     jams otherwise.
-  - Once a station is ready, it starts at the first moment that it may. When it's next ready, after
-    its own signal, is only tested.
-  - Those hold for the shortcuts too: a lone frame, a nonstop burst and a colliding pair.
-- Each step that counts frames counts them once: removing one from a queue, skipping a burst, and
-  adding an attempt or a flow's deliveries to a tally. The shortcut for a lone frame or a burst counts
-  as many deliveries as it takes frames. That the steps add up over a run is only checked, as below.
-- A tally counts each attempt under its own fate, so a lost frame can't be added as a delivered one.
-- Each frame that's added to a tally, and the one that's left at the run's end, lengthens the stall by
-  just its time at the head of the queue. An attempt that gets through ends the stall at its start, and
-  no other attempt ends it. That frames are added in order, so that these steps give the whole run's
-  stalls, is only tested, and so are the stalls within a nonstop burst.
-- In counting what a warm-up leaves out:
-  - An attempt adds a delivered or lost frame just if its last bit had arrived when the warm-up ended,
-    an abandoned one just if its jam had ended, and a collision just if it was heard before then. One
-    that starts after the warm-up adds nothing. Of a nonstop burst, just the frames that had arrived
-    are added.
-  - Taking those counts out changes neither a station's longest stall, nor its waiting frames, nor
-    whether it had nothing delivered. Taking out nothing changes nothing.
-  - That the simulators hand over each attempt once, and that the figures which are left are right, is
-    only tested.
+- Receiving:
+  - A frame that the fast simulator judges to be delivered met no other station's signal at its
+    receiver.
+  - The plain simulator's check of a frame finds it garbled exactly when another station's signal
+    overlapped it at the receiver, provided that the check is made in time.
+- Waiting:
+  - A backoff is a whole number of slots within its range, and there's none exactly when a frame's
+    attempts have run out.
+  - In the fast simulator, a station that's ready starts at the first moment that it may. In the
+    plain one, a station that tries to start is never held back on a quiet cable. When a station is
+    ready, given its offers and its backoff, is only tested.
+- Blind spots: a sender can miss a collision only if its frame takes no longer than the round trip to
+  the other sender. Every such `send` is found as a blind spot, and marked if its frames can be lost.
+  From a `send` without that mark, a frame that goes out whole reaches its receiver intact.
+- Single steps of the counting:
+  - Taking frames from a queue counts each of them once. An attempt is added under the fate that it's
+    given, such as delivered or lost. The fast simulator adds most deliveries and collisions in bulk.
+    Of those it's proved only that an unopposed station gets a delivery for each frame that it takes
+    from its queue.
+  - A frame lengthens its station's stall by just its time at the head of the queue. An attempt that
+    gets through ends the stall at its start, and no other attempt ends it. The stalls within a burst
+    of unopposed `nonstop` frames are only tested.
+- The warm-up:
+  - Leaving it out changes neither a station's longest stall, nor its waiting frames, nor whether it
+    had nothing delivered. Leaving out nothing changes nothing.
+  - An attempt's frame is put in the warm-up just if it had gone when that ended, and its collision
+    just if it was heard before then. Of a `nonstop` burst, just the frames that had arrived are. The
+    fast simulator, which most runs use, has shortcuts for unopposed frames and for collisions that
+    are followed by a retry. That those go by the right times is only tested.
 - A percentage is past the end of the cable just if it's over 100%, and otherwise is that share of it,
-  rounded down. Reading its digits is only tested.
-- In a sweep:
-  - The totals behind a row have as many frames offered as delivered, abandoned, lost and waiting
-    together. Adding a run raises each of those, and the collisions, by just its stations' counts.
+  rounded down.
+- Sweeps:
+  - A row's totals have as many frames offered as delivered, abandoned, lost and waiting together.
+    Adding a run raises each of those, and the collisions, by just its stations' counts. That a row
+    adds each of its runs once is only tested.
   - Each station that's starved or has nothing delivered, with any of a point's seeds, is marked to
     be named below the table. Printing the names, and no others, is only tested.
-  - `--csv` rounds a throughput and a mean delay to the nearest, with halves going up. Writing their
-    digits is only tested.
+  - `--csv` rounds a throughput and a mean delay to the nearest, with halves going up.
 
-The simulators' rules are in src/laws.stet. Each keeps a list of its signals that only proofs can see,
-and they're proved of that list. No proof says anything of a run that panics or never ends.
-
-Checked on every run: each station's offered frames equal its delivered, abandoned, lost and waiting
-ones, both over the whole run and without its warm-up. The plain simulator also checks that its starts
-come in order, and that it asks about each frame before the cable could forget what garbled it.
+Checked on every run: a station's frames that were delivered, abandoned, lost or are on their way add
+up to those that left its queue. The frames that are still queued go into both Offered and Waiting, so
+this check can't notice a mistake in their number, which is only tested. The plain simulator also
+checks that its starts come in order, and that it judges each frame in time.
 
 Only tested:
-- That the plain simulator puts its parts together properly: it asks the cable at the right moments,
-  and reports the signals that the cable has. Each attempt, count and stall is compared, on small
-  random scenarios, with a model that moves signals along a row of cells one picosecond at a time
-  (src/model.tests).
-- That a frame which the fast simulator counts as lost really was garbled.
+- That the plain simulator puts its proved parts together properly: stations try to start at the right
+  moments, and it reports the signals that were sent. Each attempt, count and stall is compared, on
+  small random scenarios, with a model that moves signals along a row of cells one picosecond at a
+  time (src/model.tests).
+- That a frame which the fast simulator counts as lost really was garbled, and that the report counts
+  as delivered just the frames that were judged so.
 - That the two simulators give the same report, and that its counts, delays, stalls and first loss
   are right. Both are compared with a second model, which follows each edge to each station and has
   its own queues and tallies (src/edge_model.tests). The random scenarios have up to 130 stations,
@@ -282,4 +278,5 @@ Only tested:
 - That each point is the scenario with its values written in, and that a run in a sweep gives what it
   gives alone. A table's rows and names are compared with the second model's separate runs, and with
   the lines of `--csv`. That a row with 0 blind spots has lost nothing is tested there too.
-- The randomness of backoffs and offers, reading scenarios, and the report's arithmetic and wording.
+- The randomness of backoffs and offers, reading scenarios and their numbers, and the report's
+  arithmetic, digits and wording.
