@@ -1,6 +1,6 @@
 import ./edge_model
 import ./layouts { layout, one_frame }
-import ./model { random_scenario }
+import ./model { random_scenario, some_warmups }
 import ./rounds
 
 // Returns the report's lines from the one on starvation up to the one on undetected collisions.
@@ -32,6 +32,32 @@ test "just the stations that the model shuts out are named" (seed: Int) {
       expect lines.size == 1
     } else {
       expect lines[1..] == ["  Nothing was delivered from {undelivered.join(", ")}."]
+    }
+  }
+}
+
+// Returns the names in a report's rows that have frames offered and none delivered.
+fn rows_with_no_delivery(report: Str) -> List<Text> {
+  rows = report.lines()[3..].map(line => line.words().list())
+  total = rows.find_where(row => row.first() == "(all)") else panic("every report has it")
+  rows[..total].filter(row => row[1] != "0" and row[2] == "0").map(row => "{row[0]}")
+}
+
+test "a station is named just if its row has no delivery, with the warm-up or without" (seed: Int) {
+  whole = random_scenario(seed)
+  throughout = rows_with_no_delivery(summary(whole, edge_model.results(whole, seed)))
+  for warmup in some_warmups(whole, seed) {
+    scenario = Scenario { ..whole, warmup }
+    afterwards = rows_with_no_delivery(summary(scenario, rounds.measure(scenario, seed)))
+    names = whole.stations
+      .map(station => station.name)
+      .filter(name => afterwards.has(name) or throughout.has(name))
+
+    lines = starvation_lines(scenario, seed)
+    if names.is_empty() {
+      expect lines.size == 1
+    } else {
+      expect lines[1..] == ["  Nothing was delivered from {names.join(", ")}."]
     }
   }
 }

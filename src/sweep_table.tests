@@ -42,12 +42,12 @@ test "a row and its names sum up the model's separate runs" (seed: i32, count: F
     "{spots}",
   ]
 
-  // The names go by the whole run.
+  // Starvation goes by the whole run, and having nothing delivered by that and by what's left.
   whole_runs = List.filled_by(count, run => edge_model.results(given, Int(seed) + run).outcomes)
   var starved = List<Text>(), shut_out = List<Text>(), below = List<Text>()
   for id in 0..scenario.stations.size {
     if whole_runs.any(run => run[id].longest_stall >= 40) { starved.push("s{id}") }
-    if whole_runs.any(run => run[id].offered > 0 and run[id].counts.delivered == 0) {
+    if (whole_runs + runs).any(run => run[id].offered > 0 and run[id].counts.delivered == 0) {
       shut_out.push("s{id}")
     }
   }

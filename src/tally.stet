@@ -123,13 +123,16 @@ pub data Outcome {
   left_out: Counts = Counts {},  // the warm-up's, which aren't in `offered` or `counts`
 } where offered == waiting + counts.delivered + counts.abandoned + counts.lost
 
+// Says whether a row of these figures has frames offered and none delivered.
+pub spec fn Outcome.shows_no_delivery(self) -> Bool { @offered > 0 and @counts.delivered == 0 }
+
 // Takes a warm-up's counts out of a whole run's outcome.
 pub fn Outcome.without(self, early: Counts) -> Outcome {
   require @left_out == Counts {}
   claim result.longest_stall == @longest_stall and result.waiting == @waiting
 
-  // Rules 8 and 13.
-  claim result.has_nothing_delivered() == (@offered > 0 and @counts.delivered == 0)
+  // Rules 8 and 13. Neither what's left nor the whole run can hide a station.
+  claim result.has_nothing_delivered() == (result.shows_no_delivery() or @shows_no_delivery())
   claim if early == Counts {} { result == self }
 
   Outcome {

@@ -66,16 +66,18 @@ test "a queue from the warm-up is still offered and waiting after it" {
 }
 
 // Returns the figures that a warm-up mustn't change.
-fn whole_run(outcome: Outcome) -> (i128, Int, Bool) {
-  (outcome.waiting, outcome.longest_stall, outcome.has_nothing_delivered())
-}
+fn whole_run(outcome: Outcome) -> (i128, Int) { (outcome.waiting, outcome.longest_stall) }
 
-test "a warm-up changes no attempt and no stall, nor who had nothing delivered" (seed: Int) {
+test "a warm-up changes no attempt and no stall, and hides no station" (seed: Int) {
   given = random_scenario(seed)
   for warmup in some_warmups(given, seed) {
     expect attempts_of(Scenario { ..given, warmup }, seed) == attempts_of(given, seed)
-    expect results_after(warmup, given, seed).outcomes.map(whole_run)
-      == results_after(0, given, seed).outcomes.map(whole_run)
+    whole = results_after(0, given, seed).outcomes
+    for id, left in results_after(warmup, given, seed).outcomes {
+      expect whole_run(left) == whole_run(whole[id])
+      expect left.has_nothing_delivered()
+        == (whole[id].has_nothing_delivered() or (left.offered > 0 and left.counts.delivered == 0))
+    }
   }
 }
 
