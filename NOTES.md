@@ -1,9 +1,7 @@
 # Notes
 
 ## Open questions
-- Should "Nothing was delivered from" also name a station whose only deliveries were in the warm-up?
-  The ticket doesn't mention that line, so it still covers the whole run, as starvation does. Such a
-  station isn't named, though its row can show frames offered and 0 delivered.
+None.
 
 ## Rules that must always hold
 1. A station receives a frame only if no other signal overlapped it at that station's position.
@@ -15,8 +13,9 @@
 6. The same scenario and seed give me the same report, with or without `--trace`.
 7. A station that has had frames for `starvation` or longer in all, with none getting through in
    between, is named as starved, and no other station is.
-8. A station that was offered frames and had none delivered is always named, even if they all came
-   and went during the warm-up.
+8. A station whose row shows frames offered and none delivered is always named, even if they're all
+   still waiting. So is one that was offered frames and had none delivered in the whole run, even if
+   they all came and went during the warm-up. No other station is.
 9. Each run in a sweep gives just what that scenario and seed give alone, whatever else is swept.
 10. In every row of a sweep, offered equals delivered, abandoned, lost and waiting together, and a
     row with 0 blind spots has lost nothing.

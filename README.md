@@ -107,7 +107,9 @@ and `--trace` still lists every attempt.
 - Throughput is the bits of the frames that were delivered after it, over the time that's left.
 - Just as the warm-up ends, a frame that's offered or a collision that's heard is counted, and a frame
   that goes is left out.
-- Longest stall, starvation, "Nothing was delivered from" and blind spots still cover the whole run.
+- Longest stall, starvation and blind spots still cover the whole run.
+- "Nothing was delivered from" names each station whose row has frames offered and none delivered, and
+  also each that was offered frames and had none delivered in the whole run.
 
 A sweep's table and `--csv` use the same figures.
 
@@ -236,8 +238,10 @@ Proved, for every input:
     gets through ends the stall at its start, and no other attempt ends it. The stalls within a burst
     of unopposed `nonstop` frames are only tested.
 - The warm-up:
-  - Leaving it out changes neither a station's longest stall, nor its waiting frames, nor whether it
-    had nothing delivered. Leaving out nothing changes nothing.
+  - Leaving it out changes neither a station's longest stall nor its waiting frames. Leaving out
+    nothing changes nothing.
+  - A station counts as having nothing delivered just if it has frames offered and none delivered,
+    either in what's left or in the whole run.
   - An attempt's frame is put in the warm-up just if it had gone when that ended, and its collision
     just if it was heard before then. Of a `nonstop` burst, just the frames that had arrived are. The
     fast simulator, which most runs use, has shortcuts for unopposed frames and for collisions that

@@ -156,10 +156,11 @@ pub fn Outcome.is_starved(self, scenario: Scenario) -> Bool {
   @longest_stall >= scenario.starvation
 }
 
-// This covers the whole run, so that a warm-up can't hide a station (rule 8).
+// Says whether that was so after the warm-up, or else over the whole run (rule 8).
 pub fn Outcome.has_nothing_delivered(self) -> Bool {
-  @offered + @left_out.delivered + @left_out.abandoned + @left_out.lost > 0
-    and @counts.delivered + @left_out.delivered == 0
+  left_early = @left_out.delivered + @left_out.abandoned + @left_out.lost
+  (@offered > 0 and @counts.delivered == 0)
+    or (@offered + left_early > 0 and @counts.delivered + @left_out.delivered == 0)
 }
 
 pub data Results {

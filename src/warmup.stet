@@ -1,6 +1,6 @@
 // Counts what happened during the warm-up, so that the report can leave it out.
 //
-// The tallies still cover the whole run, as the stalls and the stations that are named do.
+// The tallies still cover the whole run, as the stalls do.
 import ./scenario { Scenario }
 import ./signals { Span, StationId }
 import ./simulation { Attempt }
