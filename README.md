@@ -175,6 +175,9 @@ to a picosecond, with halves going up. The delay is empty if nothing was deliver
 columns hold names, separated by spaces. A field with a comma or a double quote is put in double
 quotes, with its own doubled.
 
+The header is written before the first run, and each line as its run ends, even to a file or a pipe.
+So a sweep that you stop keeps the runs that had finished.
+
 ## Speed
 
 The time depends on the number of attempts and of `poisson` offers, and quiet time is free. These are

@@ -15,6 +15,9 @@ import ./sweep_csv
 import ./sweep_table
 import ./tally
 
+// The exit code after `| head`, which buffered output gets by itself.
+const reader_has_gone = 141
+
 // Simulates stations that contend for one cable, and finds collisions that go unnoticed.
 data Options {
   file: cli.FileOrDash?,  // the scenario, which is otherwise read from standard input
@@ -56,6 +59,18 @@ fn print_report(scenario: Scenario, options: Options, print: fn([u8]) fails io.E
   print(report.summary(scenario, results))
 }
 
+fn print_results(edit sweep: Sweep, options: Options) {
+  seeds = Seeds { first: options.seed, count: options.runs }
+  if options.csv {
+    // These lines aren't buffered, so that a sweep that's stopped keeps the runs that had ended.
+    sweep_csv.write(edit sweep, seeds, line => io.write_stdout(line))
+  } else if sweep.point_count > 1 or seeds.count > 1 {
+    io.with_stdout(print => print(sweep_table.text(edit sweep, seeds)))
+  } else {
+    io.with_stdout(print => print_report(sweep.first, options, print))
+  }
+}
+
 fn main() -> u8 {
   options = cli.read<Options>("cablesim") catch e { return cli.report(e) }
   text = read_text(options.file?.path()) catch e {
@@ -70,16 +85,8 @@ fn main() -> u8 {
     return refuse(2, "--trace needs a single run, but the scenario has {sweep.point_count} points")
   }
 
-  seeds = Seeds { first: options.seed, count: options.runs }
-  io.with_stdout(print => {
-    if options.csv {
-      sweep_csv.write(edit sweep, seeds, print)
-    } else if sweep.point_count > 1 or seeds.count > 1 {
-      print(sweep_table.text(edit sweep, seeds))
-    } else {
-      print_report(sweep.first, options, print)
-    }
-  }) catch e {
+  print_results(edit sweep, options) catch e {
+    if e.reason is :closed { return reader_has_gone }
     return refuse(3, "the output is incomplete: {e}")
   }
 
