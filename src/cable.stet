@@ -1,82 +1,56 @@
 // The signals that are on the cable, or were a moment ago.
 //
-// No edge is followed from station to station. A signal's place and times say when it passes any
-// point, so each question looks once at each station that has sent lately, and at no other.
+// A signal is live until its sender's gap is over and a station next to it listens. It then joins
+// the trail. No live signal's sender had heard another when it started, so whichever is nearest to
+// a station, on either side, reaches it first and hears it first. The others needn't be looked at.
 part cable_proofs
 
-import ./lane { Lane }
 import ./laws { all_jammed, all_listened, is_intact, misses }
 import ./signals { Length, Place, Signal, Span, StationId, Time, delay }
+import ./trail { Trail, is_next }
+import ./tape { no_stretch }
+
+type Station { place: Place, started_at: Int = -1 }
 
 pub type Cable {
-  left: Place,
-  pub readonly span: Span,  // Every station is within this of `left`, and not before it.
-  gap: Span,
+  stations: List<Station>,
   jam: Length,
-  lanes: List<Lane> = [],
-  now: Span = 0,  // when the latest signal started
+  live: List<Signal> = [],  // from left to right
+  trail: Trail,
 
   // Every signal that was ever sent, with its end as things stand.
   sent: ProofOnly<List<Signal>> = proof_only([]),
 }
-  claim all_listened(@sent, @gap) and all_jammed(@sent, @jam)
+  claim all_listened(@sent, @trail.gap) and all_jammed(@sent, @jam)
+  claim every station in @stations { @trail.left <= station.place <= @trail.left + @trail.span }
   claim every signal in @sent {
-    signal.start <= @now and @left <= signal.place <= @left + @span
+    signal.sender < @stations.size
+      and signal.place == @stations[signal.sender].place
+      and signal.start <= min(@stations[signal.sender].started_at, @trail.now)
   }
 
-  // The lanes have those signals, apart from some that are too old to matter.
-  claim are_remembered(@sent, @lanes, horizon(@now, @span, @gap))
-  claim have_own_senders(@lanes)
+  claim are_shared_out(@sent, @live, @trail.signals) and are_abreast(@live)
 
-spec fn remembers(lanes: [Lane], signal: Signal) -> Bool {
-  opaque
-  any lane in lanes { lane.has(signal) }
-}
+// When a station that's held back should listen again.
+pub type Wait =
+  | until(Int)
+  // once that one's signal is over, as a collision may yet move its end
+  | behind(sender: StationId)
 
-spec fn are_remembered(sent: [Signal], lanes: [Lane], forgettable: Int) -> Bool {
-  (every signal in sent { signal.end <= forgettable or remembers(lanes, signal) })
-    and every signal: Signal { not remembers(lanes, signal) or sent.has(signal) }
-}
-
-spec fn have_own_senders(lanes: [Lane]) -> Bool {
-  every j in 0..lanes.size {
-    every i in 0..j { lanes[i].latest.sender != lanes[j].latest.sender }
-  }
-}
-
-pub fn Cable.new(span: Span, gap: Span, jam: Length, left: Place = 0) -> Cable {
-  Cable { left, span, gap, jam }
-}
-
-spec fn Cable.is_quiet(self, place: Place, now: Span) -> Bool {
-  every lane in @lanes {
-    not lane.has_any(signal => signal.holds_back(place, now, @gap))
+// `places` has each station's.
+pub fn Cable.new(places: [Place], gap: Span, jam: Length, few_lanes: Size = 16) -> Cable {
+  left = places.min() else 0
+  span = (places.max() else 0) - left
+  Cable {
+    stations: places.map(place => Station { place }),
+    jam,
+    trail: Trail.new(places.size, left, span, gap, few_lanes),
   }
 }
 
-// Returns the signal that, as things stand, will hold back a station at `place` for longest, or
-// none if the station may start.
-fn Cable.listen(self, place: Place, now: Span) -> Signal? {
-  claim (result is none) == @is_quiet(place, now)
-
-  var longest: Signal? = none, passed_at = 0
-  for lane in @lanes {
-    invariant longest is not none or passed_at == 0
-
-    signal = lane.holding_back(place, now, @gap) else continue
-    passes_at = signal.end + delay(signal.place, place)
-    if passes_at > passed_at {
-      longest = signal
-      passed_at = passes_at
-    }
-  }
-
-  longest
-}
-
-// Starts a frame and returns none, or else returns the signal that holds the station back. By
-// `now`, the caller has to have asked all that it wants to about any frame that ended a whole span
-// ago, as old signals are forgotten here.
+// Starts a frame and returns none, or else says how long the station is held back. By `now`, the
+// caller has to have asked all that it wants to about any frame that ended a whole span ago, as old
+// signals are forgotten here.
 //
 // Collisions are worked out now, ahead of the edges that cause them. `on_end_set` gets the new
 // signal, and each other one whose end has moved because its sender will hear the new one. So a
@@ -84,23 +58,23 @@ fn Cable.listen(self, place: Place, now: Span) -> Signal? {
 pub fn Cable.try_start(
   edit self,
   sender: StationId,
-  place: Place,
   now: Span,
   length: Length,
   on_end_set: fn(Signal),
-) -> Signal? {
-  require now >= @now and @left <= place <= @left + @span
+) -> Wait? {
+  require sender < @stations.size, now >= @trail.now, now > @stations[sender].started_at
+  spec place = (old @stations)[sender].place
 
   // No station starts while it hears a signal, and none is held back for nothing.
-  claim (result is none) == (old self).is_quiet(place, now)
-  claim (result is none) == laws.is_quiet(old @sent, place, now, @gap)
-  claim if result is not none { identical(self, old self) }
+  claim (result is none) == laws.is_quiet(old @sent, place, now, @trail.gap)
+  claim if result is not none { @sent == old @sent }
+  claim if result is some(:until(time)) { is_busy(@sent, place, now, time, @trail.gap) }
 
   // The new signal is kept, and the others change only by hearing it.
   claim if result is none {
     @sent.last() is some(sent)
       and (sent.sender, sent.place, sent.start) == (sender, place, now)
-      and (if sent.is_jammed() { sent.frame_stop < now + length } else { sent.end == now + length })
+      and is_frame_of(sent, length)
       and @sent == after_start(old @sent, sent, @jam)
   }
 
@@ -111,109 +85,153 @@ pub fn Cable.try_start(
     }
   }
 
-  proof lanes_hear_all(self, place, now)
-  if @listen(place, now) is some(heard) { return heard }
+  @trail.advance(now)
+  here = @stations[sender].place
+  at = @retire_around(here)
+  match @listen(at, here) {
+    :held_back(wait) => wait
+    :quiet(next_edge) => {
+      @start(at, sender, length, next_edge, on_end_set)
+      none
+    }
+  }
+}
+
+// Moves signals to the trail until the nearest live ones, on each side of `place`, aren't over.
+// Returns the position between those two.
+inline fn Cable.retire_around(edit self, place: Place) -> Size {
+  claim @is_between(result, place) and @sent == old @sent
+  claim @trail.now == (old @trail).now and @trail.gap == (old @trail).gap
+
+  ended_by = @trail.now - @trail.gap
+  at = @live.partition_point(signal => signal.place <= place)
+  var from = at, to = at
+  while from > 0 and @live[from - 1].end <= ended_by {
+    invariant 0 <= from <= at and every i in from..at { @live[i].end <= ended_by }
+
+    from -= 1
+  }
+
+  while to < @live.size and @live[to].end <= ended_by {
+    invariant at <= to <= @live.size and every i in at..to { @live[i].end <= ended_by }
+
+    to += 1
+  }
+
+  prove every i in from..to { @sent.has(@live[i]) }
+  for index in from..to {
+    invariant @trail.signals == (old @trail).signals + @live[from..index]
+
+    @trail.add(@live[index])
+  }
+
+  @live.remove_range(from, to)
+  proof retiring_keeps_all(@sent, old @live, (old @trail).signals, from, to, @live, @trail.signals)
+  from
+}
+
+// `next_edge` is the first that's coming on the trail.
+type Hearing = held_back(Wait) | quiet(next_edge: Int)
+
+inline fn Cable.listen(self, at: Size, place: Place) -> Hearing {
+  proved require @is_between(at, place) and @trail.left <= place <= @trail.left + @trail.span
+  claim (result is :quiet(_)) == laws.is_quiet(@sent, place, @trail.now, @trail.gap)
+  claim if result is :quiet(edge) { @may_start(place, edge) }
+  claim if result is :held_back(:until(time)) {
+    is_busy(@sent, place, @trail.now, time, @trail.gap)
+  }
+
+  (now, gap) = (@trail.now, @trail.gap)
+  var time: Int = now
+  for index in max(at - 1, 0)..min(at + 1, @live.size) {
+    invariant time >= now and is_busy(@sent, place, now, time, gap)
+    invariant time > now or every i in max(at - 1, 0)..index { @live[i].reaches(place) >= now }
+
+    signal = @live[index]
+    prove @sent.has(signal)
+    if not signal.holds_back(place, now, gap) { continue }
+    if signal.frame_stop > now { return :held_back(:behind(signal.sender)) }
+    time = max(time, signal.end + gap + delay(signal.place, place))
+  }
+
+  prove time > now or every signal in @live { signal.reaches(place) >= now }
+  var next = @trail.next(place, time)
+  while next.from < time {
+    invariant time >= now and is_busy(@sent, place, now, time, gap)
+    invariant time > now or every signal in @live { signal.reaches(place) >= now }
+    invariant is_next(next, @trail.signals, place, time, gap)
+
+    time = next.until
+    next = @trail.next(place, time)
+  }
+
+  if time > now { :held_back(:until(time)) } else { :quiet(next.from) }
+}
+
+inline fn Cable.start(
+  edit self,
+  at: Size,
+  sender: StationId,
+  length: Length,
+  next_edge: Int,
+  on_end_set: fn(Signal),
+) {
+  proved require sender < @stations.size and @trail.now > @stations[sender].started_at
+  proved require @is_between(at, @stations[sender].place)
+  proved require @may_start(@stations[sender].place, next_edge)
+  claim @trail.gap == (old @trail).gap
+  claim @sent.last() is some(sent)
+    and (sent.sender, sent.place, sent.start) == (sender, (old @stations)[sender].place, @trail.now)
+    and is_frame_of(sent, length)
+    and @sent == after_start(old @sent, sent, @jam)
 
   spec before = self
+  (place, now) = (@stations[sender].place, @trail.now)
   var sent = Signal { sender, place, start: now, frame_stop: now + length, end: now + length }
-  collide(edit @lanes, edit sent, @jam, on_end_set)
-  spec collided = @lanes
-  add(edit @lanes, sent, horizon(now, @span, @gap))
-  @now = now
+  if next_edge < sent.end { sent.hear(next_edge, @jam) }
+  if at > 0 { collide(edit @live[at - 1], edit sent, @jam, on_end_set) }
+  if at < @live.size { collide(edit @live[at], edit sent, @jam, on_end_set) }
+  spec collided = @live
+  @live.insert(at, sent)
+  @stations[sender].started_at = now
   @sent = proof_only(after_start(@sent, sent, @jam))
   proof {
-    start_is_remembered(before, sent, collided, @lanes)
-    start_is_lawful(before, sent, collided)
+    nearest_cut_it_short(before, at, sent, next_edge)
+    only_nearest_hear(before, at, sent, collided)
+    start_is_lawful(before, sent)
+    start_is_shared_out(before, at, sent, collided, @live)
   }
 
   on_end_set(sent)
-  none
 }
 
-// Returns a signal as it will be once its sender has heard `other`.
-spec fn on_hearing(signal: Signal, other: Signal, jam: Length) -> Signal {
-  arrival = other.reaches(signal.place)
-  if not signal.start <= arrival < signal.frame_stop { return signal }
-  Signal { ..signal, frame_stop: arrival, end: arrival + jam }
-}
+// Has a live signal and the new one hear each other.
+inline fn collide(edit other: Signal, edit sent: Signal, jam: Length, on_end_set: fn(Signal)) {
+  claim other == on_hearing(old other, sent, jam) and sent == on_hearing(old sent, other, jam)
 
-spec fn after_start(sent: [Signal], new: Signal, jam: Length) -> [Signal] {
-  sent.map(signal => on_hearing(signal, new, jam)) + [new]
-}
-
-// Has the new signal and each station's latest one hear each other.
-fn collide(edit lanes: List<Lane>, edit sent: Signal, jam: Length, on_end_set: fn(Signal)) {
-  proved require not sent.is_jammed()
-  claim have_heard(old lanes, lanes, sent, jam) and is_cut_by(old lanes, sent, jam)
-  claim sent == Signal { ..old sent, frame_stop: sent.frame_stop, end: sent.end }
-  claim if sent.is_jammed() { sent.frame_stop < (old sent).end } else { sent == old sent }
-
-  (place, now) = (sent.place, sent.start)
-  for index in 0..lanes.size {
-    invariant (sent.sender, sent.place, sent.start) == ((old sent).sender, place, now)
-    invariant if sent.is_jammed() { sent.frame_stop < (old sent).end } else { sent == old sent }
-
-    invariant not sent.is_jammed()
-      or (sent.end == sent.frame_stop + jam and any lane in old lanes {
-        lane.has_any(other => other.reaches(place) == sent.frame_stop)
-      })
-
-    edit lane = lanes[index]
-    if lane.next_arrival(place, now) is some(arrival) { sent.hear(arrival, jam) }
-    if lane.hear(now + delay(lane.latest.place, place), jam) { on_end_set(lane.latest) }
-  }
-}
-
-fn add(edit lanes: List<Lane>, sent: Signal, forgettable: Int) {
-  proved require have_own_senders(lanes)
-  claim have_own_senders(lanes) and follows_own(old lanes, sent)
-  claim has_added(old lanes, lanes, sent, forgettable)
-
-  if lanes.find_where(lane => lane.latest.sender == sent.sender) is some(own) {
-    lanes[own].push(sent, forgettable)
-  } else {
-    lanes.push(Lane.new(sent))
-  }
-
-  spec grown = lanes
-  prove have_own_senders(grown) and remembers(grown, sent)
-
-  lanes.retain(lane => lane.latest.end > forgettable)
-  prove every signal: Signal {
-    not remembers(grown, signal) or signal.end <= forgettable or remembers(lanes, signal)
-  }
-}
-
-// Says whether the lanes have gained just `sent`, and lost only signals that ended by
-// `forgettable`.
-spec fn has_added(before: [Lane], lanes: [Lane], sent: Signal, forgettable: Int) -> Bool {
-  every signal: Signal {
-    if signal == sent or remembers(before, signal) {
-      signal.end <= forgettable or remembers(lanes, signal)
-    } else {
-      not remembers(lanes, signal)
-    }
-  }
+  travel = delay(other.place, sent.place)
+  sent.hear(other.start + travel, jam)
+  if other.hear(sent.start + travel, jam) { on_end_set(other) }
 }
 
 // Returns a station whose signal overlaps `frame` at `place`, or none if it arrives there intact.
 // Of several, it's the one with the lowest id.
 pub fn Cable.garbler(self, frame: Signal, place: Place) -> StationId? {
-  claim (result is none) == every lane in @lanes {
-    lane.latest.sender == frame.sender or not lane.has_any(other => frame.overlaps_at(other, place))
-  }
+  claim (result is none) == (@trail.is_spared(frame, place) and is_intact(@live, frame, place))
 
   // Nothing that has been forgotten would change the answer.
-  claim if @sent.has(frame) and not frame.is_jammed() and frame.end + @span >= @now {
+  claim if @sent.has(frame) and not frame.is_jammed() and frame.end + @trail.span >= @trail.now {
     (result is none) == is_intact(@sent, frame, place)
   }
 
-  proof lanes_have_every_garbler(self, frame, place)
-  var lowest: StationId? = none
-  for lane in @lanes {
-    other = lane.latest.sender
-    if other != frame.sender and lane.overlaps_at(frame, place) {
-      lowest = min(other, lowest else other)
+  prove if @sent.has(frame) and not frame.is_jammed() { @trail.is_heard_late(frame) }
+  var lowest = @trail.garbler(frame, place)
+  spec on_trail = lowest
+  for index, other in @live {
+    invariant (lowest is none) == (on_trail is none and is_intact(@live[..index], frame, place))
+
+    if other.sender != frame.sender and frame.overlaps_at(other, place) {
+      lowest = min(other.sender, lowest else other.sender)
     }
   }
 
@@ -222,31 +240,10 @@ pub fn Cable.garbler(self, frame: Signal, place: Place) -> StationId? {
 
 // Says whether another station's signal overlaps `frame` anywhere.
 pub fn Cable.is_met(self, frame: Signal) -> Bool {
-  require frame.end + @span >= @now
+  require frame.end + @trail.span >= @trail.now
   claim every place: Place {
     if @garbler(frame, place) is not none { result }
   }
 
-  @lanes.any(lane => lane.latest.sender != frame.sender and lane.meets(frame))
-}
-
-// A signal that ended by this time no longer matters.
-fn horizon(now: Span, span: Span, gap: Span) -> Int { now - 2 * span - gap }
-
-// Why two spans and a gap are long enough to remember a signal.
-pub proof fn forgetting_is_safe(gone: Signal, now: Span, span: Span, gap: Span) {
-  require gone.end <= horizon(now, span, gap)
-
-  // No station can hear it any more.
-  claim every place: Place, later: Time {
-    if delay(gone.place, place) <= span and later >= now { not gone.holds_back(place, later, gap) }
-  }
-
-  // If it met a frame whose sender never heard it, that frame ended at least a span ago.
-  claim every frame: Signal {
-    travel = delay(gone.place, frame.place)
-    if travel <= span and gone.meets(frame) and gone.start + travel >= frame.end {
-      frame.end + span <= now
-    }
-  }
+  @live.any(other => other.sender != frame.sender and frame.meets(other)) or @trail.meets(frame)
 }

@@ -1,6 +1,6 @@
 // One station's recent signals. They follow one another, so of all that a long cable holds, a
 // search finds the only one that a question depends on.
-import ./signals { Length, Place, Signal, Span, Time, delay }
+import ./signals { Place, Signal, delay }
 
 // Most questions are about the latest signal, so it's kept out of the list.
 pub type Lane { pub readonly earlier: List<Signal> = [], pub readonly latest: Signal }
@@ -35,15 +35,17 @@ pub fn Lane.push(edit self, signal: Signal, horizon: Int) {
   @latest = signal
 }
 
-// Only the latest signal can still be going out, so only it can be cut short.
-pub fn Lane.hear(edit self, arrival: Time, jam: Length) -> Bool { @latest.hear(arrival, jam) }
+pub inline fn Lane.first_ending_after(self, time: Int) -> Signal? {
+  claim if result is some(first) {
+    @has(first)
+      and first.end > time
+      and not @has_any(signal => signal.end > time and signal.start < first.start)
+  } else {
+    not @has_any(signal => signal.end > time)
+  }
 
-// Returns the signal that holds back a station at `place`. Of several, it's the last.
-pub fn Lane.holding_back(self, place: Place, now: Span, gap: Span) -> Signal? {
-  claim (result is not none) == @has_any(signal => signal.holds_back(place, now, gap))
-
-  signal = try @last_before(now - delay(@latest.place, place))
-  if signal.holds_back(place, now, gap) { signal } else { none }
+  if @latest.end <= time { return none }
+  @earlier.get(@earlier.partition_point(signal => signal.end <= time)) else @latest
 }
 
 pub fn Lane.overlaps_at(self, frame: Signal, place: Place) -> Bool {
@@ -59,23 +61,6 @@ pub fn Lane.meets(self, frame: Signal) -> Bool {
 
   signal = @last_before(frame.end + delay(frame.place, @latest.place)) else return false
   frame.meets(signal)
-}
-
-// Returns when the next front edge reaches `place`, counting one that does at `now`.
-pub fn Lane.next_arrival(self, place: Place, now: Span) -> Time? {
-  spec trip = delay(@latest.place, place)
-  claim if result is some(arrival) {
-    arrival >= now
-      and @has_any(signal => signal.start + trip == arrival)
-      and not @has_any(signal => now <= signal.start + trip < arrival)
-  } else {
-    not @has_any(signal => signal.start + trip >= now)
-  }
-
-  travel = delay(@latest.place, place)
-  if @latest.start + travel < now { return none }
-  next = @earlier.get(@count_before(now - travel)) else @latest
-  next.start + travel
 }
 
 inline fn Lane.last_before(self, time: Int) -> Signal? {

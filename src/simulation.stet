@@ -40,6 +40,7 @@ type Station {
 type Simulation {
   scenario: read Scenario,
   stations: List<Station>,
+  span: Span,  // the scenario's
   cable: Cable,
   timers: Timers,
 
@@ -59,7 +60,7 @@ pub fn run<E>(scenario: Scenario, seed: Int, report: fn(Attempt) fails E) -> Lis
       simulation.end(signal)
     } else {
       // The cable forgets old signals, so this has to come first.
-      simulation.judge_ended_by(timer.due - simulation.cable.span, report)
+      simulation.judge_ended_by(timer.due - simulation.span, report)
       simulation.try_start(timer.id, timer.due)
     }
   }
@@ -82,28 +83,23 @@ fn Simulation.new(scenario: read Scenario, seed: Int) -> Simulation {
     stations.push(Station { queue, rng: random.stream(seed, 2 * id) })
   }
 
-  left = scenario.stations.min_by(station => station.place)?.place else 0
-  Simulation {
-    scenario,
-    stations,
-    cable: Cable.new(scenario.span(), scenario.gap, scenario.jam, left),
-    timers: clocks,
-  }
+  cable = Cable.new(scenario.stations.map(station => station.place), scenario.gap, scenario.jam)
+  Simulation { scenario, stations, span: scenario.span(), cable, timers: clocks }
 }
 
 fn Simulation.try_start(edit self, id: StationId, now: Span) {
   frame = @stations[id].queue.first() else panic("a station with no frame has no timer")
-  place = @scenario.place(id)
-  heard = @cable.try_start(id, place, now, @scenario.flows[frame.flow].length, signal => {
+  wait = @cable.try_start(id, now, @scenario.flows[frame.flow].length, signal => {
     @stations[signal.sender].signal = signal
     @timers.set(signal.sender, signal.end)
   }) else return
 
-  if heard.end <= now {
-    @listen_after(id, heard)
-  } else {
-    @stations[heard.sender].waiters.push(id)
-    @timers.set(id, timers.off)
+  match wait {
+    :until(time) => @timers.set(id, time)
+    :behind(sender) => {
+      @stations[sender].waiters.push(id)
+      @timers.set(id, timers.off)
+    }
   }
 }
 
