@@ -26,3 +26,36 @@ expect_quick 10km 100Mbps 1h 64B
 back='send 1500B from B to A nonstop'
 quick=$(pair 810m 1Gbps 20min 1500B "$back" | time_run)
 expect_within 'each way' "$(pair 830m 1Gbps 20min 1500B "$back" | time_run)" $((3 * quick))
+
+# That holds on any cable, whatever else the station sends, and however many others there are. The
+# last cable takes longer than the run to cross.
+bystanders=$(awk 'BEGIN {
+  for (i = 0; i < 1100; i++) print "station s" i " at 0\nsend 64B from s" i " to A at " i "ms"
+}')
+
+for cable in 0 810m 900m 5km 100km 1600km 1700km 36000km 1000000km 1000000000km; do
+  for more in \
+    '' \
+    'warmup 30min' \
+    'send 64B from A to B' \
+    'send 1500B from A to B poisson 1s' \
+    'send 100B from A to B nonstop' \
+    'send 100B from A to B nonstop at 1min count 1000000000
+     send 1500B from A to B nonstop at 2min
+     send 1B from A to B every 10s' \
+    'send 300000000kB from A to B at 2h' \
+    'send 64B from B to A at 2h'
+  do
+    expect_quick $cable 1Gbps 1h 64B "$more"
+  done
+done
+
+for cable in 100m 900m 100km; do
+  expect_within "1,100 more stations on $cable" \
+    "$(pair $cable 1Gbps 1h 64B "$bystanders" | time_run)" 2000
+done
+
+# With a rival, the time grows little by little with the cable.
+for cable in 900m 1km 1.2km; do
+  expect_within "each way on $cable" "$(pair $cable 1Gbps 20min 1500B "$back" | time_run)" $((4 * quick))
+done
