@@ -3,6 +3,7 @@
 // A queue isn't stored. Each flow knows only when it offers its next few frames, so a backlog of
 // any length takes no memory.
 import random
+import ./burst { Burst, Head }
 import ./signals { Length, Span, Start, StationId, Time, max_span, never_time }
 import ./timers { Timers }
 
@@ -31,6 +32,12 @@ pub data Frame { flow: Size, offered_at: Span }
 // How many offers a flow works out at a time.
 const batch_size = 32
 
+// A burst of fewer frames than this would save no time.
+const least_burst = 8
+
+// A queue that keeps failing to find a burst looks again after about this many frames.
+const max_pause = 1000
+
 // A flow's progress through a run.
 type Source {
   index: Size,
@@ -53,8 +60,8 @@ pub type Queue {
   pub readonly length: Length = 1,
   pub readonly flow: Size = 0,
 
-  // `source` has the soonest `next`. With two, `rival_at` is the other's, and with more, `offers`
-  // has them all.
+  // `source` has the soonest `next`. With two, `rival_at` is the other's. With more, or
+  // if one of the two is `nonstop`, `offers` has them all.
   sources: List<Source> = [],
   source: Size = 0,
   rival_at: Start = never_time,
@@ -64,6 +71,10 @@ pub type Queue {
   // wait for the next one to be found. A `nonstop` source can't do that.
   is_ahead: Bool = false,
   is_nonstop: Bool = false,  // Its only source is a `nonstop` one.
+
+  // Looking for a burst takes time, so each failure doubles the frames until the next try.
+  pause: u16 = 0,
+  frames_to_pause: u32 = 0,
 }
 
 // How many frames have been removed.
@@ -107,12 +118,13 @@ fn Queue.new(take sources: List<Source>) -> Queue {
   var offers = Timers.new(sources.size)
   for id, source in sources { offers.set(id, source.next) }
   oldest = offers.first().id
+  has_nonstop = sources.any(source => source.flow.pace is :nonstop)
   var queue = Queue {
     rival_at: sources.get(oldest ^ 1)?.next else never_time,
-    offers: if sources.size > 2 { offers } else { none },
+    offers: if sources.size > 2 - Int(has_nonstop) { offers } else { none },
     source: oldest,
-    is_ahead: sources.all(source => source.flow.pace is not :nonstop),
-    is_nonstop: sources.size == 1 and sources[0].flow.pace is :nonstop,
+    is_ahead: not has_nonstop,
+    is_nonstop: sources.size == 1 and has_nonstop,
     sources,
   }
 
@@ -175,9 +187,73 @@ pub inline fn Queue.skip(edit self, frames: Size, now: Span) {
   require not @is_ahead and @sources[0].next != never_time
   claim @gone() == (old self).gone() + frames
 
-  @sources[0].planned += frames
-  @sources[0].next = now
+  @sources[0].skip(frames, now)
   @oldest_at = now
+}
+
+// Says whether `take_burst` is worth trying, if the station has the cable for this long.
+pub inline fn Queue.may_burst(edit self, room: Int, gap: Span) -> Bool {
+  claim @gone() == (old self).gone() and @oldest_at == old @oldest_at and @length == old @length
+
+  if @is_ahead or room / least_burst < @length + gap { return false }
+  if @frames_to_pause == 0 { return true }
+  @frames_to_pause -= 1
+  false
+}
+
+// Removes the `nonstop` frames that the station would send back to back from `start`, as long as
+// they end by `until`, which is before the run does. It leaves each flow's last frame, and stops
+// before any other frame is offered.
+pub fn Queue.take_burst(edit self, start: Span, gap: Span, until: Span) -> Burst? {
+  require not @is_ahead
+  claim @gone() == (old self).gone() + if result is some(burst) { burst.frames() } else { 0 }
+  claim if result is some(burst) {
+    burst.turns[0].start == start and burst.gap == gap and burst.end <= until
+  }
+
+  if @oldest_at > start { return none }
+  (ids, other_offer) = @turn_order(start)
+  heads = ids.map(id => @sources[id].head())
+  most = ids.map(id => @sources[id].limit - @sources[id].planned).min() else 0
+  burst = Burst.fit(heads, start, gap, min(until, other_offer), most) else {
+    @pause_longer(ids.size)
+    return none
+  }
+
+  if burst.frames() < least_burst { @pause_longer(ids.size) } else { @pause = 0 }
+  for index, id in ids {
+    @sources[id].skip(burst.cycles, Span(burst.end_of(burst.turns[index], burst.cycles)))
+    if edit @offers is some(offers) {
+      offers.set(id, @sources[id].next)
+      @source = offers.first().id
+    }
+  }
+
+  @note_first()
+  burst
+}
+
+// `cost` is how many sources the last try looked at.
+inline fn Queue.pause_longer(edit self, cost: Size) {
+  @pause = u16(min(2 * Int(@pause) + 1, max_pause))
+  @frames_to_pause = u32(@pause + cost)
+}
+
+// Returns the `nonstop` sources whose frames are at the front of the queue by `time`, in order, and
+// when the frame after those is offered.
+fn Queue.turn_order(edit self, time: Span) -> (List<Size>, Start) {
+  claim @sources == old @sources
+
+  edit offers = @offers else return ([0], never_time)
+  var ids = List<Size>()
+  while offers.first().due <= time and @sources[offers.first().id].flow.pace is :nonstop {
+    ids.push(offers.first().id)
+    offers.set(offers.first().id, never_time)
+  }
+
+  other_offer = offers.first().due
+  for id in ids { offers.set(id, @sources[id].next) }
+  (ids, other_offer)
 }
 
 // Returns how many frames haven't left, if the run ends with the queue as it is.
@@ -200,6 +276,19 @@ fn Source.departures(self) -> Int {
   claim result == @gone()
 
   @planned - @later.size - Int(@next != never_time)
+}
+
+fn Source.head(self) -> Head {
+  Head { flow: @index, offered_at: @next, length: @flow.length }
+}
+
+// Removes some frames of a `nonstop` flow that aren't its last. The final one left at `now`.
+inline fn Source.skip(edit self, frames: Size, now: Span) {
+  require @next != never_time
+  claim @gone() == (old self).gone() + frames
+
+  @planned += frames
+  @next = now
 }
 
 // Moves on to the next offer, and returns its time.

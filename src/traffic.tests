@@ -95,3 +95,53 @@ test "offers are the same as if each were drawn alone, and sorted" (seed: Int) {
   expect drain(flows, duration, seed) == expected.sorted_by(offer => offer.1)
   expect queues(flows, 2, duration, seed)[0].backlog() == expected.size
 }
+
+// Sends each frame as soon as a gap of 2 allows, and returns each one's flow, offer and start.
+fn send_all(flows: [Flow], duration: Span, seed: Int, burst_room: Int) -> List<(Int, Int, Int)> {
+  var queue = copy queues(flows, 2, duration, seed)[0], sent = List<(Int, Int, Int)>(), ready = 0
+  while queue.first() is some(frame) and max(ready, frame.offered_at) < duration {
+    start = max(ready, frame.offered_at)
+    until = min(start + burst_room, duration - 1)
+    if not queue.is_ahead and queue.take_burst(start, 2, until) is some(burst) {
+      expect burst.end <= until
+      for nth in 1..=burst.cycles {
+        for turn in burst.turns {
+          offered_at = if nth == 1 { Int(turn.offered_at) } else { burst.end_of(turn, nth - 1) }
+          sent.push((turn.flow, offered_at, turn.start + (nth - 1) * burst.period))
+        }
+      }
+
+      ready = burst.end + 2
+    } else {
+      sent.push((frame.flow, frame.offered_at, start))
+      ready = start + queue.length + 2
+      queue.remove_first(ready - 2)
+    }
+  }
+
+  expect queue.departures() == sent.size
+  sent
+}
+
+test "bursts have just the frames that would be sent one at a time" (seed: Int) {
+  var rng = random.new(seed)
+  flows = List.filled_by(rng.between(1, 5), _ => {
+    period = rng.between(20, 300)
+    pace = [Pace.at_once, :periodic(period), :poisson(period), :nonstop][min(rng.below(6), 3)]
+    Flow {
+      ..flow(pace, rng.below(2) * rng.below(200), [1, 2, 9, 999][rng.below(4)]),
+      length: rng.between(1, 4),
+    }
+  })
+
+  duration = rng.between(1, 600)
+  expect send_all(flows, duration, seed, burst_room: each(9, 70, 600))
+    == send_all(flows, duration, seed, burst_room: 0)
+}
+
+test "two nonstop flows take turns until another frame is offered" {
+  flows = [flow(:nonstop), flow(:at_once, from: 1000, count: 1), flow(:nonstop)]
+  var queue = copy queues(flows, 2, 5000, 1)[0]
+  burst = queue.take_burst(start: 0, gap: 2, until: 4999) else panic("there's room")
+  expect burst.turns.map(turn => turn.flow) == [0, 2] and burst.cycles == 50 and burst.end == 998
+}
