@@ -214,6 +214,17 @@ inline fn collide(edit other: Signal, edit sent: Signal, jam: Length, on_end_set
   if other.hear(sent.start + travel, jam) { on_end_set(other) }
 }
 
+// Says whether every other station's signal has passed this one's place by `now`.
+pub fn Cable.has_only(self, sender: StationId, now: Span) -> Bool {
+  require sender < @stations.size, now >= @trail.now
+  claim not result or every signal in @sent {
+    signal.sender == sender or signal.clears(@stations[sender].place, @trail.gap) <= now
+  }
+
+  @live.all(signal => signal.sender == sender)
+    and @trail.next(@stations[sender].place, now) == no_stretch
+}
+
 // Returns a station whose signal overlaps `frame` at `place`, or none if it arrives there intact.
 // Of several, it's the one with the lowest id.
 pub fn Cable.garbler(self, frame: Signal, place: Place) -> StationId? {

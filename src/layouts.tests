@@ -3,6 +3,7 @@ import ./backoff { Backoff }
 import ./scenario { Scenario, Station }
 import ./signals { Length, Place, Span, StationId }
 import ./simulation { Attempt }
+import ./tally
 import ./traffic { Flow }
 
 pub fn layout(places: [Place], flows: [Flow], duration: Length = 10_000) -> Scenario {
@@ -22,6 +23,6 @@ pub fn one_frame(sender: StationId, receiver: StationId, length: Length, from: S
 
 pub fn attempts_of(scenario: Scenario, seed: Int = 1) -> List<Attempt> {
   var attempts = List<Attempt>()
-  _ = simulation.run(scenario, seed, attempt => attempts.push(attempt))
+  _ = tally.measure(scenario, seed, attempt => attempts.push(attempt))
   attempts
 }

@@ -38,7 +38,7 @@ pub fn measure(scenario: Scenario, seed: Int) -> Results {
     if scenario.stations.size <= 1024 { return measure_by_rounds<1024>(scenario, seed) }
   }
 
-  tally.measure(scenario, seed, _ => {})
+  tally.measure_in_bursts(scenario, seed)
 }
 
 // Returns the least time from one of a station's starts to its next.
@@ -338,7 +338,7 @@ inline fn Run.send_alone(edit self, id: StationId, start: Span, limit: Span) {
     more = min(max(room, 0) / turn, station.queue.nonstop_frames() - 2)  // The last isn't skipped.
     last_end = end + more * turn
     station.queue.skip(more + 1, last_end)
-    station.tally.add_burst(stall: @rules.gap * Int(more > 0), from: end, end: last_end)
+    station.tally.add_repeats(stall: @rules.gap * Int(more > 0), from: end, end: last_end)
     @deliveries[station.queue.flow] += more
     if warmups > 0 and end < @early.end {
       @early.add_deliveries(station.queue.flow, more, end, turn, @scenario)

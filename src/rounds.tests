@@ -11,6 +11,7 @@ import ./traffic { Flow, Pace }
 fn expect_agreement(given: Scenario, seed: Int) {
   expected = edge_model.results(given, seed)
   expect tally.measure(given, seed, _ => {}) == expected
+  expect tally.measure_in_bursts(given, seed) == expected
   expect measure_by_rounds<1024>(given, seed) == expected
   if given.stations.size <= 64 { expect measure_by_rounds<64>(given, seed) == expected }
 
@@ -86,8 +87,51 @@ test "both simulators agree with the edge model after a larger scenario's warm-u
 
 test "a warm-up can end at any moment of a nonstop burst" {
   burst = Flow { ..one_frame(0, 1, 7, 3), pace: :nonstop, count: each(9, 99) }
-  given = layout([0, each(0, 30)], [burst], duration: 200)
+  given = layout([0, each(0, 30)], List.filled(each(1, 2), burst), duration: 200)
   for warmup in 0..200 { expect_agreement(Scenario { ..given, warmup }, 1) }
+}
+
+// One station sends nonstop, with up to four more flows, and others send now and then. So there are
+// bursts, which end at an offer, at a count, at another station's start or with the run.
+fn bursty_scenario(seed: Int) -> Scenario {
+  var rng = random.new(seed)
+  span = [0, 3, 40, 400, 3000][rng.below(5)]
+  places = List.filled_by(3, _ => Place(rng.below(3) * span))
+  duration = rng.between(1, 2500)
+  flows = List.filled_by(rng.between(1, 5), index => {
+    sender = if index == 0 or rng.below(3) > 0 { 0 } else { rng.between(1, 2) }
+    period = rng.between(50, 1500)
+    paces = [Pace.nonstop, :nonstop, :at_once, :periodic(period), :poisson(period)]
+    pace = if index == 0 { Pace.nonstop } else { paces[rng.below(5)] }
+    length = [rng.between(1, 9), rng.between(1, 9), rng.between(1, 900)][rng.below(3)]
+    Flow {
+      ..one_frame(sender, (sender + rng.between(1, 2)) % 3, length, rng.below(2) * rng.below(2600)),
+      pace,
+      count: if pace is :at_once { 2 } else { [3, 30, 9999, 9999][rng.below(4)] },
+    }
+  })
+
+  Scenario { ..layout(places, flows, duration), gap: rng.below(3) * 2 }
+}
+
+test "both simulators agree with the edge model where there are bursts" (seed: Int) {
+  set_time_limit(120s)
+  given = bursty_scenario(seed)
+  expect_agreement(given, seed)
+  var rng = random.new(seed)
+  warmup = rng.choice(some_warmups(given, seed)) else 0
+  expect_agreement(Scenario { ..given, warmup }, seed)
+}
+
+test "another station can become ready at any moment of a burst" {
+  set_time_limit(120s)
+  nonstop = Flow { ..one_frame(0, 1, 3, 0), pace: :nonstop, count: 99 }
+  others = each(List<Flow>(), [Flow { ..nonstop, length: 2 }])
+  gap = each(0, 2)
+  for from in 150..190 {
+    flows = [nonstop, one_frame(1, 0, 3, from)] + others
+    expect_agreement(Scenario { ..layout([0, 12], flows, duration: 185), gap }, 1)
+  }
 }
 
 test "both simulators agree with the edge model on many of both" {

@@ -4,6 +4,7 @@
 // A station's timer is due when its signal ends, or else when it next listens. One that's waiting
 // for another's signal to end has no timer, since a collision may yet move that end.
 import random
+import ./burst { Burst }
 import ./cable { Cable }
 import ./scenario { Scenario }
 import ./signals { Signal, Span, StationId, delay }
@@ -22,6 +23,9 @@ pub type Fate =
 
 // One try at sending a frame. A frame's first has the number 1.
 pub data Attempt { frame: Frame, number: Count, signal: Signal, fate: Fate }
+
+// What a run reports.
+pub type Sent = attempt(Attempt) | burst(sender: StationId, burst: Burst)
 
 // Returns the fate of a signal that outlasts the run. Its `frame_stop` may be for an edge that
 // hasn't arrived yet.
@@ -49,8 +53,14 @@ type Simulation {
 }
 
 // Passes each attempt to `report`, in the order that they ended, and last those that hadn't.
-// Returns each station's queue as the run left it.
-pub fn run<E>(scenario: Scenario, seed: Int, report: fn(Attempt) fails E) -> List<Queue> {
+// With `takes_bursts`, unopposed `nonstop` frames can come as a burst instead. Returns each
+// station's queue as the run left it.
+pub fn run<E>(
+  scenario: Scenario,
+  seed: Int,
+  takes_bursts: Bool,
+  report: fn(Sent) fails E,
+) -> List<Queue> {
   var simulation = Simulation.new(scenario, seed)
   loop {
     timer = simulation.timers.first()
@@ -58,6 +68,7 @@ pub fn run<E>(scenario: Scenario, seed: Int, report: fn(Attempt) fails E) -> Lis
 
     if simulation.stations[timer.id].signal is some(signal) {
       simulation.end(signal)
+      if takes_bursts and not signal.is_jammed() { simulation.try_burst(signal, report) }
     } else {
       // The cable forgets old signals, so this has to come first.
       simulation.judge_ended_by(timer.due - simulation.span, report)
@@ -68,7 +79,7 @@ pub fn run<E>(scenario: Scenario, seed: Int, report: fn(Attempt) fails E) -> Lis
   simulation.judge_ended_by(scenario.duration, report)
   for station in simulation.stations {
     signal = station.signal else continue
-    report(station.attempt(signal, fate_if_cut_off(signal, scenario.duration)))
+    report(:attempt(station.attempt(signal, fate_if_cut_off(signal, scenario.duration))))
   }
 
   simulation.stations.map(station => station.queue)
@@ -135,6 +146,27 @@ fn Simulation.end(edit self, signal: Signal) {
   }
 }
 
+// Jumps over the frames that follow one which has just ended, if no other signal is on its way to
+// their sender. They're never put on the cable, so they have to have passed every station before
+// another one next listens.
+inline fn Simulation.try_burst<E>(edit self, last: Signal, report: fn(Sent) fails E) {
+  id = last.sender
+  edit queue = @stations[id].queue
+  (gap, duration) = (@scenario.gap, @scenario.duration)
+  start = last.end + gap
+  others_at = @timers.first_except(id)
+  until = min(if others_at > duration { duration } else { others_at - @span - gap }, duration - 1)
+  if until <= start or not queue.may_burst(until - start, gap) { return }
+  if not @cable.has_only(id, last.end) { return }
+
+  burst = queue.take_burst(start, gap, until) else return
+  @timers.set(id, max(burst.end + gap, queue.oldest_at))
+
+  // Nothing that's sent from now on can meet an earlier frame.
+  @judge_ended_by(last.end, report)
+  report(:burst(id, burst))
+}
+
 fn Station.attempt(self, signal: Signal, fate: Fate) -> Attempt {
   frame = @queue.first() else panic("a station that's sending has a frame")
   Attempt { frame, number: @attempt_number, signal, fate }
@@ -142,10 +174,10 @@ fn Station.attempt(self, signal: Signal, fate: Fate) -> Attempt {
 
 // Reports the attempts that ended by `time`. Their tails have to have passed every station, unless
 // the run is over, so that nothing more can overlap them.
-fn Simulation.judge_ended_by<E>(edit self, time: Int, report: fn(Attempt) fails E) {
+fn Simulation.judge_ended_by<E>(edit self, time: Int, report: fn(Sent) fails E) {
   while @unjudged.first() is some(attempt) and attempt.signal.end <= time {
     fate = if attempt.fate is :in_flight { @fate_at_receiver(attempt) } else { attempt.fate }
-    report(Attempt { ..attempt, fate })
+    report(:attempt(Attempt { ..attempt, fate }))
     @unjudged.pop_front()
   }
 }

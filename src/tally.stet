@@ -1,4 +1,5 @@
 // Adds up what happened to each station's frames.
+import ./burst { Burst, Turn }
 import ./scenario { Scenario }
 import ./signals { Span, Start, Time }
 import ./simulation { Attempt, Fate }
@@ -113,6 +114,46 @@ pub fn Counts.add(edit self, attempt: Attempt, scenario: Scenario) {
   }
 }
 
+// Returns how many of a turn's frames have reached their receiver by `time`.
+spec fn arrivals(burst: Burst, turn: Turn, time: Span, scenario: Scenario) -> Int {
+  if turn.flow >= scenario.flows.size { return 0 }
+  flow = scenario.flows[turn.flow]
+  trip = (scenario.place_or_zero(flow.sender) - scenario.place_or_zero(flow.receiver)).abs()
+  burst.ended_by(turn, time - trip)
+}
+
+// Counts those of a burst's frames that have arrived by `time`, and returns how many that is.
+pub fn Counts.add_arrivals(
+  edit self,
+  burst: Burst,
+  time: Span,
+  scenario: Scenario,
+) -> ignorable Int {
+  claim result == burst.turns.sum(turn => arrivals(burst, turn, time, scenario))
+  claim self == Counts {
+    ..old self,
+    delivered: old @delivered + result,
+    delivered_bits: @delivered_bits,
+    total_delay: @total_delay,
+  }
+
+  var total = 0
+  for turn in burst.turns {
+    flow = scenario.flows[turn.flow]
+    travel = scenario.travel_time(flow.sender, flow.receiver)
+    arrived = burst.ended_by(turn, time - travel)
+    if arrived == 0 { continue }
+    total += arrived
+    @delivered_bits += i128(arrived) * flow.bits
+
+    // Each frame was offered as the one before it ended, so their waits follow one another.
+    @total_delay += i128(arrived) * travel + (burst.end_of(turn, arrived) - turn.offered_at)
+  }
+
+  @delivered += total
+  total
+}
+
 // The queue says what was offered, and the attempts say what became of it, so this `where` checks
 // one against the other.
 pub data Outcome {
@@ -203,13 +244,25 @@ pub inline fn Tally.add_delivery(edit self, offered_at: Start, start: Span, end:
 
 // Does the same for the frames that followed one that ended at `from`, until `end`. Each was
 // offered as the one before it ended, and waited for `stall`.
-pub inline fn Tally.add_burst(edit self, stall: Span, from: Time, end: Time) {
+pub inline fn Tally.add_repeats(edit self, stall: Span, from: Time, end: Time) {
   claim @departures() == (old self).departures()
 
   @counts.total_delay += end - from
   @stalls.longest = max(@stalls.longest, stall)
   @stalls.since = end
   @stalls.last_departure = end
+}
+
+// Counts all of a burst's frames, which meet no other signal.
+pub fn Tally.add_burst(edit self, burst: Burst, scenario: Scenario) {
+  claim @departures() == (old self).departures() + burst.frames()
+
+  arrived = @counts.add_arrivals(burst, scenario.duration, scenario)
+  @counts.in_flight += burst.frames() - arrived
+  @stalls.wait_with(burst.turns[0].offered_at, until: burst.turns[0].start)
+  if burst.frames() > 1 { @stalls.longest = max(@stalls.longest, burst.gap) }
+  @stalls.since = burst.end
+  @stalls.last_departure = burst.end
 }
 
 // Finishes counting a number of one flow's deliveries.
@@ -238,19 +291,41 @@ pub fn Tally.outcome(self, queue: Queue, duration: Span) -> Outcome {
   }
 }
 
-// Runs the scenario, and also passes each attempt to `watch`.
+// Runs the scenario, and jumps over the frames that a station sends unopposed.
+pub fn measure_in_bursts(scenario: Scenario, seed: Int) -> Results {
+  measure_run(scenario, seed, takes_bursts: true, _ => {})
+}
+
+// Runs the scenario, and also passes every attempt to `watch`.
 pub fn measure<E>(scenario: Scenario, seed: Int, watch: fn(Attempt) fails E) -> Results {
+  measure_run(scenario, seed, takes_bursts: false, watch)
+}
+
+fn measure_run<E>(
+  scenario: Scenario,
+  seed: Int,
+  takes_bursts: Bool,
+  watch: fn(Attempt) fails E,
+) -> Results {
   var tallies = List.filled(scenario.stations.size, Tally.new())
   var early = Warmup.new(scenario)
   var first_loss: Attempt? = none
-  queues = simulation.run(scenario, seed, attempt => {
-    tallies[attempt.signal.sender].add(attempt, scenario)
-    early.add(attempt, scenario)
-    if attempt.fate is :lost(_) and first_loss is none and not early.has_frame(attempt, scenario) {
-      first_loss = attempt
-    }
+  queues = simulation.run(scenario, seed, takes_bursts, sent => match sent {
+    :attempt(attempt) => {
+      tallies[attempt.signal.sender].add(attempt, scenario)
+      early.add(attempt, scenario)
+      if attempt.fate is :lost(_)
+          and first_loss is none
+          and not early.has_frame(attempt, scenario) {
+        first_loss = attempt
+      }
 
-    watch(attempt)
+      watch(attempt)
+    }
+    :burst(sender, burst) => {
+      tallies[sender].add_burst(burst, scenario)
+      early.add_burst(sender, burst, scenario)
+    }
   })
 
   outcomes = List.filled_by(queues.size, id => {

@@ -47,6 +47,17 @@ pub fn Timers.first(self) -> Timer {
   @nodes[1]
 }
 
+// Returns when the first of the other timers is due.
+pub fn Timers.first_except(self, id: Size) -> Int {
+  var node = @nodes.size / 2 + id, due = off
+  while node > 1 {
+    due = min(due, @nodes[node ^ 1].due)
+    node >>= 1
+  }
+
+  due
+}
+
 proof fn root_is_soonest(timers: Timers, node: Int) {
   require 1 <= node < timers.nodes.size
   claim timers.nodes[1].due <= timers.nodes[node].due

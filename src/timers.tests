@@ -14,6 +14,8 @@ test "the first timer is the earliest, and then the one with the lowest id" (
 
     earliest = model.min() else off
     expect timers.first().due == earliest
+    others = copy model[..station] + copy model[station + 1..]
+    expect timers.first_except(station) == (others.min() else off)
     if earliest != off { expect timers.first().id == model.find(earliest) }
   }
 }

@@ -1,6 +1,7 @@
 // Counts what happened during the warm-up, so that the report can leave it out.
 //
 // The tallies still cover the whole run, as the stalls do.
+import ./burst { Burst }
 import ./scenario { Scenario }
 import ./signals { Span, StationId }
 import ./simulation { Attempt }
@@ -77,6 +78,11 @@ pub inline fn Warmup.add(edit self, attempt: Attempt, scenario: Scenario) {
 // Counts a collision, if it was heard during the warm-up.
 pub inline fn Warmup.add_collision(edit self, station: StationId, heard_at: Int) {
   if heard_at < @end { @counts[station].collisions += 1 }
+}
+
+// Counts those of a burst's frames that arrived during the warm-up.
+pub fn Warmup.add_burst(edit self, sender: StationId, burst: Burst, scenario: Scenario) {
+  if @end > 0 { @counts[sender].add_arrivals(burst, @end, scenario) }
 }
 
 // Counts those of some delivered frames that arrived during the warm-up. The first was offered at
