@@ -25,7 +25,8 @@ pub type Burst {
   claim every turn in @turns { turn.end <= @turns[@turns.size - 1].end }
 
 // Returns as many whole cycles as end by `until`, up to `most`, or none if that isn't even one.
-pub fn Burst.fit(heads: [Head], start: Span, gap: Span, until: Span, most: Int) -> Burst? {
+pub fn Burst.fit(heads: [Head], start: Span, gap: Span, until: Int, most: Int) -> Burst? {
+  require until <= signals.max_span
   claim if result is some(burst) {
     burst.turns.size == heads.size
       and burst.turns[0].start == start

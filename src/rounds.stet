@@ -29,16 +29,32 @@ import ./wake { Wake, last_wake }
 import ./warmup { Warmup }
 import ./laws
 
+// Lengths of cable, in shortest turns. Rounds take the frames in a run's last span one at a time,
+// so they're never tried beyond the longer.
+const short_cable = 32
+const longest_cable = 1 << 16
+
+// A round looks at every signal that's still spreading. Where there are more than this on average,
+// the plain simulator is faster.
+const usual_spreading = 8
+
 // Returns what `tally.measure` does.
 pub fn measure(scenario: Scenario, seed: Int) -> Results {
-  // A round looks at every signal that's still spreading, so where the cable holds very many from
-  // each station, searching its lanes is faster.
-  if scenario.span() / 32 <= shortest_turn(scenario) {
-    if scenario.stations.size <= 64 { return measure_by_rounds<64>(scenario, seed) }
-    if scenario.stations.size <= 1024 { return measure_by_rounds<1024>(scenario, seed) }
-  }
+  try_rounds(scenario, seed) else tally.measure_in_bursts(scenario, seed)
+}
 
-  tally.measure_in_bursts(scenario, seed)
+// Returns none if the scenario doesn't suit rounds. On a long cable, that depends on the traffic,
+// so it's found out by trying.
+fn try_rounds(scenario: Scenario, seed: Int) -> Results? {
+  (count, span, turn) = (scenario.stations.size, scenario.span(), shortest_turn(scenario))
+  if count > 1024 or span / longest_cable > turn { return none }
+
+  patience = if span / short_cable <= turn { Int.max_value() } else { 40_000 / count }
+  if count <= 64 {
+    measure_by_rounds<64>(scenario, seed, patience)
+  } else {
+    measure_by_rounds<1024>(scenario, seed, patience)
+  }
 }
 
 // Returns the least time from one of a station's starts to its next.
@@ -48,17 +64,17 @@ fn shortest_turn(scenario: Scenario) -> Int {
 }
 
 // There's room for n stations. With that fixed, an id needs no bounds check and no pointer.
-fn measure_by_rounds<n>(scenario: Scenario, seed: Int) -> Results {
+fn measure_by_rounds<n>(scenario: Scenario, seed: Int, patience: Int) -> Results? {
   if scenario.warmup == 0 {
-    measure_run<n, 0>(scenario, seed)
+    measure_run<n, 0>(scenario, seed, patience)
   } else {
-    measure_run<n, 1>(scenario, seed)
+    measure_run<n, 1>(scenario, seed, patience)
   }
 }
 
-fn measure_run<n, warmups>(scenario: Scenario, seed: Int) -> Results {
+fn measure_run<n, warmups>(scenario: Scenario, seed: Int, patience: Int) -> Results? {
   var run = Run.new<n, warmups>(scenario, seed)
-  run.play()
+  if not run.play(patience) { return none }
   run.settle_all()
   for edit station in run.stations { station.count_retries() }
   for index, flow in scenario.flows {
@@ -107,7 +123,7 @@ type Run<n, warmups> {
   left_end: Place,  // the outermost stations' places
   right_end: Place,
 
-  clear_until: Span,  // A signal that starts before this is over, everywhere, before the run is.
+  clear_until: Span,      // A jam that starts before this is over, everywhere, before the run is.
   deliveries: List<Int>,  // for each flow, how many frames `Tally.add_delivery` was given
   early: Warmup,
 
@@ -143,7 +159,6 @@ fn Run.new<n, warmups>(scenario: read Scenario, seed: Int) -> Run<n, warmups> {
   count = scenario.stations.size
   span = scenario.span()
   left = scenario.stations.min_by(station => station.place)?.place else 0
-  longest_frame = scenario.flows.max_by(flow => flow.length)?.length else 0
   var lineup = Lineup.new<n>(count, precision: (shortest_turn(scenario) + span) / 128)
   var stations = [Station { place: 0, reach: 0, rng: random.new(0), queue: Queue.empty() }; n]
   for id, queue in take traffic.queues(scenario.flows, count, scenario.duration, seed) {
@@ -174,25 +189,31 @@ fn Run.new<n, warmups>(scenario: read Scenario, seed: Int) -> Run<n, warmups> {
     left_end: left,
     right_end: left + span,
     backoff: scenario.backoff,
-    clear_until: max(scenario.duration - longest_frame - scenario.jam - span, 0),
+    clear_until: max(scenario.duration - scenario.jam - span, 0),
     deliveries: List.filled(scenario.flows.size, 0),
     early: Warmup.new(scenario),
     history: proof_only(past),
   }
 }
 
-simd fn Run.play(edit self) {
+// Gives up, and returns false, once the rounds have had `patience` more spreading signals than
+// usual.
+simd fn Run.play(edit self, patience: Int) -> Bool {
   proved require @is_between_rounds()
   claim are_intact(@received, @history.sent)
   claim laws.all_listened(@history.sent, @scenario.gap)
   claim laws.all_jammed(@history.sent, @scenario.jam)
-  claim @history.wastes_no_time() and every time in @history.ready { time > @scenario.duration }
+  claim @history.wastes_no_time()
+  claim not result or every time in @history.ready { time > @scenario.duration }
 
+  var excess = 0
   loop {
-    if @spreading.is_empty() { @play_small_rounds() }
+    if @spreading.is_empty() { @play_small_rounds() } else if excess > patience { return false }
+
+    excess += @spreading.size - usual_spreading
     var last_chance = @last_chance()
     if not @lineup.has(0) or last_chance >= @lineup.horizon {
-      if not @lineup.refill(@rules.duration) { return }
+      if not @lineup.refill(@rules.duration) { return true }
       last_chance = @last_chance()
     }
 
@@ -231,7 +252,10 @@ inline fn Run.play_small_rounds(edit self) {
       }
     }
 
-    @send_alone(id, start, limit)
+    // The frame has to arrive before the run ends.
+    own_limit = min(limit, @clear_until - @stations[id].queue.length)
+    if heard_by >= own_limit { break }
+    if not @send_burst(id, start, limit) { @send_alone(id, start, own_limit) }
   }
 
   proof history.calm_is_summed_up(@history, @wake)
@@ -359,6 +383,28 @@ inline fn Run.send_alone(edit self, id: StationId, start: Span, limit: Span) {
   @received = proof_only(with_frames(@received, @history.sent, sent.size, receiver))
   @wake = Wake.of(station.place, end + @rules.gap)
   @lineup.delay_first(id, ready)
+}
+
+// Does the same for a burst of frames, if the station has a `nonstop` flow among others and there's
+// room. Says whether it did.
+inline fn Run.send_burst(edit self, id: StationId, start: Span, limit: Span) -> Bool {
+  proved require @is_calm() and @lineup.has(0) and id == @lineup.id(0)
+  proved require is_due(@history, @wake, id, start) and limit <= min(@lineup.horizon, @clear_until)
+  claim @is_calm() and @lineup.horizon == (old @lineup).horizon
+  claim result or (@history == old @history and @wake == old @wake and @lineup == old @lineup)
+
+  edit station = @stations[id]
+  if not station.queue.is_mixed() { return false }
+  until = min(@lineup.bound(1), limit) - 1 - station.reach
+  if not station.queue.may_burst(until - start, @rules.gap) { return false }
+  burst = station.queue.take_burst(start, @rules.gap, until) else return false
+
+  station.count_retries()
+  station.tally.add_burst(burst, @scenario)
+  if warmups > 0 { @early.add_burst(id, burst, @scenario) }
+  @wake = Wake.of(station.place, burst.end + @rules.gap)
+  @lineup.delay_first(id, burst.end + @rules.gap)
+  true
 }
 
 // Returns a time by which every station has heard the first in the lineup, or one that stopped it.

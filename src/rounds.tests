@@ -7,17 +7,23 @@ import ./parser
 import ./signals { max_span }
 import ./traffic { Flow, Pace }
 
+const endless = Int.max_value()
+
 // Rounds are tried in each room that `measure` uses, even on a scenario that doesn't suit them.
 fn expect_agreement(given: Scenario, seed: Int) {
   expected = edge_model.results(given, seed)
   expect tally.measure(given, seed, _ => {}) == expected
   expect tally.measure_in_bursts(given, seed) == expected
-  expect measure_by_rounds<1024>(given, seed) == expected
-  if given.stations.size <= 64 { expect measure_by_rounds<64>(given, seed) == expected }
+  expect measure_by_rounds<1024>(given, seed, endless) == expected
+  if given.stations.size <= 64 {
+    expect measure_by_rounds<64>(given, seed, endless) == expected
+  }
 
   // With less room, the lineup's ticks can be finer, so the smallest times reach the short cuts
   // too.
-  if given.stations.size <= 8 { expect measure_by_rounds<8>(given, seed) == expected }
+  if given.stations.size <= 8 {
+    expect measure_by_rounds<8>(given, seed, endless) == expected
+  }
 }
 
 test "both simulators agree with the edge model on the cell model's scenarios" (seed: Int) {
@@ -177,6 +183,18 @@ test "the results are the same on both sides of each limit on the stations" {
   crowd = layout(List.filled_by(count, id => Place(id % 200)), flows)
   expect measure(crowd, 1) == tally.measure(crowd, 1, _ => {})
   expect measure(crowd, 1) == edge_model.results(crowd, 1)
+}
+
+test "on a long cable, rounds give up just if it holds many signals" {
+  set_time_limit(120s)
+  (period, is_light) = each((100_000, true), (30, false))
+  flows = List.filled_by(4, id => {
+    Flow { ..one_frame(id, 3 - id, 5, 0), pace: :poisson(period), count: 3000 }
+  })
+
+  given = layout([0, 1000, 2000, 3000], flows, duration: 2000 * period)
+  expect (try_rounds(given, 1) is not none) == is_light
+  expect measure(given, 1) == tally.measure(given, 1, _ => {})
 }
 
 test "a nonstop station's stall is cut short if the run ends within its first gap" {

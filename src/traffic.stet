@@ -60,8 +60,8 @@ pub type Queue {
   pub readonly length: Length = 1,
   pub readonly flow: Size = 0,
 
-  // `source` has the soonest `next`. With two, `rival_at` is the other's. With more, or
-  // if one of the two is `nonstop`, `offers` has them all.
+  // `source` has the soonest `next`. With two, `rival_at` is the other's, and with more, `offers`
+  // has them all.
   sources: List<Source> = [],
   source: Size = 0,
   rival_at: Start = never_time,
@@ -118,13 +118,12 @@ fn Queue.new(take sources: List<Source>) -> Queue {
   var offers = Timers.new(sources.size)
   for id, source in sources { offers.set(id, source.next) }
   oldest = offers.first().id
-  has_nonstop = sources.any(source => source.flow.pace is :nonstop)
   var queue = Queue {
     rival_at: sources.get(oldest ^ 1)?.next else never_time,
-    offers: if sources.size > 2 - Int(has_nonstop) { offers } else { none },
+    offers: if sources.size > 2 { offers } else { none },
     source: oldest,
-    is_ahead: not has_nonstop,
-    is_nonstop: sources.size == 1 and has_nonstop,
+    is_ahead: sources.all(source => source.flow.pace is not :nonstop),
+    is_nonstop: sources.size == 1 and sources[0].flow.pace is :nonstop,
     sources,
   }
 
@@ -191,12 +190,14 @@ pub inline fn Queue.skip(edit self, frames: Size, now: Span) {
   @oldest_at = now
 }
 
+// Says whether the station has a `nonstop` flow and some other.
+pub inline fn Queue.is_mixed(self) -> Bool { not (@is_ahead | @is_nonstop) }
+
 // Says whether `take_burst` is worth trying, if the station has the cable for this long.
 pub inline fn Queue.may_burst(edit self, room: Int, gap: Span) -> Bool {
   claim @gone() == (old self).gone() and @oldest_at == old @oldest_at and @length == old @length
 
-  if @is_ahead or room / least_burst < @length + gap { return false }
-  if @frames_to_pause == 0 { return true }
+  if @frames_to_pause == 0 { return not @is_ahead and room / least_burst >= @length + gap }
   @frames_to_pause -= 1
   false
 }
@@ -215,7 +216,7 @@ pub fn Queue.take_burst(edit self, start: Span, gap: Span, until: Span) -> Burst
   (ids, other_offer) = @turn_order(start)
   heads = ids.map(id => @sources[id].head())
   most = ids.map(id => @sources[id].limit - @sources[id].planned).min() else 0
-  burst = Burst.fit(heads, start, gap, min(until, other_offer), most) else {
+  burst = Burst.fit(heads, start, gap, min(until, other_offer - 1), most) else {
     @pause_longer(ids.size)
     return none
   }
@@ -223,12 +224,11 @@ pub fn Queue.take_burst(edit self, start: Span, gap: Span, until: Span) -> Burst
   if burst.frames() < least_burst { @pause_longer(ids.size) } else { @pause = 0 }
   for index, id in ids {
     @sources[id].skip(burst.cycles, Span(burst.end_of(burst.turns[index], burst.cycles)))
-    if edit @offers is some(offers) {
-      offers.set(id, @sources[id].next)
-      @source = offers.first().id
-    }
+    if edit @offers is some(offers) { offers.set(id, @sources[id].next) }
   }
 
+  // After whole cycles, the sources are in the same order.
+  if ids.size == 2 and @offers is none { @rival_at = @sources[ids[1]].next }
   @note_first()
   burst
 }
@@ -244,9 +244,18 @@ inline fn Queue.pause_longer(edit self, cost: Size) {
 fn Queue.turn_order(edit self, time: Span) -> (List<Size>, Start) {
   claim @sources == old @sources
 
-  edit offers = @offers else return ([0], never_time)
   var ids = List<Size>()
-  while offers.first().due <= time and @sources[offers.first().id].flow.pace is :nonstop {
+  edit offers = @offers else {
+    for id in [@source, @source ^ 1] {
+      source = @sources.get(id) else break
+      if not source.takes_turns(time) { return (ids, source.next) }
+      ids.push(id)
+    }
+
+    return (ids, never_time)
+  }
+
+  while @sources[offers.first().id].takes_turns(time) and offers.first().due <= time {
     ids.push(offers.first().id)
     offers.set(offers.first().id, never_time)
   }
@@ -277,6 +286,8 @@ fn Source.departures(self) -> Int {
 
   @planned - @later.size - Int(@next != never_time)
 }
+
+fn Source.takes_turns(self, time: Span) -> Bool { @flow.pace is :nonstop and @next <= time }
 
 fn Source.head(self) -> Head {
   Head { flow: @index, offered_at: @next, length: @flow.length }
