@@ -49,6 +49,31 @@ pub proof fn lone_frames_arrive(
   claim are_intact(with_frames(received, sent, before.size, receiver), sent)
 }
 
+// Returns `received` with the signals that follow `before`, which go to each of `receivers` in
+// turn.
+pub spec fn with_burst(
+  received: [Reception],
+  before: [Signal],
+  sent: [Signal],
+  receivers: [Place],
+) -> [Reception] {
+  opaque
+
+  require are_intact(received, before) and go_on_alone(before, sent) and not receivers.is_empty()
+  claim are_intact(result, sent)
+
+  added = range_list(before.size, sent.size).map(at => Reception {
+    frame: sent[at],
+    receiver: receivers[(at - before.size) % receivers.size],
+  })
+
+  prove every each in added {
+    any at in before.size..sent.size { each.frame == sent[at] }
+  }
+
+  received + added
+}
+
 // No later signal meets one that has joined the wake.
 pub proof fn wake_is_out_of_reach(past: History, wake: Wake, fresh: [Signal], later: History) {
   require past.awaits(wake) and past.leads_to(later, fresh)

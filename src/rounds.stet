@@ -369,7 +369,7 @@ inline fn Run.send_alone(edit self, id: StationId, start: Span, limit: Span) {
     }
 
     prove more >= 0 and (more == 0 or more * turn <= room)
-    @history = proof_only(shortcuts.after_burst(@history, @wake, id, start, length, more))
+    @history = proof_only(shortcuts.after_repeats(@history, @wake, id, start, length, more))
     proof receptions.lone_frames_arrive(@received, sent, @history.sent, receiver)
     @received = proof_only(with_frames(@received, @history.sent, sent.size, receiver))
     @wake = Wake.of(station.place, last_end + @rules.gap)
@@ -391,6 +391,10 @@ inline fn Run.send_burst(edit self, id: StationId, start: Span, limit: Span) -> 
   proved require @is_calm() and @lineup.has(0) and id == @lineup.id(0)
   proved require is_due(@history, @wake, id, start) and limit <= min(@lineup.horizon, @clear_until)
   claim @is_calm() and @lineup.horizon == (old @lineup).horizon
+
+  // It counts each frame that it takes from the queue.
+  claim @stations[id].tally.departures() - (old @stations)[id].tally.departures()
+    == @stations[id].queue.gone() - (old @stations)[id].queue.gone()
   claim result or (@history == old @history and @wake == old @wake and @lineup == old @lineup)
 
   edit station = @stations[id]
@@ -402,6 +406,11 @@ inline fn Run.send_burst(edit self, id: StationId, start: Span, limit: Span) -> 
   station.count_retries()
   station.tally.add_burst(burst, @scenario)
   if warmups > 0 { @early.add_burst(id, burst, @scenario) }
+
+  spec sent = @history.sent
+  @history = proof_only(shortcuts.after_burst(@history, @wake, id, burst, 0, 0, burst.cycles - 1))
+  spec receivers = burst.turns.map(turn => receiver_of(@scenario, turn.flow))
+  @received = proof_only(receptions.with_burst(@received, sent, @history.sent, receivers))
   @wake = Wake.of(station.place, burst.end + @rules.gap)
   @lineup.delay_first(id, burst.end + @rules.gap)
   true

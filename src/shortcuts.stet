@@ -1,4 +1,5 @@
 // Why the rounds that rounds.stet plays without a contest are right. Nothing here runs.
+import ./burst { Burst }
 import ./group { is_first_chance }
 import ./history { History, are_rivals, is_whole, leave_no_lull }
 import ./receptions { go_on_alone }
@@ -97,7 +98,7 @@ pub spec fn after_lone(
 }
 
 // The same for a frame and `more` like it, each of which starts as soon as the gap allows.
-pub spec fn after_burst(
+pub spec fn after_repeats(
   past: History,
   wake: Wake,
   id: StationId,
@@ -132,7 +133,7 @@ pub spec fn after_burst(
   later = after_lone(past, wake, id, start, length, next)
   if more == 0 { return later }
   prove next + (more - 1) * turn == start + more * turn >= next
-  after_burst(
+  after_repeats(
     later,
     wake_of(whole_frame(past, id, start, length), past.scenario.gap),
     id,
@@ -140,6 +141,50 @@ pub spec fn after_burst(
     length,
     more - 1,
   )
+}
+
+// The same for a burst's frames, from the turn at `index`. It's `shift` later than in the first
+// cycle, and `more` cycles follow its own.
+pub spec fn after_burst(
+  past: History,
+  wake: Wake,
+  id: StationId,
+  burst: Burst,
+  index: Size,
+  shift: Span,
+  more: Size,
+) -> History {
+  opaque
+  spec gap = past.scenario.gap
+
+  require index < burst.turns.size and burst.gap == gap and burst.end <= past.scenario.duration
+  require burst.turns[burst.turns.size - 1].end + shift + more * burst.period == burst.end
+  require past.is_calm(wake) and is_due(past, wake, id, burst.turns[index].start + shift)
+  require every other in 0..past.ready.size {
+    other == id
+      or past.ready[other]
+        > min(burst.end + (past.place(id) - past.place(other)).abs(), past.scenario.duration)
+  }
+
+  decreases (more, burst.turns.size - index)
+
+  claim go_on_alone(past.sent, result.sent)
+  claim result.scenario == past.scenario
+  claim result.ready == past.ready.with_item_at(id, burst.end + gap)
+  claim result.is_calm(Wake.of(past.place(id), burst.end + gap))
+
+  turn = burst.turns[index]
+  prove more * burst.period >= 0 and turn.end <= burst.turns[burst.turns.size - 1].end
+  (start, length) = (turn.start + shift, turn.end - turn.start)
+  later = after_lone(past, wake, id, start, length, start + length + burst.gap)
+  passed = wake_of(whole_frame(past, id, start, length), burst.gap)
+  if index + 1 < burst.turns.size {
+    return after_burst(later, passed, id, burst, index + 1, shift, more)
+  }
+
+  if more == 0 { return later }
+  prove burst.period + (more - 1) * burst.period == more * burst.period >= burst.period
+  after_burst(later, passed, id, burst, 0, shift + burst.period, more - 1)
 }
 
 // Two stations that start before hearing each other, and both jam, make a round with no lull.
