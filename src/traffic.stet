@@ -35,8 +35,9 @@ const batch_size = 32
 // A burst of fewer frames than this would save no time.
 const least_burst = 8
 
-// A queue that keeps failing to find a burst looks again after about this many frames.
-const max_pause = 1000
+// A queue that keeps failing to find a burst looks again after this many frames for each source
+// that it had to look at.
+const max_pause = 255
 
 // A flow's progress through a run.
 type Source {
@@ -236,7 +237,7 @@ pub fn Queue.take_burst(edit self, start: Span, gap: Span, until: Span) -> Burst
 // `cost` is how many sources the last try looked at.
 inline fn Queue.pause_longer(edit self, cost: Size) {
   @pause = u16(min(2 * Int(@pause) + 1, max_pause))
-  @frames_to_pause = u32(@pause + cost)
+  @frames_to_pause = u32(min(Int(@pause) * max(cost, 1), Int(u32.max_value())))
 }
 
 // Returns the `nonstop` sources whose frames are at the front of the queue by `time`, in order, and
