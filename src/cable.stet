@@ -7,8 +7,8 @@ part cable_proofs
 
 import ./laws { all_jammed, all_listened, is_intact, misses }
 import ./signals { Length, Place, Signal, Span, StationId, Time, delay }
-import ./trail { Trail, is_next }
 import ./tape { no_stretch }
+import ./trail { Trail, is_next }
 
 type Station { place: Place, started_at: Int = -1 }
 
@@ -31,13 +31,11 @@ pub type Cable {
 
   claim are_shared_out(@sent, @live, @trail.signals) and are_abreast(@live)
 
-// When a station that's held back should listen again.
-pub type Wait =
-  | until(Int)
-  // once that one's signal is over, as a collision may yet move its end
-  | behind(sender: StationId)
+// When a station that's held back should listen again. One that's `behind` a sender waits for that
+// signal to be over, as a collision may yet move its end.
+pub type Wait = until(Int) | behind(sender: StationId)
 
-// `places` has each station's.
+// `places` has each station's, and `few_lanes` is the trail's `few`.
 pub fn Cable.new(places: [Place], gap: Span, jam: Length, few_lanes: Size = 16) -> Cable {
   left = places.min() else 0
   span = (places.max() else 0) - left
@@ -112,13 +110,8 @@ inline fn Cable.retire_around(edit self, place: Place) -> Size {
     from -= 1
   }
 
-  while to < @live.size and @live[to].end <= ended_by {
-    invariant at <= to <= @live.size and every i in at..to { @live[i].end <= ended_by }
+  while to < @live.size and @live[to].end <= ended_by { to += 1 }
 
-    to += 1
-  }
-
-  prove every i in from..to { @sent.has(@live[i]) }
   for index in from..to {
     invariant @trail.signals == (old @trail).signals + @live[from..index]
 
@@ -126,7 +119,6 @@ inline fn Cable.retire_around(edit self, place: Place) -> Size {
   }
 
   @live.remove_range(from, to)
-  proof retiring_keeps_all(@sent, old @live, (old @trail).signals, from, to, @live, @trail.signals)
   from
 }
 
@@ -144,7 +136,6 @@ inline fn Cable.listen(self, at: Size, place: Place) -> Hearing {
   (now, gap) = (@trail.now, @trail.gap)
   var time: Int = now
   for index in max(at - 1, 0)..min(at + 1, @live.size) {
-    invariant time >= now and is_busy(@sent, place, now, time, gap)
     invariant time > now or every i in max(at - 1, 0)..index { @live[i].reaches(place) >= now }
 
     signal = @live[index]
@@ -154,7 +145,6 @@ inline fn Cable.listen(self, at: Size, place: Place) -> Hearing {
     time = max(time, signal.end + gap + delay(signal.place, place))
   }
 
-  prove time > now or every signal in @live { signal.reaches(place) >= now }
   var next = @trail.next(place, time)
   while next.from < time {
     invariant time >= now and is_busy(@sent, place, now, time, gap)

@@ -60,20 +60,6 @@ spec fn Cable.may_start(self, place: Place, next_edge: Int) -> Bool {
       or any signal in @trail.signals { signal.reaches(place) == next_edge })
 }
 
-proof fn retiring_keeps_all(
-  sent: [Signal],
-  live: [Signal],
-  trail: [Signal],
-  from: Size,
-  to: Size,
-  kept: [Signal],
-  grown: [Signal],
-) {
-  require from <= to <= live.size and are_shared_out(sent, live, trail) and are_abreast(live)
-  require kept == live[..from] + live[to..] and grown == trail + live[from..to]
-  claim are_shared_out(sent, kept, grown) and are_abreast(kept)
-}
-
 // Says whether a new signal is its station's next, and starts now.
 spec fn Cable.is_next_from(self, new: Signal) -> Bool {
   new.sender < @stations.size
@@ -123,11 +109,9 @@ proof fn only_nearest_hear(cable: Cable, at: Size, new: Signal, collided: [Signa
 
   claim every i in 0..live.size { collided[i] == on_hearing(live[i], new, cable.jam) }
 
-  prove every i in 0..live.size { cable.sent.has(live[i]) }
+  // The prover finds these by itself, but they're the reason.
   prove every i in 0..at - 1 { not misses(live[i], live[at - 1]) }
   prove every i in at + 1..live.size { not misses(live[i], live[at]) }
-  prove every i in 0..at - 1 { live[i].frame_stop <= new.reaches(live[i].place) }
-  prove every i in at + 1..live.size { live[i].frame_stop <= new.reaches(live[i].place) }
 }
 
 proof fn start_is_shared_out(
@@ -154,19 +138,4 @@ proof fn start_is_lawful(cable: Cable, new: Signal) {
   require cable.is_next_from(new) and cable.is_lawful(new)
   claim all_listened(after_start(cable.sent, new, cable.jam), cable.trail.gap)
   claim all_jammed(after_start(cable.sent, new, cable.jam), cable.jam)
-
-  start_jams(cable.sent, new, cable.jam)
-}
-
-proof fn start_jams(sent: [Signal], new: Signal, jam: Length) {
-  require all_jammed(sent, jam)
-  require every other in sent { other.start <= new.start and not misses(new, other) }
-  require every other in sent {
-    other.sender != new.sender or (other.end <= new.start and other.reaches(new.place) < new.start)
-  }
-
-  require not new.is_jammed()
-    or (new.end == new.frame_stop + jam
-      and any other in sent { other.reaches(new.place) == new.frame_stop })
-  claim all_jammed(after_start(sent, new, jam), jam)
 }

@@ -81,11 +81,7 @@ pub fn Tape.add(edit self, stretch: Stretch) {
   claim @added == old @added + [stretch] and @past == old @past
 
   spec added = @added + [stretch]
-  prove every time: Int {
-    if is_busy(@added, time) or stretch.holds_back(time) { is_busy(added, time) }
-  }
 
-  prove added.has(stretch) and is_made_of(stretch.from, stretch.until, added)
   if stretch.until > @past { merge(edit @stretches, stretch, proof_only(added)) }
   @added = proof_only(added)
 }

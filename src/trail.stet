@@ -135,14 +135,8 @@ fn Trail.start_tapes(edit self) {
   claim @signals == old @signals
 
   for index, lane in @lanes {
-    invariant are_real(@rightward, @leftward, @signals, @gap)
-    invariant @rightward.past == (old @rightward).past and @leftward.past == (old @leftward).past
     invariant every i in 0..index {
       not @lanes[i].has_any(signal => not is_taped(signal, @rightward, @leftward, @gap))
-    }
-
-    prove every signal: Signal {
-      if lane.has(signal) { remembers(@lanes, signal) }
     }
 
     tape_lane(edit @rightward, edit @leftward, lane, @gap, proof_only(@signals))
@@ -168,12 +162,8 @@ fn tape_lane(
     }
   }
 
-  for index, signal in lane.earlier {
+  for signal in lane.earlier {
     invariant are_real(rightward, leftward, all, gap)
-    invariant rightward.past == (old rightward).past and leftward.past == (old leftward).past
-    invariant every each in (old rightward).added { rightward.added.has(each) }
-    invariant every each in (old leftward).added { leftward.added.has(each) }
-    invariant every i in 0..index { is_taped(lane.earlier[i], rightward, leftward, gap) }
 
     add_to_tapes(edit rightward, edit leftward, signal, gap)
   }
@@ -276,7 +266,6 @@ inline fn Trail.next_in_lanes(self, place: Place, time: Int) -> Stretch {
 
     travel = delay(lane.latest.place, place)
     signal = lane.first_ending_after(time - travel - @gap) else continue
-    prove remembers(@lanes, signal)
     if signal.start + travel < first.from {
       first = Stretch { from: signal.start + travel, until: signal.end + @gap + travel }
     }
