@@ -22,6 +22,9 @@ None.
 11. A sweep never hides a station that was starved, or had nothing delivered, in even one run.
 12. A warm-up never changes what the stations do: the trace's attempts are the same with it and without.
 13. A scenario with no warm-up, or `warmup 0`, has nothing left out, and keeps its speed.
+14. The same work doesn't take far longer on a slightly longer cable, in a slightly larger crowd, or
+    with a second `send` from a `nonstop` station. README.md lists the kinds of run that stay slow.
+15. `--csv` has written its header before the first run, and each run's whole line before the next.
 
 ## Other rules
 - A station doesn't yet hear an edge that arrives at the very instant that it starts. It starts, and

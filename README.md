@@ -194,19 +194,46 @@ The first three need about 1 MB, most of which is the program's code, and the la
 `slow/hours.sh tmp/main` checks the first three's reports.
 
 Each `poisson` offer is drawn even if it only joins the queue, which takes about 8 s for a billion.
-To saturate the cable, use `nonstop`. An attempt also costs more when many stations contend at once:
-1,000 `nonstop` stations on 2.5 km at 1 Gbps take about 3 s for 20 ms.
+To saturate the cable, use `nonstop`. While no other signal is in their way, a station's `nonstop`
+frames are jumped over, so they take next to no time. That holds on any cable, with any number of
+stations, and whatever else that station sends.
 
 A sweep makes its runs one after another, and the shortest take about 2 microseconds each. It keeps
 only a row for each point, so 10,000 points take about 11 MB however many runs there are. It reads
 each point twice, once to check it, so a sweep of a very long file with very short runs can take about
-as long as those runs would separately.
+as long as those runs would separately. `--csv` writes each line by itself, which slows the shortest
+runs a little.
 
 There are two simulators, which give the same report. The fast one (src/rounds.stet) settles a whole
 round of contenders at once. The plain one (src/simulation.stet) takes one event at a time, and is
-several times slower. It's used with `--trace`, with over 1,024 stations, and where a signal takes
-over 32 times as long to cross the cable as a station's shortest signal and gap last, which with the
-defaults and ordinary frames is over 82 km.
+usually up to five times slower, though it's the quicker for a crowd on a long cable. It's used with
+`--trace`, with over 1,024 stations, and on a long cable that holds many signals at once. With the
+defaults and ordinary frames:
+
+| | At 10 Mbps | At 1 Gbps |
+|-|-|-|
+| The fast one is always used up to | 82 km | 820 m |
+| Beyond that it's tried, and given up if the cable is too full, up to | 167,000 km | 1,670 km |
+
+### What stays slow
+
+These were measured on a newer core, on which the first hour above takes 0.6 s. They're hours at
+1 Gbps, unless they say otherwise.
+
+- **Rivals on a long cable.** Frames are taken one at a time for a round trip or so around each of
+  another station's attempts. So the time grows steadily once a round trip is longer than a frame,
+  which for 1500B is from 1.2 km at 1 Gbps, or 120 km at 10 Mbps. Two stations that send 1500B
+  `nonstop` to each other take 0.8 s on 1 km, 2.6 s on 2 km, 5 s on 5 km, 14 s on 20 km, 25 s on 100 km
+  and 35 s on 36,000 km. At 10 Mbps they take 0.13 s on 2,000 km. One that sends 64B `nonstop`, against
+  a frame each second, takes 4 s on 1,000 km.
+- **A few rivals among over 1,024 stations.** Those two take 10 s on 810 m if 1,023 others look on.
+- **Frames that aren't `nonstop`** are never jumped over. Beside 64B `nonstop`, 1500B `every 100us`
+  takes 4 s, and 64B `count 1000000000` takes 12 s.
+- **Thousands of `nonstop` lines from one station.** 100 take 0.1 s, but 20,000 take 30 s.
+- **Many thousands of stations that all contend.** On 2.5 km at 10 Mbps, with 64B `nonstop` and
+  `doublings 2`, a second takes 1.8 s for 1,024 stations and 4 s for 1,025. A tenth of a second takes
+  2 s for 4,096 and 32 s for 20,000, which have five times the attempts.
+- **`--trace`** lists every attempt, so it jumps over nothing. A million lines take about 0.4 s.
 
 ## What's proved, and what's tested
 
@@ -214,7 +241,8 @@ The proofs cover what signals do on the cable, and single steps of the counting.
 report's figures are right is only tested.** No proof says anything of a run that panics or never ends.
 
 Proved, for every input:
-- Listening and jamming, in both simulators (src/laws.stet has these rules):
+- Listening and jamming, in both simulators (src/laws.stet has these rules). In the plain one, this
+  leaves out the `nonstop` frames that it jumps over, which are only tested:
   - No station starts while it hears a signal, or within the gap after one.
   - A sender stops its frame as soon as another signal reaches it, and sends a full jam. No sender
     jams otherwise.
@@ -222,21 +250,23 @@ Proved, for every input:
   - A frame that the fast simulator judges to be delivered met no other station's signal at its
     receiver.
   - The plain simulator's check of a frame finds it garbled exactly when another station's signal
-    overlapped it at the receiver, provided that the check is made in time.
+    overlapped it at the receiver, provided that the check is made in time. The frames that it jumps
+    over aren't checked, and that they meet no signal is only tested.
 - Waiting:
   - A backoff is a whole number of slots within its range, and there's none exactly when a frame's
     attempts have run out.
   - In the fast simulator, a station that's ready starts at the first moment that it may. In the
-    plain one, a station that tries to start is never held back on a quiet cable. When a station is
-    ready, given its offers and its backoff, is only tested.
+    plain one, a station that tries to start is never held back on a quiet cable, nor given a time to
+    listen again that's past a quiet moment. When a station is ready, given its offers and its
+    backoff, is only tested.
 - Blind spots: a sender can miss a collision only if its frame takes no longer than the round trip to
   the other sender. Every such `send` is found as a blind spot, and marked if its frames can be lost.
   From a `send` without that mark, a frame that goes out whole reaches its receiver intact.
 - Single steps of the counting:
   - Taking frames from a queue counts each of them once. An attempt is added under the fate that it's
-    given, such as delivered or lost. The fast simulator adds most deliveries and collisions in bulk.
-    Of those it's proved only that an unopposed station gets a delivery for each frame that it takes
-    from its queue.
+    given, such as delivered or lost. Unopposed frames, and most of the fast simulator's collisions,
+    are added in bulk. Of those it's proved only that the fast simulator counts each unopposed frame
+    that it takes from a queue once.
   - A frame lengthens its station's stall by just its time at the head of the queue. An attempt that
     gets through ends the stall at its start, and no other attempt ends it. The stalls within a burst
     of unopposed `nonstop` frames are only tested.
@@ -246,9 +276,9 @@ Proved, for every input:
   - A station counts as having nothing delivered just if it has frames offered and none delivered,
     either in what's left or in the whole run.
   - An attempt's frame is put in the warm-up just if it had gone when that ended, and its collision
-    just if it was heard before then. Of a `nonstop` burst, just the frames that had arrived are. The
-    fast simulator, which most runs use, has shortcuts for unopposed frames and for collisions that
-    are followed by a retry. That those go by the right times is only tested.
+    just if it was heard before then. Of a `nonstop` burst, just the frames that had arrived are. Both
+    simulators have shortcuts for unopposed frames, and the fast one for collisions that are followed
+    by a retry. That those go by the right times is only tested.
 - A percentage is past the end of the cable just if it's over 100%, and otherwise is that share of it,
   rounded down.
 - Sweeps:
@@ -276,6 +306,7 @@ Only tested:
   its own queues and tallies (src/edge_model.tests). The random scenarios have up to 130 stations,
   and last from picoseconds to 240 hours. Some have a warm-up, which often ends within a picosecond
   of an arrival or a collision.
+- That a burst has just the frames that its station's flows would have sent one at a time.
 - That a warm-up changes no attempt.
 - That the report names just the stations that are starved, and just those with nothing delivered.
 - That a run which is stopped early reports all that had happened by then.
@@ -285,5 +316,8 @@ Only tested:
 - That each point is the scenario with its values written in, and that a run in a sweep gives what it
   gives alone. A table's rows and names are compared with the second model's separate runs, and with
   the lines of `--csv`. That a row with 0 blind spots has lost nothing is tested there too.
+- That a sweep which is stopped has written the lines of its finished runs (test/interrupted.sh).
+- That a run doesn't take far longer for a longer cable, a larger crowd or another `send` line
+  (test/crowds.sh and test/nonstop.sh).
 - The randomness of backoffs and offers, reading scenarios and their numbers, and the report's
   arithmetic, digits and wording.

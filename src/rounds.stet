@@ -1,4 +1,4 @@
-// Runs a scenario a round at a time, which gives simulation.stet's results many times sooner.
+// Runs a scenario a round at a time, which usually gives simulation.stet's results much sooner.
 //
 // A round is all the stations that would start before hearing any of the others. Any later signal
 // follows one of theirs, and so reaches each of them too late to matter. A round's signals

@@ -1,5 +1,5 @@
-# Helpers for the scripts that compare how long runs take. They go by the processor's time, and by
-# one run against another, so that a slow or busy machine doesn't fail them.
+# Helpers for the scripts that compare how long runs take. They go by the processor's time, so
+# that a busy machine doesn't fail them.
 
 # Runs the scenario on standard input with these options. Saves the report in `out`, and prints the
 # milliseconds that it took.
