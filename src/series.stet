@@ -38,7 +38,7 @@ spec fn Series.shows(self, outcomes: [Outcome], scenario: Scenario) -> Bool {
 }
 
 pub fn measure(scenario: Scenario, seeds: Seeds) -> Series {
-  // Rule 11.
+  // Rules 7 and 8.
   claim every run in 0..seeds.count {
     result.shows(rounds.measure(scenario, seeds.first + run).outcomes, scenario)
   }

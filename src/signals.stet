@@ -49,7 +49,7 @@ pub spec fn Signal.reaches(self, place: Int) -> Int { @start + (@place - place).
 pub spec fn Signal.clears(self, place: Int, gap: Int) -> Int { @end + gap + (@place - place).abs() }
 
 // Says whether a station at `place` hears the signal at `now`, or did less than `gap` ago. A front
-// edge that arrives at exactly `now` hasn't been heard yet (see NOTES.md).
+// edge that arrives at exactly `now` hasn't been heard yet (see README.md).
 pub fn Signal.holds_back(self, place: Place, now: Time, gap: Span) -> Bool {
   spec is_passing = @is_at(place, now - 1) and @is_at(place, now)
   claim result == (is_passing or any time in now - gap..now { @is_at(place, time) })

@@ -172,7 +172,7 @@ pub fn Outcome.without(self, early: Counts) -> Outcome {
   require @left_out == Counts {}
   claim result.longest_stall == @longest_stall and result.waiting == @waiting
 
-  // Rules 8 and 13. Neither what's left nor the whole run can hide a station.
+  // Rule 8. Neither what's left nor the whole run can hide a station.
   claim result.has_nothing_delivered() == (result.shows_no_delivery() or @shows_no_delivery())
   claim if early == Counts {} { result == self }
 

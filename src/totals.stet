@@ -14,7 +14,7 @@ pub type Totals {
   pub readonly total_delay: i128 = 0,
   pub readonly longest_stall: Span = 0,
 }
-  // Rules 3 and 10.
+  // Rule 3.
   claim @offered == @delivered + @abandoned + @lost + @waiting
 
 pub fn Totals.of(outcomes: [Outcome]) -> Totals {
