@@ -138,6 +138,36 @@ test "whole outputs with a warm-up" with scenarios {
   expect_case(warmup_cases[each(0..warmup_cases.size)].1)
 }
 
+const nonstop_cases = embed "golden/nonstop/"
+
+test "whole outputs with nonstop lines" with scenarios {
+  expect_case(nonstop_cases[each(0..nonstop_cases.size)].1)
+}
+
+const trace_cases = embed "golden/traces/"
+
+test "whole traces, with their reports" with scenarios {
+  expect_case(trace_cases[each(0..trace_cases.size)].1)
+}
+
+test "a backoff that could be too long is a mistake on the line of the doublings" with scenarios {
+  input = """
+    cable 1km
+    duration 1s
+    attempts 99
+    doublings 34
+    station A at 0
+    station B at 100%
+    send 64B from A to B
+    """
+  with_tool(() => {
+    expect run_command("", input: input) == CommandResult {
+      exit_code: 1,
+      stderr: "cablesim: line 4: the longest backoff is more than 240h, the longest time that can be simulated\n",
+    }
+  })
+}
+
 test "a warm-up that's too long for one point is a mistake on its own line" with scenarios {
   input = """
     vary T 5ms 2ms
