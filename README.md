@@ -204,8 +204,8 @@ each point twice, once to check it, so a sweep of a very long file with very sho
 as long as those runs would separately. `--csv` writes each line by itself, which slows the shortest
 runs a little.
 
-There are two simulators, which give the same report. The fast one (src/rounds.stet) settles a whole
-round of contenders at once. The plain one (src/simulation.stet) takes one event at a time, and is
+There are two simulators, which give the same report. The fast one (src/fast/rounds.stet) settles a whole
+round of contenders at once. The plain one (src/plain/simulation.stet) takes one event at a time, and is
 usually up to five times slower, though it's the quicker for a crowd on a long cable. It's used with
 `--trace`, with over 1,024 stations, and on a long cable that holds many signals at once. With the
 defaults and ordinary frames:
@@ -241,7 +241,7 @@ The proofs cover what signals do on the cable, and single steps of the counting.
 report's figures are right is only tested.** No proof says anything of a run that panics or never ends.
 
 Proved, for every input:
-- Listening and jamming, in both simulators (src/laws.stet has these rules). In the plain one, this
+- Listening and jamming, in both simulators (src/network/laws.stet has these rules). In the plain one, this
   leaves out the `nonstop` frames that it jumps over, which are only tested:
   - No station starts while it hears a signal, or within the gap after one.
   - A sender stops its frame as soon as another signal reaches it, and sends a full jam. No sender
@@ -298,12 +298,12 @@ Only tested:
 - That the plain simulator puts its proved parts together properly: stations try to start at the right
   moments, and it reports the signals that were sent. Each attempt, count and stall is compared, on
   small random scenarios, with a model that moves signals along a row of cells one picosecond at a
-  time (src/model.tests).
+  time (src/testing/model.tests).
 - That a frame which the fast simulator counts as lost really was garbled, and that the report counts
   as delivered just the frames that were judged so.
 - That the two simulators give the same report, and that its counts, delays, stalls and first loss
   are right. Both are compared with a second model, which follows each edge to each station and has
-  its own queues and tallies (src/edge_model.tests). The random scenarios have up to 130 stations,
+  its own queues and tallies (src/testing/edge_model.tests). The random scenarios have up to 130 stations,
   and last from picoseconds to 240 hours. Some have a warm-up, which often ends within a picosecond
   of an arrival or a collision.
 - That a burst has just the frames that its station's flows would have sent one at a time.

@@ -5,15 +5,15 @@
 import cli
 import io
 import system
-import ./report
-import ./rounds
-import ./scenario { Scenario }
-import ./series { RunCount, Seeds }
-import ./settings { Mistake }
-import ./sweep { Sweep }
-import ./sweep_csv
-import ./sweep_table
-import ./tally
+import ./counting/tally
+import ./fast/rounds
+import ./input/settings { Mistake }
+import ./input/sweep { Sweep }
+import ./network/scenario { Scenario }
+import ./output/report
+import ./output/series { RunCount, Seeds }
+import ./output/sweep_csv
+import ./output/sweep_table
 
 // The exit code after `| head`, which buffered output gets by itself.
 const reader_has_gone = 141

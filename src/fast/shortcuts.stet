@@ -1,0 +1,223 @@
+// Why the rounds that rounds.stet plays without a contest are right. Nothing here runs.
+import ../network/burst { Burst }
+import ../network/signals { Length, Signal, Span, Start, StationId, Time }
+import ../network/wake { Wake }
+import ./group { is_first_chance }
+import ./history { History, are_rivals, is_whole, leave_no_lull }
+import ./receptions { go_on_alone }
+
+// Returns when a station will start on a calm cable, unless another gets in first.
+pub spec fn next_start(past: History, wake: Wake, id: Int) -> Int {
+  require 0 <= id < past.ready.size
+
+  max(past.ready[id], wake.passes(past.place(id)))
+}
+
+// Says whether a station would start at `start`, which is within the run.
+pub spec fn is_due(past: History, wake: Wake, id: Int, start: Int) -> Bool {
+  0 <= id < past.ready.size and start == next_start(past, wake, id) <= past.scenario.duration
+}
+
+// Says whether every station but these two will hear a signal that `id` sends at `start`, before it
+// could start itself.
+pub spec fn is_heard_in_time(past: History, wake: Wake, id: Int, start: Int, rival: Int) -> Bool {
+  every other in 0..past.ready.size {
+    other == id
+      or other == rival
+      or next_start(past, wake, other)
+        > min(start + (past.place(id) - past.place(other)).abs(), past.scenario.duration)
+  }
+}
+
+pub spec fn whole_frame(past: History, id: StationId, start: Span, length: Length) -> Signal {
+  Signal {
+    sender: id,
+    place: past.place(id),
+    start,
+    frame_stop: start + length,
+    end: start + length,
+  }
+}
+
+// Returns the signal of a station that starts at `start`, and is cut short by `rival`'s edge.
+pub spec fn cut_short(
+  past: History,
+  id: StationId,
+  start: Span,
+  rival: StationId,
+  rival_start: Span,
+) -> Signal {
+  frame_stop = max(rival_start + (past.place(id) - past.place(rival)).abs(), start)
+  Signal {
+    sender: id,
+    place: past.place(id),
+    start,
+    frame_stop,
+    end: frame_stop + past.scenario.jam,
+  }
+}
+
+pub spec fn wake_of(signal: Signal, gap: Span) -> Wake {
+  Wake { rightward: signal.end + gap - signal.place, leftward: signal.end + gap + signal.place }
+}
+
+// Returns the history after a station has sent one whole frame, and is next ready at `ready`.
+pub spec fn after_lone(
+  past: History,
+  wake: Wake,
+  id: StationId,
+  start: Span,
+  length: Length,
+  ready: Start,
+) -> History {
+  opaque
+
+  require past.is_calm(wake) and is_due(past, wake, id, start)
+  require is_heard_in_time(past, wake, id, start, id) and ready > start
+  claim result.scenario == past.scenario and result.ready == past.ready.with_item_at(id, ready)
+  claim result.is_calm(wake_of(whole_frame(past, id, start, length), past.scenario.gap))
+  claim past.leads_to(result, [whole_frame(past, id, start, length)])
+  claim go_on_alone(past.sent, result.sent)
+
+  signal = whole_frame(past, id, start, length)
+  later = past.after([signal], past.ready.with_item_at(id, ready))
+  whole = wake_of(signal, past.scenario.gap)
+  history.calm_is_summed_up(past, wake)
+  prove is_first_chance(start, past.ready[id], signal.place, wake, [], past.rules())
+  prove are_rivals([signal], [], past.scenario.jam)
+    and leave_no_lull([signal], [], past.scenario.gap)
+  prove past.is_round(wake, [], [signal], later.ready)
+  history.round_is_sound(past, wake, [], [signal], past.ready.with_item_at(id, ready))
+  prove later.sent.has(signal) and is_whole(whole, later.sent, past.scenario.gap)
+  history.round_ends_calm(past, wake, [], [signal], later, whole)
+  prove every other in past.sent {
+    wake.covers(other, past.scenario.gap) and not other.meets(signal)
+  }
+
+  later
+}
+
+// The same for a frame and `more` like it, each of which starts as soon as the gap allows.
+pub spec fn after_repeats(
+  past: History,
+  wake: Wake,
+  id: StationId,
+  start: Span,
+  length: Length,
+  more: Size,
+) -> History {
+  opaque
+  spec gap = past.scenario.gap
+  spec last_start = start + more * (length + gap)
+
+  require past.is_calm(wake)
+    and is_due(past, wake, id, start)
+    and last_start <= past.scenario.duration
+  require is_heard_in_time(past, wake, id, start, id)
+  require more == 0 or every other in 0..past.ready.size {
+    other == id
+      or past.ready[other]
+        > min(last_start + (past.place(id) - past.place(other)).abs(), past.scenario.duration)
+  }
+
+  decreases more
+
+  claim go_on_alone(past.sent, result.sent)
+
+  claim result.scenario == past.scenario
+  claim result.ready == past.ready.with_item_at(id, last_start + length + gap)
+  claim result.is_calm(wake_of(whole_frame(past, id, last_start, length), gap))
+
+  turn = length + past.scenario.gap
+  next = start + turn
+  later = after_lone(past, wake, id, start, length, next)
+  if more == 0 { return later }
+  prove next + (more - 1) * turn == start + more * turn >= next
+  after_repeats(
+    later,
+    wake_of(whole_frame(past, id, start, length), past.scenario.gap),
+    id,
+    next,
+    length,
+    more - 1,
+  )
+}
+
+// The same for a burst's frames, from the turn at `index`. It's `shift` later than in the first
+// cycle, and `more` cycles follow its own.
+pub spec fn after_burst(
+  past: History,
+  wake: Wake,
+  id: StationId,
+  burst: Burst,
+  index: Size,
+  shift: Span,
+  more: Size,
+) -> History {
+  opaque
+  spec gap = past.scenario.gap
+
+  require index < burst.turns.size and burst.gap == gap and burst.end <= past.scenario.duration
+  require burst.turns[burst.turns.size - 1].end + shift + more * burst.period == burst.end
+  require past.is_calm(wake) and is_due(past, wake, id, burst.turns[index].start + shift)
+  require every other in 0..past.ready.size {
+    other == id
+      or past.ready[other]
+        > min(burst.end + (past.place(id) - past.place(other)).abs(), past.scenario.duration)
+  }
+
+  decreases (more, burst.turns.size - index)
+
+  claim go_on_alone(past.sent, result.sent)
+  claim result.scenario == past.scenario
+  claim result.ready == past.ready.with_item_at(id, burst.end + gap)
+  claim result.is_calm(Wake.of(past.place(id), burst.end + gap))
+
+  turn = burst.turns[index]
+  prove more * burst.period >= 0 and turn.end <= burst.turns[burst.turns.size - 1].end
+  (start, length) = (turn.start + shift, turn.end - turn.start)
+  later = after_lone(past, wake, id, start, length, start + length + burst.gap)
+  passed = wake_of(whole_frame(past, id, start, length), burst.gap)
+  if index + 1 < burst.turns.size {
+    return after_burst(later, passed, id, burst, index + 1, shift, more)
+  }
+
+  if more == 0 { return later }
+  prove burst.period + (more - 1) * burst.period == more * burst.period >= burst.period
+  after_burst(later, passed, id, burst, 0, shift + burst.period, more - 1)
+}
+
+// Two stations that start before hearing each other, and both jam, make a round with no lull.
+pub proof fn pair_is_a_round(
+  past: History,
+  wake: Wake,
+  first: Signal,
+  second: Signal,
+  ready: [Start],
+  whole: Wake,
+) {
+  spec (id, rival) = (first.sender, second.sender)
+  spec gap = past.scenario.gap
+
+  require past.is_calm(wake) and id != rival
+  require is_due(past, wake, id, first.start) and is_due(past, wake, rival, second.start)
+  require first == cut_short(past, id, first.start, rival, second.start)
+  require second == cut_short(past, rival, second.start, id, first.start)
+  require (first.start - second.start).abs() <= (first.place - second.place).abs()
+  require is_heard_in_time(past, wake, id, first.start, rival)
+  require ready.size == past.ready.size and ready[id] >= first.end and ready[rival] >= second.end
+  require every other in 0..ready.size {
+    other == id or other == rival or ready[other] == past.ready[other]
+  }
+
+  require whole.rightward == max(wake_of(first, gap).rightward, wake_of(second, gap).rightward)
+  require whole.leftward == max(wake_of(first, gap).leftward, wake_of(second, gap).leftward)
+
+  claim past.after([first, second], ready).is_calm(whole)
+  claim past.leads_to(past.after([first, second], ready), [first, second])
+
+  pair = [first, second]
+  later = past.after(pair, ready)
+  history.round_is_sound(past, wake, [], pair, ready)
+  history.round_ends_calm(past, wake, [], pair, later, whole)
+}

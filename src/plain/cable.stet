@@ -1,0 +1,250 @@
+// The signals that are on the cable, or were a moment ago.
+//
+// A signal is live until its sender's gap is over and a station next to it listens. It then joins
+// the trail. No live signal's sender had heard another when it started, so whichever is nearest to
+// a station, on either side, reaches it first and hears it first. The others needn't be looked at.
+part cable_proofs
+
+import ../network/laws { all_jammed, all_listened, is_intact, misses }
+import ../network/signals { Length, Place, Signal, Span, StationId, Time, delay }
+import ./tape { no_stretch }
+import ./trail { Trail, is_next }
+
+type Station { place: Place, started_at: Int = -1 }
+
+pub type Cable {
+  stations: List<Station>,
+  jam: Length,
+  live: List<Signal> = [],  // from left to right
+  trail: Trail,
+
+  // Every signal that was ever sent, with its end as things stand.
+  sent: ProofOnly<List<Signal>> = proof_only([]),
+}
+  claim all_listened(@sent, @trail.gap) and all_jammed(@sent, @jam)
+  claim every station in @stations { @trail.left <= station.place <= @trail.left + @trail.span }
+  claim every signal in @sent {
+    signal.sender < @stations.size
+      and signal.place == @stations[signal.sender].place
+      and signal.start <= min(@stations[signal.sender].started_at, @trail.now)
+  }
+
+  claim are_shared_out(@sent, @live, @trail.signals) and are_abreast(@live)
+
+// When a station that's held back should listen again. One that's `behind` a sender waits for that
+// signal to be over, as a collision may yet move its end.
+pub type Wait = until(Int) | behind(sender: StationId)
+
+// `places` has each station's, and `few_lanes` is the trail's `few`.
+pub fn Cable.new(places: [Place], gap: Span, jam: Length, few_lanes: Size = 16) -> Cable {
+  left = places.min() else 0
+  span = (places.max() else 0) - left
+  Cable {
+    stations: places.map(place => Station { place }),
+    jam,
+    trail: Trail.new(places.size, left, span, gap, few_lanes),
+  }
+}
+
+// Starts a frame and returns none, or else says how long the station is held back. By `now`, the
+// caller has to have asked all that it wants to about any frame that ended a whole span ago, as old
+// signals are forgotten here.
+//
+// Collisions are worked out now, ahead of the edges that cause them. `on_end_set` gets the new
+// signal, and each other one whose end has moved because its sender will hear the new one. So a
+// signal's end isn't final until that time comes.
+pub fn Cable.try_start(
+  edit self,
+  sender: StationId,
+  now: Span,
+  length: Length,
+  on_end_set: fn(Signal),
+) -> Wait? {
+  require sender < @stations.size, now >= @trail.now, now > @stations[sender].started_at
+  spec place = (old @stations)[sender].place
+
+  // No station starts while it hears a signal, and none is held back for nothing.
+  claim (result is none) == laws.is_quiet(old @sent, place, now, @trail.gap)
+  claim if result is not none { @sent == old @sent }
+  claim if result is some(:until(time)) { is_busy(@sent, place, now, time, @trail.gap) }
+
+  // The new signal is kept, and the others change only by hearing it.
+  claim if result is none {
+    @sent.last() is some(sent)
+      and (sent.sender, sent.place, sent.start) == (sender, place, now)
+      and is_frame_of(sent, length)
+      and @sent == after_start(old @sent, sent, @jam)
+  }
+
+  // Nothing more can happen to a frame that has arrived.
+  claim every frame: Signal, receiver: Place {
+    if frame.end + delay(frame.place, receiver) <= now {
+      is_intact(@sent, frame, receiver) == is_intact(old @sent, frame, receiver)
+    }
+  }
+
+  @trail.advance(now)
+  here = @stations[sender].place
+  at = @retire_around(here)
+  match @listen(at, here) {
+    :held_back(wait) => wait
+    :quiet(next_edge) => {
+      @start(at, sender, length, next_edge, on_end_set)
+      none
+    }
+  }
+}
+
+// Moves signals to the trail until the nearest live ones, on each side of `place`, aren't over.
+// Returns the position between those two.
+inline fn Cable.retire_around(edit self, place: Place) -> Size {
+  claim @is_between(result, place) and @sent == old @sent
+  claim @trail.now == (old @trail).now and @trail.gap == (old @trail).gap
+
+  ended_by = @trail.now - @trail.gap
+  at = @live.partition_point(signal => signal.place <= place)
+  var from = at, to = at
+  while from > 0 and @live[from - 1].end <= ended_by {
+    invariant 0 <= from <= at and every i in from..at { @live[i].end <= ended_by }
+
+    from -= 1
+  }
+
+  while to < @live.size and @live[to].end <= ended_by { to += 1 }
+
+  for index in from..to {
+    invariant @trail.signals == (old @trail).signals + @live[from..index]
+
+    @trail.add(@live[index])
+  }
+
+  @live.remove_range(from, to)
+  from
+}
+
+// `next_edge` is the first that's coming on the trail.
+type Hearing = held_back(Wait) | quiet(next_edge: Int)
+
+inline fn Cable.listen(self, at: Size, place: Place) -> Hearing {
+  proved require @is_between(at, place) and @trail.left <= place <= @trail.left + @trail.span
+  claim (result is :quiet(_)) == laws.is_quiet(@sent, place, @trail.now, @trail.gap)
+  claim if result is :quiet(edge) { @may_start(place, edge) }
+  claim if result is :held_back(:until(time)) {
+    is_busy(@sent, place, @trail.now, time, @trail.gap)
+  }
+
+  (now, gap) = (@trail.now, @trail.gap)
+  var time: Int = now
+  for index in max(at - 1, 0)..min(at + 1, @live.size) {
+    invariant time > now or every i in max(at - 1, 0)..index { @live[i].reaches(place) >= now }
+
+    signal = @live[index]
+    prove @sent.has(signal)
+    if not signal.holds_back(place, now, gap) { continue }
+    if signal.frame_stop > now { return :held_back(:behind(signal.sender)) }
+    time = max(time, signal.end + gap + delay(signal.place, place))
+  }
+
+  var next = @trail.next(place, time)
+  while next.from < time {
+    invariant time >= now and is_busy(@sent, place, now, time, gap)
+    invariant time > now or every signal in @live { signal.reaches(place) >= now }
+    invariant is_next(next, @trail.signals, place, time, gap)
+
+    time = next.until
+    next = @trail.next(place, time)
+  }
+
+  if time > now { :held_back(:until(time)) } else { :quiet(next.from) }
+}
+
+inline fn Cable.start(
+  edit self,
+  at: Size,
+  sender: StationId,
+  length: Length,
+  next_edge: Int,
+  on_end_set: fn(Signal),
+) {
+  proved require sender < @stations.size and @trail.now > @stations[sender].started_at
+  proved require @is_between(at, @stations[sender].place)
+  proved require @may_start(@stations[sender].place, next_edge)
+  claim @trail.gap == (old @trail).gap
+  claim @sent.last() is some(sent)
+    and (sent.sender, sent.place, sent.start) == (sender, (old @stations)[sender].place, @trail.now)
+    and is_frame_of(sent, length)
+    and @sent == after_start(old @sent, sent, @jam)
+
+  spec before = self
+  (place, now) = (@stations[sender].place, @trail.now)
+  var sent = Signal { sender, place, start: now, frame_stop: now + length, end: now + length }
+  if next_edge < sent.end { sent.hear(next_edge, @jam) }
+  if at > 0 { collide(edit @live[at - 1], edit sent, @jam, on_end_set) }
+  if at < @live.size { collide(edit @live[at], edit sent, @jam, on_end_set) }
+  spec collided = @live
+  @live.insert(at, sent)
+  @stations[sender].started_at = now
+  @sent = proof_only(after_start(@sent, sent, @jam))
+  proof {
+    nearest_cut_it_short(before, at, sent, next_edge)
+    only_nearest_hear(before, at, sent, collided)
+    start_is_lawful(before, sent)
+    start_is_shared_out(before, at, sent, collided, @live)
+  }
+
+  on_end_set(sent)
+}
+
+// Has a live signal and the new one hear each other.
+inline fn collide(edit other: Signal, edit sent: Signal, jam: Length, on_end_set: fn(Signal)) {
+  claim other == on_hearing(old other, sent, jam) and sent == on_hearing(old sent, other, jam)
+
+  travel = delay(other.place, sent.place)
+  sent.hear(other.start + travel, jam)
+  if other.hear(sent.start + travel, jam) { on_end_set(other) }
+}
+
+// Says whether every other station's signal has passed this one's place by `now`.
+pub fn Cable.has_only(self, sender: StationId, now: Span) -> Bool {
+  require sender < @stations.size, now >= @trail.now
+  claim not result or every signal in @sent {
+    signal.sender == sender or signal.clears(@stations[sender].place, @trail.gap) <= now
+  }
+
+  @live.all(signal => signal.sender == sender)
+    and @trail.next(@stations[sender].place, now) == no_stretch
+}
+
+// Returns a station whose signal overlaps `frame` at `place`, or none if it arrives there intact.
+// Of several, it's the one with the lowest id.
+pub fn Cable.garbler(self, frame: Signal, place: Place) -> StationId? {
+  claim (result is none) == (@trail.is_spared(frame, place) and is_intact(@live, frame, place))
+
+  // Nothing that has been forgotten would change the answer.
+  claim if @sent.has(frame) and not frame.is_jammed() and frame.end + @trail.span >= @trail.now {
+    (result is none) == is_intact(@sent, frame, place)
+  }
+
+  prove if @sent.has(frame) and not frame.is_jammed() { @trail.is_heard_late(frame) }
+  var lowest = @trail.garbler(frame, place)
+  spec on_trail = lowest
+  for index, other in @live {
+    invariant (lowest is none) == (on_trail is none and is_intact(@live[..index], frame, place))
+
+    if other.sender != frame.sender and frame.overlaps_at(other, place) {
+      lowest = min(other.sender, lowest else other.sender)
+    }
+  }
+
+  lowest
+}
+
+// Says whether another station's signal overlaps `frame` anywhere.
+pub fn Cable.is_met(self, frame: Signal) -> Bool {
+  require frame.end + @trail.span >= @trail.now
+  claim every place: Place {
+    if @garbler(frame, place) is not none { result }
+  }
+
+  @live.any(other => other.sender != frame.sender and frame.meets(other)) or @trail.meets(frame)
+}

@@ -1,0 +1,191 @@
+// Runs a scenario, by jumping from one station's timer to the next. This gives the trace, and is
+// what rounds.stet is tested against.
+//
+// A station's timer is due when its signal ends, or else when it next listens. One that's waiting
+// for another's signal to end has no timer, since a collision may yet move that end.
+import random
+import ../network/burst { Burst }
+import ../network/scenario { Scenario }
+import ../network/signals { Signal, Span, StationId, delay }
+import ../network/timers { Timers }
+import ../network/traffic { Count, Frame, Queue }
+import ./cable { Cable }
+
+pub type Fate =
+  | delivered
+  | crossed                      // delivered, though it met another signal away from the receiver
+  | lost(garbled_by: StationId)  // overlapped at the receiver, and the sender never knew
+  | collided(backoff: Span)
+  | abandoned
+  | in_flight   // sent, but the run ended before it had all arrived
+  | unfinished  // the run ended while the frame was going out
+  | jamming     // the run ended after its sender heard a collision, and before the jam was over
+
+// One try at sending a frame. A frame's first has the number 1.
+pub data Attempt { frame: Frame, number: Count, signal: Signal, fate: Fate }
+
+// What a run reports.
+pub type Sent = attempt(Attempt) | burst(sender: StationId, burst: Burst)
+
+// Returns the fate of a signal that outlasts the run. Its `frame_stop` may be for an edge that
+// hasn't arrived yet.
+pub fn fate_if_cut_off(signal: Signal, duration: Span) -> Fate {
+  if signal.frame_stop <= duration { :jamming } else { :unfinished }
+}
+
+type Station {
+  queue: Queue,
+  rng: random.Rng,
+  attempt_number: Count = 1,
+  signal: Signal? = none,
+  waiters: List<StationId> = [],
+}
+
+type Simulation {
+  scenario: read Scenario,
+  stations: List<Station>,
+  span: Span,  // the scenario's
+  cable: Cable,
+  timers: Timers,
+
+  // Attempts that have ended, oldest first. One that its sender finished is `:in_flight` here.
+  unjudged: Deque<Attempt> = Deque(),
+}
+
+// Passes each attempt to `report`, in the order that they ended, and last those that hadn't.
+// With `takes_bursts`, unopposed `nonstop` frames can come as a burst instead. Returns each
+// station's queue as the run left it.
+pub fn run<E>(
+  scenario: Scenario,
+  seed: Int,
+  takes_bursts: Bool,
+  report: fn(Sent) fails E,
+) -> List<Queue> {
+  var simulation = Simulation.new(scenario, seed)
+  loop {
+    timer = simulation.timers.first()
+    if timer.due > scenario.duration { break }
+
+    if simulation.stations[timer.id].signal is some(signal) {
+      simulation.end(signal)
+      if takes_bursts and not signal.is_jammed() { simulation.try_burst(signal, report) }
+    } else {
+      // The cable forgets old signals, so this has to come first.
+      simulation.judge_ended_by(timer.due - simulation.span, report)
+      simulation.try_start(timer.id, timer.due)
+    }
+  }
+
+  simulation.judge_ended_by(scenario.duration, report)
+  for station in simulation.stations {
+    signal = station.signal else continue
+    report(:attempt(station.attempt(signal, fate_if_cut_off(signal, scenario.duration))))
+  }
+
+  simulation.stations.map(station => station.queue)
+}
+
+fn Simulation.new(scenario: read Scenario, seed: Int) -> Simulation {
+  var stations = List<Station>(), clocks = Timers.new(scenario.stations.size)
+  for id, queue in traffic.queues(scenario.flows, scenario.stations.size, scenario.duration, seed) {
+    clocks.set(id, queue.first()?.offered_at else timers.off)
+
+    // Offers use the odd streams.
+    stations.push(Station { queue, rng: random.stream(seed, 2 * id) })
+  }
+
+  cable = Cable.new(scenario.stations.map(station => station.place), scenario.gap, scenario.jam)
+  Simulation { scenario, stations, span: scenario.span(), cable, timers: clocks }
+}
+
+fn Simulation.try_start(edit self, id: StationId, now: Span) {
+  frame = @stations[id].queue.first() else panic("a station with no frame has no timer")
+  wait = @cable.try_start(id, now, @scenario.flows[frame.flow].length, signal => {
+    @stations[signal.sender].signal = signal
+    @timers.set(signal.sender, signal.end)
+  }) else return
+
+  match wait {
+    :until(time) => @timers.set(id, time)
+    :behind(sender) => {
+      @stations[sender].waiters.push(id)
+      @timers.set(id, timers.off)
+    }
+  }
+}
+
+fn Simulation.listen_after(edit self, id: StationId, heard: Signal) {
+  @timers.set(id, heard.end + delay(heard.place, @scenario.place(id)) + @scenario.gap)
+}
+
+fn Simulation.end(edit self, signal: Signal) {
+  id = signal.sender
+  while @stations[id].waiters.pop() is some(waiter) { @listen_after(waiter, signal) }
+
+  edit station = @stations[id]
+  fate: Fate = if not signal.is_jammed() {
+    :in_flight
+  } else if @scenario.backoff.wait(station.attempt_number, edit station.rng) is some(wait) {
+    :collided(wait)
+  } else {
+    :abandoned
+  }
+
+  @unjudged.push_back(station.attempt(signal, fate))
+  station.signal = none
+
+  // Its own signal holds the station back for a gap, so there's no point in listening sooner.
+  quiet_at = signal.end + @scenario.gap
+  if fate is :collided(wait) {
+    station.attempt_number += 1
+    @timers.set(id, max(quiet_at, signal.end + wait))
+  } else {
+    station.queue.remove_first(signal.end)
+    station.attempt_number = 1
+    @timers.set(id, max(quiet_at, station.queue.first()?.offered_at else timers.off))
+  }
+}
+
+// Jumps over the frames that follow one which has just ended, if no other signal is on its way to
+// their sender. They're never put on the cable, so they have to have passed every station before
+// another one next listens.
+inline fn Simulation.try_burst<E>(edit self, last: Signal, report: fn(Sent) fails E) {
+  id = last.sender
+  edit queue = @stations[id].queue
+  (gap, duration) = (@scenario.gap, @scenario.duration)
+  start = last.end + gap
+  others_at = @timers.first_except(id)
+  until = min(if others_at > duration { duration } else { others_at - @span - gap }, duration - 1)
+  if until <= start or not queue.may_burst(until - start, gap) { return }
+  if not @cable.has_only(id, last.end) { return }
+
+  burst = queue.take_burst(start, gap, until) else return
+  @timers.set(id, max(burst.end + gap, queue.oldest_at))
+
+  // Nothing that's sent from now on can meet an earlier frame.
+  @judge_ended_by(last.end, report)
+  report(:burst(id, burst))
+}
+
+fn Station.attempt(self, signal: Signal, fate: Fate) -> Attempt {
+  frame = @queue.first() else panic("a station that's sending has a frame")
+  Attempt { frame, number: @attempt_number, signal, fate }
+}
+
+// Reports the attempts that ended by `time`. Their tails have to have passed every station, unless
+// the run is over, so that nothing more can overlap them.
+fn Simulation.judge_ended_by<E>(edit self, time: Int, report: fn(Sent) fails E) {
+  while @unjudged.first() is some(attempt) and attempt.signal.end <= time {
+    fate = if attempt.fate is :in_flight { @fate_at_receiver(attempt) } else { attempt.fate }
+    report(:attempt(Attempt { ..attempt, fate }))
+    @unjudged.pop_front()
+  }
+}
+
+fn Simulation.fate_at_receiver(self, attempt: Attempt) -> Fate {
+  signal = attempt.signal
+  place = @scenario.place(@scenario.flows[attempt.frame.flow].receiver)
+  if signal.end + delay(signal.place, place) > @scenario.duration { return :in_flight }
+  if not @cable.is_met(signal) { return :delivered }
+  if @cable.garbler(signal, place) is some(other) { :lost(other) } else { :crossed }
+}
