@@ -298,7 +298,7 @@ Only tested:
 - That the plain simulator puts its proved parts together properly: stations try to start at the right
   moments, and it reports the signals that were sent. Each attempt, count and stall is compared, on
   small random scenarios, with a model that moves signals along a row of cells one picosecond at a
-  time (src/testing/model.tests).
+  time (src/testing/cell_model.tests).
 - That a frame which the fast simulator counts as lost really was garbled, and that the report counts
   as delivered just the frames that were judged so.
 - That the two simulators give the same report, and that its counts, delays, stalls and first loss

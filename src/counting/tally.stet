@@ -1,5 +1,5 @@
 // Adds up what happened to each station's frames.
-import ../network/burst { Burst, Turn }
+import ../network/burst { Burst, CycleFrame }
 import ../network/scenario { Scenario }
 import ../network/signals { Span, Start, Time }
 import ../network/traffic { Flow, Queue }
@@ -114,12 +114,12 @@ pub fn Counts.add(edit self, attempt: Attempt, scenario: Scenario) {
   }
 }
 
-// Returns how many of a turn's frames have reached their receiver by `time`.
-spec fn arrivals(burst: Burst, turn: Turn, time: Span, scenario: Scenario) -> Int {
-  if turn.flow >= scenario.flows.size { return 0 }
-  flow = scenario.flows[turn.flow]
+// Returns how many times a frame of the cycle has reached its receiver by `time`.
+spec fn arrivals(burst: Burst, frame: CycleFrame, time: Span, scenario: Scenario) -> Int {
+  if frame.flow >= scenario.flows.size { return 0 }
+  flow = scenario.flows[frame.flow]
   trip = (scenario.place_or_zero(flow.sender) - scenario.place_or_zero(flow.receiver)).abs()
-  burst.ended_by(turn, time - trip)
+  burst.ended_by(frame, time - trip)
 }
 
 // Counts those of a burst's frames that have arrived by `time`, and returns how many that is.
@@ -129,7 +129,7 @@ pub fn Counts.add_arrivals(
   time: Span,
   scenario: Scenario,
 ) -> ignorable Int {
-  claim result == burst.turns.sum(turn => arrivals(burst, turn, time, scenario))
+  claim result == burst.first_cycle.sum(frame => arrivals(burst, frame, time, scenario))
   claim self == Counts {
     ..old self,
     delivered: old @delivered + result,
@@ -138,16 +138,16 @@ pub fn Counts.add_arrivals(
   }
 
   var total = 0
-  for turn in burst.turns {
-    flow = scenario.flows[turn.flow]
+  for frame in burst.first_cycle {
+    flow = scenario.flows[frame.flow]
     travel = scenario.travel_time(flow.sender, flow.receiver)
-    arrived = burst.ended_by(turn, time - travel)
+    arrived = burst.ended_by(frame, time - travel)
     if arrived == 0 { continue }
     total += arrived
     @delivered_bits += i128(arrived) * flow.bits
 
     // Each frame was offered as the one before it ended, so their waits follow one another.
-    @total_delay += i128(arrived) * travel + (burst.end_of(turn, arrived) - turn.offered_at)
+    @total_delay += i128(arrived) * travel + (burst.end_of(frame, arrived) - frame.offered_at)
   }
 
   @delivered += total
@@ -259,7 +259,7 @@ pub fn Tally.add_burst(edit self, burst: Burst, scenario: Scenario) {
 
   arrived = @counts.add_arrivals(burst, scenario.duration, scenario)
   @counts.in_flight += burst.frames() - arrived
-  @stalls.wait_with(burst.turns[0].offered_at, until: burst.turns[0].start)
+  @stalls.wait_with(burst.first_cycle[0].offered_at, until: burst.first_cycle[0].start)
   if burst.frames() > 1 { @stalls.longest = max(@stalls.longest, burst.gap) }
   @stalls.since = burst.end
   @stalls.last_departure = burst.end

@@ -1,16 +1,16 @@
 import random
 import ../fast/rounds
 import ../network/traffic { Flow }
+import ../testing/cell_model { CellModel, random_scenario }
 import ../testing/layouts { attempts_of, layout, one_frame }
-import ../testing/model { Model, random_scenario }
 
 fn outcomes_of(scenario: Scenario, seed: Int = 1) -> List<Outcome> {
   measure(scenario, seed, _ => {}).outcomes
 }
 
 test "frames that are queued, being sent or on their way are all still waiting" {
-  burst = Flow { ..one_frame(0, 1, 20, 0), count: 10 }
-  expect outcomes_of(layout([0, 100], [burst], duration: 160))[0] == Outcome {
+  ten_frames = Flow { ..one_frame(0, 1, 20, 0), count: 10 }
+  expect outcomes_of(layout([0, 100], [ten_frames], duration: 160))[0] == Outcome {
     offered: 10,
     waiting: 8,
     counts: Counts { delivered: 2, in_flight: 4, delivered_bits: 40, total_delay: 120 + 145 },
@@ -49,7 +49,7 @@ fn plain_longest_stall(sent: [Attempt], offers: [Int], duration: Int) -> Int {
 
 test "each station's numbers are as the model has them" (seed: Int) {
   scenario = random_scenario(seed)
-  plain = Model.run(scenario, seed)
+  plain = CellModel.run(scenario, seed)
   results = measure(scenario, seed, _ => {})
   expect results.first_loss == plain.attempts().first_where(each => each.fate is :lost(_))
 
@@ -92,7 +92,7 @@ test "no stall is shorter than the time spent sending in vain" (seed: Int) {
 // for the ones that the end cuts off.
 test "a run that's stopped early reports all that had happened by then" (seed: Int) {
   whole = random_scenario(seed)
-  longer = Model.run(whole, seed)
+  longer = CellModel.run(whole, seed)
   var rng = random.new(seed)
   for _ in 0..5 {
     cut = rng.between(1, whole.duration)

@@ -86,30 +86,30 @@ pub fn Warmup.add_burst(edit self, sender: StationId, burst: Burst, scenario: Sc
 }
 
 // Counts those of some delivered frames that arrived during the warm-up. The first was offered at
-// `from`, and each of the others as the one before it ended. Each ended `turn` after its offer.
+// `from`, and each of the others as the one before it ended. Each ended `period` after its offer.
 pub fn Warmup.add_deliveries(
   edit self,
   flow_index: Size,
   frames: Size,
   from: Int,
-  turn: Int,
+  period: Int,
   scenario: Scenario,
 ) {
-  require turn > 0, flow_index < scenario.flows.size
+  require period > 0, flow_index < scenario.flows.size
   spec id = scenario.flows[flow_index].sender
   spec receiver = scenario.flows[flow_index].receiver
   spec trip = (scenario.place_or_zero(id) - scenario.place_or_zero(receiver)).abs()
   claim if id < @counts.size {
     added = @counts[id].delivered - (old @counts)[id].delivered
     0 <= added <= frames
-      and every nth in 1..=frames { (nth <= added) == (from + nth * turn + trip <= @end) }
+      and every nth in 1..=frames { (nth <= added) == (from + nth * period + trip <= @end) }
   }
 
   flow = scenario.flows[flow_index]
   travel = scenario.travel_time(flow.sender, flow.receiver)
-  arrived = min(max(@end - travel - from, 0) / turn, frames)
+  arrived = min(max(@end - travel - from, 0) / period, frames)
   edit counts = @counts[flow.sender]
   counts.delivered += arrived
   counts.delivered_bits += i128(arrived) * flow.bits
-  counts.total_delay += i128(arrived) * (turn + travel)
+  counts.total_delay += i128(arrived) * (period + travel)
 }

@@ -1,8 +1,8 @@
 import ../network/backoff { Backoff }
 import ../network/traffic { Flow }
+import ../testing/cell_model { random_scenario, some_warmups }
 import ../testing/edge_model
 import ../testing/layouts { attempts_of, layout, one_frame }
-import ../testing/model { random_scenario, some_warmups }
 import ./tally { Outcome, Results }
 
 fn results_after(warmup: Span, given: Scenario, seed: Int = 1) -> Results {
@@ -60,8 +60,8 @@ test "a frame that's only crossed after it has arrived is left out with its cros
 }
 
 test "a queue from the warm-up is still offered and waiting after it" {
-  burst = Flow { ..one_frame(0, 1, 20, 0), count: 10 }
-  outcome = results_after(159, layout([0, 100], [burst], duration: 160)).outcomes[0]
+  ten_frames = Flow { ..one_frame(0, 1, 20, 0), count: 10 }
+  outcome = results_after(159, layout([0, 100], [ten_frames], duration: 160)).outcomes[0]
   expect (outcome.offered, outcome.waiting, outcome.counts.delivered) == (8, 8, 0)
 }
 

@@ -191,16 +191,16 @@ pub inline fn Group.hear_each_other(edit self) {
       or any j in 0..w { j != k and @first_edge[k] == @edge_from(k, j) }
   }
 
-  for turn in 1..w {
+  for rotation in 1..w {
     invariant every k in 0..w {
       every j in 0..w {
-        j == k or (j - k + w) % w >= turn or @has_heard(k, @edge_from(k, j))
+        j == k or (j - k + w) % w >= rotation or @has_heard(k, @edge_from(k, j))
       }
     }
 
     var place = copy @place, start = copy @start
-    for k in 0..w { place[k] = @place[(k + turn) % w] }
-    for k in 0..w { start[k] = @start[(k + turn) % w] }
+    for k in 0..w { place[k] = @place[(k + rotation) % w] }
+    for k in 0..w { start[k] = @start[(k + rotation) % w] }
     for k in 0..w { @hear(k, place[k], start[k], true) }
   }
 }

@@ -122,14 +122,14 @@ proof fn contest_is_a_round<n, warmups>(
   require are_sent(run.contest, count, fresh)
   require are_put_back(run.contest, count, run.lineup.ready, ready)
   claim run.history.is_round(run.wake, run.spreading, fresh, ready)
-  claim verdict.has_lull or history.leave_no_lull(fresh, run.spreading, run.rules.gap)
+  claim verdict.has_lull or history_proofs.leave_no_lull(fresh, run.spreading, run.rules.gap)
 
   past = run.history
   prove every index in 0..count {
     run.has_entered(index) and run.contest.id[index] == run.lineup.taken[index]
   }
 
-  rivals.contest_makes_rivals(run.contest, count, verdict, run.spreading, run.rules, fresh)
+  rival_proofs.contest_makes_rivals(run.contest, count, verdict, run.spreading, run.rules, fresh)
 
   prove every index in 0..count {
     leader = run.contest.id[index]
@@ -315,7 +315,7 @@ proof fn lone_sender_follows_all<n, warmups>(
       and every other in run.spreading { signal.start >= other.clears(signal.place, 0) }
   }
 
-  rivals.unheard_is_alone(run.contest, count, verdict, run.spreading, run.rules, index)
+  rival_proofs.unheard_is_alone(run.contest, count, verdict, run.spreading, run.rules, index)
 }
 
 // Says whether just the attempts whose signals `next` follows have been settled.

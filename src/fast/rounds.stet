@@ -23,14 +23,14 @@ import ../network/wake { Wake, last_wake }
 import ../plain/simulation { Attempt, Fate, fate_if_cut_off }
 import ./contest { Contest, Entry, Verdict }
 import ./group { Rules, is_first_chance }
-import ./history { History, are_sorted_out, is_whole }
+import ./history_proofs { History, are_sorted_out, is_whole }
 import ./lineup { Lineup }
-import ./receptions { Reception, are_intact, with_frames }
-import ./rivals { are_sent }
-import ./shortcuts { cut_short, is_due, is_heard_in_time }
+import ./reception_proofs { Reception, are_intact, with_frames }
+import ./rival_proofs { are_sent }
+import ./shortcut_proofs { cut_short, is_due, is_heard_in_time }
 
-// Lengths of cable, in shortest turns. Rounds take the frames in a run's last span one at a time,
-// so they're never tried beyond the longer.
+// Lengths of cable, as multiples of `closest_starts`. Rounds take the frames in a run's last span
+// one at a time, so they're never tried beyond the longer.
 const short_cable = 32
 const longest_cable = 1 << 16
 
@@ -46,10 +46,10 @@ pub fn measure(scenario: Scenario, seed: Int) -> Results {
 // Returns none if the scenario doesn't suit rounds. On a long cable, that depends on the traffic,
 // so it's found out by trying.
 fn try_rounds(scenario: Scenario, seed: Int) -> Results? {
-  (count, span, turn) = (scenario.stations.size, scenario.span(), shortest_turn(scenario))
-  if count > 1024 or span / longest_cable > turn { return none }
+  (count, span, spacing) = (scenario.stations.size, scenario.span(), closest_starts(scenario))
+  if count > 1024 or span / longest_cable > spacing { return none }
 
-  patience = if span / short_cable <= turn { Int.max_value() } else { 40_000 / count }
+  patience = if span / short_cable <= spacing { Int.max_value() } else { 40_000 / count }
   if count <= 64 {
     measure_by_rounds<64>(scenario, seed, patience)
   } else {
@@ -58,7 +58,7 @@ fn try_rounds(scenario: Scenario, seed: Int) -> Results? {
 }
 
 // Returns the least time from one of a station's starts to its next.
-fn shortest_turn(scenario: Scenario) -> Int {
+fn closest_starts(scenario: Scenario) -> Int {
   shortest_frame = scenario.flows.min_by(flow => flow.length)?.length else scenario.jam
   min(shortest_frame, scenario.jam) + scenario.gap
 }
@@ -159,7 +159,7 @@ fn Run.new<n, warmups>(scenario: read Scenario, seed: Int) -> Run<n, warmups> {
   count = scenario.stations.size
   span = scenario.span()
   left = scenario.stations.min_by(station => station.place)?.place else 0
-  var lineup = Lineup.new<n>(count, precision: (shortest_turn(scenario) + span) / 128)
+  var lineup = Lineup.new<n>(count, precision: (closest_starts(scenario) + span) / 128)
   var stations = [Station { place: 0, reach: 0, rng: random.new(0), queue: Queue.empty() }; n]
   for id, queue in take traffic.queues(scenario.flows, count, scenario.duration, seed) {
     invariant lineup.is_new() and every later in id..n { lineup.ready[later] == never_time }
@@ -258,7 +258,7 @@ inline fn Run.play_small_rounds(edit self) {
     if not @send_burst(id, start, limit) { @send_alone(id, start, own_limit) }
   }
 
-  proof history.calm_is_summed_up(@history, @wake)
+  proof history_proofs.calm_is_summed_up(@history, @wake)
   prove every signal in @history.sent { @wake.covers(signal, @rules.gap) }
   @whole_wake = @wake
 }
@@ -290,9 +290,9 @@ inline fn Run.collide(
   @back_off(id, end)
   @back_off(rival, rival_end)
 
-  proof shortcuts.pair_is_a_round(@history, old @wake, first, second, @lineup.ready, @wake)
+  proof shortcut_proofs.pair_is_a_round(@history, old @wake, first, second, @lineup.ready, @wake)
   prove every signal in @history.sent { (old @wake).covers(signal, @rules.gap) }
-  proof receptions.later_signals_spare(@received, @history.sent, [first, second])
+  proof reception_proofs.later_signals_spare(@received, @history.sent, [first, second])
   @history = proof_only(@history.after([first, second], @lineup.ready))
 }
 
@@ -357,20 +357,20 @@ inline fn Run.send_alone(edit self, id: StationId, start: Span, limit: Span) {
 
   // A station that sends nonstop keeps the cable until another is ready, so jump to that.
   if station.queue.nonstop_frames() > 1 {
-    turn = station.queue.length + @rules.gap
+    period = station.queue.length + @rules.gap
     room = min(@lineup.bound(1), limit) - 1 - (start + station.reach)
-    more = min(max(room, 0) / turn, station.queue.nonstop_frames() - 2)  // The last isn't skipped.
-    last_end = end + more * turn
+    more = min(max(room, 0) / period, station.queue.nonstop_frames() - 2)  // The last is kept.
+    last_end = end + more * period
     station.queue.skip(more + 1, last_end)
     station.tally.add_repeats(stall: @rules.gap * Int(more > 0), from: end, end: last_end)
     @deliveries[station.queue.flow] += more
     if warmups > 0 and end < @early.end {
-      @early.add_deliveries(station.queue.flow, more, end, turn, @scenario)
+      @early.add_deliveries(station.queue.flow, more, end, period, @scenario)
     }
 
-    prove more >= 0 and (more == 0 or more * turn <= room)
-    @history = proof_only(shortcuts.after_repeats(@history, @wake, id, start, length, more))
-    proof receptions.lone_frames_arrive(@received, sent, @history.sent, receiver)
+    prove more >= 0 and (more == 0 or more * period <= room)
+    @history = proof_only(shortcut_proofs.after_repeats(@history, @wake, id, start, length, more))
+    proof reception_proofs.lone_frames_arrive(@received, sent, @history.sent, receiver)
     @received = proof_only(with_frames(@received, @history.sent, sent.size, receiver))
     @wake = Wake.of(station.place, last_end + @rules.gap)
     @lineup.delay_first(id, last_end + @rules.gap)
@@ -379,7 +379,7 @@ inline fn Run.send_alone(edit self, id: StationId, start: Span, limit: Span) {
 
   station.queue.remove_first(end)
   ready = max(end + @rules.gap, station.queue.oldest_at)
-  @history = proof_only(shortcuts.after_lone(@history, @wake, id, start, length, ready))
+  @history = proof_only(shortcut_proofs.after_lone(@history, @wake, id, start, length, ready))
   @received = proof_only(with_frames(@received, @history.sent, sent.size, receiver))
   @wake = Wake.of(station.place, end + @rules.gap)
   @lineup.delay_first(id, ready)
@@ -408,9 +408,10 @@ inline fn Run.send_burst(edit self, id: StationId, start: Span, limit: Span) -> 
   if warmups > 0 { @early.add_burst(id, burst, @scenario) }
 
   spec sent = @history.sent
-  @history = proof_only(shortcuts.after_burst(@history, @wake, id, burst, 0, 0, burst.cycles - 1))
-  spec receivers = burst.turns.map(turn => receiver_of(@scenario, turn.flow))
-  @received = proof_only(receptions.with_burst(@received, sent, @history.sent, receivers))
+  @history =
+    proof_only(shortcut_proofs.after_burst(@history, @wake, id, burst, 0, 0, burst.cycles - 1))
+  spec receivers = burst.first_cycle.map(frame => receiver_of(@scenario, frame.flow))
+  @received = proof_only(reception_proofs.with_burst(@received, sent, @history.sent, receivers))
   @wake = Wake.of(station.place, burst.end + @rules.gap)
   @lineup.delay_first(id, burst.end + @rules.gap)
   true
@@ -474,7 +475,7 @@ inline fn Run.carry_out<n, warmups, w>(edit self, count: Size, groups: Size, ver
 
   spec before = self
   spec past = @history
-  spec fresh = rivals.signals_of(@contest, count, @spreading, @rules, count)
+  spec fresh = rival_proofs.signals_of(@contest, count, @spreading, @rules, count)
   @whole_wake.add(verdict.wake)
   old_attempts = @unsettled.size
   spec lone =
@@ -489,8 +490,8 @@ inline fn Run.carry_out<n, warmups, w>(edit self, count: Size, groups: Size, ver
   @history = proof_only(past.after(fresh, @lineup.ready))
   proof {
     contest_is_a_round(before, count, verdict, fresh, @lineup.ready)
-    history.round_is_sound(past, @wake, @spreading, fresh, @lineup.ready)
-    receptions.wake_is_out_of_reach(past, @wake, fresh, @history)
+    history_proofs.round_is_sound(past, @wake, @spreading, fresh, @lineup.ready)
+    reception_proofs.wake_is_out_of_reach(past, @wake, fresh, @history)
     round_is_judged(before, fresh, is_lone, noted, @unsettled, @received)
     wake_stays_whole(
       @contest, count, fresh, past.sent, before.whole_wake, verdict.wake, @whole_wake, @rules.gap,
@@ -498,11 +499,11 @@ inline fn Run.carry_out<n, warmups, w>(edit self, count: Size, groups: Size, ver
   }
 
   if verdict.has_lull {
-    proof history.round_spreads(past, @wake, @spreading, fresh, @history)
+    proof history_proofs.round_spreads(past, @wake, @spreading, fresh, @history)
     @settle_some<w>(groups, proof_only(fresh))
   } else {
-    proof history.round_ends_calm(past, @wake, @spreading, fresh, @history, @whole_wake)
-    proof history.calm_is_summed_up(@history, @whole_wake)
+    proof history_proofs.round_ends_calm(past, @wake, @spreading, fresh, @history, @whole_wake)
+    proof history_proofs.calm_is_summed_up(@history, @whole_wake)
     @spreading.clear()
     @wake = @whole_wake
     prove every signal in @history.sent { @wake.covers(signal, @rules.gap) }
@@ -724,7 +725,7 @@ inline fn Run.settle_some<n, warmups, w>(edit self, groups: Size, fresh: ProofOn
 
   next = @next_wake<w>(groups, fresh)
   @sort_out<w>(groups, next, fresh)
-  proof history.sorting_out_is_safe(
+  proof history_proofs.sorting_out_is_safe(
     @history,
     next,
     old @wake,

@@ -3,9 +3,9 @@ import ../network/backoff { Backoff }
 import ../network/blind_spots
 import ../network/signals { max_span }
 import ../network/traffic { Flow, Pace }
+import ../testing/cell_model { random_scenario, some_warmups }
 import ../testing/edge_model
 import ../testing/layouts { layout, one_frame }
-import ../testing/model { random_scenario, some_warmups }
 
 const endless = Int.max_value()
 
@@ -92,8 +92,8 @@ test "both simulators agree with the edge model after a larger scenario's warm-u
 }
 
 test "a warm-up can end at any moment of a nonstop burst" {
-  burst = Flow { ..one_frame(0, 1, 7, 3), pace: :nonstop, count: each(9, 99) }
-  given = layout([0, each(0, 30)], List.filled(each(1, 2), burst), duration: 200)
+  nonstop = Flow { ..one_frame(0, 1, 7, 3), pace: :nonstop, count: each(9, 99) }
+  given = layout([0, each(0, 30)], List.filled(each(1, 2), nonstop), duration: 200)
   for warmup in 0..200 { expect_agreement(Scenario { ..given, warmup }, 1) }
 }
 

@@ -1,6 +1,6 @@
 import ../input/parser
+import ../testing/cell_model { random_scenario }
 import ../testing/layouts { attempts_of, layout, one_frame }
-import ../testing/model { random_scenario }
 
 test "a frame has to outlast the round trip to the furthest sender" {
   expect find(layout([0, 100], [one_frame(0, 1, 200, 0), one_frame(1, 0, 201, 0)]))

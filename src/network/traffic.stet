@@ -210,11 +210,11 @@ pub fn Queue.take_burst(edit self, start: Span, gap: Span, until: Span) -> Burst
   require not @is_ahead
   claim @gone() == (old self).gone() + if result is some(burst) { burst.frames() } else { 0 }
   claim if result is some(burst) {
-    burst.turns[0].start == start and burst.gap == gap and burst.end <= until
+    burst.first_cycle[0].start == start and burst.gap == gap and burst.end <= until
   }
 
   if @oldest_at > start { return none }
-  (ids, other_offer) = @turn_order(start)
+  (ids, other_offer) = @cycle_order(start)
   heads = ids.map(id => @sources[id].head())
   most = ids.map(id => @sources[id].limit - @sources[id].planned).min() else 0
   burst = Burst.fit(heads, start, gap, min(until, other_offer - 1), most) else {
@@ -224,7 +224,7 @@ pub fn Queue.take_burst(edit self, start: Span, gap: Span, until: Span) -> Burst
 
   if burst.frames() < least_burst { @pause_longer(ids.size) } else { @pause = 0 }
   for index, id in ids {
-    @sources[id].skip(burst.cycles, Span(burst.end_of(burst.turns[index], burst.cycles)))
+    @sources[id].skip(burst.cycles, Span(burst.end_of(burst.first_cycle[index], burst.cycles)))
     if edit @offers is some(offers) { offers.set(id, @sources[id].next) }
   }
 
@@ -242,21 +242,21 @@ inline fn Queue.pause_longer(edit self, cost: Size) {
 
 // Returns the `nonstop` sources whose frames are at the front of the queue by `time`, in order, and
 // when the frame after those is offered.
-fn Queue.turn_order(edit self, time: Span) -> (List<Size>, Start) {
+fn Queue.cycle_order(edit self, time: Span) -> (List<Size>, Start) {
   claim @sources == old @sources
 
   var ids = List<Size>()
   edit offers = @offers else {
     for id in [@source, @source ^ 1] {
       source = @sources.get(id) else break
-      if not source.takes_turns(time) { return (ids, source.next) }
+      if not source.is_in_cycle(time) { return (ids, source.next) }
       ids.push(id)
     }
 
     return (ids, never_time)
   }
 
-  while @sources[offers.first().id].takes_turns(time) and offers.first().due <= time {
+  while @sources[offers.first().id].is_in_cycle(time) and offers.first().due <= time {
     ids.push(offers.first().id)
     offers.set(offers.first().id, never_time)
   }
@@ -288,7 +288,7 @@ fn Source.departures(self) -> Int {
   @planned - @later.size - Int(@next != never_time)
 }
 
-fn Source.takes_turns(self, time: Span) -> Bool { @flow.pace is :nonstop and @next <= time }
+fn Source.is_in_cycle(self, time: Span) -> Bool { @flow.pace is :nonstop and @next <= time }
 
 fn Source.head(self) -> Head {
   Head { flow: @index, offered_at: @next, length: @flow.length }

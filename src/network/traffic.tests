@@ -105,9 +105,9 @@ fn send_all(flows: [Flow], duration: Span, seed: Int, burst_room: Int) -> List<(
     if not queue.is_ahead and queue.take_burst(start, 2, until) is some(burst) {
       expect burst.end <= until
       for nth in 1..=burst.cycles {
-        for turn in burst.turns {
-          offered_at = if nth == 1 { Int(turn.offered_at) } else { burst.end_of(turn, nth - 1) }
-          sent.push((turn.flow, offered_at, turn.start + (nth - 1) * burst.period))
+        for each in burst.first_cycle {
+          offered_at = if nth == 1 { Int(each.offered_at) } else { burst.end_of(each, nth - 1) }
+          sent.push((each.flow, offered_at, each.start + (nth - 1) * burst.period))
         }
       }
 
@@ -139,9 +139,11 @@ test "bursts have just the frames that would be sent one at a time" (seed: Int) 
     == send_all(flows, duration, seed, burst_room: 0)
 }
 
-test "two nonstop flows take turns until another frame is offered" {
+test "two nonstop flows alternate until another frame is offered" {
   flows = [flow(:nonstop), flow(:at_once, from: 1000, count: 1), flow(:nonstop)]
   var queue = copy queues(flows, 2, 5000, 1)[0]
   burst = queue.take_burst(start: 0, gap: 2, until: 4999) else panic("there's room")
-  expect burst.turns.map(turn => turn.flow) == [0, 2] and burst.cycles == 50 and burst.end == 998
+  expect burst.first_cycle.map(frame => frame.flow) == [0, 2]
+    and burst.cycles == 50
+    and burst.end == 998
 }

@@ -35,14 +35,14 @@ pub type Cable {
 // signal to be over, as a collision may yet move its end.
 pub type Wait = until(Int) | behind(sender: StationId)
 
-// `places` has each station's, and `few_lanes` is the trail's `few`.
-pub fn Cable.new(places: [Place], gap: Span, jam: Length, few_lanes: Size = 16) -> Cable {
+// `places` has each station's, and `few_logs` is the trail's `few`.
+pub fn Cable.new(places: [Place], gap: Span, jam: Length, few_logs: Size = 16) -> Cable {
   left = places.min() else 0
   span = (places.max() else 0) - left
   Cable {
     stations: places.map(place => Station { place }),
     jam,
-    trail: Trail.new(places.size, left, span, gap, few_lanes),
+    trail: Trail.new(places.size, left, span, gap, few_logs),
   }
 }
 

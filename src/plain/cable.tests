@@ -1,7 +1,7 @@
 import random
 
 fn new_cable(places: [Place] = [0, 100, 10]) -> Cable {
-  Cable.new(places, gap: 5, jam: 4, few_lanes: each(0, 1, 3))
+  Cable.new(places, gap: 5, jam: 4, few_logs: each(0, 1, 3))
 }
 
 // Starts a frame, and returns the sender and the end of each signal that was reported.

@@ -1,12 +1,12 @@
 // The signals that have left their senders, gap and all, and may still be traveling.
 //
 // No edge is followed from station to station. A signal's place and times say when it passes any
-// point, so a question takes one search in the lane of each station that has sent lately. While
+// point, so a question takes one search in the log of each station that has sent lately. While
 // there are many of those, the signals also go on a tape each way, and listening takes two
 // searches.
-import ../network/laws { is_intact, is_quiet }
+import ../network/laws { is_intact }
 import ../network/signals { Place, Signal, Span, StationId, Time, delay }
-import ./lane { Lane }
+import ./sender_log { SenderLog }
 import ./tape { Stretch, Tape, is_busy, no_stretch }
 
 pub type Trail {
@@ -14,10 +14,10 @@ pub type Trail {
   pub readonly span: Span,  // Every station is within this of `left`, and not before it.
   pub readonly gap: Span,
   pub readonly now: Span = 0,
-  lanes: List<Lane> = [],
-  lane_of: List<Size>,  // where each station's lane is, if it has one
+  logs: List<SenderLog> = [],
+  log_of: List<Size>,  // where each station's log is, if it has one
   tidied_at: Span = 0,
-  few: Size,  // With up to this many lanes, searching them is quicker than keeping tapes.
+  few: Size,  // With up to this many logs, searching them is quicker than keeping tapes.
   has_tapes: Bool = false,
   rightward: Tape,
   leftward: Tape,
@@ -29,24 +29,24 @@ pub type Trail {
     signal.end + @gap <= @now and @left <= signal.place <= @left + @span
   }
 
-  // The lanes have those signals, apart from some that are too old to matter.
-  claim are_remembered(@signals, @lanes, horizon(@now, @span, @gap))
+  // The logs have those signals, apart from some that are too old to matter.
+  claim are_remembered(@signals, @logs, forgettable_by(@now, @span, @gap))
 
   // So do the tapes, while they're kept.
   claim @rightward.past == @now - @left - @span and @leftward.past == @now + @left
   claim are_real(@rightward, @leftward, @signals, @gap)
   claim not @has_tapes or every signal in @signals {
-    signal.end <= horizon(@now, @span, @gap) or is_taped(signal, @rightward, @leftward, @gap)
+    signal.end <= forgettable_by(@now, @span, @gap) or is_taped(signal, @rightward, @leftward, @gap)
   }
 
-spec fn remembers(lanes: [Lane], signal: Signal) -> Bool {
+spec fn remembers(logs: [SenderLog], signal: Signal) -> Bool {
   opaque
-  any lane in lanes { lane.has(signal) }
+  any log in logs { log.has(signal) }
 }
 
-spec fn are_remembered(signals: [Signal], lanes: [Lane], forgettable: Int) -> Bool {
-  (every signal in signals { signal.end <= forgettable or remembers(lanes, signal) })
-    and every signal: Signal { not remembers(lanes, signal) or signals.has(signal) }
+spec fn are_remembered(signals: [Signal], logs: [SenderLog], forgettable: Int) -> Bool {
+  (every signal in signals { signal.end <= forgettable or remembers(logs, signal) })
+    and every signal: Signal { not remembers(logs, signal) or signals.has(signal) }
 }
 
 // Returns a signal's stretch on a tape whose times are `shift` later than those at its sender.
@@ -79,7 +79,7 @@ pub fn Trail.new(station_count: Size, left: Place, span: Span, gap: Span, few: S
     left,
     span,
     gap,
-    lane_of: List.filled(station_count, 0),
+    log_of: List.filled(station_count, 0),
     few,
     rightward: Tape.new(-left - span),
     leftward: Tape.new(left),
@@ -95,10 +95,10 @@ pub inline fn Trail.advance(edit self, now: Span) {
   @now = now
   @rightward.pass(now - @left - @span)
   @leftward.pass(now + @left)
-  if not @lanes.is_empty() and horizon(now, @span, @gap) > @tidied_at { @tidy() }
+  if not @logs.is_empty() and forgettable_by(now, @span, @gap) > @tidied_at { @tidy() }
 }
 
-// This is done so seldom that it visits a lane at most twice for each of its signals.
+// This is done so seldom that it visits a log at most twice for each of its signals.
 fn Trail.tidy(edit self) {
   claim @signals == old @signals
 
@@ -108,10 +108,10 @@ fn Trail.tidy(edit self) {
     @leftward.tidy()
   }
 
-  forgettable = horizon(@now, @span, @gap)
-  @lanes.retain(lane => lane.latest.end > forgettable)
-  for index, lane in @lanes { @lane_of[lane.latest.sender] = index }
-  if @lanes.size <= @few / 2 { @has_tapes = false }
+  forgettable = forgettable_by(@now, @span, @gap)
+  @logs.retain(log => log.latest.end > forgettable)
+  for index, log in @logs { @log_of[log.latest.sender] = index }
+  if @logs.size <= @few / 2 { @has_tapes = false }
 }
 
 // A station's signals have to be added in order.
@@ -120,12 +120,12 @@ pub inline fn Trail.add(edit self, signal: Signal) {
   claim @signals == old @signals + [signal]
 
   @signals = proof_only(@signals + [signal])
-  forgettable = horizon(@now, @span, @gap)
+  forgettable = forgettable_by(@now, @span, @gap)
   if signal.end <= forgettable { return }
-  add_to_lane(edit @lanes, edit @lane_of, signal, forgettable)
+  add_to_log(edit @logs, edit @log_of, signal, forgettable)
   if @has_tapes {
     add_to_tapes(edit @rightward, edit @leftward, signal, @gap)
-  } else if @lanes.size > @few {
+  } else if @logs.size > @few {
     @start_tapes()
   }
 }
@@ -134,41 +134,41 @@ pub inline fn Trail.add(edit self, signal: Signal) {
 fn Trail.start_tapes(edit self) {
   claim @signals == old @signals
 
-  for index, lane in @lanes {
+  for index, log in @logs {
     invariant every i in 0..index {
-      not @lanes[i].has_any(signal => not is_taped(signal, @rightward, @leftward, @gap))
+      not @logs[i].has_any(signal => not is_taped(signal, @rightward, @leftward, @gap))
     }
 
-    tape_lane(edit @rightward, edit @leftward, lane, @gap, proof_only(@signals))
+    tape_log(edit @rightward, edit @leftward, log, @gap, proof_only(@signals))
   }
 
   @has_tapes = true
 }
 
-fn tape_lane(
+fn tape_log(
   edit rightward: Tape,
   edit leftward: Tape,
-  lane: Lane,
+  log: SenderLog,
   gap: Span,
   all: ProofOnly<[Signal]>,
 ) {
   proved require are_real(rightward, leftward, all, gap)
-  proved require not lane.has_any(signal => not all.has(signal))
+  proved require not log.has_any(signal => not all.has(signal))
   claim are_real(rightward, leftward, all, gap)
   claim rightward.past == (old rightward).past and leftward.past == (old leftward).past
   claim every signal: Signal {
-    if lane.has(signal) or is_taped(signal, old rightward, old leftward, gap) {
+    if log.has(signal) or is_taped(signal, old rightward, old leftward, gap) {
       is_taped(signal, rightward, leftward, gap)
     }
   }
 
-  for signal in lane.earlier {
+  for signal in log.earlier {
     invariant are_real(rightward, leftward, all, gap)
 
     add_to_tapes(edit rightward, edit leftward, signal, gap)
   }
 
-  add_to_tapes(edit rightward, edit leftward, lane.latest, gap)
+  add_to_tapes(edit rightward, edit leftward, log.latest, gap)
 }
 
 inline fn add_to_tapes(edit rightward: Tape, edit leftward: Tape, signal: Signal, gap: Span) {
@@ -176,26 +176,26 @@ inline fn add_to_tapes(edit rightward: Tape, edit leftward: Tape, signal: Signal
   leftward.add(stretch_of(signal, gap, signal.place))
 }
 
-inline fn add_to_lane(
-  edit lanes: List<Lane>,
-  edit lane_of: List<Size>,
+inline fn add_to_log(
+  edit logs: List<SenderLog>,
+  edit log_of: List<Size>,
   added: Signal,
   forgettable: Int,
 ) {
   claim every signal: Signal {
-    if signal == added or remembers(old lanes, signal) {
-      signal.end <= forgettable or remembers(lanes, signal)
+    if signal == added or remembers(old logs, signal) {
+      signal.end <= forgettable or remembers(logs, signal)
     } else {
-      not remembers(lanes, signal)
+      not remembers(logs, signal)
     }
   }
 
-  own = lane_of[added.sender]
-  if own < lanes.size and lanes[own].latest.sender == added.sender {
-    lanes[own].push(added, forgettable)
+  own = log_of[added.sender]
+  if own < logs.size and logs[own].latest.sender == added.sender {
+    logs[own].push(added, forgettable)
   } else {
-    lane_of[added.sender] = lanes.size
-    lanes.push(Lane.new(added))
+    log_of[added.sender] = logs.size
+    logs.push(SenderLog.new(added))
   }
 }
 
@@ -217,7 +217,7 @@ pub inline fn Trail.next(self, place: Place, time: Int) -> Stretch {
   proved require time >= @now and @left <= place <= @left + @span
   claim is_next(result, @signals, place, time, @gap)
 
-  if @has_tapes { @next_on_tapes(place, time) } else { @next_in_lanes(place, time) }
+  if @has_tapes { @next_on_tapes(place, time) } else { @next_in_logs(place, time) }
 }
 
 // A tape also has the signals of the stations that lie further along it, but by `now` it has taken
@@ -248,24 +248,24 @@ inline fn shifted(stretch: Stretch, by: Int) -> Stretch {
   Stretch { from: stretch.from + by, until: stretch.until + by }
 }
 
-inline fn Trail.next_in_lanes(self, place: Place, time: Int) -> Stretch {
+inline fn Trail.next_in_logs(self, place: Place, time: Int) -> Stretch {
   proved require time >= @now and @left <= place <= @left + @span
   claim is_next(result, @signals, place, time, @gap)
 
   var first = no_stretch
-  for index, lane in @lanes {
+  for index, log in @logs {
     invariant first == no_stretch or any signal in @signals {
       first.from == signal.reaches(place) and first.until == signal.clears(place, @gap) > time
     }
 
     invariant every i in 0..index {
-      not @lanes[i].has_any(signal => {
+      not @logs[i].has_any(signal => {
         signal.clears(place, @gap) > time and signal.reaches(place) < first.from
       })
     }
 
-    travel = delay(lane.latest.place, place)
-    signal = lane.first_ending_after(time - travel - @gap) else continue
+    travel = delay(log.latest.place, place)
+    signal = log.first_ending_after(time - travel - @gap) else continue
     if signal.start + travel < first.from {
       first = Stretch { from: signal.start + travel, until: signal.end + @gap + travel }
     }
@@ -284,19 +284,19 @@ pub fn Trail.garbler(self, frame: Signal, place: Place) -> StationId? {
   }
 
   var lowest: StationId? = none
-  for lane in @lanes {
-    other = lane.latest.sender
+  for log in @logs {
+    other = log.latest.sender
     if lowest is some(id) and id < other { continue }
-    if other != frame.sender and lane.overlaps_at(frame, place) { lowest = other }
+    if other != frame.sender and log.overlaps_at(frame, place) { lowest = other }
   }
 
   lowest
 }
 
-// Says whether no other station's signal in the lanes overlaps `frame` at `place`.
+// Says whether no other station's signal in the logs overlaps `frame` at `place`.
 pub spec fn Trail.is_spared(self, frame: Signal, place: Place) -> Bool {
-  every lane in @lanes {
-    lane.latest.sender == frame.sender or not lane.has_any(other => frame.overlaps_at(other, place))
+  every log in @logs {
+    log.latest.sender == frame.sender or not log.has_any(other => frame.overlaps_at(other, place))
   }
 }
 
@@ -314,15 +314,15 @@ pub fn Trail.meets(self, frame: Signal) -> Bool {
   require frame.end + @span >= @now
   claim every place: Place { result or @is_spared(frame, place) }
 
-  @lanes.any(lane => lane.latest.sender != frame.sender and lane.meets(frame))
+  @logs.any(log => log.latest.sender != frame.sender and log.meets(frame))
 }
 
 // A signal that ended by this time no longer matters.
-fn horizon(now: Span, span: Span, gap: Span) -> Int { now - 2 * span - gap }
+fn forgettable_by(now: Span, span: Span, gap: Span) -> Int { now - 2 * span - gap }
 
 // Why two spans and a gap are long enough to remember a signal.
 pub proof fn forgetting_is_safe(gone: Signal, now: Span, span: Span, gap: Span) {
-  require gone.end <= horizon(now, span, gap)
+  require gone.end <= forgettable_by(now, span, gap)
 
   // No station can hear it any more.
   claim every place: Place, later: Time {

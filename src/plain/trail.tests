@@ -10,7 +10,7 @@ test "a station's signals are forgotten two spans and a gap after its last one e
   trail.advance(25)
   trail.add(frame_at(0, 20))
   trail.advance(now)
-  expect trail.lanes.size == if now == 224 { 1 } else { 0 }
+  expect trail.logs.size == if now == 224 { 1 } else { 0 }
 }
 
 test "a station that never stops has only its recent signals remembered" {
@@ -20,5 +20,5 @@ test "a station that never stops has only its recent signals remembered" {
     trail.add(frame_at(start, 5))
   }
 
-  expect 20 <= trail.lanes[0].earlier.size <= 42
+  expect 20 <= trail.logs[0].earlier.size <= 42
 }

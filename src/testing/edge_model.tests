@@ -1,7 +1,7 @@
-// A second model, for scenarios that are too long or too crowded for model.tests. It delivers each
-// signal's two edges to every station, and a station knows only the edges that have reached it. It
-// keeps its own queues and works out its own report, so it shares nothing with the simulators but
-// their types and their random streams.
+// A second model, for scenarios that are too long or too crowded for the cell model. It delivers
+// each signal's two edges to every station, and a station knows only the edges that have reached
+// it. It keeps its own queues and works out its own report, so it shares nothing with the
+// simulators but their types and their random streams.
 import random
 import ../counting/tally { Counts, Outcome, Results }
 import ../network/scenario { Scenario }

@@ -38,7 +38,7 @@ type ModelStation {
 // One picosecond's worth of a signal, on its way along the cable.
 type Piece { sending: Int, cell: Int, step: Int }
 
-pub type Model {
+pub type CellModel {
   scenario: Scenario,
   stations: List<ModelStation>,
   sendings: List<Sending> = [],
@@ -65,8 +65,8 @@ fn planned_offers(flow: Flow, take rng: random.Rng, duration: Int) -> List<Int> 
   times
 }
 
-pub fn Model.run(scenario: Scenario, seed: Int) -> Model {
-  var model = Model {
+pub fn CellModel.run(scenario: Scenario, seed: Int) -> CellModel {
+  var model = CellModel {
     scenario,
     stations: List.filled_by(scenario.stations.size, id => ModelStation {
       rng: random.stream(seed, 2 * id),
@@ -90,7 +90,7 @@ pub fn Model.run(scenario: Scenario, seed: Int) -> Model {
   model
 }
 
-fn Model.finish(edit self, id: Int, now: Int) {
+fn CellModel.finish(edit self, id: Int, now: Int) {
   edit station = @stations[id]
   edit sending = @sendings[station.sending else return]
   if sending.end != now { return }
@@ -112,7 +112,7 @@ fn Model.finish(edit self, id: Int, now: Int) {
   }
 }
 
-fn Model.offer(edit self, now: Int) {
+fn CellModel.offer(edit self, now: Int) {
   for index, times in @offers {
     for time in times {
       if time != now { continue }
@@ -121,7 +121,7 @@ fn Model.offer(edit self, now: Int) {
   }
 }
 
-fn Model.start(edit self, id: Int, now: Int) {
+fn CellModel.start(edit self, id: Int, now: Int) {
   edit station = @stations[id]
   frame = station.queue.first() else return
   if station.sending is not none or now < station.retry_at { return }
@@ -148,7 +148,7 @@ fn Model.start(edit self, id: Int, now: Int) {
   })
 }
 
-fn Model.transmit(edit self, now: Int) {
+fn CellModel.transmit(edit self, now: Int) {
   for id, station in @stations {
     sending = station.sending else continue
     if now >= @sendings[sending].end { continue }
@@ -173,7 +173,7 @@ fn Model.transmit(edit self, now: Int) {
   @pieces.retain(piece => 0 <= piece.cell < cell_count)
 }
 
-fn Model.listen(edit self, id: Int, here: [Int], now: Int) {
+fn CellModel.listen(edit self, id: Int, here: [Int], now: Int) {
   edit station = @stations[id]
   station.quiet_for = if here.is_empty() { station.quiet_for + 1 } else { 0 }
   station.was_hearing = here
@@ -193,7 +193,7 @@ fn Model.listen(edit self, id: Int, here: [Int], now: Int) {
   }
 }
 
-fn Model.fate(self, sending: Sending) -> Fate {
+fn CellModel.fate(self, sending: Sending) -> Fate {
   if sending.end > @scenario.duration {
     return if sending.has_heard { :jamming } else { :unfinished }
   }
@@ -208,7 +208,7 @@ fn Model.fate(self, sending: Sending) -> Fate {
   if sending.met { :crossed } else { :delivered }
 }
 
-pub fn Model.attempts(self) -> List<Attempt> {
+pub fn CellModel.attempts(self) -> List<Attempt> {
   attempts = @sendings.map(sending => Attempt {
     frame: sending.frame,
     number: sending.number,
@@ -225,7 +225,7 @@ pub fn Model.attempts(self) -> List<Attempt> {
   attempts.sorted_by(each => (min(each.signal.end, @scenario.duration + 1), each.signal.sender))
 }
 
-pub fn Model.offer_times(self, station: Int) -> List<Int> {
+pub fn CellModel.offer_times(self, station: Int) -> List<Int> {
   var times = List<Int>()
   for index, flow in @scenario.flows {
     if flow.sender == station { times.extend(@offers[index]) }
@@ -234,7 +234,7 @@ pub fn Model.offer_times(self, station: Int) -> List<Int> {
   times
 }
 
-pub fn Model.queue_size(self, station: Int) -> Int { @stations[station].queue.size }
+pub fn CellModel.queue_size(self, station: Int) -> Int { @stations[station].queue.size }
 
 // Makes a busy scenario with many ties, whose frames are often shorter than the cable.
 pub fn random_scenario(seed: Int) -> Scenario {
@@ -301,7 +301,8 @@ fn as_far_as_known(attempt: Attempt) -> Attempt {
 fn expect_agreement(seed: Int) -> ignorable List<Attempt> {
   scenario = random_scenario(seed)
   attempts = attempts_of(scenario, seed)
-  expect attempts.map(as_far_as_known) == Model.run(scenario, seed).attempts().map(as_far_as_known)
+  expect attempts.map(as_far_as_known)
+    == CellModel.run(scenario, seed).attempts().map(as_far_as_known)
   attempts
 }
 

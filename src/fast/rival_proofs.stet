@@ -2,7 +2,7 @@
 import ../network/signals { Signal }
 import ./contest { Contest, Verdict }
 import ./group { Rules, unheard }
-import ./history { are_rivals, leave_no_lull }
+import ./history_proofs { are_rivals, leave_no_lull }
 
 // Says whether `fresh` has just the signals that the first `count` contenders send.
 pub spec fn are_sent<n>(contest: Contest<n>, count: Int, fresh: [Signal]) -> Bool {

@@ -3,8 +3,8 @@ import ../network/burst { Burst }
 import ../network/signals { Length, Signal, Span, Start, StationId, Time }
 import ../network/wake { Wake }
 import ./group { is_first_chance }
-import ./history { History, are_rivals, is_whole, leave_no_lull }
-import ./receptions { go_on_alone }
+import ./history_proofs { History, are_rivals, is_whole, leave_no_lull }
+import ./reception_proofs { go_on_alone }
 
 // Returns when a station will start on a calm cable, unless another gets in first.
 pub spec fn next_start(past: History, wake: Wake, id: Int) -> Int {
@@ -82,14 +82,14 @@ pub spec fn after_lone(
   signal = whole_frame(past, id, start, length)
   later = past.after([signal], past.ready.with_item_at(id, ready))
   whole = wake_of(signal, past.scenario.gap)
-  history.calm_is_summed_up(past, wake)
+  history_proofs.calm_is_summed_up(past, wake)
   prove is_first_chance(start, past.ready[id], signal.place, wake, [], past.rules())
   prove are_rivals([signal], [], past.scenario.jam)
     and leave_no_lull([signal], [], past.scenario.gap)
   prove past.is_round(wake, [], [signal], later.ready)
-  history.round_is_sound(past, wake, [], [signal], past.ready.with_item_at(id, ready))
+  history_proofs.round_is_sound(past, wake, [], [signal], past.ready.with_item_at(id, ready))
   prove later.sent.has(signal) and is_whole(whole, later.sent, past.scenario.gap)
-  history.round_ends_calm(past, wake, [], [signal], later, whole)
+  history_proofs.round_ends_calm(past, wake, [], [signal], later, whole)
   prove every other in past.sent {
     wake.covers(other, past.scenario.gap) and not other.meets(signal)
   }
@@ -128,11 +128,11 @@ pub spec fn after_repeats(
   claim result.ready == past.ready.with_item_at(id, last_start + length + gap)
   claim result.is_calm(wake_of(whole_frame(past, id, last_start, length), gap))
 
-  turn = length + past.scenario.gap
-  next = start + turn
+  period = length + past.scenario.gap
+  next = start + period
   later = after_lone(past, wake, id, start, length, next)
   if more == 0 { return later }
-  prove next + (more - 1) * turn == start + more * turn >= next
+  prove next + (more - 1) * period == start + more * period >= next
   after_repeats(
     later,
     wake_of(whole_frame(past, id, start, length), past.scenario.gap),
@@ -143,7 +143,7 @@ pub spec fn after_repeats(
   )
 }
 
-// The same for a burst's frames, from the turn at `index`. It's `shift` later than in the first
+// The same for a burst's frames, from the one at `index`. It's `shift` later than in the first
 // cycle, and `more` cycles follow its own.
 pub spec fn after_burst(
   past: History,
@@ -157,28 +157,31 @@ pub spec fn after_burst(
   opaque
   spec gap = past.scenario.gap
 
-  require index < burst.turns.size and burst.gap == gap and burst.end <= past.scenario.duration
-  require burst.turns[burst.turns.size - 1].end + shift + more * burst.period == burst.end
-  require past.is_calm(wake) and is_due(past, wake, id, burst.turns[index].start + shift)
+  require index < burst.first_cycle.size
+    and burst.gap == gap
+    and burst.end <= past.scenario.duration
+  require burst.first_cycle[burst.first_cycle.size - 1].end + shift + more * burst.period
+    == burst.end
+  require past.is_calm(wake) and is_due(past, wake, id, burst.first_cycle[index].start + shift)
   require every other in 0..past.ready.size {
     other == id
       or past.ready[other]
         > min(burst.end + (past.place(id) - past.place(other)).abs(), past.scenario.duration)
   }
 
-  decreases (more, burst.turns.size - index)
+  decreases (more, burst.first_cycle.size - index)
 
   claim go_on_alone(past.sent, result.sent)
   claim result.scenario == past.scenario
   claim result.ready == past.ready.with_item_at(id, burst.end + gap)
   claim result.is_calm(Wake.of(past.place(id), burst.end + gap))
 
-  turn = burst.turns[index]
-  prove more * burst.period >= 0 and turn.end <= burst.turns[burst.turns.size - 1].end
-  (start, length) = (turn.start + shift, turn.end - turn.start)
+  frame = burst.first_cycle[index]
+  prove more * burst.period >= 0 and frame.end <= burst.first_cycle[burst.first_cycle.size - 1].end
+  (start, length) = (frame.start + shift, frame.end - frame.start)
   later = after_lone(past, wake, id, start, length, start + length + burst.gap)
   passed = wake_of(whole_frame(past, id, start, length), burst.gap)
-  if index + 1 < burst.turns.size {
+  if index + 1 < burst.first_cycle.size {
     return after_burst(later, passed, id, burst, index + 1, shift, more)
   }
 
@@ -218,6 +221,6 @@ pub proof fn pair_is_a_round(
 
   pair = [first, second]
   later = past.after(pair, ready)
-  history.round_is_sound(past, wake, [], pair, ready)
-  history.round_ends_calm(past, wake, [], pair, later, whole)
+  history_proofs.round_is_sound(past, wake, [], pair, ready)
+  history_proofs.round_ends_calm(past, wake, [], pair, later, whole)
 }

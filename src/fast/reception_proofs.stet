@@ -2,7 +2,7 @@
 import ../network/laws { is_intact }
 import ../network/signals { Place, Signal }
 import ../network/wake { Wake }
-import ./history { History }
+import ./history_proofs { History }
 
 // A frame that has been counted as delivered.
 pub spec data Reception { frame: Signal, receiver: Place }
