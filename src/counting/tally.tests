@@ -1,6 +1,5 @@
 import random
 import ../fast/rounds
-import ../network/traffic { Flow }
 import ../testing/cell_model { CellModel, random_scenario }
 import ../testing/layouts { attempts_of, layout, one_frame }
 

@@ -1,6 +1,6 @@
 // The figures for several stations together, from one run or from many.
 import ../network/signals { Span }
-import ./tally { Outcome }
+import ./outcome { Outcome }
 
 pub type Totals {
   pub readonly offered: i128 = 0,

@@ -1,4 +1,4 @@
-import ./tally { Counts }
+import ./counts { Counts }
 
 test "counts add up past the largest Int, and the longest stall is the longest of any" {
   most = Int.max_value()

@@ -1,11 +1,12 @@
 // Counts what happened during the warm-up, so that the report can leave it out.
 //
 // The tallies still cover the whole run, as the stalls do.
+import ../network/attempt { Attempt }
 import ../network/burst { Burst }
 import ../network/scenario { Scenario }
 import ../network/signals { Span, StationId }
-import ../plain/simulation { Attempt }
-import ./tally { Counts, Outcome }
+import ./counts { Counts }
+import ./outcome { Outcome }
 
 pub type Warmup {
   pub readonly end: Span,

@@ -3,7 +3,8 @@ import ../network/traffic { Flow }
 import ../testing/cell_model { random_scenario, some_warmups }
 import ../testing/edge_model
 import ../testing/layouts { attempts_of, layout, one_frame }
-import ./tally { Outcome, Results }
+import ./outcome { Results }
+import ./tally
 
 fn results_after(warmup: Span, given: Scenario, seed: Int = 1) -> Results {
   tally.measure(Scenario { ..given, warmup }, seed, _ => {})

@@ -1,7 +1,7 @@
 // Works out, for the stations in a round, which of them start and when their signals end.
 import masks
 import ../network/signals {
-  Length, Place, Signal, Span, StationId, Start, Time, max_span, never_time,
+  Length, Place, Signal, Span, Start, StationId, Time, max_span, never_time,
 }
 import ../network/wake { Wake, last_wake }
 import ./group { Group, Offset, Rules, earlier_edge, is_first_chance, rival_edge, unheard }

@@ -5,7 +5,7 @@
 // rounds keep the laws, and that a wake and a few spreading signals can stand for all the rest.
 import ../network/laws { all_jammed, all_listened, is_quiet, misses }
 import ../network/scenario { Scenario }
-import ../network/signals { Place, Signal, Span, Start, max_span, never_time }
+import ../network/signals { Place, Signal, Span, Start, max_span }
 import ../network/wake { Wake }
 import ./group { Rules, is_clear, is_first_chance }
 

@@ -3,7 +3,7 @@
 // The soonest have keys in the front. A key is a rounded-down time, and then an id. Stations in one
 // tick can be out of order, so callers get exact times from `ready_at`. All the other stations wait
 // in a tree.
-import ../network/signals { Span, StationId, Start, never_time }
+import ../network/signals { Span, Start, StationId, never_time }
 import ../network/timers { Timers }
 import ./front { Front, Rank, front_size, is_before, no_key, row_size, vacant }
 

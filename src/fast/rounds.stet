@@ -12,15 +12,16 @@
 part round_proofs
 
 import random
-import ../counting/tally { Results, Tally }
+import ../counting/outcome { Results }
+import ../counting/tally { Tally }
 import ../counting/warmup { Warmup }
+import ../network/attempt { Attempt, Fate }
 import ../network/backoff { Backoff }
 import ../network/laws
 import ../network/scenario { Scenario }
 import ../network/signals { Place, Signal, Span, Start, StationId, Time, delay, never_time }
 import ../network/traffic { Count, Queue }
 import ../network/wake { Wake, last_wake }
-import ../plain/simulation { Attempt, Fate, fate_if_cut_off }
 import ./contest { Contest, Entry, Verdict }
 import ./group { Rules, is_first_chance }
 import ./history_proofs { History, are_sorted_out, is_whole }
@@ -586,7 +587,9 @@ inline fn Run.send(edit self, index: Size) {
   } else if @will_retry(id, first_edge) and end <= @rules.duration {
     @back_off(id, end)
   } else if end > @rules.duration {
-    @unsettled.push(@attempt(index, fate_if_cut_off(@contest.signal(index), @rules.duration)))
+    @unsettled.push(
+      @attempt(index, attempt.fate_if_cut_off(@contest.signal(index), @rules.duration))
+    )
     @lineup.put_back(id, never_time)
   } else {
     if first_edge == group.unheard and end < @clear_until {

@@ -1,5 +1,4 @@
 import ../input/parser
-import ../network/backoff { Backoff }
 import ../network/blind_spots
 import ../network/signals { max_span }
 import ../network/traffic { Flow, Pace }

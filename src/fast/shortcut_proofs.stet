@@ -1,6 +1,6 @@
 // Why the rounds that rounds.stet plays without a contest are right. Nothing here runs.
 import ../network/burst { Burst }
-import ../network/signals { Length, Signal, Span, Start, StationId, Time }
+import ../network/signals { Length, Signal, Span, Start, StationId }
 import ../network/wake { Wake }
 import ./group { is_first_chance }
 import ./history_proofs { History, are_rivals, is_whole, leave_no_lull }

@@ -1,13 +1,13 @@
 // Puts a run's results into words.
 import unicode
-import ../counting/tally { Outcome, Results }
+import ../counting/outcome { Outcome, Results }
 import ../counting/totals { Totals }
 import ../input/units { Kind, exact_size, exact_time }
+import ../network/attempt { Attempt }
 import ../network/blind_spots
 import ../network/scenario { Scenario }
 import ../network/signals { second }
 import ../network/traffic { Flow }
-import ../plain/simulation { Attempt }
 
 pub fn summary(scenario: Scenario, results: Results) -> Text {
   paragraphs = [

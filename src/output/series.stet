@@ -1,5 +1,5 @@
 // Runs one scenario with a series of seeds, and sums up the runs.
-import ../counting/tally { Outcome }
+import ../counting/outcome { Outcome }
 import ../counting/totals { Totals }
 import ../fast/rounds
 import ../network/scenario { Scenario }

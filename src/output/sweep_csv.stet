@@ -1,6 +1,6 @@
 // A line for each run, for a spreadsheet.
 import csv
-import ../counting/tally { Outcome }
+import ../counting/outcome { Outcome }
 import ../counting/totals { Totals }
 import ../fast/rounds
 import ../input/sweep { Sweep }

@@ -1,4 +1,4 @@
-import ../counting/tally { Counts }
+import ../counting/counts { Counts }
 
 fn lines_of(text: Str, seeds: Seeds = Seeds { first: 1, count: 1 }) -> List<Text> {
   var sweep = Sweep.read(text), lines = List<Text>()

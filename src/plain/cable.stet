@@ -6,7 +6,7 @@
 part cable_proofs
 
 import ../network/laws { all_jammed, all_listened, is_intact, misses }
-import ../network/signals { Length, Place, Signal, Span, StationId, Time, delay }
+import ../network/signals { Length, Place, Signal, Span, StationId, delay }
 import ./tape { no_stretch }
 import ./trail { Trail, is_next }
 

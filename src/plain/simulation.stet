@@ -4,34 +4,16 @@
 // A station's timer is due when its signal ends, or else when it next listens. One that's waiting
 // for another's signal to end has no timer, since a collision may yet move that end.
 import random
+import ../network/attempt { Attempt, Fate }
 import ../network/burst { Burst }
 import ../network/scenario { Scenario }
 import ../network/signals { Signal, Span, StationId, delay }
 import ../network/timers { Timers }
-import ../network/traffic { Count, Frame, Queue }
+import ../network/traffic { Count, Queue }
 import ./cable { Cable }
-
-pub type Fate =
-  | delivered
-  | crossed                      // delivered, though it met another signal away from the receiver
-  | lost(garbled_by: StationId)  // overlapped at the receiver, and the sender never knew
-  | collided(backoff: Span)
-  | abandoned
-  | in_flight   // sent, but the run ended before it had all arrived
-  | unfinished  // the run ended while the frame was going out
-  | jamming     // the run ended after its sender heard a collision, and before the jam was over
-
-// One try at sending a frame. A frame's first has the number 1.
-pub data Attempt { frame: Frame, number: Count, signal: Signal, fate: Fate }
 
 // What a run reports.
 pub type Sent = attempt(Attempt) | burst(sender: StationId, burst: Burst)
-
-// Returns the fate of a signal that outlasts the run. Its `frame_stop` may be for an edge that
-// hasn't arrived yet.
-pub fn fate_if_cut_off(signal: Signal, duration: Span) -> Fate {
-  if signal.frame_stop <= duration { :jamming } else { :unfinished }
-}
 
 type Station {
   queue: Queue,
@@ -79,7 +61,7 @@ pub fn run<E>(
   simulation.judge_ended_by(scenario.duration, report)
   for station in simulation.stations {
     signal = station.signal else continue
-    report(:attempt(station.attempt(signal, fate_if_cut_off(signal, scenario.duration))))
+    report(:attempt(station.attempt(signal, attempt.fate_if_cut_off(signal, scenario.duration))))
   }
 
   simulation.stations.map(station => station.queue)

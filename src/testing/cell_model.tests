@@ -2,11 +2,11 @@
 // is a row of cells, each signal moves one cell in each picosecond, and each station knows only
 // what's in its own cell. The two share nothing but their types and their random streams.
 import random
+import ../network/attempt { Attempt, Fate }
 import ../network/backoff { Backoff }
 import ../network/scenario { Scenario, Station }
 import ../network/signals { Signal, Span }
 import ../network/traffic { Flow, Frame, Pace }
-import ../plain/simulation { Attempt, Fate }
 import ./layouts { attempts_of }
 
 const cell_count = 25

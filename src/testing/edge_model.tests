@@ -3,11 +3,12 @@
 // it. It keeps its own queues and works out its own report, so it shares nothing with the
 // simulators but their types and their random streams.
 import random
-import ../counting/tally { Counts, Outcome, Results }
+import ../counting/counts { Counts }
+import ../counting/outcome { Outcome, Results }
+import ../network/attempt { Attempt }
 import ../network/scenario { Scenario }
 import ../network/signals { Signal }
 import ../network/traffic { Flow, Frame }
-import ../plain/simulation { Attempt }
 
 // Within one instant, things happen in this order.
 type Step = stop | tail | listen | front

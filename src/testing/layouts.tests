@@ -1,10 +1,10 @@
 // Small scenarios for the other tests, with times of a few picoseconds.
 import ../counting/tally
+import ../network/attempt { Attempt }
 import ../network/backoff { Backoff }
 import ../network/scenario { Scenario, Station }
 import ../network/signals { Length, Place, Span, StationId }
 import ../network/traffic { Flow }
-import ../plain/simulation { Attempt }
 
 pub fn layout(places: [Place], flows: [Flow], duration: Length = 10_000) -> Scenario {
   Scenario {

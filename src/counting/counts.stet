@@ -1,0 +1,96 @@
+// How many of a station's frames met each fate, in a whole run or in its warm-up.
+import ../network/attempt { Attempt, Fate }
+import ../network/burst { Burst, CycleFrame }
+import ../network/scenario { Scenario }
+import ../network/signals { Span }
+
+pub data Counts {
+  delivered: Int = 0,
+  abandoned: Int = 0,
+  lost: Int = 0,
+  in_flight: Int = 0,
+  crossed: Int = 0,     // These are among the delivered.
+  collisions: Int = 0,  // attempts in which the sender heard one
+  delivered_bits: i128 = 0,
+  total_delay: i128 = 0,  // from each delivered frame's offer until its tail reached the receiver
+}
+
+// Returns how many frames have left the station.
+pub spec fn Counts.departures(self) -> Int { @delivered + @abandoned + @lost + @in_flight }
+
+// Says whether each count has gone up just if it's the one for this fate.
+pub spec fn Counts.has_counted(self, before: Counts, fate: Fate) -> Bool {
+  @delivered == before.delivered + Int(fate is :delivered | :crossed)
+    and @crossed == before.crossed + Int(fate is :crossed)
+    and @lost == before.lost + Int(fate is :lost(_))
+    and @abandoned == before.abandoned + Int(fate is :abandoned)
+    and @in_flight == before.in_flight + Int(fate is :in_flight)
+    and @collisions == before.collisions + Int(fate is :collided(_) | :jamming | :abandoned)
+}
+
+pub fn Counts.add(edit self, attempt: Attempt, scenario: Scenario) {
+  claim @has_counted(old self, attempt.fate)
+
+  // A frame is counted once, by the attempt with which it leaves its sender.
+  claim @departures()
+    == (old self).departures() + Int(attempt.fate is not :collided(_) | :jamming | :unfinished)
+
+  match attempt.fate {
+    :delivered | :crossed => {
+      flow = scenario.flows[attempt.frame.flow]
+      arrived_at = attempt.signal.end + scenario.travel_time(flow.sender, flow.receiver)
+      @delivered += 1
+      @crossed += Int(attempt.fate is :crossed)
+      @delivered_bits += flow.bits
+      @total_delay += arrived_at - attempt.frame.offered_at
+    }
+    :lost(_) => @lost += 1
+    :collided(_) | :jamming => @collisions += 1
+    :abandoned => {
+      @collisions += 1
+      @abandoned += 1
+    }
+    :in_flight => @in_flight += 1
+    :unfinished => {}
+  }
+}
+
+// Returns how many times a frame of the cycle has reached its receiver by `time`.
+spec fn arrivals(burst: Burst, frame: CycleFrame, time: Span, scenario: Scenario) -> Int {
+  if frame.flow >= scenario.flows.size { return 0 }
+  flow = scenario.flows[frame.flow]
+  trip = (scenario.place_or_zero(flow.sender) - scenario.place_or_zero(flow.receiver)).abs()
+  burst.ended_by(frame, time - trip)
+}
+
+// Counts those of a burst's frames that have arrived by `time`, and returns how many that is.
+pub fn Counts.add_arrivals(
+  edit self,
+  burst: Burst,
+  time: Span,
+  scenario: Scenario,
+) -> ignorable Int {
+  claim result == burst.first_cycle.sum(frame => arrivals(burst, frame, time, scenario))
+  claim self == Counts {
+    ..old self,
+    delivered: old @delivered + result,
+    delivered_bits: @delivered_bits,
+    total_delay: @total_delay,
+  }
+
+  var total = 0
+  for frame in burst.first_cycle {
+    flow = scenario.flows[frame.flow]
+    travel = scenario.travel_time(flow.sender, flow.receiver)
+    arrived = burst.ended_by(frame, time - travel)
+    if arrived == 0 { continue }
+    total += arrived
+    @delivered_bits += i128(arrived) * flow.bits
+
+    // Each frame was offered as the one before it ended, so their waits follow one another.
+    @total_delay += i128(arrived) * travel + (burst.end_of(frame, arrived) - frame.offered_at)
+  }
+
+  @delivered += total
+  total
+}
