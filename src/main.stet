@@ -5,8 +5,6 @@
 import cli
 import io
 import system
-import ./counting/tally
-import ./fast/rounds
 import ./input/settings { Mistake }
 import ./input/sweep { Sweep }
 import ./network/scenario { Scenario }
@@ -14,6 +12,7 @@ import ./output/report
 import ./output/series { RunCount, Seeds }
 import ./output/sweep_csv
 import ./output/sweep_table
+import ./simulate
 
 // The exit code after `| head`, which buffered output gets by itself.
 const reader_has_gone = 141
@@ -46,13 +45,13 @@ fn refuse_mistake(mistake: Mistake) -> u8 {
 
 fn print_report(scenario: Scenario, options: Options, print: fn([u8]) fails io.Error) {
   results = if options.trace {
-    tally.measure(
+    simulate.measure_with_trace(
       scenario,
       options.seed,
       attempt => print("{report.describe(scenario, attempt)}\n"),
     )
   } else {
-    rounds.measure(scenario, options.seed)
+    simulate.measure(scenario, options.seed)
   }
 
   if options.trace { print("\n") }

@@ -1,14 +1,12 @@
-// Adds up what happened to each station's frames.
+// Adds up what happened to a station's frames.
 import ../network/attempt { Attempt }
 import ../network/burst { Burst }
 import ../network/scenario { Scenario }
 import ../network/signals { Span, Start, Time }
 import ../network/traffic { Flow, Queue }
-import ../plain/simulation
 import ./counts { Counts }
-import ./outcome { Outcome, Results }
+import ./outcome { Outcome }
 import ./stalls { Stalls }
-import ./warmup { Warmup }
 
 // What has happened to one station so far.
 pub type Tally { counts: Counts = Counts {}, stalls: Stalls = Stalls.new() }
@@ -87,48 +85,4 @@ pub fn Tally.outcome(self, queue: Queue, duration: Span) -> Outcome {
     counts: @counts,
     longest_stall: stalls.longest,
   }
-}
-
-// Runs the scenario, and jumps over the frames that a station sends unopposed.
-pub fn measure_in_bursts(scenario: Scenario, seed: Int) -> Results {
-  measure_run(scenario, seed, takes_bursts: true, _ => {})
-}
-
-// Runs the scenario, and also passes every attempt to `watch`.
-pub fn measure<E>(scenario: Scenario, seed: Int, watch: fn(Attempt) fails E) -> Results {
-  measure_run(scenario, seed, takes_bursts: false, watch)
-}
-
-fn measure_run<E>(
-  scenario: Scenario,
-  seed: Int,
-  takes_bursts: Bool,
-  watch: fn(Attempt) fails E,
-) -> Results {
-  var tallies = List.filled(scenario.stations.size, Tally.new())
-  var early = Warmup.new(scenario)
-  var first_loss: Attempt? = none
-  queues = simulation.run(scenario, seed, takes_bursts, sent => match sent {
-    :attempt(attempt) => {
-      tallies[attempt.signal.sender].add(attempt, scenario)
-      early.add(attempt, scenario)
-      if attempt.fate is :lost(_)
-          and first_loss is none
-          and not early.has_frame(attempt, scenario) {
-        first_loss = attempt
-      }
-
-      watch(attempt)
-    }
-    :burst(sender, burst) => {
-      tallies[sender].add_burst(burst, scenario)
-      early.add_burst(sender, burst, scenario)
-    }
-  })
-
-  outcomes = List.filled_by(queues.size, id => {
-    early.leave_out(id, tallies[id].outcome(queues[id], scenario.duration))
-  })
-
-  Results { outcomes, first_loss }
 }

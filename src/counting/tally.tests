@@ -1,10 +1,10 @@
 import random
-import ../fast/rounds
+import ../simulate
 import ../testing/cell_model { CellModel, random_scenario }
 import ../testing/layouts { attempts_of, layout, one_frame }
 
 fn outcomes_of(scenario: Scenario, seed: Int = 1) -> List<Outcome> {
-  measure(scenario, seed, _ => {}).outcomes
+  simulate.measure_with_trace(scenario, seed, _ => {}).outcomes
 }
 
 test "frames that are queued, being sent or on their way are all still waiting" {
@@ -49,7 +49,7 @@ fn plain_longest_stall(sent: [Attempt], offers: [Int], duration: Int) -> Int {
 test "each station's numbers are as the model has them" (seed: Int) {
   scenario = random_scenario(seed)
   plain = CellModel.run(scenario, seed)
-  results = measure(scenario, seed, _ => {})
+  results = simulate.measure_with_trace(scenario, seed, _ => {})
   expect results.first_loss == plain.attempts().first_where(each => each.fate is :lost(_))
 
   for id, outcome in results.outcomes {
@@ -73,7 +73,7 @@ test "each station's numbers are as the model has them" (seed: Int) {
 // This needs no model of the queue, as a station that's sending must have a frame.
 test "no stall is shorter than the time spent sending in vain" (seed: Int) {
   scenario = random_scenario(seed)
-  outcomes = rounds.measure(scenario, seed).outcomes
+  outcomes = simulate.measure(scenario, seed).outcomes
   var wasted = List.filled(outcomes.size, 0)
   for attempt in attempts_of(scenario, seed) {
     signal = attempt.signal
@@ -101,7 +101,7 @@ test "a run that's stopped early reports all that had happened by then" (seed: I
 
     stopped = Scenario { ..whole, duration: cut }
     outcomes = outcomes_of(stopped, seed)
-    expect rounds.measure(stopped, seed).outcomes == outcomes
+    expect simulate.measure(stopped, seed).outcomes == outcomes
     for id, outcome in outcomes {
       sent = longer.attempts().filter(each => each.signal.sender == id)
       arrived = sent.filter(each => has_arrived(whole, each, cut))

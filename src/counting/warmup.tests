@@ -1,13 +1,13 @@
 import ../network/backoff { Backoff }
 import ../network/traffic { Flow }
+import ../simulate
 import ../testing/cell_model { random_scenario, some_warmups }
 import ../testing/edge_model
 import ../testing/layouts { attempts_of, layout, one_frame }
 import ./outcome { Results }
-import ./tally
 
 fn results_after(warmup: Span, given: Scenario, seed: Int = 1) -> Results {
-  tally.measure(Scenario { ..given, warmup }, seed, _ => {})
+  simulate.measure_with_trace(Scenario { ..given, warmup }, seed, _ => {})
 }
 
 // The frame is offered at 10, is sent by 30 and has arrived at 130.

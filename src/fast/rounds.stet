@@ -1,4 +1,4 @@
-// Runs a scenario a round at a time, which usually gives simulation.stet's results much sooner.
+// The fast simulator, which runs a scenario a round at a time.
 //
 // A round is all the stations that would start before hearing any of the others. Any later signal
 // follows one of theirs, and so reaches each of them too late to matter. A round's signals
@@ -12,10 +12,11 @@
 part round_proofs
 
 import random
+import ../counting/first_loss
 import ../counting/outcome { Results }
 import ../counting/tally { Tally }
 import ../counting/warmup { Warmup }
-import ../network/attempt { Attempt, Fate }
+import ../network/attempt { Attempt, Fate, fate_if_cut_off }
 import ../network/backoff { Backoff }
 import ../network/laws
 import ../network/scenario { Scenario }
@@ -30,50 +31,31 @@ import ./reception_proofs { Reception, are_intact, with_frames }
 import ./rival_proofs { are_sent }
 import ./shortcut_proofs { cut_short, is_due, is_heard_in_time }
 
-// Lengths of cable, as multiples of `closest_starts`. Rounds take the frames in a run's last span
-// one at a time, so they're never tried beyond the longer.
-const short_cable = 32
-const longest_cable = 1 << 16
+pub const max_stations = 1024
 
 // A round looks at every signal that's still spreading. Where there are more than this on average,
 // the plain simulator is faster.
 const usual_spreading = 8
 
-// Returns what `tally.measure` does.
-pub fn measure(scenario: Scenario, seed: Int) -> Results {
-  try_rounds(scenario, seed) else tally.measure_in_bursts(scenario, seed)
-}
-
-// Returns none if the scenario doesn't suit rounds. On a long cable, that depends on the traffic,
-// so it's found out by trying.
-fn try_rounds(scenario: Scenario, seed: Int) -> Results? {
-  (count, span, spacing) = (scenario.stations.size, scenario.span(), closest_starts(scenario))
-  if count > 1024 or span / longest_cable > spacing { return none }
-
-  patience = if span / short_cable <= spacing { Int.max_value() } else { 40_000 / count }
-  if count <= 64 {
-    measure_by_rounds<64>(scenario, seed, patience)
+// Returns none if it gave up, once the rounds had had `patience` more spreading signals than usual.
+pub fn measure(scenario: Scenario, seed: Int, patience: Int) -> Results? {
+  if scenario.stations.size <= 64 {
+    measure_with_room<64>(scenario, seed, patience)
   } else {
-    measure_by_rounds<1024>(scenario, seed, patience)
+    measure_with_room<max_stations>(scenario, seed, patience)
   }
-}
-
-// Returns the least time from one of a station's starts to its next.
-fn closest_starts(scenario: Scenario) -> Int {
-  shortest_frame = scenario.flows.min_by(flow => flow.length)?.length else scenario.jam
-  min(shortest_frame, scenario.jam) + scenario.gap
 }
 
 // There's room for n stations. With that fixed, an id needs no bounds check and no pointer.
-fn measure_by_rounds<n>(scenario: Scenario, seed: Int, patience: Int) -> Results? {
+pub fn measure_with_room<n>(scenario: Scenario, seed: Int, patience: Int) -> Results? {
   if scenario.warmup == 0 {
-    measure_run<n, 0>(scenario, seed, patience)
+    play_and_count<n, 0>(scenario, seed, patience)
   } else {
-    measure_run<n, 1>(scenario, seed, patience)
+    play_and_count<n, 1>(scenario, seed, patience)
   }
 }
 
-fn measure_run<n, warmups>(scenario: Scenario, seed: Int, patience: Int) -> Results? {
+fn play_and_count<n, warmups>(scenario: Scenario, seed: Int, patience: Int) -> Results? {
   var run = Run.new<n, warmups>(scenario, seed)
   if not run.play(patience) { return none }
   run.settle_all()
@@ -160,7 +142,7 @@ fn Run.new<n, warmups>(scenario: read Scenario, seed: Int) -> Run<n, warmups> {
   count = scenario.stations.size
   span = scenario.span()
   left = scenario.stations.min_by(station => station.place)?.place else 0
-  var lineup = Lineup.new<n>(count, precision: (closest_starts(scenario) + span) / 128)
+  var lineup = Lineup.new<n>(count, precision: (scenario.closest_starts() + span) / 128)
   var stations = [Station { place: 0, reach: 0, rng: random.new(0), queue: Queue.empty() }; n]
   for id, queue in take traffic.queues(scenario.flows, count, scenario.duration, seed) {
     invariant lineup.is_new() and every later in id..n { lineup.ready[later] == never_time }
@@ -587,9 +569,7 @@ inline fn Run.send(edit self, index: Size) {
   } else if @will_retry(id, first_edge) and end <= @rules.duration {
     @back_off(id, end)
   } else if end > @rules.duration {
-    @unsettled.push(
-      @attempt(index, attempt.fate_if_cut_off(@contest.signal(index), @rules.duration))
-    )
+    @unsettled.push(@attempt(index, fate_if_cut_off(@contest.signal(index), @rules.duration)))
     @lineup.put_back(id, never_time)
   } else {
     if first_edge == group.unheard and end < @clear_until {
@@ -825,7 +805,6 @@ fn Run.settle(edit self, next: Wake) {
   @unsettled.truncate(open)
 }
 
-// Frames aren't settled in the order that they ended, so the first loss can come after another.
 fn Run.count(edit self, attempt: Attempt) {
   claim @received
     == if arrives(attempt) {
@@ -834,17 +813,10 @@ fn Run.count(edit self, attempt: Attempt) {
       old @received
     }
 
-  signal = attempt.signal
-  @stations[signal.sender].tally.add(attempt, @scenario)
+  @stations[attempt.signal.sender].tally.add(attempt, @scenario)
   @early.add(attempt, @scenario)
+  first_loss.note(edit @first_loss, attempt, @early, @scenario)
   @received = proof_only(
     if arrives(attempt) { @received + [reception(@scenario, attempt)] } else { @received }
   )
-  if attempt.fate is not :lost(_) or @early.has_frame(attempt, @scenario) { return }
-  if @first_loss is some(first)
-      and (first.signal.end, first.signal.sender) < (signal.end, signal.sender) {
-    return
-  }
-
-  @first_loss = attempt
 }

@@ -45,3 +45,9 @@ pub fn Scenario.span(self) -> Span {
   right = @stations.max_by(station => station.place) else return 0
   delay(left.place, right.place)
 }
+
+// Returns the least time from one of a station's starts to its next.
+pub fn Scenario.closest_starts(self) -> Int {
+  shortest_frame = @flows.min_by(flow => flow.length)?.length else @jam
+  min(shortest_frame, @jam) + @gap
+}

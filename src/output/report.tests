@@ -1,11 +1,11 @@
-import ../fast/rounds
+import ../simulate
 import ../testing/cell_model { random_scenario, some_warmups }
 import ../testing/edge_model
 import ../testing/layouts { layout, one_frame }
 
 // Returns the report's lines from the one on starvation up to the one on undetected collisions.
 fn starvation_lines(scenario: Scenario, seed: Int = 1) -> List<Text> {
-  report = summary(scenario, rounds.measure(scenario, seed))
+  report = summary(scenario, simulate.measure(scenario, seed))
   lines = report.lines()
   from = lines.find_where(line => line.starts_with("Starvation")) else panic("every report has it")
   to = lines.find_where(line => line.starts_with("Undetected")) else panic("every report has it")
@@ -48,7 +48,7 @@ test "a station is named just if its row has no delivery, with the warm-up or wi
   throughout = rows_with_no_delivery(summary(whole, edge_model.results(whole, seed)))
   for warmup in some_warmups(whole, seed) {
     scenario = Scenario { ..whole, warmup }
-    afterwards = rows_with_no_delivery(summary(scenario, rounds.measure(scenario, seed)))
+    afterwards = rows_with_no_delivery(summary(scenario, simulate.measure(scenario, seed)))
     names = whole.stations
       .map(station => station.name)
       .filter(name => afterwards.has(name) or throughout.has(name))

@@ -1,8 +1,8 @@
 // Runs one scenario with a series of seeds, and sums up the runs.
 import ../counting/outcome { Outcome }
 import ../counting/totals { Totals }
-import ../fast/rounds
 import ../network/scenario { Scenario }
+import ../simulate
 
 pub type RunCount = Int where 1 <= it <= 10_000
 
@@ -40,7 +40,7 @@ spec fn Series.shows(self, outcomes: [Outcome], scenario: Scenario) -> Bool {
 pub fn measure(scenario: Scenario, seeds: Seeds) -> Series {
   // Rules 7 and 8.
   claim every run in 0..seeds.count {
-    result.shows(rounds.measure(scenario, seeds.first + run).outcomes, scenario)
+    result.shows(simulate.measure(scenario, seeds.first + run).outcomes, scenario)
   }
 
   var series = Series {
@@ -52,7 +52,7 @@ pub fn measure(scenario: Scenario, seeds: Seeds) -> Series {
   }
 
   for run in 0..seeds.count {
-    series.add(rounds.measure(scenario, seeds.first + run).outcomes, scenario)
+    series.add(simulate.measure(scenario, seeds.first + run).outcomes, scenario)
   }
 
   series

@@ -2,12 +2,12 @@
 import csv
 import ../counting/outcome { Outcome }
 import ../counting/totals { Totals }
-import ../fast/rounds
 import ../input/sweep { Sweep }
 import ../input/units { Amount, Kind }
 import ../network/blind_spots
 import ../network/scenario { Scenario }
 import ../network/signals { Length, second }
+import ../simulate
 import ./report { names_where }
 import ./series { Seeds }
 
@@ -25,7 +25,7 @@ pub fn write<E>(edit sweep: Sweep, seeds: Seeds, print: fn([u8]) fails E) {
     spots = blind_spots.count(scenario)
     for run in 0..seeds.count {
       seed = seeds.first + run
-      outcomes = rounds.measure(scenario, seed).outcomes
+      outcomes = simulate.measure(scenario, seed).outcomes
       print(line(copy values + figures(scenario, seed, outcomes, spots)))
     }
   })

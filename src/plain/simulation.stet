@@ -1,19 +1,18 @@
-// Runs a scenario, by jumping from one station's timer to the next. This gives the trace, and is
-// what rounds.stet is tested against.
+// The plain simulator, which runs a scenario by jumping from one station's timer to the next.
 //
 // A station's timer is due when its signal ends, or else when it next listens. One that's waiting
 // for another's signal to end has no timer, since a collision may yet move that end.
 import random
-import ../network/attempt { Attempt, Fate }
-import ../network/burst { Burst }
+import ../counting/first_loss
+import ../counting/outcome { Results }
+import ../counting/tally { Tally }
+import ../counting/warmup { Warmup }
+import ../network/attempt { Attempt, Fate, fate_if_cut_off }
 import ../network/scenario { Scenario }
 import ../network/signals { Signal, Span, StationId, delay }
 import ../network/timers { Timers }
 import ../network/traffic { Count, Queue }
 import ./cable { Cable }
-
-// What a run reports.
-pub type Sent = attempt(Attempt) | burst(sender: StationId, burst: Burst)
 
 type Station {
   queue: Queue,
@@ -32,39 +31,29 @@ type Simulation {
 
   // Attempts that have ended, oldest first. One that its sender finished is `:in_flight` here.
   unjudged: Deque<Attempt> = Deque(),
+
+  tallies: List<Tally>,  // one for each station
+  early: Warmup,
+  first_loss: Attempt? = none,
 }
 
-// Passes each attempt to `report`, in the order that they ended, and last those that hadn't.
-// With `takes_bursts`, unopposed `nonstop` frames can come as a burst instead. Returns each
-// station's queue as the run left it.
-pub fn run<E>(
+// Jumps over the `nonstop` frames that a station sends unopposed.
+pub fn measure(scenario: Scenario, seed: Int) -> Results {
+  var simulation = Simulation.new(scenario, seed)
+  simulation.play(takes_bursts: true, _ => {})
+  simulation.results()
+}
+
+// Jumps over nothing, and passes each attempt to `watch`, in the order that they ended, and last
+// those that hadn't.
+pub fn measure_each_attempt<E>(
   scenario: Scenario,
   seed: Int,
-  takes_bursts: Bool,
-  report: fn(Sent) fails E,
-) -> List<Queue> {
+  watch: fn(Attempt) fails E,
+) -> Results {
   var simulation = Simulation.new(scenario, seed)
-  loop {
-    timer = simulation.timers.first()
-    if timer.due > scenario.duration { break }
-
-    if simulation.stations[timer.id].signal is some(signal) {
-      simulation.end(signal)
-      if takes_bursts and not signal.is_jammed() { simulation.try_burst(signal, report) }
-    } else {
-      // The cable forgets old signals, so this has to come first.
-      simulation.judge_ended_by(timer.due - simulation.span, report)
-      simulation.try_start(timer.id, timer.due)
-    }
-  }
-
-  simulation.judge_ended_by(scenario.duration, report)
-  for station in simulation.stations {
-    signal = station.signal else continue
-    report(:attempt(station.attempt(signal, attempt.fate_if_cut_off(signal, scenario.duration))))
-  }
-
-  simulation.stations.map(station => station.queue)
+  simulation.play(takes_bursts: false, watch)
+  simulation.results()
 }
 
 fn Simulation.new(scenario: read Scenario, seed: Int) -> Simulation {
@@ -76,8 +65,47 @@ fn Simulation.new(scenario: read Scenario, seed: Int) -> Simulation {
     stations.push(Station { queue, rng: random.stream(seed, 2 * id) })
   }
 
-  cable = Cable.new(scenario.stations.map(station => station.place), scenario.gap, scenario.jam)
-  Simulation { scenario, stations, span: scenario.span(), cable, timers: clocks }
+  Simulation {
+    scenario,
+    stations,
+    span: scenario.span(),
+    cable: Cable.new(scenario.stations.map(station => station.place), scenario.gap, scenario.jam),
+    timers: clocks,
+    tallies: List.filled(scenario.stations.size, Tally.new()),
+    early: Warmup.new(scenario),
+  }
+}
+
+fn Simulation.play<E>(edit self, takes_bursts: Bool, watch: fn(Attempt) fails E) {
+  duration = @scenario.duration
+  loop {
+    timer = @timers.first()
+    if timer.due > duration { break }
+
+    if @stations[timer.id].signal is some(signal) {
+      @end(signal)
+      if takes_bursts and not signal.is_jammed() { @try_burst(signal, watch) }
+    } else {
+      // The cable forgets old signals, so this has to come first.
+      @judge_ended_by(timer.due - @span, watch)
+      @try_start(timer.id, timer.due)
+    }
+  }
+
+  @judge_ended_by(duration, watch)
+  for id in 0..@stations.size {
+    signal = @stations[id].signal else continue
+    @count(@stations[id].attempt(signal, fate_if_cut_off(signal, duration)), watch)
+  }
+}
+
+fn Simulation.results(self) -> Results {
+  Results {
+    outcomes: List.filled_by(@stations.size, id => {
+      @early.leave_out(id, @tallies[id].outcome(@stations[id].queue, @scenario.duration))
+    }),
+    first_loss: @first_loss,
+  }
 }
 
 fn Simulation.try_start(edit self, id: StationId, now: Span) {
@@ -131,7 +159,7 @@ fn Simulation.end(edit self, signal: Signal) {
 // Jumps over the frames that follow one which has just ended, if no other signal is on its way to
 // their sender. They're never put on the cable, so they have to have passed every station before
 // another one next listens.
-inline fn Simulation.try_burst<E>(edit self, last: Signal, report: fn(Sent) fails E) {
+inline fn Simulation.try_burst<E>(edit self, last: Signal, watch: fn(Attempt) fails E) {
   id = last.sender
   edit queue = @stations[id].queue
   (gap, duration) = (@scenario.gap, @scenario.duration)
@@ -145,8 +173,9 @@ inline fn Simulation.try_burst<E>(edit self, last: Signal, report: fn(Sent) fail
   @timers.set(id, max(burst.end + gap, queue.oldest_at))
 
   // Nothing that's sent from now on can meet an earlier frame.
-  @judge_ended_by(last.end, report)
-  report(:burst(id, burst))
+  @judge_ended_by(last.end, watch)
+  @tallies[id].add_burst(burst, @scenario)
+  @early.add_burst(id, burst, @scenario)
 }
 
 fn Station.attempt(self, signal: Signal, fate: Fate) -> Attempt {
@@ -154,12 +183,12 @@ fn Station.attempt(self, signal: Signal, fate: Fate) -> Attempt {
   Attempt { frame, number: @attempt_number, signal, fate }
 }
 
-// Reports the attempts that ended by `time`. Their tails have to have passed every station, unless
+// Counts the attempts that ended by `time`. Their tails have to have passed every station, unless
 // the run is over, so that nothing more can overlap them.
-fn Simulation.judge_ended_by<E>(edit self, time: Int, report: fn(Sent) fails E) {
+fn Simulation.judge_ended_by<E>(edit self, time: Int, watch: fn(Attempt) fails E) {
   while @unjudged.first() is some(attempt) and attempt.signal.end <= time {
     fate = if attempt.fate is :in_flight { @fate_at_receiver(attempt) } else { attempt.fate }
-    report(:attempt(Attempt { ..attempt, fate }))
+    @count(Attempt { ..attempt, fate }, watch)
     @unjudged.pop_front()
   }
 }
@@ -170,4 +199,11 @@ fn Simulation.fate_at_receiver(self, attempt: Attempt) -> Fate {
   if signal.end + delay(signal.place, place) > @scenario.duration { return :in_flight }
   if not @cable.is_met(signal) { return :delivered }
   if @cable.garbler(signal, place) is some(other) { :lost(other) } else { :crossed }
+}
+
+inline fn Simulation.count<E>(edit self, attempt: Attempt, watch: fn(Attempt) fails E) {
+  @tallies[attempt.signal.sender].add(attempt, @scenario)
+  @early.add(attempt, @scenario)
+  first_loss.note(edit @first_loss, attempt, @early, @scenario)
+  watch(attempt)
 }

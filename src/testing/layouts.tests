@@ -1,10 +1,10 @@
 // Small scenarios for the other tests, with times of a few picoseconds.
-import ../counting/tally
 import ../network/attempt { Attempt }
 import ../network/backoff { Backoff }
 import ../network/scenario { Scenario, Station }
 import ../network/signals { Length, Place, Span, StationId }
 import ../network/traffic { Flow }
+import ../simulate
 
 pub fn layout(places: [Place], flows: [Flow], duration: Length = 10_000) -> Scenario {
   Scenario {
@@ -23,6 +23,6 @@ pub fn one_frame(sender: StationId, receiver: StationId, length: Length, from: S
 
 pub fn attempts_of(scenario: Scenario, seed: Int = 1) -> List<Attempt> {
   var attempts = List<Attempt>()
-  _ = tally.measure(scenario, seed, attempt => attempts.push(attempt))
+  _ = simulate.measure_with_trace(scenario, seed, attempt => attempts.push(attempt))
   attempts
 }

@@ -1,27 +1,30 @@
-import ../input/parser
-import ../network/blind_spots
-import ../network/signals { max_span }
-import ../network/traffic { Flow, Pace }
-import ../testing/cell_model { random_scenario, some_warmups }
-import ../testing/edge_model
-import ../testing/layouts { layout, one_frame }
+import random
+import ./input/parser
+import ./network/backoff { Backoff }
+import ./network/blind_spots
+import ./network/scenario { Station }
+import ./network/signals { Place, max_span }
+import ./network/traffic { Flow, Pace }
+import ./testing/cell_model { random_scenario, some_warmups }
+import ./testing/edge_model
+import ./testing/layouts { layout, one_frame }
 
 const endless = Int.max_value()
 
 // Rounds are tried in each room that `measure` uses, even on a scenario that doesn't suit them.
 fn expect_agreement(given: Scenario, seed: Int) {
   expected = edge_model.results(given, seed)
-  expect tally.measure(given, seed, _ => {}) == expected
-  expect tally.measure_in_bursts(given, seed) == expected
-  expect measure_by_rounds<1024>(given, seed, endless) == expected
+  expect measure_with_trace(given, seed, _ => {}) == expected
+  expect plain.measure(given, seed) == expected
+  expect fast.measure_with_room<1024>(given, seed, endless) == expected
   if given.stations.size <= 64 {
-    expect measure_by_rounds<64>(given, seed, endless) == expected
+    expect fast.measure_with_room<64>(given, seed, endless) == expected
   }
 
   // With less room, the lineup's ticks can be finer, so the smallest times reach the short cuts
   // too.
   if given.stations.size <= 8 {
-    expect measure_by_rounds<8>(given, seed, endless) == expected
+    expect fast.measure_with_room<8>(given, seed, endless) == expected
   }
 }
 
@@ -38,7 +41,7 @@ fn larger_scenario(seed: Int) -> Scenario {
   span = [0, 3, 12, 50, 400][rng.below(5)]
   count = [2, 3, 6, 12, 20, 70][rng.below(6)]
   stations = List.filled_by(count, id => {
-    scenario.Station { name: "s{id}", place: (7 * unit + rng.below(span * unit + 1)) / grid * grid }
+    Station { name: "s{id}", place: (7 * unit + rng.below(span * unit + 1)) / grid * grid }
   })
 
   longest = [5, 60, 300][rng.below(3)]
@@ -180,7 +183,7 @@ test "the results are the same on both sides of each limit on the stations" {
   senders = List.filled_by(min(count, 20), n => count - 1 - 3 * n)
   flows = senders.map(sender => Flow { ..one_frame(sender, 0, 300, 0), pace: :nonstop, count: 3 })
   crowd = layout(List.filled_by(count, id => Place(id % 200)), flows)
-  expect measure(crowd, 1) == tally.measure(crowd, 1, _ => {})
+  expect measure(crowd, 1) == measure_with_trace(crowd, 1, _ => {})
   expect measure(crowd, 1) == edge_model.results(crowd, 1)
 }
 
@@ -192,8 +195,8 @@ test "on a long cable, rounds give up just if it holds many signals" {
   })
 
   given = layout([0, 1000, 2000, 3000], flows, duration: 2000 * period)
-  expect (try_rounds(given, 1) is not none) == is_light
-  expect measure(given, 1) == tally.measure(given, 1, _ => {})
+  expect (try_fast(given, 1) is not none) == is_light
+  expect measure(given, 1) == measure_with_trace(given, 1, _ => {})
 }
 
 test "a nonstop station's stall is cut short if the run ends within its first gap" {
