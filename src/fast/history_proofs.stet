@@ -1,6 +1,6 @@
 // Why the cable can be played a round at a time. Nothing here runs.
 //
-// A History has every signal that was ever sent. rounds.stet keeps one for its proofs, and has to
+// A History has every signal that was ever sent. A Run keeps one for its proofs, and has to
 // show that each step it takes is a round, as `is_round` defines one. The lemmas here show that
 // rounds keep the laws, and that a wake and a few spreading signals can stand for all the rest.
 import ../network/laws { all_jammed, all_listened, is_quiet, misses }

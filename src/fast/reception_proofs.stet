@@ -1,4 +1,4 @@
-// Why the frames that rounds.stet counts as delivered stay intact. Nothing here runs.
+// Why the frames that the fast simulator counts as delivered stay intact. Nothing here runs.
 import ../network/laws { is_intact }
 import ../network/signals { Place, Signal }
 import ../network/wake { Wake }

@@ -1,4 +1,4 @@
-// Why the rounds that rounds.stet plays without a contest are right. Nothing here runs.
+// Why the rounds that small_rounds.stet plays are right. Nothing here runs.
 import ../network/burst { Burst }
 import ../network/signals { Length, Signal, Span, Start, StationId }
 import ../network/wake { Wake }
