@@ -63,6 +63,13 @@ pub spec fn Contest.outlasts(self, index: Int, count: Int, spreading: [Signal], 
 
 pub spec fn Contest.starts(self, index: Int) -> Bool { 0 <= index < n and @first_edge[index] >= 0 }
 
+// Says whether a contender doesn't start, as it would hear another first, or the run would be over.
+pub inline fn Contest.is_held_back(self, index: Size) -> Bool {
+  claim result == not @starts(index)
+
+  @first_edge[index] < 0
+}
+
 // Says whether the first `count` contenders have been decided, with this verdict.
 pub spec fn Contest.is_decided(
   self,

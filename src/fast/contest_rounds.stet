@@ -34,7 +34,7 @@ inline fn Run.play_round(edit self, last_chance: Int) {
 }
 
 // Plays a round for which at most w stations are ready.
-inline fn Run.play_few<n, warmups, w>(edit self, last_chance: Start) {
+inline fn Run.play_few<n, has_warmup, w>(edit self, last_chance: Start) {
   proved require @lineup.has_few_ready_by(last_chance) and last_chance < @lineup.bound_at(w)
   proved require @is_between_rounds() and @lineup.has(0) and last_chance == @heard_by(@lineup.id(0))
   claim @is_between_rounds()
@@ -50,7 +50,7 @@ inline fn Run.play_few<n, warmups, w>(edit self, last_chance: Start) {
 }
 
 // Sends the signals that the contest decided on, and puts its stations back in the lineup.
-inline fn Run.carry_out<n, warmups, w>(edit self, count: Size, groups: Size, verdict: Verdict) {
+inline fn Run.carry_out<n, has_warmup, w>(edit self, count: Size, groups: Size, verdict: Verdict) {
   proved require @has_judged()
   proved require @knows_cable() and @has_contest(count, verdict) and @has_left_nobody_out()
   proved require count <= groups * w
@@ -163,39 +163,51 @@ inline fn Run.send(edit self, index: Size) {
   }
 
   id = @contest.id[index] % n  // It's below n already, but this spares a bounds check.
-  first_edge = @contest.first_edge[index]
   end = @contest.end[index]
-  if first_edge < 0 {
-    @lineup.put_back(id, @contest.start[index])
-  } else if @will_retry(id, first_edge) and end <= @rules.duration {
-    @back_off(id, end)
-  } else if end > @rules.duration {
-    @unsettled.push(@attempt(index, fate_if_cut_off(@contest.signal(index), @rules.duration)))
-    @lineup.put_back(id, never_time)
-  } else {
-    if first_edge == group.unheard and end < @clear_until {
-      // Every earlier signal has passed this one's sender, so nothing more can happen to them.
-      @settle_all()
-      _ = @deliver(id, @contest.start[index])
-      spec frame = Signal {
-        sender: id,
-        place: @contest.place[index],
-        start: @contest.start[index],
-        frame_stop: end,
-        end,
-      }
-
-      @received = proof_only(
-        @received
-          + [Reception { frame, receiver: receiver_of(@scenario, @stations[id].queue.flow) }]
-      )
-    } else {
-      @leave_unsettled(index)
+  match @move_of(index, id) {
+    :stay => @lineup.put_back(id, @contest.start[index])
+    :retry => @back_off(id, end)
+    :outlast_run => {
+      @unsettled.push(@attempt(index, fate_if_cut_off(@contest.signal(index), @rules.duration)))
+      @lineup.put_back(id, never_time)
     }
-
-    @stations[id].queue.remove_first(end)
-    @lineup.put_back(id, max(end + @rules.gap, @stations[id].queue.oldest_at))
+    :finish_frame => {
+      if @is_unopposed(index) { @deliver_contender(index, id) } else { @leave_unsettled(index) }
+      @stations[id].queue.remove_first(end)
+      @lineup.put_back(id, max(end + @rules.gap, @stations[id].queue.oldest_at))
+    }
   }
+}
+
+// What a contender does in its round.
+type Move =
+  | stay          // It doesn't start.
+  | retry         // It jams, and backs off.
+  | outlast_run   // It's still sending or jamming when the run ends.
+  | finish_frame  // Its frame goes out whole, or is abandoned.
+
+inline fn Run.move_of(self, index: Size, id: StationId) -> Move {
+  if @contest.is_held_back(index) { return :stay }
+  if @contest.end[index] > @rules.duration { return :outlast_run }
+  if @will_retry(id, @contest.first_edge[index]) { :retry } else { :finish_frame }
+}
+
+// Says whether a contender's frame meets no other signal, and is sure to arrive within the run.
+inline fn Run.is_unopposed(self, index: Size) -> Bool {
+  @contest.first_edge[index] == group.unheard and @contest.end[index] < @clear_until
+}
+
+inline fn Run.deliver_contender(edit self, index: Size, id: StationId) {
+  proved require index < n and @contest.start[index] < @contest.end[index]
+
+  // Every earlier signal has passed this one's sender, so nothing more can happen to them.
+  @settle_all()
+
+  (start, end) = (@contest.start[index], @contest.end[index])
+  _ = @deliver(id, start)
+  spec frame = Signal { sender: id, place: @contest.place[index], start, frame_stop: end, end }
+  spec receiver = receiver_of(@scenario, @stations[id].queue.flow)
+  @received = proof_only(@received + [Reception { frame, receiver }])
 }
 
 fn Run.attempt(self, index: Size, fate: Fate) -> Attempt {

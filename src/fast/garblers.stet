@@ -39,7 +39,7 @@ inline fn try_contest<n>(
         or every done in 0..index { not contest.sends(done, other) }
     }
 
-    if contest.first_edge[index] >= 0 {
+    if not contest.is_held_back(index) {
       note_overlap(edit attempt, contest.signal(index), receiver)
     }
   }

@@ -85,8 +85,8 @@ spec fn are_put_back<n>(contest: Contest<n>, count: Int, before: [Start], ready:
 }
 
 // The whole wake is clear of every signal, so a leader starts by then, or has given way to another.
-proof fn others_hear_the_leader<n, warmups>(
-  run: Run<n, warmups>,
+proof fn others_hear_the_leader<n, has_warmup>(
+  run: Run<n, has_warmup>,
   count: Size,
   verdict: Verdict,
   fresh: [Signal],
@@ -111,8 +111,8 @@ proof fn others_hear_the_leader<n, warmups>(
   prove group.is_clear(place, latest, run.wake, run.spreading, run.rules.gap)
 }
 
-proof fn contest_is_a_round<n, warmups>(
-  run: Run<n, warmups>,
+proof fn contest_is_a_round<n, has_warmup>(
+  run: Run<n, has_warmup>,
   count: Size,
   verdict: Verdict,
   fresh: [Signal],
@@ -268,8 +268,8 @@ spec fn is_tried(
     or (spare(fresh, scenario, attempt) and (not is_new or spare(spreading, scenario, attempt)))
 }
 
-proof fn round_is_judged<n, warmups>(
-  run: Run<n, warmups>,
+proof fn round_is_judged<n, has_warmup>(
+  run: Run<n, has_warmup>,
   fresh: [Signal],
   is_lone: Bool,
   noted: [Attempt],
@@ -300,8 +300,8 @@ proof fn round_is_judged<n, warmups>(
   }
 }
 
-proof fn lone_sender_follows_all<n, warmups>(
-  run: Run<n, warmups>,
+proof fn lone_sender_follows_all<n, has_warmup>(
+  run: Run<n, has_warmup>,
   count: Size,
   verdict: Verdict,
   fresh: [Signal],

@@ -39,6 +39,11 @@ pub const max_stations = 1024
 // the plain simulator is faster.
 const usual_spreading = 8
 
+// The lineup can't tell apart stations that are ready in one tick, and so sends them to a contest.
+// With at least this many ticks in the shortest round, that's seldom needless. Finer ticks would
+// use up the lineup's 32-bit keys sooner, and each time it has to be refilled.
+const ticks_per_round = 128
+
 // Returns none if it gave up, once the rounds had had `patience` more spreading signals than usual.
 pub fn measure(scenario: Scenario, seed: Int, patience: Int) -> Results? {
   if scenario.stations.size <= 64 {
@@ -57,8 +62,8 @@ pub fn measure_with_room<n>(scenario: Scenario, seed: Int, patience: Int) -> Res
   }
 }
 
-fn play_and_count<n, warmups>(scenario: Scenario, seed: Int, patience: Int) -> Results? {
-  var run = Run.new<n, warmups>(scenario, seed)
+fn play_and_count<n, has_warmup>(scenario: Scenario, seed: Int, patience: Int) -> Results? {
+  var run = Run.new<n, has_warmup>(scenario, seed)
   if not run.play(patience) { return none }
   run.settle_all()
   for edit station in run.stations { station.count_retries() }
@@ -95,8 +100,9 @@ inline fn Station.entry(self, id: StationId, ready: Start) -> Entry {
   Entry { id, place: @place, length: @queue.length, ready }
 }
 
-// `warmups` is 0 or 1. With 0, the hot loop is built without its checks for the warm-up.
-type Run<n, warmups> {
+// `has_warmup` is 1 for yes and 0 for no, as a type can't take a Bool. With 0, the hot loop is
+// built without its checks for the warm-up.
+type Run<n, has_warmup> {
   lineup: Lineup<n>,
   contest: Contest<n>,
   stations: [Station; n],
@@ -138,13 +144,14 @@ type Run<n, warmups> {
     }
   }
 
-fn Run.new<n, warmups>(scenario: read Scenario, seed: Int) -> Run<n, warmups> {
+fn Run.new<n, has_warmup>(scenario: read Scenario, seed: Int) -> Run<n, has_warmup> {
   claim result.is_between_rounds() and result.scenario == scenario
 
   count = scenario.stations.size
   span = scenario.span()
   left = scenario.stations.min_by(station => station.place)?.place else 0
-  var lineup = Lineup.new<n>(count, precision: (scenario.closest_starts() + span) / 128)
+  shortest_round = scenario.closest_starts() + span
+  var lineup = Lineup.new<n>(count, precision: shortest_round / ticks_per_round)
   var stations = [Station { place: 0, reach: 0, rng: random.new(0), queue: Queue.empty() }; n]
   for id, queue in take traffic.queues(scenario.flows, count, scenario.duration, seed) {
     invariant lineup.is_new() and every later in id..n { lineup.ready[later] == never_time }
@@ -221,7 +228,7 @@ inline fn Run.back_off(edit self, id: StationId, end: Time) {
   edit station = @stations[id]
   wait = @backoff.wait(station.attempt_number, edit station.rng) else panic("it has attempts left")
   station.attempt_number += 1
-  if warmups > 0 { @early.add_collision(id, heard_at: end - @rules.jam) }
+  if has_warmup == 1 { @early.add_collision(id, heard_at: end - @rules.jam) }
   @lineup.put_back(id, end + max(wait, @rules.gap))
 }
 
@@ -238,7 +245,7 @@ inline fn Run.deliver(edit self, id: StationId, start: Span) -> Time {
   station.count_retries()
   station.tally.add_delivery(station.queue.oldest_at, start, end)
   @deliveries[station.queue.flow] += 1
-  if warmups > 0 and end <= @early.end {
+  if has_warmup == 1 and end <= @early.end {
     offered_at = station.queue.oldest_at
     @early.add_deliveries(station.queue.flow, 1, offered_at, end - offered_at, @scenario)
   }

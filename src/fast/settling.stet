@@ -3,7 +3,7 @@ part of rounds
 
 // After a round with a lull, keeps just the signals that the next station to start may not have
 // heard.
-inline fn Run.settle_some<n, warmups, w>(edit self, groups: Size, fresh: ProofOnly<[Signal]>) {
+inline fn Run.settle_some<n, has_warmup, w>(edit self, groups: Size, fresh: ProofOnly<[Signal]>) {
   proved require @lineup.taken.is_empty()
     and @is_tracked()
     and are_sent(@contest, groups * w, fresh)
@@ -33,7 +33,7 @@ inline fn Run.settle_some<n, warmups, w>(edit self, groups: Size, fresh: ProofOn
 }
 
 // Returns a wake that the next station to start will have waited for.
-inline fn Run.next_wake<n, warmups, w>(self, groups: Size, fresh: ProofOnly<[Signal]>) -> Wake {
+inline fn Run.next_wake<n, has_warmup, w>(self, groups: Size, fresh: ProofOnly<[Signal]>) -> Wake {
   proved require @lineup.taken.is_empty()
     and @is_tracked()
     and are_sent(@contest, groups * w, fresh)
@@ -57,7 +57,7 @@ inline fn Run.next_wake<n, warmups, w>(self, groups: Size, fresh: ProofOnly<[Sig
 }
 
 // Moves the signals that `next` follows to the wake, and keeps the others as spreading.
-inline fn Run.sort_out<n, warmups, w>(
+inline fn Run.sort_out<n, has_warmup, w>(
   edit self,
   groups: Size,
   next: Wake,

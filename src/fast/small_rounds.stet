@@ -104,7 +104,7 @@ inline fn Run.send_alone(edit self, id: StationId, start: Span, limit: Span) {
     station.queue.skip(more + 1, last_end)
     station.tally.add_repeats(stall: @rules.gap * Int(more > 0), from: end, end: last_end)
     @deliveries[station.queue.flow] += more
-    if warmups > 0 and end < @early.end {
+    if has_warmup == 1 and end < @early.end {
       @early.add_deliveries(station.queue.flow, more, end, period, @scenario)
     }
 
@@ -145,7 +145,7 @@ inline fn Run.send_burst(edit self, id: StationId, start: Span, limit: Span) -> 
 
   station.count_retries()
   station.tally.add_burst(burst, @scenario)
-  if warmups > 0 { @early.add_burst(id, burst, @scenario) }
+  if has_warmup == 1 { @early.add_burst(id, burst, @scenario) }
 
   spec sent = @history.sent
   @history =
