@@ -18,7 +18,8 @@ pub data Counts {
 // Returns how many frames have left the station.
 pub spec fn Counts.departures(self) -> Int { @delivered + @abandoned + @lost + @in_flight }
 
-// Says whether each count has gone up just if it's the one for this fate.
+// Says whether each count has gone up just if it's the one for this fate. So a frame is counted
+// once, by the attempt with which it leaves its sender.
 pub spec fn Counts.has_counted(self, before: Counts, fate: Fate) -> Bool {
   @delivered == before.delivered + Int(fate is :delivered | :crossed)
     and @crossed == before.crossed + Int(fate is :crossed)
@@ -30,10 +31,6 @@ pub spec fn Counts.has_counted(self, before: Counts, fate: Fate) -> Bool {
 
 pub fn Counts.add(edit self, attempt: Attempt, scenario: Scenario) {
   claim @has_counted(old self, attempt.fate)
-
-  // A frame is counted once, by the attempt with which it leaves its sender.
-  claim @departures()
-    == (old self).departures() + Int(attempt.fate is not :collided(_) | :jamming | :unfinished)
 
   match attempt.fate {
     :delivered | :crossed => {
@@ -57,10 +54,7 @@ pub fn Counts.add(edit self, attempt: Attempt, scenario: Scenario) {
 
 // Returns how many times a frame of the cycle has reached its receiver by `time`.
 spec fn arrivals(burst: Burst, frame: CycleFrame, time: Span, scenario: Scenario) -> Int {
-  if frame.flow >= scenario.flows.size { return 0 }
-  flow = scenario.flows[frame.flow]
-  trip = (scenario.place_or_zero(flow.sender) - scenario.place_or_zero(flow.receiver)).abs()
-  burst.ended_by(frame, time - trip)
+  burst.ended_by(frame, time - scenario.trip(frame.flow))
 }
 
 // Counts those of a burst's frames that have arrived by `time`, and returns how many that is.

@@ -15,7 +15,18 @@ pub data Outcome {
 } where offered == waiting + counts.delivered + counts.abandoned + counts.lost
 
 // Says whether a row of these figures has frames offered and none delivered.
-pub spec fn Outcome.shows_no_delivery(self) -> Bool { @offered > 0 and @counts.delivered == 0 }
+spec fn Outcome.shows_no_delivery(self) -> Bool { @offered > 0 and @counts.delivered == 0 }
+
+// Says whether it would with the warm-up's frames put back.
+spec fn Outcome.whole_run_has_no_delivery(self) -> Bool {
+  @offered + @left_out.delivered + @left_out.abandoned + @left_out.lost > 0
+    and @counts.delivered + @left_out.delivered == 0
+}
+
+// Rule 8: says whether the station has to be named as having nothing delivered.
+pub spec fn Outcome.must_be_named(self) -> Bool {
+  @shows_no_delivery() or @whole_run_has_no_delivery()
+}
 
 // Takes a warm-up's counts out of a whole run's outcome.
 pub fn Outcome.without(self, early: Counts) -> Outcome {

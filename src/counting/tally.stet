@@ -19,8 +19,6 @@ pub spec fn Tally.departures(self) -> Int { @counts.departures() }
 pub fn Tally.add(edit self, attempt: Attempt, scenario: Scenario) {
   claim @counts.has_counted(old @counts, attempt.fate)
   claim @stalls.has_counted(old @stalls, attempt)
-  claim @departures()
-    == (old self).departures() + Int(attempt.fate is not :collided(_) | :jamming | :unfinished)
 
   @counts.add(attempt, scenario)
   @stalls.add(attempt)

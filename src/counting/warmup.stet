@@ -43,11 +43,8 @@ spec fn has_counted(
   end: Int,
   scenario: Scenario,
 ) -> Bool {
-  require attempt.frame.flow < scenario.flows.size
-
-  (signal, fate, flow) = (attempt.signal, attempt.fate, scenario.flows[attempt.frame.flow])
-  trip = (scenario.place_or_zero(flow.sender) - scenario.place_or_zero(flow.receiver)).abs()
-  has_arrived = signal.end + trip <= end
+  (signal, fate) = (attempt.signal, attempt.fate)
+  has_arrived = signal.end + scenario.trip(attempt.frame.flow) <= end
   has_heard = signal.frame_stop < end and fate is :collided(_) | :jamming | :abandoned
   counts.delivered == before.delivered + Int(has_arrived and fate is :delivered | :crossed)
     and counts.crossed == before.crossed + Int(has_arrived and fate is :crossed)
@@ -98,8 +95,7 @@ pub fn Warmup.add_deliveries(
 ) {
   require period > 0, flow_index < scenario.flows.size
   spec id = scenario.flows[flow_index].sender
-  spec receiver = scenario.flows[flow_index].receiver
-  spec trip = (scenario.place_or_zero(id) - scenario.place_or_zero(receiver)).abs()
+  spec trip = scenario.trip(flow_index)
   claim if id < @counts.size {
     added = @counts[id].delivered - (old @counts)[id].delivered
     0 <= added <= frames

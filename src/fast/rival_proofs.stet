@@ -86,25 +86,8 @@ pub proof fn contest_makes_rivals<n>(
   }
 
   prove every index in 0..count { contest.is_timed(index, count, spreading, rules) }
-  prove every index in 0..count {
-    every other in 0..count {
-      if contest.start[index] <= rules.duration
-          and contest.first_edge[index] == contest.edge(index, other) < unheard {
-        contest.starts(other)
-      }
-    }
-  }
 
-  prove every index in 0..count {
-    every other in 0..count {
-      if contest.starts(index) and contest.starts(other) and index != other {
-        contest.first_edge[index] <= contest.edge(index, other) < unheard
-          and contest.id[index] != contest.id[other]
-      }
-    }
-  }
-
-  // So every jam, and every giving way, is caused by a signal that's really sent.
+  // Every jam, and every giving way, is caused by a signal that's really sent.
   prove every index in 0..count {
     every other in 0..count {
       if contest.start[index] <= rules.duration
@@ -114,6 +97,15 @@ pub proof fn contest_makes_rivals<n>(
     }
   } by {
     first_edge_is_sent(contest, count, spreading, rules, index, other)
+  }
+
+  prove every index in 0..count {
+    every other in 0..count {
+      if contest.starts(index) and contest.starts(other) and index != other {
+        contest.first_edge[index] <= contest.edge(index, other) < unheard
+          and contest.id[index] != contest.id[other]
+      }
+    }
   }
 }
 

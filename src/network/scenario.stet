@@ -30,6 +30,13 @@ pub spec fn Scenario.place_or_zero(self, station: Int) -> Place {
   if 0 <= station < @stations.size { @stations[station].place } else { 0 }
 }
 
+// Returns how long a flow's frames take to reach their receiver. Claims use this in place of
+// `travel_time`, so that they don't lean on the code that they check.
+pub spec fn Scenario.trip(self, flow: Int) -> Int {
+  if not 0 <= flow < @flows.size { return 0 }
+  (@place_or_zero(@flows[flow].sender) - @place_or_zero(@flows[flow].receiver)).abs()
+}
+
 // Returns how long a signal takes from one station to another.
 pub fn Scenario.travel_time(self, from: StationId, to: StationId) -> Span {
   delay(@place(from), @place(to))

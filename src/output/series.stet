@@ -28,12 +28,8 @@ pub data Series {
 // either after the warm-up or with it.
 spec fn Series.shows(self, outcomes: [Outcome], scenario: Scenario) -> Bool {
   every id, outcome in outcomes {
-    early = outcome.left_out
-    (outcome.longest_stall < scenario.starvation or @was_starved.get(id) == true)
-      and (not outcome.shows_no_delivery() or @had_nothing_delivered.get(id) == true)
-      and (outcome.offered + early.delivered + early.abandoned + early.lost <= 0
-        or outcome.counts.delivered + early.delivered != 0
-        or @had_nothing_delivered.get(id) == true)
+    (if outcome.longest_stall >= scenario.starvation { @was_starved.get(id) == true })
+      and if outcome.must_be_named() { @had_nothing_delivered.get(id) == true }
   }
 }
 
