@@ -3,6 +3,7 @@ import ../network/attempt { Attempt, Fate }
 import ../network/burst { Burst, CycleFrame }
 import ../network/scenario { Scenario }
 import ../network/signals { Span }
+import ../network/traffic { Flow }
 
 pub data Counts {
   delivered: Int = 0,
@@ -57,34 +58,56 @@ spec fn arrivals(burst: Burst, frame: CycleFrame, time: Span, scenario: Scenario
   burst.ended_by(frame, time - scenario.trip(frame.flow))
 }
 
-// Counts those of a burst's frames that have arrived by `time`, and returns how many that is.
-pub fn Counts.add_arrivals(
+// Counts some of a flow's frames as delivered. `waited` is the time from offer to end, for them
+// all.
+pub inline fn Counts.add_deliveries(
+  edit self,
+  flow: Flow,
+  frames: Int,
+  waited: Int,
+  scenario: Scenario,
+) {
+  @delivered += frames
+  @delivered_bits += i128(frames) * flow.bits
+  @total_delay += i128(frames) * scenario.travel_time(flow.sender, flow.receiver) + waited
+}
+
+// Returns how many of a burst's frames have reached their receiver by `time`.
+pub spec fn burst_arrivals(burst: Burst, time: Span, scenario: Scenario) -> Int {
+  arrivals(burst, burst.first, time, scenario)
+    + burst.rest.sum(frame => arrivals(burst, frame, time, scenario))
+}
+
+// Counts those, and returns how many that is.
+pub fn Counts.add_burst(edit self, burst: Burst, time: Span, scenario: Scenario) -> ignorable Int {
+  claim result == burst_arrivals(burst, time, scenario) and @has_delivered(old self, result)
+
+  var total = @add_arrivals(burst, burst.first, time, scenario)
+  for frame in burst.rest { total += @add_arrivals(burst, frame, time, scenario) }
+  total
+}
+
+inline fn Counts.add_arrivals(
   edit self,
   burst: Burst,
+  frame: CycleFrame,
   time: Span,
   scenario: Scenario,
-) -> ignorable Int {
-  claim result == burst.first_cycle.sum(frame => arrivals(burst, frame, time, scenario))
-  claim self == Counts {
-    ..old self,
-    delivered: old @delivered + result,
-    delivered_bits: @delivered_bits,
-    total_delay: @total_delay,
-  }
+) -> Int {
+  claim result == arrivals(burst, frame, time, scenario) and @has_delivered(old self, result)
 
-  var total = 0
-  for frame in burst.first_cycle {
-    flow = scenario.flows[frame.flow]
-    travel = scenario.travel_time(flow.sender, flow.receiver)
-    arrived = burst.ended_by(frame, time - travel)
-    if arrived == 0 { continue }
-    total += arrived
-    @delivered_bits += i128(arrived) * flow.bits
+  flow = scenario.flows[frame.flow]
+  arrived = burst.ended_by(frame, time - scenario.travel_time(flow.sender, flow.receiver))
+  if arrived == 0 { return 0 }
 
-    // Each frame was offered as the one before it ended, so their waits follow one another.
-    @total_delay += i128(arrived) * travel + (burst.end_of(frame, arrived) - frame.offered_at)
-  }
+  // Each frame was offered as the one before it ended, so their waits follow one another.
+  @add_deliveries(flow, arrived, burst.end_of(frame, arrived) - frame.offered_at, scenario)
+  arrived
+}
 
-  @delivered += total
-  total
+// Says whether this many more frames have been delivered, and no other count of frames has changed.
+pub spec fn Counts.has_delivered(self, before: Counts, frames: Int) -> Bool {
+  @delivered == before.delivered + frames
+    and (@abandoned, @lost, @in_flight, @crossed, @collisions)
+      == (before.abandoned, before.lost, before.in_flight, before.crossed, before.collisions)
 }

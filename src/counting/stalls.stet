@@ -1,5 +1,6 @@
 // How long a station goes without getting a frame through.
 import ../network/attempt { Attempt }
+import ../network/burst { Burst }
 import ../network/signals { Start, Time }
 
 // A stall is all the time that a station has frames, between one that gets through and the next. So
@@ -41,6 +42,14 @@ pub spec fn Stalls.has_counted(self, before: Stalls, attempt: Attempt) -> Bool {
   }
 }
 
+// Says whether the stall ended at the start of a burst, and each later frame's lasted for a gap.
+pub spec fn Stalls.has_counted_burst(self, before: Stalls, burst: Burst) -> Bool {
+  at_first = max(before.longest, before.length_at(burst.first.start, burst.first.offered_at))
+  @longest == (if burst.size() > 1 { max(at_first, burst.gap) } else { at_first })
+    and @so_far() == 0
+    and @last_departure == burst.end
+}
+
 // Lengthens the stall by the time for which a frame has been first in the queue.
 pub fn Stalls.wait_with(edit self, offered_at: Start, until: Time) {
   idle = max(offered_at - @last_departure, 0)
@@ -65,4 +74,11 @@ pub fn Stalls.add(edit self, attempt: Attempt) {
     }
     :delivered | :crossed | :in_flight | :unfinished => @end(offered_at, signal.start, signal.end)
   }
+}
+
+pub inline fn Stalls.add_burst(edit self, burst: Burst) {
+  @end(burst.first.offered_at, burst.first.start, burst.end)
+
+  // Any later frames each stall for just a gap.
+  if burst.end > burst.first.end { @longest = max(@longest, burst.gap) }
 }

@@ -37,26 +37,16 @@ pub inline fn Tally.add_delivery(edit self, offered_at: Start, start: Span, end:
   @stalls.end(offered_at, start, end)
 }
 
-// Does the same for the frames that followed one that ended at `from`, until `end`. Each was
-// offered as the one before it ended, and waited for `stall`.
-pub inline fn Tally.add_repeats(edit self, stall: Span, from: Time, end: Time) {
+// Does the same for a burst whose frames all arrive within the run. `add_burst` would do, but it
+// looks up each flow, which slows a saturated cable by 6%.
+pub inline fn Tally.add_deliveries(edit self, burst: Burst) {
   claim @departures() == (old self).departures()
+  claim @stalls.has_counted_burst(old @stalls, burst)
 
-  @counts.total_delay += end - from
-  @stalls.end(from, from + stall, end)
-}
+  @counts.total_delay += burst.total_wait(burst.first)
+  for frame in burst.rest { @counts.total_delay += burst.total_wait(frame) }
 
-// Counts all of a burst's frames, which meet no other signal.
-pub fn Tally.add_burst(edit self, burst: Burst, scenario: Scenario) {
-  claim @departures() == (old self).departures() + burst.frames()
-
-  arrived = @counts.add_arrivals(burst, scenario.duration, scenario)
-  @counts.in_flight += burst.frames() - arrived
-  first = burst.first_cycle[0]
-  @stalls.end(first.offered_at, first.start, first.end)
-
-  // Each of the other frames stalls for just a gap, so one end does for them all.
-  if burst.frames() > 1 { @stalls.end(first.end, first.end + burst.gap, burst.end) }
+  @stalls.add_burst(burst)
 }
 
 // Finishes counting a number of one flow's deliveries.
@@ -64,9 +54,17 @@ pub fn Tally.add_flow(edit self, flow: Flow, deliveries: Int, scenario: Scenario
   claim @departures() == (old self).departures() + deliveries
   claim @counts.delivered == (old @counts).delivered + deliveries
 
-  @counts.delivered += deliveries
-  @counts.delivered_bits += i128(deliveries) * flow.bits
-  @counts.total_delay += i128(deliveries) * scenario.travel_time(flow.sender, flow.receiver)
+  @counts.add_deliveries(flow, deliveries, waited: 0, scenario)
+}
+
+// Counts all of a burst's frames, which meet no other signal.
+pub fn Tally.add_burst(edit self, burst: Burst, scenario: Scenario) {
+  claim @departures() == (old self).departures() + burst.size()
+  claim @stalls.has_counted_burst(old @stalls, burst)
+
+  arrived = @counts.add_burst(burst, scenario.duration, scenario)
+  @counts.in_flight += burst.frames() - arrived
+  @stalls.add_burst(burst)
 }
 
 // `queue` is the station's, as the run left it.

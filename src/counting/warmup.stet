@@ -4,8 +4,9 @@
 import ../network/attempt { Attempt }
 import ../network/burst { Burst }
 import ../network/scenario { Scenario }
-import ../network/signals { Span, StationId }
-import ./counts { Counts }
+import ../network/signals { Span, StationId, Time }
+import ../network/traffic { Frame }
+import ./counts { Counts, burst_arrivals }
 import ./outcome { Outcome }
 
 pub type Warmup {
@@ -78,35 +79,26 @@ pub inline fn Warmup.add_collision(edit self, station: StationId, heard_at: Int)
   if heard_at < @end { @counts[station].collisions += 1 }
 }
 
-// Counts those of a burst's frames that arrived during the warm-up.
-pub fn Warmup.add_burst(edit self, sender: StationId, burst: Burst, scenario: Scenario) {
-  if @end > 0 { @counts[sender].add_arrivals(burst, @end, scenario) }
-}
-
-// Counts those of some delivered frames that arrived during the warm-up. The first was offered at
-// `from`, and each of the others as the one before it ended. Each ended `period` after its offer.
-pub fn Warmup.add_deliveries(
-  edit self,
-  flow_index: Size,
-  frames: Size,
-  from: Int,
-  period: Int,
-  scenario: Scenario,
-) {
-  require period > 0, flow_index < scenario.flows.size
-  spec id = scenario.flows[flow_index].sender
-  spec trip = scenario.trip(flow_index)
+// Counts a frame that met no other signal and ended at `end`, if it arrived during the warm-up.
+pub fn Warmup.add_delivery(edit self, frame: Frame, end: Time, scenario: Scenario) {
+  require frame.flow < scenario.flows.size
+  spec id = scenario.flows[frame.flow].sender
   claim if id < @counts.size {
-    added = @counts[id].delivered - (old @counts)[id].delivered
-    0 <= added <= frames
-      and every nth in 1..=frames { (nth <= added) == (from + nth * period + trip <= @end) }
+    @counts[id].has_delivered((old @counts)[id], Int(end + scenario.trip(frame.flow) <= @end))
   }
 
-  flow = scenario.flows[flow_index]
-  travel = scenario.travel_time(flow.sender, flow.receiver)
-  arrived = min(max(@end - travel - from, 0) / period, frames)
-  edit counts = @counts[flow.sender]
-  counts.delivered += arrived
-  counts.delivered_bits += i128(arrived) * flow.bits
-  counts.total_delay += i128(arrived) * (period + travel)
+  flow = scenario.flows[frame.flow]
+  if end + scenario.travel_time(flow.sender, flow.receiver) > @end { return }
+  @counts[flow.sender].add_deliveries(flow, 1, waited: end - frame.offered_at, scenario)
+}
+
+// Counts those of a burst's frames that arrived during the warm-up.
+pub inline fn Warmup.add_burst(edit self, sender: StationId, burst: Burst, scenario: Scenario) {
+  claim if sender < @counts.size and burst.first.start < @end {
+    @counts[sender].has_delivered((old @counts)[sender], burst_arrivals(burst, @end, scenario))
+  }
+
+  claim if burst.first.start >= @end { self == old self }
+
+  if burst.first.start < @end { @counts[sender].add_burst(burst, @end, scenario) }
 }

@@ -39,16 +39,6 @@ pub spec fn with_frames(
   received + sent[from..].map(frame => Reception { frame, receiver })
 }
 
-pub proof fn lone_frames_arrive(
-  received: [Reception],
-  before: [Signal],
-  sent: [Signal],
-  receiver: Place,
-) {
-  require are_intact(received, before) and go_on_alone(before, sent)
-  claim are_intact(with_frames(received, sent, before.size, receiver), sent)
-}
-
 // Returns `received` with the signals that follow `before`, which go to each of `receivers` in
 // turn.
 pub spec fn with_burst(

@@ -20,10 +20,12 @@ import ../counting/tally { Tally }
 import ../counting/warmup { Warmup }
 import ../network/attempt { Attempt, Fate, fate_if_cut_off }
 import ../network/backoff { Backoff }
+import ../network/burst { Burst, Room }
+import ../network/burst_proofs
 import ../network/laws
 import ../network/scenario { Scenario }
 import ../network/signals { Place, Signal, Span, Start, StationId, Time, delay, never_time }
-import ../network/traffic { Count, Queue }
+import ../network/traffic { Count, Frame, Queue }
 import ../network/wake { Wake, last_wake }
 import ./contest { Contest, Entry, Verdict }
 import ./group { Rules, is_first_chance }
@@ -115,7 +117,7 @@ type Run<n, has_warmup> {
   right_end: Place,
 
   clear_until: Span,      // A jam that starts before this is over, everywhere, before the run is.
-  deliveries: List<Int>,  // for each flow, how many frames `Tally.add_delivery` was given
+  deliveries: List<Int>,  // for each flow, how many frames are left for `Tally.add_flow`
   early: Warmup,
 
   // A signal is spreading while a station might yet start before it arrives. The others are only
@@ -246,8 +248,8 @@ inline fn Run.deliver(edit self, id: StationId, start: Span) -> Time {
   station.tally.add_delivery(station.queue.oldest_at, start, end)
   @deliveries[station.queue.flow] += 1
   if has_warmup == 1 and end <= @early.end {
-    offered_at = station.queue.oldest_at
-    @early.add_deliveries(station.queue.flow, 1, offered_at, end - offered_at, @scenario)
+    frame = Frame { flow: station.queue.flow, offered_at: station.queue.oldest_at }
+    @early.add_delivery(frame, end, @scenario)
   }
 
   end

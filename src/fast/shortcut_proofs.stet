@@ -1,5 +1,5 @@
 // Why the rounds that small_rounds.stet plays are right. Nothing here runs.
-import ../network/burst { Burst }
+import ../network/burst_proofs { are_back_to_back }
 import ../network/signals { Length, Signal, Span, Start, StationId }
 import ../network/wake { Wake }
 import ./group { is_first_chance }
@@ -97,97 +97,41 @@ pub spec fn after_lone(
   later
 }
 
-// The same for a frame and `more` like it, each of which starts as soon as the gap allows.
-pub spec fn after_repeats(
-  past: History,
-  wake: Wake,
-  id: StationId,
-  start: Span,
-  length: Length,
-  more: Size,
-) -> History {
-  opaque
-  spec gap = past.scenario.gap
-  spec last_start = start + more * (length + gap)
-
-  require past.is_calm(wake)
-    and is_due(past, wake, id, start)
-    and last_start <= past.scenario.duration
-  require is_heard_in_time(past, wake, id, start, id)
-  require more == 0 or every other in 0..past.ready.size {
-    other == id
-      or past.ready[other]
-        > min(last_start + (past.place(id) - past.place(other)).abs(), past.scenario.duration)
-  }
-
-  decreases more
-
-  claim go_on_alone(past.sent, result.sent)
-
-  claim result.scenario == past.scenario
-  claim result.ready == past.ready.with_item_at(id, last_start + length + gap)
-  claim result.is_calm(wake_of(whole_frame(past, id, last_start, length), gap))
-
-  period = length + past.scenario.gap
-  next = start + period
-  later = after_lone(past, wake, id, start, length, next)
-  if more == 0 { return later }
-  prove next + (more - 1) * period == start + more * period >= next
-  after_repeats(
-    later,
-    wake_of(whole_frame(past, id, start, length), past.scenario.gap),
-    id,
-    next,
-    length,
-    more - 1,
-  )
+// Says whether a station is due to send the first of these frames, and nobody will get in their
+// way.
+spec fn are_unopposed(past: History, wake: Wake, id: StationId, frames: [Signal]) -> Bool {
+  first = frames.first() else return false
+  last = frames.last() else return false
+  is_due(past, wake, id, first.start)
+    and is_heard_in_time(past, wake, id, first.start, id)
+    and last.end <= past.scenario.duration
+    and (frames.size == 1 or every other in 0..past.ready.size {
+      other == id
+        or past.ready[other]
+          > min(last.start + (past.place(id) - past.place(other)).abs(), past.scenario.duration)
+    })
 }
 
-// The same for a burst's frames, from the one at `index`. It's `shift` later than in the first
-// cycle, and `more` cycles follow its own.
-pub spec fn after_burst(
-  past: History,
-  wake: Wake,
-  id: StationId,
-  burst: Burst,
-  index: Size,
-  shift: Span,
-  more: Size,
-) -> History {
+// Returns the history after a burst's frames, each of which starts as soon as the gap allows.
+pub spec fn after_burst(past: History, wake: Wake, id: StationId, frames: [Signal]) -> History {
   opaque
   spec gap = past.scenario.gap
+  spec last = frames[frames.size - 1]
 
-  require index < burst.first_cycle.size
-    and burst.gap == gap
-    and burst.end <= past.scenario.duration
-  require burst.first_cycle[burst.first_cycle.size - 1].end + shift + more * burst.period
-    == burst.end
-  require past.is_calm(wake) and is_due(past, wake, id, burst.first_cycle[index].start + shift)
-  require every other in 0..past.ready.size {
-    other == id
-      or past.ready[other]
-        > min(burst.end + (past.place(id) - past.place(other)).abs(), past.scenario.duration)
-  }
+  require past.is_calm(wake) and are_unopposed(past, wake, id, frames)
+  require are_back_to_back(frames, id, past.place(id), gap)
+  decreases frames.size
 
-  decreases (more, burst.first_cycle.size - index)
-
-  claim go_on_alone(past.sent, result.sent)
+  claim result.sent == past.sent + frames and go_on_alone(past.sent, result.sent)
   claim result.scenario == past.scenario
-  claim result.ready == past.ready.with_item_at(id, burst.end + gap)
-  claim result.is_calm(Wake.of(past.place(id), burst.end + gap))
+  claim result.ready == past.ready.with_item_at(id, last.end + gap)
+  claim result.is_calm(Wake.of(past.place(id), last.end + gap))
 
-  frame = burst.first_cycle[index]
-  prove more * burst.period >= 0 and frame.end <= burst.first_cycle[burst.first_cycle.size - 1].end
-  (start, length) = (frame.start + shift, frame.end - frame.start)
-  later = after_lone(past, wake, id, start, length, start + length + burst.gap)
-  passed = wake_of(whole_frame(past, id, start, length), burst.gap)
-  if index + 1 < burst.first_cycle.size {
-    return after_burst(later, passed, id, burst, index + 1, shift, more)
-  }
-
-  if more == 0 { return later }
-  prove burst.period + (more - 1) * burst.period == more * burst.period >= burst.period
-  after_burst(later, passed, id, burst, 0, shift + burst.period, more - 1)
+  first = frames[0]
+  later =
+    after_lone(past, wake, id, first.start, first.end - first.start, first.end + past.scenario.gap)
+  if frames.size == 1 { return later }
+  after_burst(later, wake_of(first, past.scenario.gap), id, frames[1..])
 }
 
 // Two stations that start before hearing each other, and both jam, make a round with no lull.

@@ -33,9 +33,8 @@ inline fn Run.play_small_rounds(edit self) {
     }
 
     // The frame has to arrive before the run ends.
-    own_limit = min(limit, @clear_until - @stations[id].queue.length)
-    if heard_by >= own_limit { break }
-    if not @send_burst(id, start, limit) { @send_alone(id, start, own_limit) }
+    if heard_by + @stations[id].queue.length >= @clear_until { break }
+    if not @send_burst(id, start, limit) { @send_alone(id, start) }
   }
 
   proof history_proofs.calm_is_summed_up(@history, @wake)
@@ -77,9 +76,9 @@ inline fn Run.collide(
 }
 
 // Sends the frame of the first station in the lineup, which every other one will hear in time.
-inline fn Run.send_alone(edit self, id: StationId, start: Span, limit: Span) {
+inline fn Run.send_alone(edit self, id: StationId, start: Span) {
   proved require @is_calm() and @lineup.has(0) and id == @lineup.id(0)
-  proved require is_due(@history, @wake, id, start) and limit <= min(@lineup.horizon, @clear_until)
+  proved require is_due(@history, @wake, id, start)
   proved require is_heard_in_time(@history, @wake, id, start, id)
   claim @is_calm() and @lineup.horizon == (old @lineup).horizon
 
@@ -94,29 +93,6 @@ inline fn Run.send_alone(edit self, id: StationId, start: Span, limit: Span) {
   spec receiver = receiver_of(@scenario, @stations[id].queue.flow)
   end = @deliver(id, start)
   edit station = @stations[id]
-
-  // A station that sends nonstop keeps the cable until another is ready, so jump to that.
-  if station.queue.nonstop_frames() > 1 {
-    period = station.queue.length + @rules.gap
-    room = min(@lineup.bound(1), limit) - 1 - (start + station.reach)
-    more = min(max(room, 0) / period, station.queue.nonstop_frames() - 2)  // The last is kept.
-    last_end = end + more * period
-    station.queue.skip(more + 1, last_end)
-    station.tally.add_repeats(stall: @rules.gap * Int(more > 0), from: end, end: last_end)
-    @deliveries[station.queue.flow] += more
-    if has_warmup == 1 and end < @early.end {
-      @early.add_deliveries(station.queue.flow, more, end, period, @scenario)
-    }
-
-    prove more >= 0 and (more == 0 or more * period <= room)
-    @history = proof_only(shortcut_proofs.after_repeats(@history, @wake, id, start, length, more))
-    proof reception_proofs.lone_frames_arrive(@received, sent, @history.sent, receiver)
-    @received = proof_only(with_frames(@received, @history.sent, sent.size, receiver))
-    @wake = Wake.of(station.place, last_end + @rules.gap)
-    @lineup.delay_first(id, last_end + @rules.gap)
-    return
-  }
-
   station.queue.remove_first(end)
   ready = max(end + @rules.gap, station.queue.oldest_at)
   @history = proof_only(shortcut_proofs.after_lone(@history, @wake, id, start, length, ready))
@@ -125,34 +101,55 @@ inline fn Run.send_alone(edit self, id: StationId, start: Span, limit: Span) {
   @lineup.delay_first(id, ready)
 }
 
-// Does the same for a burst of frames, if the station has a `nonstop` flow among others and there's
-// room. Says whether it did.
+// A station that sends `nonstop` keeps the cable until another is ready, so this does the same for
+// all of its frames until then, if it can. Says whether it did.
 inline fn Run.send_burst(edit self, id: StationId, start: Span, limit: Span) -> Bool {
   proved require @is_calm() and @lineup.has(0) and id == @lineup.id(0)
-  proved require is_due(@history, @wake, id, start) and limit <= min(@lineup.horizon, @clear_until)
+  proved require is_due(@history, @wake, id, start) and limit <= @lineup.horizon
+  proved require is_heard_in_time(@history, @wake, id, start, id)
   claim @is_calm() and @lineup.horizon == (old @lineup).horizon
 
-  // It counts each frame that it takes from the queue.
-  claim @stations[id].tally.departures() - (old @stations)[id].tally.departures()
+  // It counts a delivery for each frame that it takes from the queue.
+  claim @deliveries.sum() - (old @deliveries).sum()
     == @stations[id].queue.gone() - (old @stations)[id].queue.gone()
   claim result or (@history == old @history and @wake == old @wake and @lineup == old @lineup)
 
   edit station = @stations[id]
-  if not station.queue.is_mixed() { return false }
-  until = min(@lineup.bound(1), limit) - 1 - station.reach
-  if not station.queue.may_burst(until - start, @rules.gap) { return false }
-  burst = station.queue.take_burst(start, @rules.gap, until) else return false
+  if not station.queue.has_nonstop() { return false }
+
+  // The first frame is heard in time, and the others have to be heard before anyone else is ready.
+  room = Room {
+    start,
+    gap: @rules.gap,
+    start_limit: max(min(@lineup.bound(1), limit) - station.reach, start + 1),
+    end_limit: @clear_until,
+  }
+
+  if not station.queue.may_burst(room) { return false }
+  burst = station.queue.take_burst(room) else return false
 
   station.count_retries()
-  station.tally.add_burst(burst, @scenario)
+  station.tally.add_deliveries(burst)
+  count_by_flow(edit @deliveries, burst)
   if has_warmup == 1 { @early.add_burst(id, burst, @scenario) }
 
   spec sent = @history.sent
-  @history =
-    proof_only(shortcut_proofs.after_burst(@history, @wake, id, burst, 0, 0, burst.cycles - 1))
-  spec receivers = burst.first_cycle.map(frame => receiver_of(@scenario, frame.flow))
+  spec frames = burst_proofs.signals_of(burst, id, station.place)
+  @history = proof_only(shortcut_proofs.after_burst(@history, @wake, id, frames))
+  spec receivers = ([burst.first] + burst.rest).map(frame => receiver_of(@scenario, frame.flow))
   @received = proof_only(reception_proofs.with_burst(@received, sent, @history.sent, receivers))
   @wake = Wake.of(station.place, burst.end + @rules.gap)
   @lineup.delay_first(id, burst.end + @rules.gap)
   true
+}
+
+inline fn count_by_flow(edit deliveries: List<Int>, burst: Burst) {
+  claim deliveries.sum() == (old deliveries).sum() + burst.size()
+
+  deliveries[burst.first.flow] += burst.cycles
+  for index, frame in burst.rest {
+    invariant deliveries.sum() == (old deliveries).sum() + burst.cycles * (1 + index)
+
+    deliveries[frame.flow] += burst.cycles
+  }
 }

@@ -3,7 +3,7 @@
 // A queue isn't stored. Each flow knows only when it offers its next few frames, so a backlog of
 // any length takes no memory.
 import random
-import ./burst { Burst, Head }
+import ./burst { Burst, CycleFrame, Head, Room }
 import ./signals { Length, Span, Start, StationId, Time, max_span, never_time }
 import ./timers { Timers }
 
@@ -32,7 +32,7 @@ pub data Frame { flow: Size, offered_at: Span }
 // How many offers a flow works out at a time.
 const batch_size = 32
 
-// A burst of fewer frames than this would save no time.
+// Where a burst has to be looked for, one of fewer frames than this would save no time.
 const least_burst = 8
 
 // A queue that keeps failing to find a burst looks again after this many frames for each source
@@ -54,6 +54,9 @@ type Source {
 
 spec fn Source.gone(self) -> Int { @planned - @later.size - Int(@next != never_time) }
 
+// Which of a station's flows are `nonstop`.
+type Mix = no_nonstop | one_nonstop_alone | nonstop_among_others
+
 // One station's frames.
 pub type Queue {
   // These are about the first frame. If there's none, it's offered at `never_time`.
@@ -68,10 +71,7 @@ pub type Queue {
   rival_at: Start = never_time,
   offers: Timers? = none,
 
-  // If this is set, the first frame has already been taken from its source, so that nothing has to
-  // wait for the next one to be found. A `nonstop` source can't do that.
-  is_ahead: Bool = false,
-  is_nonstop: Bool = false,  // Its only source is a `nonstop` one.
+  mix: Mix = :no_nonstop,
 
   // Looking for a burst takes time, so each failure doubles the frames until the next try.
   pause: u16 = 0,
@@ -80,7 +80,7 @@ pub type Queue {
 
 // How many frames have been removed.
 pub spec fn Queue.gone(self) -> Int {
-  @sources.sum(source => source.gone()) - Int(@is_ahead and @oldest_at != never_time)
+  @sources.sum(source => source.gone()) - Int(@is_ahead() and @oldest_at != never_time)
 }
 
 pub fn Queue.empty() -> Queue { Queue {} }
@@ -123,15 +123,23 @@ fn Queue.new(take sources: List<Source>) -> Queue {
     rival_at: sources.get(oldest ^ 1)?.next else never_time,
     offers: if sources.size > 2 { offers } else { none },
     source: oldest,
-    is_ahead: sources.all(source => source.flow.pace is not :nonstop),
-    is_nonstop: sources.size == 1 and sources[0].flow.pace is :nonstop,
+    mix: mix_of(sources),
     sources,
   }
 
   queue.note_first()
-  if queue.is_ahead and queue.oldest_at != never_time { queue.advance(0) }
+  if queue.is_ahead() and queue.oldest_at != never_time { queue.advance(0) }
   queue
 }
+
+fn mix_of(sources: [Source]) -> Mix {
+  if sources.all(source => source.flow.pace is not :nonstop) { return :no_nonstop }
+  if sources.size == 1 { :one_nonstop_alone } else { :nonstop_among_others }
+}
+
+// Says whether the first frame has already been taken from its source, so that nothing has to wait
+// for the next one to be found. A `nonstop` source can't do that.
+inline fn Queue.is_ahead(self) -> Bool { @mix is :no_nonstop }
 
 inline fn Queue.note_first(edit self) {
   source = @sources[@source]
@@ -149,7 +157,7 @@ pub fn Queue.first(self) -> Frame? {
 pub inline fn Queue.remove_first(edit self, now: Time) {
   claim if old @oldest_at != never_time { @gone() == (old self).gone() + 1 }
 
-  if @is_ahead {
+  if @is_ahead() {
     @note_first()
     if @oldest_at != never_time { @advance(now) }
   } else {
@@ -173,58 +181,57 @@ inline fn Queue.advance(edit self, now: Time) {
   }
 }
 
-// Returns how many frames the station could send back to back, if it has only a `nonstop` flow, and
-// otherwise 0.
-pub inline fn Queue.nonstop_frames(self) -> Int {
-  if not @is_nonstop { return 0 }
-  @sources[0].limit - @sources[0].planned + 1
-}
+pub inline fn Queue.has_nonstop(self) -> Bool { @mix is not :no_nonstop }
 
-// Removes some frames of a `nonstop` flow that aren't its last. The final one left at `now`, which
-// is before the run ends.
-pub inline fn Queue.skip(edit self, frames: Size, now: Span) {
-  require frames < @nonstop_frames(), now < @sources[0].duration
-  require not @is_ahead and @sources[0].next != never_time
-  claim @gone() == (old self).gone() + frames
-
-  @sources[0].skip(frames, now)
-  @oldest_at = now
-}
-
-// Says whether the station has a `nonstop` flow and some other.
-pub inline fn Queue.is_mixed(self) -> Bool { not (@is_ahead | @is_nonstop) }
-
-// Says whether `take_burst` is worth trying, if the station has the cable for this long.
-pub inline fn Queue.may_burst(edit self, room: Int, gap: Span) -> Bool {
+// Says whether `take_burst` is worth trying.
+pub inline fn Queue.may_burst(edit self, room: Room) -> Bool {
   claim @gone() == (old self).gone() and @oldest_at == old @oldest_at and @length == old @length
 
-  if @frames_to_pause == 0 { return not @is_ahead and room / least_burst >= @length + gap }
+  if @mix is not :nonstop_among_others { return @mix is :one_nonstop_alone }
+  if @frames_to_pause == 0 {
+    return (room.start_limit - room.start) / least_burst >= @length + room.gap
+  }
+
   @frames_to_pause -= 1
   false
 }
 
-// Removes the `nonstop` frames that the station would send back to back from `start`, as long as
-// they end by `until`, which is before the run does. It leaves each flow's last frame, and stops
-// before any other frame is offered.
-pub fn Queue.take_burst(edit self, start: Span, gap: Span, until: Span) -> Burst? {
-  require not @is_ahead
-  claim @gone() == (old self).gone() + if result is some(burst) { burst.frames() } else { 0 }
-  claim if result is some(burst) {
-    burst.first_cycle[0].start == start and burst.gap == gap and burst.end <= until
-  }
+// Removes the `nonstop` frames that the station would send back to back, as far as they fit in the
+// room, which can't outlast the run. It leaves each flow's last frame, and stops before any other
+// frame is offered.
+pub inline fn Queue.take_burst(edit self, room: Room) -> Burst? {
+  require @has_nonstop()
+  claim @gone() == (old self).gone() + if result is some(burst) { burst.size() } else { 0 }
+  claim if result is some(burst) { burst.is_in(room) }
 
-  if @oldest_at > start { return none }
-  (ids, other_offer) = @cycle_order(start)
-  heads = ids.map(id => @sources[id].head())
-  most = ids.map(id => @sources[id].limit - @sources[id].planned).min() else 0
-  burst = Burst.fit(heads, start, gap, min(until, other_offer - 1), most) else {
+  if @oldest_at > room.start { return none }
+  if @mix is :nonstop_among_others { return @find_burst(room) }
+
+  // `find_burst` would give the same, but its search would cost more than a short burst saves.
+  edit source = @sources[0]
+  burst = try Burst.fit(source.head(), [], room, most: source.frames_to_plan())
+  source.skip(burst, burst.first)
+  @oldest_at = burst.end
+  burst
+}
+
+fn Queue.find_burst(edit self, room: Room) -> Burst? {
+  proved require @has_nonstop()
+  claim @gone() == (old self).gone() + if result is some(burst) { burst.size() } else { 0 }
+  claim if result is some(burst) { burst.is_in(room) } and @mix == old @mix
+
+  (ids, other_offer) = @cycle_order(room.start)
+  burst = @fit_cycle(ids, Room { ..room, end_limit: min(room.end_limit, other_offer) }) else {
     @pause_longer(ids.size)
     return none
   }
 
   if burst.frames() < least_burst { @pause_longer(ids.size) } else { @pause = 0 }
   for index, id in ids {
-    @sources[id].skip(burst.cycles, Span(burst.end_of(burst.first_cycle[index], burst.cycles)))
+    invariant @sources.sum(source => source.gone())
+      == (old @sources).sum(source => source.gone()) + index * burst.cycles
+
+    @sources[id].skip(burst, if index == 0 { burst.first } else { burst.rest[index - 1] })
     if edit @offers is some(offers) { offers.set(id, @sources[id].next) }
   }
 
@@ -232,6 +239,14 @@ pub fn Queue.take_burst(edit self, start: Span, gap: Span, until: Span) -> Burst
   if ids.size == 2 and @offers is none { @rival_at = @sources[ids[1]].next }
   @note_first()
   burst
+}
+
+inline fn Queue.fit_cycle(self, ids: [Size], room: Room) -> Burst? {
+  claim if result is some(burst) { burst.is_in(room) and 1 + burst.rest.size == ids.size }
+
+  first = try ids.first()
+  most = try ids.map(id => @sources[id].frames_to_plan()).min()
+  Burst.fit(@sources[first].head(), ids[1..].map(id => @sources[id].head()), room, most)
 }
 
 // `cost` is how many sources the last try looked at.
@@ -280,7 +295,7 @@ pub fn Queue.departures(self) -> Int {
   @sources.sum(source => source.departures()) - @frames_ahead()
 }
 
-fn Queue.frames_ahead(self) -> Int { Int(@is_ahead and @oldest_at != never_time) }
+fn Queue.frames_ahead(self) -> Int { Int(@is_ahead() and @oldest_at != never_time) }
 
 fn Source.departures(self) -> Int {
   claim result == @gone()
@@ -294,13 +309,15 @@ fn Source.head(self) -> Head {
   Head { flow: @index, offered_at: @next, length: @flow.length }
 }
 
-// Removes some frames of a `nonstop` flow that aren't its last. The final one left at `now`.
-inline fn Source.skip(edit self, frames: Size, now: Span) {
-  require @next != never_time
-  claim @gone() == (old self).gone() + frames
+inline fn Source.frames_to_plan(self) -> Int { @limit - @planned }
 
-  @planned += frames
-  @next = now
+// Removes a `nonstop` flow's frames in a burst, where its first is `frame`.
+inline fn Source.skip(edit self, burst: Burst, frame: CycleFrame) {
+  require @next != never_time
+  claim @gone() == (old self).gone() + burst.cycles
+
+  @planned += burst.cycles
+  @next = burst.last_end_of(frame)
 }
 
 // Moves on to the next offer, and returns its time.

@@ -96,16 +96,19 @@ test "offers are the same as if each were drawn alone, and sorted" (seed: Int) {
   expect queues(flows, 2, duration, seed)[0].backlog() == expected.size
 }
 
+fn cycle_of(burst: Burst) -> List<CycleFrame> { [burst.first] + copy burst.rest }
+
 // Sends each frame as soon as a gap of 2 allows, and returns each one's flow, offer and start.
 fn send_all(flows: [Flow], duration: Span, seed: Int, burst_room: Int) -> List<(Int, Int, Int)> {
   var queue = copy queues(flows, 2, duration, seed)[0], sent = List<(Int, Int, Int)>(), ready = 0
   while queue.first() is some(frame) and max(ready, frame.offered_at) < duration {
     start = max(ready, frame.offered_at)
     until = min(start + burst_room, duration - 1)
-    if not queue.is_ahead and queue.take_burst(start, 2, until) is some(burst) {
+    room = Room { start, gap: 2, start_limit: until + 1, end_limit: until + 1 }
+    if queue.has_nonstop() and queue.take_burst(room) is some(burst) {
       expect burst.end <= until
       for nth in 1..=burst.cycles {
-        for each in burst.first_cycle {
+        for each in cycle_of(burst) {
           offered_at = if nth == 1 { Int(each.offered_at) } else { burst.end_of(each, nth - 1) }
           sent.push((each.flow, offered_at, each.start + (nth - 1) * burst.period))
         }
@@ -142,8 +145,26 @@ test "bursts have just the frames that would be sent one at a time" (seed: Int) 
 test "two nonstop flows alternate until another frame is offered" {
   flows = [flow(:nonstop), flow(:at_once, from: 1000, count: 1), flow(:nonstop)]
   var queue = copy queues(flows, 2, 5000, 1)[0]
-  burst = queue.take_burst(start: 0, gap: 2, until: 4999) else panic("there's room")
-  expect burst.first_cycle.map(frame => frame.flow) == [0, 2]
+  burst = queue.take_burst(Room { start: 0, gap: 2, start_limit: 5000, end_limit: 5000 })
+    else panic("there's room")
+  expect cycle_of(burst).map(frame => frame.flow) == [0, 2]
     and burst.cycles == 50
     and burst.end == 998
+}
+
+// The frames start at 0, 10, 20 and so on, and each ends 8 later.
+fn lone_burst_frames(start_limit: Span, end_limit: Span) -> Int? {
+  var queue = copy queues([flow(:nonstop, count: 6)], 2, 5000, 1)[0]
+  queue.take_burst(Room { start: 0, gap: 2, start_limit, end_limit })?.frames()
+}
+
+test lone_burst_frames {
+  0, 999   => none
+  999, 8   => none
+  1, 9     => 1
+  20, 999  => 2
+  21, 999  => 3
+  999, 28  => 2
+  999, 29  => 3
+  999, 999 => 5
 }

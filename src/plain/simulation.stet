@@ -8,6 +8,7 @@ import ../counting/outcome { Results }
 import ../counting/tally { Tally }
 import ../counting/warmup { Warmup }
 import ../network/attempt { Attempt, Fate, fate_if_cut_off }
+import ../network/burst { Room }
 import ../network/scenario { Scenario }
 import ../network/signals { Signal, Span, StationId, delay }
 import ../network/timers { Timers }
@@ -165,11 +166,13 @@ inline fn Simulation.try_burst<E>(edit self, last: Signal, watch: fn(Attempt) fa
   (gap, duration) = (@scenario.gap, @scenario.duration)
   start = last.end + gap
   others_at = @timers.first_except(id)
-  until = min(if others_at > duration { duration } else { others_at - @span - gap }, duration - 1)
-  if until <= start or not queue.may_burst(until - start, gap) { return }
+  until = min(if others_at > duration { duration } else { others_at - @span - gap + 1 }, duration)
+  if until <= start + queue.length { return }
+  room = Room { start, gap, start_limit: until, end_limit: until }
+  if not queue.may_burst(room) { return }
   if not @cable.has_only(id, last.end) { return }
 
-  burst = queue.take_burst(start, gap, until) else return
+  burst = queue.take_burst(room) else return
   @timers.set(id, max(burst.end + gap, queue.oldest_at))
 
   // Nothing that's sent from now on can meet an earlier frame.
