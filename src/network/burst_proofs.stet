@@ -21,6 +21,7 @@ pub spec fn signals_of(burst: Burst, sender: StationId, place: Place) -> [Signal
   claim are_back_to_back(result, sender, place, burst.gap)
   claim result.size == burst.size()
   claim result[0].start == burst.first.start and ends_with_burst(result, burst)
+  claim every frame in result { burst.first.start <= frame.start and frame.end <= burst.end }
 
   signals_from(burst, sender, place, 0, 0, burst.cycles - 1)
 }

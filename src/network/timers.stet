@@ -49,13 +49,49 @@ pub fn Timers.first(self) -> Timer {
 
 // Returns when the first of the other timers is due.
 pub fn Timers.first_except(self, id: Size) -> Int {
+  require id < @nodes.size / 2
+  claim every other: Size { other == id or result <= @due(other) }
+
   var node = @nodes.size / 2 + id, due = off
   while node > 1 {
+    invariant 1 <= node < @nodes.size
+    invariant every leaf in @nodes.size / 2..@nodes.size {
+      leaf == @nodes.size / 2 + id or not is_under(leaf, node) or due <= @nodes[leaf].due
+    }
+
+    prove node ^ 1 == if node % 2 == 0 { node + 1 } else { node - 1 }
+    prove every leaf in @nodes.size / 2..@nodes.size {
+      not is_under(leaf, node / 2)
+        or is_under(leaf, node)
+        or @nodes[node ^ 1].due <= @nodes[leaf].due
+    } by {
+      rival_covers_the_rest(self, leaf, node, node ^ 1)
+    }
+
     due = min(due, @nodes[node ^ 1].due)
     node >>= 1
   }
 
+  prove every leaf in @nodes.size / 2..@nodes.size { is_under(leaf, 1) }
   due
+}
+
+// Says whether `node` is `top`, or is somewhere below it.
+spec fn is_under(node: Int, top: Int) -> Bool {
+  claim if node >= 1 and top == 1 { result }
+
+  node == top or (node > max(top, 1) and is_under(node / 2, top))
+}
+
+// Whatever is below a node's parent, and not below that node, is no sooner than the node's rival.
+proof fn rival_covers_the_rest(timers: Timers, below: Int, node: Int, rival: Int) {
+  require 2 <= node < timers.nodes.size and below < timers.nodes.size
+  require rival == if node % 2 == 0 { node + 1 } else { node - 1 }
+  claim if below != node / 2 and is_under(below, node / 2) and not is_under(below, node) {
+    timers.nodes[rival].due <= timers.nodes[below].due
+  }
+
+  if below > 1 { rival_covers_the_rest(timers, below / 2, node, rival) }
 }
 
 proof fn root_is_soonest(timers: Timers, node: Int) {

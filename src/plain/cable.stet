@@ -3,10 +3,16 @@
 // A signal is live until its sender's gap is over and a station next to it listens. It then joins
 // the trail. No live signal's sender had heard another when it started, so whichever is nearest to
 // a station, on either side, reaches it first and hears it first. The others needn't be looked at.
-part cable_proofs
+//
+// A burst's frames are never put on the cable. They're only kept for the proofs, which hold them to
+// the same laws as the rest.
+part cable_proofs, jump_proofs
 
+import ../network/burst { Burst }
+import ../network/burst_proofs { are_back_to_back }
 import ../network/laws { all_jammed, all_listened, is_intact, misses }
 import ../network/signals { Length, Place, Signal, Span, StationId, delay }
+import ../network/wake { Wake }
 import ./tape { no_stretch }
 import ./trail { Trail, is_next }
 
@@ -18,9 +24,19 @@ pub type Cable {
   live: List<Signal> = [],  // from left to right
   trail: Trail,
 
-  // Every signal that was ever sent, with its end as things stand.
+  // Every signal that was ever put on the cable, with its end as things stand.
   sent: ProofOnly<List<Signal>> = proof_only([]),
+
+  // Every frame that was jumped over, and when the last of those has passed each place.
+  pub readonly jumped: ProofOnly<List<Signal>> = proof_only([]),
+  pub readonly jump_wake: ProofOnly<Wake> = proof_only(Wake {}),
 }
+  // Rules 2 and 4 hold for all the signals together, and rule 1 for each frame that was jumped
+  // over.
+  claim all_listened(@signals(), @trail.gap) and all_jammed(@signals(), @jam)
+  claim are_intact_everywhere(@jumped, @signals())
+
+  claim keep_apart(@jumped, @sent, @jump_wake, @trail.gap)
   claim all_listened(@sent, @trail.gap) and all_jammed(@sent, @jam)
   claim every station in @stations { @trail.left <= station.place <= @trail.left + @trail.span }
   claim every signal in @sent {
@@ -31,12 +47,28 @@ pub type Cable {
 
   claim are_shared_out(@sent, @live, @trail.signals) and are_abreast(@live)
 
+spec fn Cable.signals(self) -> [Signal] { @sent + @jumped }
+
+pub spec fn Cable.gap(self) -> Span { @trail.gap }
+
+pub spec fn Cable.place(self, id: Int) -> Place {
+  if 0 <= id < @stations.size { @stations[id].place } else { 0 }
+}
+
+// Says whether every frame that was jumped over has passed a station by `time`, gap and all.
+pub spec fn Cable.is_past_jumps(self, id: Int, time: Int) -> Bool {
+  time >= @jump_wake.passes(@place(id))
+}
+
 // When a station that's held back should listen again. One that's `behind` a sender waits for that
 // signal to be over, as a collision may yet move its end.
 pub type Wait = until(Int) | behind(sender: StationId)
 
 // `places` has each station's, and `few_logs` is the trail's `few`.
 pub fn Cable.new(places: [Place], gap: Span, jam: Length, few_logs: Size = 16) -> Cable {
+  claim result.gap() == gap and result.jump_wake == Wake {}
+  claim every id: Size { result.place(id) == (places.get(id) else 0) }
+
   left = places.min() else 0
   span = (places.max() else 0) - left
   Cable {
@@ -61,12 +93,17 @@ pub fn Cable.try_start(
   on_end_set: fn(Signal),
 ) -> Wait? {
   require sender < @stations.size, now >= @trail.now, now > @stations[sender].started_at
+  proved require @is_past_jumps(sender, now)
   spec place = (old @stations)[sender].place
 
   // No station starts while it hears a signal, and none is held back for nothing.
-  claim (result is none) == laws.is_quiet(old @sent, place, now, @trail.gap)
+  claim (result is none) == laws.is_quiet((old self).signals(), place, now, @trail.gap)
   claim if result is not none { @sent == old @sent }
-  claim if result is some(:until(time)) { is_busy(@sent, place, now, time, @trail.gap) }
+  claim if result is some(:until(time)) {
+    time > now and is_busy(@sent, place, now, time, @trail.gap)
+  }
+
+  claim @gap() == (old self).gap() and every id: Size { @place(id) == (old self).place(id) }
 
   // The new signal is kept, and the others change only by hearing it.
   claim if result is none {
@@ -130,7 +167,7 @@ inline fn Cable.listen(self, at: Size, place: Place) -> Hearing {
   claim (result is :quiet(_)) == laws.is_quiet(@sent, place, @trail.now, @trail.gap)
   claim if result is :quiet(edge) { @may_start(place, edge) }
   claim if result is :held_back(:until(time)) {
-    is_busy(@sent, place, @trail.now, time, @trail.gap)
+    time > @trail.now and is_busy(@sent, place, @trail.now, time, @trail.gap)
   }
 
   (now, gap) = (@trail.now, @trail.gap)
@@ -169,6 +206,7 @@ inline fn Cable.start(
   proved require sender < @stations.size and @trail.now > @stations[sender].started_at
   proved require @is_between(at, @stations[sender].place)
   proved require @may_start(@stations[sender].place, next_edge)
+  proved require @is_past_jumps(sender, @trail.now)
   claim @trail.gap == (old @trail).gap
   claim @sent.last() is some(sent)
     and (sent.sender, sent.place, sent.start) == (sender, (old @stations)[sender].place, @trail.now)
@@ -190,6 +228,8 @@ inline fn Cable.start(
     only_nearest_hear(before, at, sent, collided)
     start_is_lawful(before, sent)
     start_is_shared_out(before, at, sent, collided, @live)
+    start_keeps_apart(before, sent)
+    jumps_are_lawful(@jumped, @sent, @jump_wake, @trail.gap, @jam)
   }
 
   on_end_set(sent)
@@ -204,15 +244,38 @@ inline fn collide(edit other: Signal, edit sent: Signal, jam: Length, on_end_set
   if other.hear(sent.start + travel, jam) { on_end_set(other) }
 }
 
-// Says whether every other station's signal has passed this one's place by `now`.
+// Says whether a station that has just stopped sending, at `now`, has the cable to itself.
 pub fn Cable.has_only(self, sender: StationId, now: Span) -> Bool {
   require sender < @stations.size, now >= @trail.now
-  claim not result or every signal in @sent {
-    signal.sender == sender or signal.clears(@stations[sender].place, @trail.gap) <= now
+  claim not result or @is_clear_at(sender, now + @trail.gap)
+
+  @live.all(signal => signal.sender == sender and signal.end <= now)
+    and @trail.next(@stations[sender].place, now) == no_stretch
+}
+
+// Says whether every signal on the cable has passed a station by `time`, gap and all.
+pub spec fn Cable.is_clear_at(self, id: Int, time: Int) -> Bool {
+  id < @stations.size and every signal in @sent { signal.clears(@place(id), @trail.gap) <= time }
+}
+
+// Takes note of a burst. Nobody may then try to start until it has passed them.
+pub inline fn Cable.jump_over(edit self, sender: StationId, burst: Burst) {
+  proved require burst.gap == @gap()
+  proved require @is_clear_at(sender, burst.first.start)
+    and @is_past_jumps(sender, burst.first.start)
+  claim @jumped == old @jumped + burst_proofs.signals_of(burst, sender, @place(sender))
+  claim @jump_wake == Wake.of(@place(sender), burst.end + burst.gap)
+
+  spec place = @place(sender)
+  spec frames = burst_proofs.signals_of(burst, sender, place)
+  spec wake = Wake.of(place, burst.end + burst.gap)
+  proof {
+    burst_keeps_apart(@jumped, @sent, @jump_wake, @trail.gap, frames, sender, place, wake)
+    jumps_are_lawful(@jumped + frames, @sent, wake, @trail.gap, @jam)
   }
 
-  @live.all(signal => signal.sender == sender)
-    and @trail.next(@stations[sender].place, now) == no_stretch
+  @jumped = proof_only(@jumped + frames)
+  @jump_wake = proof_only(wake)
 }
 
 // Returns a station whose signal overlaps `frame` at `place`, or none if it arrives there intact.
@@ -222,10 +285,11 @@ pub fn Cable.garbler(self, frame: Signal, place: Place) -> StationId? {
 
   // Nothing that has been forgotten would change the answer.
   claim if @sent.has(frame) and not frame.is_jammed() and frame.end + @trail.span >= @trail.now {
-    (result is none) == is_intact(@sent, frame, place)
+    (result is none) == is_intact(@signals(), frame, place)
   }
 
   prove if @sent.has(frame) and not frame.is_jammed() { @trail.is_heard_late(frame) }
+  proof jumps_spare(@jumped, @sent, @jump_wake, @trail.gap, frame, place)
   var lowest = @trail.garbler(frame, place)
   spec on_trail = lowest
   for index, other in @live {

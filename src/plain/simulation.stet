@@ -37,6 +37,16 @@ type Simulation {
   early: Warmup,
   first_loss: Attempt? = none,
 }
+  claim @cable.gap() == @scenario.gap and @stations.size == @scenario.stations.size
+  claim every id: Size { @cable.place(id) == @scenario.place_or_zero(id) }
+  claim every a in @scenario.stations {
+    every b in @scenario.stations { delay(a.place, b.place) <= @span }
+  }
+
+  // No station does anything until the frames that were jumped over have passed it.
+  claim every id in 0..@stations.size {
+    @timers.due(id) > @scenario.duration or @cable.is_past_jumps(id, @timers.due(id))
+  }
 
 // Jumps over the `nonstop` frames that a station sends unopposed.
 pub fn measure(scenario: Scenario, seed: Int) -> Results {
@@ -84,8 +94,8 @@ fn Simulation.play<E>(edit self, takes_bursts: Bool, watch: fn(Attempt) fails E)
     if timer.due > duration { break }
 
     if @stations[timer.id].signal is some(signal) {
-      @end(signal)
-      if takes_bursts and not signal.is_jammed() { @try_burst(signal, watch) }
+      @end(timer.id, timer.due, signal)
+      if takes_bursts and not signal.is_jammed() { @try_burst(timer.id, timer.due, watch) }
     } else {
       // The cable forgets old signals, so this has to come first.
       @judge_ended_by(timer.due - @span, watch)
@@ -110,8 +120,17 @@ fn Simulation.results(self) -> Results {
 }
 
 fn Simulation.try_start(edit self, id: StationId, now: Span) {
+  proved require @cable.is_past_jumps(id, now)
+
   frame = @stations[id].queue.first() else panic("a station with no frame has no timer")
+  spec before = @cable
   wait = @cable.try_start(id, now, @scenario.flows[frame.flow].length, signal => {
+    invariant every each in 0..@scenario.stations.size {
+      @timers.due(each) > @scenario.duration or before.is_past_jumps(each, @timers.due(each))
+    }
+
+    prove signal.place == before.place(signal.sender)
+    prove signal.end >= now + delay(before.place(id), signal.place)
     @stations[signal.sender].signal = signal
     @timers.set(signal.sender, signal.end)
   }) else return
@@ -125,13 +144,15 @@ fn Simulation.try_start(edit self, id: StationId, now: Span) {
   }
 }
 
-fn Simulation.listen_after(edit self, id: StationId, heard: Signal) {
-  @timers.set(id, heard.end + delay(heard.place, @scenario.place(id)) + @scenario.gap)
-}
+// Ends a station's signal, whose time is up.
+fn Simulation.end(edit self, id: StationId, now: Span, signal: Signal) {
+  proved require @cable.is_past_jumps(id, now)
 
-fn Simulation.end(edit self, signal: Signal) {
-  id = signal.sender
-  while @stations[id].waiters.pop() is some(waiter) { @listen_after(waiter, signal) }
+  // A signal holds each station back for a gap, so there's no point in listening sooner.
+  quiet_at = now + @scenario.gap
+  while @stations[id].waiters.pop() is some(waiter) {
+    @timers.set(waiter, quiet_at + @scenario.travel_time(id, waiter))
+  }
 
   edit station = @stations[id]
   fate: Fate = if not signal.is_jammed() {
@@ -144,14 +165,11 @@ fn Simulation.end(edit self, signal: Signal) {
 
   @unjudged.push_back(station.attempt(signal, fate))
   station.signal = none
-
-  // Its own signal holds the station back for a gap, so there's no point in listening sooner.
-  quiet_at = signal.end + @scenario.gap
   if fate is :collided(wait) {
     station.attempt_number += 1
-    @timers.set(id, max(quiet_at, signal.end + wait))
+    @timers.set(id, max(quiet_at, now + wait))
   } else {
-    station.queue.remove_first(signal.end)
+    station.queue.remove_first(now)
     station.attempt_number = 1
     @timers.set(id, max(quiet_at, station.queue.first()?.offered_at else timers.off))
   }
@@ -160,23 +178,28 @@ fn Simulation.end(edit self, signal: Signal) {
 // Jumps over the frames that follow one which has just ended, if no other signal is on its way to
 // their sender. They're never put on the cable, so they have to have passed every station before
 // another one next listens.
-inline fn Simulation.try_burst<E>(edit self, last: Signal, watch: fn(Attempt) fails E) {
-  id = last.sender
+inline fn Simulation.try_burst<E>(edit self, id: StationId, now: Span, watch: fn(Attempt) fails E) {
+  proved require @cable.is_past_jumps(id, now)
+
+  // Each frame that it takes from the queue is among the cable's signals.
+  claim @cable.jumped.size - (old @cable).jumped.size
+    == @stations[id].queue.gone() - (old @stations)[id].queue.gone()
+
   edit queue = @stations[id].queue
   (gap, duration) = (@scenario.gap, @scenario.duration)
-  start = last.end + gap
+  start = now + gap
   others_at = @timers.first_except(id)
-  until = min(if others_at > duration { duration } else { others_at - @span - gap + 1 }, duration)
-  if until <= start + queue.length { return }
-  room = Room { start, gap, start_limit: until, end_limit: until }
-  if not queue.may_burst(room) { return }
-  if not @cable.has_only(id, last.end) { return }
+  limit = if others_at > duration { duration } else { min(others_at - @span - gap + 1, duration) }
+  if limit <= start + queue.length { return }
+  room = Room { start, gap, start_limit: limit, end_limit: limit }
+  if not queue.may_burst(room) or not @cable.has_only(id, now) { return }
 
   burst = queue.take_burst(room) else return
+  @cable.jump_over(id, burst)
   @timers.set(id, max(burst.end + gap, queue.oldest_at))
 
   // Nothing that's sent from now on can meet an earlier frame.
-  @judge_ended_by(last.end, watch)
+  @judge_ended_by(now, watch)
   @tallies[id].add_burst(burst, @scenario)
   @early.add_burst(id, burst, @scenario)
 }
