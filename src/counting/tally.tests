@@ -1,7 +1,8 @@
 import random
 import ../simulate
-import ../testing/cell_model { CellModel, random_scenario }
+import ../testing/cell_model { CellModel }
 import ../testing/layouts { attempts_of, layout, one_frame }
+import ../testing/random_scenarios { random_scenario }
 
 fn outcomes_of(scenario: Scenario, seed: Int = 1) -> List<Outcome> {
   simulate.measure_with_trace(scenario, seed, _ => {}).outcomes

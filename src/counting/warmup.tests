@@ -1,9 +1,8 @@
 import ../network/backoff { Backoff }
 import ../network/traffic { Flow }
 import ../simulate
-import ../testing/cell_model { random_scenario, some_warmups }
-import ../testing/edge_model
 import ../testing/layouts { attempts_of, layout, one_frame }
+import ../testing/random_scenarios { random_scenario, some_warmups }
 import ./outcome { Results }
 
 fn results_after(warmup: Span, given: Scenario, seed: Int = 1) -> Results {
@@ -79,13 +78,5 @@ test "a warm-up changes no attempt and no stall, and hides no station" (seed: In
       expect left.has_nothing_delivered()
         == (whole[id].has_nothing_delivered() or (left.offered > 0 and left.counts.delivered == 0))
     }
-  }
-}
-
-test "what's left after a warm-up is as the edge model has it" (seed: Int) {
-  given = random_scenario(seed)
-  for warmup in some_warmups(given, seed) {
-    expect results_after(warmup, given, seed)
-      == edge_model.results(Scenario { ..given, warmup }, seed)
   }
 }

@@ -1,6 +1,7 @@
 import ../input/parser
-import ../testing/cell_model { random_scenario }
+import ../simulate
 import ../testing/layouts { attempts_of, layout, one_frame }
+import ../testing/random_scenarios { larger_scenario, random_scenario }
 
 test "a frame has to outlast the round trip to the furthest sender" {
   expect find(layout([0, 100], [one_frame(0, 1, 200, 0), one_frame(1, 0, 201, 0)]))
@@ -23,6 +24,24 @@ test "a run has no unnoticed collision that wasn't warned of" (seed: Int) {
     spot = spots[attempt.frame.flow]
     if attempt.fate is :lost(_) { expect spot?.can_lose == true }
     if attempt.fate is :crossed { expect spot is not none }
+  }
+}
+
+test "a report has no lost frame, and no unnoticed collision, that wasn't warned of" (seed: Int) {
+  set_time_limit(120s)
+  for given in [random_scenario(seed), larger_scenario(seed)] {
+    spots = find(given)
+    var can_lose = Set<Int>(), can_cross = Set<Int>()
+    for index, flow in given.flows {
+      spot = spots[index] else continue
+      can_cross.add(flow.sender)
+      if spot.can_lose { can_lose.add(flow.sender) }
+    }
+
+    for id, outcome in simulate.measure(given, seed).outcomes {
+      expect outcome.counts.lost == 0 or can_lose.has(id)
+      expect outcome.counts.crossed == 0 or can_cross.has(id)
+    }
   }
 }
 

@@ -1,7 +1,7 @@
 import ../simulate
-import ../testing/cell_model { random_scenario, some_warmups }
 import ../testing/edge_model
 import ../testing/layouts { layout, one_frame }
+import ../testing/random_scenarios { random_scenario, some_warmups }
 
 // Returns the report's lines from the one on starvation up to the one on undetected collisions.
 fn starvation_lines(scenario: Scenario, seed: Int = 1) -> List<Text> {

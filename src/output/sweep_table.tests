@@ -1,7 +1,7 @@
 import ../input/parser
 import ../network/signals { second }
-import ../testing/cell_model { random_scenario }
 import ../testing/edge_model
+import ../testing/random_scenarios { random_scenario }
 import ./series { RunCount }
 
 fn table_of(scenario: Scenario, seeds: Seeds) -> Text {

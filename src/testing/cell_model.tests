@@ -3,13 +3,13 @@
 // what's in its own cell. The two share nothing but their types and their random streams.
 import random
 import ../network/attempt { Attempt, Fate }
-import ../network/backoff { Backoff }
-import ../network/scenario { Scenario, Station }
-import ../network/signals { Signal, Span }
-import ../network/traffic { Flow, Frame, Pace }
+import ../network/scenario { Scenario }
+import ../network/signals { Signal }
+import ../network/traffic { Flow, Frame }
 import ./layouts { attempts_of }
+import ./random_scenarios { random_scenario, small_cable }
 
-const cell_count = 25
+const cell_count = small_cable
 
 type Sending {
   sender: Int,
@@ -236,61 +236,6 @@ pub fn CellModel.offer_times(self, station: Int) -> List<Int> {
 
 pub fn CellModel.queue_size(self, station: Int) -> Int { @stations[station].queue.size }
 
-// Makes a busy scenario with many ties, whose frames are often shorter than the cable.
-pub fn random_scenario(seed: Int) -> Scenario {
-  var rng = random.new(seed)
-  grid = [1, 1, 4, 12][rng.below(4)]
-  stations = List.filled_by(rng.between(2, 6), id => {
-    Station { name: "s{id}", place: rng.below(cell_count) / grid * grid }
-  })
-
-  longest = [4, 20, 70][rng.below(3)]
-  flows = List.filled_by(rng.between(1, 7), _ => {
-    sender = rng.below(stations.size)
-    period = rng.between(1, 90)
-    length = rng.between(2, longest)
-    Flow {
-      sender,
-      receiver: (sender + rng.between(1, stations.size - 1)) % stations.size,
-      bits: length,
-      length,
-      from: rng.below(2) * rng.below(60),
-      pace: [Pace.at_once, :periodic(period), :poisson(period), :nonstop][rng.below(4)],
-      count: rng.between(1, 12),
-    }
-  })
-
-  Scenario {
-    stations,
-    flows,
-    duration: rng.between(1, 400),
-    gap: rng.below(2) * rng.below(12),
-    jam: rng.between(1, [3, 60][rng.below(2)]),
-    backoff: Backoff {
-      slot: rng.between(1, 30),
-      max_doublings: rng.below(4),
-      max_attempts: rng.between(1, 5),
-    },
-  }
-}
-
-// Returns a warm-up of any length, and some that end just as something happens, or a picosecond
-// off.
-pub fn some_warmups(scenario: Scenario, seed: Int) -> List<Span> {
-  var rng = random.new(seed), times: List<Int> = [rng.below(scenario.duration)]
-  attempts = attempts_of(scenario, seed)
-  if rng.choice(attempts) is some(attempt) {
-    flow = scenario.flows[attempt.frame.flow]
-    signal = attempt.signal
-    arrival = signal.end + scenario.travel_time(flow.sender, flow.receiver)
-    for time in [signal.frame_stop, if signal.is_jammed() { signal.end } else { arrival }] {
-      times.push(time + rng.between(-1, 1))
-    }
-  }
-
-  times.filter(time => 0 < time < scenario.duration).map(time => Span(time))
-}
-
 // A signal that's unfinished may be due to hear an edge that the model hasn't come to.
 fn as_far_as_known(attempt: Attempt) -> Attempt {
   if attempt.fate is not :unfinished { return attempt }
@@ -298,7 +243,7 @@ fn as_far_as_known(attempt: Attempt) -> Attempt {
   Attempt { ..attempt, signal: Signal { ..attempt.signal, frame_stop: next, end: next } }
 }
 
-fn expect_agreement(seed: Int) -> ignorable List<Attempt> {
+fn expect_same_attempts(seed: Int) -> ignorable List<Attempt> {
   scenario = random_scenario(seed)
   attempts = attempts_of(scenario, seed)
   expect attempts.map(as_far_as_known)
@@ -306,13 +251,13 @@ fn expect_agreement(seed: Int) -> ignorable List<Attempt> {
   attempts
 }
 
-test "every attempt is as the model has it" (seed: Int) { expect_agreement(seed) }
+test "every attempt is as the model has it" (seed: Int) { expect_same_attempts(seed) }
 
 test "the comparison with the model sees plenty of every fate" {
   set_time_limit(120s)
   var seen = [0; 8]
   for seed in 0..500 {
-    for attempt in expect_agreement(seed) {
+    for attempt in expect_same_attempts(seed) {
       seen[
         match attempt.fate {
           :delivered => 0
