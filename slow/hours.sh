@@ -4,29 +4,29 @@
 #
 #     stet build && slow/hours.sh tmp/main
 set -eu
-program=$1
+. "$(dirname "$0")/../test/helpers"
+program=$(realpath "$1")
+folder=$(mktemp -d)
+trap 'rm -r "$folder"' EXIT
+cd "$folder"
 
-# Prints an hour in which evenly spaced stations each send to the one halfway round the list.
+# Prints an hour in which each station sends to the one halfway round the list.
 # The arguments are: stations, meters, and then a frame size and a pace for each flow.
 hour_of() {
-  awk 'BEGIN {
-    n = ARGV[1]; meters = ARGV[2]
-    print "cable " meters "m\nduration 1h"
-    for (i = 0; i < n; i++) {
-      printf "station s%d at %dmm\n", i, 1000 * meters * i / (n - 1) + 0.5
-      for (a = 3; a < ARGC; a += 2) {
-        print "send " ARGV[a] " from s" i " to s" (i + n / 2) % n " " ARGV[a + 1]
-      }
-    }
-  }' "$@"
+  count=$1
+  echo 'duration 1h'
+  stations "$count" "$2"
+  shift 2
+  sends "$count" $((count / 2)) "$@"
 }
 
 # Runs the scenario on standard input. The arguments are its totals and its report's checksum.
 expect_report() {
-  report=$("$program")
-  totals=$(echo "$report" | awk '$1 == "(all)" { print $2, $3, $4, $5, $6, $7 }')
-  found="$totals $(echo "$report" | cksum | cut -d ' ' -f 1)"
-  [ "$found" = "$1 $2" ] || { echo "expected $1 $2, but got $found"; exit 1; }
+  "$program" > out
+  read_totals "$1"
+  totals="$offered $delivered $abandoned $lost $waiting $collisions"
+  [ "$totals" = "$1" ] || { echo "expected $1, but got $totals"; exit 1; }
+  expect_checksum "$2"
 }
 
 hour_of 50 2500 64B 'poisson 20ms' 1500B 'poisson 100ms' |

@@ -1,39 +1,32 @@
 #!/bin/sh
 # Runs the built program on long and large scenarios. Each takes a few seconds at most.
 set -eu
+. "$(dirname "$0")/helpers"
 
-# Runs the scenario on standard input, and checks a condition on the row for all stations.
+# Runs the scenario on standard input. The arguments are a title and a condition on its totals.
 expect_totals() {
   timeout 50 "$PROGRAM" > out
-  awk -v title="$1" '
-    $1 == "(all)" { offered = $2; delivered = $3; abandoned = $4; lost = $5; waiting = $6; row = $0 }
-    END {
-      if (row != "" && offered == delivered + abandoned + lost + waiting && ('"$2"')) exit 0
-      print title ": " row
-      exit 1
-    }' out
+  read_totals "$1"
+  is_met=$((offered == delivered + abandoned + lost + waiting && ($2)))
+  [ "$is_met" = 1 ] || { echo "$1: $row"; exit 1; }
 }
 
-# Prints a scenario in which evenly spaced stations each send to the next.
+# Prints stations that each send to the next.
 # The arguments are: stations, meters, duration, frame size and pace.
-row_of_stations() {
-  awk -v n="$1" -v meters="$2" -v duration="$3" -v size="$4" -v pace="$5" 'BEGIN {
-    print "cable " meters "m\nduration " duration
-    for (i = 0; i < n; i++) {
-      print "station s" i " at " int(meters * i / (n - 1)) "m"
-      print "send " size " from s" i " to s" (i + 1) % n " " pace
-    }
-  }'
+neighbors() {
+  echo "duration $3"
+  stations "$1" "$2"
+  sends "$1" 1 "$4" "$5"
 }
 
-row_of_stations 20 2500 2h 500B 'poisson 16ms' |
+neighbors 20 2500 2h 500B 'poisson 16ms' |
   expect_totals 'two hours at half load' 'offered > 8990000 && offered < 9010000 && lost == 0'
 
-row_of_stations 1024 2500 20s 64B nonstop |
+neighbors 1024 2500 20s 64B nonstop |
   expect_totals 'a full Ethernet, saturated' 'waiting >= 1024 && abandoned > 0 && lost == 0'
 
 # One station soon captures this cable, and has a thousand frames on their way to its neighbor.
-row_of_stations 4 36000000 5min 64B nonstop |
+neighbors 4 36000000 5min 64B nonstop |
   expect_totals 'thousands of frames in flight' 'delivered > 4000000 && lost > 0 && waiting > 900'
 
 awk 'BEGIN {
@@ -51,5 +44,5 @@ station B at 1km
 send 64B from A to B nonstop
 END
 
-{ row_of_stations 20 2500 2h 500B 'poisson 16ms'; echo 'warmup 90min'; } |
+{ neighbors 20 2500 2h 500B 'poisson 16ms'; echo 'warmup 90min'; } |
   expect_totals 'the last quarter of two hours' 'offered > 2245000 && offered < 2255000 && lost == 0'

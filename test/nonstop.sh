@@ -1,7 +1,7 @@
 #!/bin/sh
 # A station that sends nonstop, with nobody in its way, takes next to no time for each frame.
 set -eu
-. "$(dirname "$0")/timing"
+. "$(dirname "$0")/helpers"
 
 # Prints two stations at the ends of a cable, where A sends nonstop to B. The arguments are: cable,
 # rate, duration, frame size and any more lines.

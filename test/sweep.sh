@@ -15,7 +15,7 @@ grid() {
 }
 
 # Checks a grid's table against the lines of its --csv. The arguments are: lengths, sizes and runs.
-expect_agreement() {
+expect_table_sums_csv() {
   grid "$1" "$2" > scenario
   timeout 50 "$PROGRAM" scenario --runs "$3" > table
   timeout 50 "$PROGRAM" scenario --runs "$3" --csv > lines
@@ -56,8 +56,8 @@ expect_agreement() {
     }' lines table
 }
 
-expect_agreement 100 100 3
-expect_agreement 3 1 10000
+expect_table_sums_csv 100 100 3
+expect_table_sums_csv 3 1 10000
 
 # A mistake in the last point is found at once, though the first would run for a long time.
 grid 100 100 | sed 's/3ms/240h/; s/ 30000m/ 0.5nm/' > scenario
