@@ -115,7 +115,7 @@ inline fn Run.send_burst(edit self, id: StationId, start: Span, limit: Span) -> 
   claim result or (@history == old @history and @wake == old @wake and @lineup == old @lineup)
 
   edit station = @stations[id]
-  if not station.queue.has_nonstop() { return false }
+  if not station.queue.may_burst() { return false }
 
   // The first frame is heard in time, and the others have to be heard before anyone else is ready.
   room = Room {
@@ -125,7 +125,6 @@ inline fn Run.send_burst(edit self, id: StationId, start: Span, limit: Span) -> 
     end_limit: @clear_until,
   }
 
-  if not station.queue.may_burst(room) { return false }
   burst = station.queue.take_burst(room) else return false
 
   station.count_retries()

@@ -181,17 +181,12 @@ inline fn Queue.advance(edit self, now: Time) {
   }
 }
 
-pub inline fn Queue.has_nonstop(self) -> Bool { @mix is not :no_nonstop }
-
-// Says whether `take_burst` is worth trying.
-pub inline fn Queue.may_burst(edit self, room: Room) -> Bool {
+// Says whether `take_burst` is worth trying. This spares most frames the cost of finding their
+// room.
+pub inline fn Queue.may_burst(edit self) -> Bool {
   claim @gone() == (old self).gone() and @oldest_at == old @oldest_at and @length == old @length
 
-  if @mix is not :nonstop_among_others { return @mix is :one_nonstop_alone }
-  if @frames_to_pause == 0 {
-    return (room.start_limit - room.start) / least_burst >= @length + room.gap
-  }
-
+  if @frames_to_pause == 0 { return @mix is not :no_nonstop }
   @frames_to_pause -= 1
   false
 }
@@ -200,23 +195,27 @@ pub inline fn Queue.may_burst(edit self, room: Room) -> Bool {
 // room, which can't outlast the run. It leaves each flow's last frame, and stops before any other
 // frame is offered.
 pub inline fn Queue.take_burst(edit self, room: Room) -> Burst? {
-  require @has_nonstop()
+  require @mix is not :no_nonstop
   claim @gone() == (old self).gone() + if result is some(burst) { burst.size() } else { 0 }
   claim if result is some(burst) { burst.is_in(room) }
 
   if @oldest_at > room.start { return none }
-  if @mix is :nonstop_among_others { return @find_burst(room) }
+  if @mix is :nonstop_among_others {
+    is_roomy = (room.start_limit - room.start) / least_burst >= @length + room.gap
+    return if is_roomy { @find_burst(room) } else { none }
+  }
 
   // `find_burst` would give the same, but its search would cost more than a short burst saves.
   edit source = @sources[0]
-  burst = try Burst.fit(source.head(), [], room, most: source.frames_to_plan())
+  head = Head { flow: @flow, offered_at: @oldest_at, length: @length }
+  burst = try Burst.fit(head, [], room, most: source.frames_to_plan())
   source.skip(burst, burst.first)
   @oldest_at = burst.end
   burst
 }
 
 fn Queue.find_burst(edit self, room: Room) -> Burst? {
-  proved require @has_nonstop()
+  proved require @mix is not :no_nonstop
   claim @gone() == (old self).gone() + if result is some(burst) { burst.size() } else { 0 }
   claim if result is some(burst) { burst.is_in(room) } and @mix == old @mix
 

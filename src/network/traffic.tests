@@ -98,6 +98,15 @@ test "offers are the same as if each were drawn alone, and sorted" (seed: Int) {
 
 fn cycle_of(burst: Burst) -> List<CycleFrame> { [burst.first] + copy burst.rest }
 
+// Takes a burst even if it's too short to be worth looking for.
+fn any_burst(edit queue: Queue, room: Room) -> Burst? {
+  match queue.mix {
+    :no_nonstop => none
+    :one_nonstop_alone => queue.take_burst(room)
+    :nonstop_among_others => queue.find_burst(room)
+  }
+}
+
 // Sends each frame as soon as a gap of 2 allows, and returns each one's flow, offer and start.
 fn send_all(flows: [Flow], duration: Span, seed: Int, burst_room: Int) -> List<(Int, Int, Int)> {
   var queue = copy queues(flows, 2, duration, seed)[0], sent = List<(Int, Int, Int)>(), ready = 0
@@ -105,7 +114,7 @@ fn send_all(flows: [Flow], duration: Span, seed: Int, burst_room: Int) -> List<(
     start = max(ready, frame.offered_at)
     until = min(start + burst_room, duration - 1)
     room = Room { start, gap: 2, start_limit: until + 1, end_limit: until + 1 }
-    if queue.has_nonstop() and queue.take_burst(room) is some(burst) {
+    if any_burst(edit queue, room) is some(burst) {
       expect burst.end <= until
       for nth in 1..=burst.cycles {
         for each in cycle_of(burst) {

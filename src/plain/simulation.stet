@@ -186,14 +186,14 @@ inline fn Simulation.try_burst<E>(edit self, id: StationId, now: Span, watch: fn
     == @stations[id].queue.gone() - (old @stations)[id].queue.gone()
 
   edit queue = @stations[id].queue
+  if not queue.may_burst() { return }
   (gap, duration) = (@scenario.gap, @scenario.duration)
   start = now + gap
   others_at = @timers.first_except(id)
   limit = if others_at > duration { duration } else { min(others_at - @span - gap + 1, duration) }
-  if limit <= start + queue.length { return }
-  room = Room { start, gap, start_limit: limit, end_limit: limit }
-  if not queue.may_burst(room) or not @cable.has_only(id, now) { return }
+  if limit <= start + queue.length or not @cable.has_only(id, now) { return }
 
+  room = Room { start, gap, start_limit: limit, end_limit: limit }
   burst = queue.take_burst(room) else return
   @cable.jump_over(id, burst)
   @timers.set(id, max(burst.end + gap, queue.oldest_at))
