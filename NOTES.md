@@ -7,8 +7,8 @@ None.
 1. A station receives a frame only if no other signal overlapped it at that station's position.
 2. No station starts while it hears a signal.
 3. Every offered frame is counted exactly once: delivered, abandoned, silently lost or still waiting.
-   So in every row of a report or a sweep, those four add up to Offered. Just the frames that came and
-   went during the warm-up are left out, from Offered too.
+   So in every row of a report or a sweep, those four add up to Offered. Just the frames that arrived or
+   were abandoned during the warm-up are left out, from Offered too.
 4. A sender jams as soon as another signal reaches it, unless its frame's last bit has already left.
    It tries again after a random wait that grows.
 5. If a report or a sweep's row shows no blind spot, no frame is ever silently lost on that layout.
@@ -18,7 +18,7 @@ None.
    between, is named as starved, and no other station is. In a sweep, one such run is enough.
 8. A station whose row shows frames offered and none delivered is always named, even if they're all
    still waiting. So is one that was offered frames and had none delivered in the whole run, even if
-   they all came and went during the warm-up. No other station is. In a sweep, one such run is enough.
+   the warm-up leaves them all out. No other station is. In a sweep, one such run is enough.
 9. A warm-up never changes what the stations do: the trace's attempts are the same with it and without.
 10. The same work doesn't take far longer on a slightly longer cable, in a slightly larger crowd, or
     with a second `send` from a `nonstop` station. README.md lists the kinds of run that stay slow.

@@ -1,15 +1,33 @@
 # cablesim
 
-Simulates stations that contend for one long cable, as in classic Ethernet (CSMA/CD). It reports
-throughput, starvation and undetected collisions, and warns of any layout that lets a collision go
-unnoticed, even if none did in this run.
+cablesim is for students of networking. It simulates stations that share one long cable, as in classic
+Ethernet (CSMA/CD). Each station listens for quiet and then sends. If it hears a collision, it jams and
+tries again after a random wait. Signals take time to travel, so on a cable that's too long a frame can
+be lost without its sender ever knowing.
+
+You describe a cable, its stations and their frames in a scenario file. cablesim reports throughput,
+starvation and undetected collisions. It also warns of any layout that lets a collision go unnoticed,
+even if none did in this run.
+
+## A first run
+
+In examples/one-loss.txt, two stations 20km apart each send a frame to the other:
+
+    cable 20km
+    duration 1ms
+
+    station A at 0
+    station B at 20km
+
+    send 64B from A to B
+    send 64B from B to A at 90us
+
+Build the program and run it on that file. With `--trace`, it first lists each attempt to send.
 
     stet build -o tmp/cablesim
-    tmp/cablesim examples/too-long.txt            # an hour on a cable that loses frames
-    tmp/cablesim examples/capture.txt --seed 7    # two stations that starve each other
-    tmp/cablesim examples/one-loss.txt --trace    # one line for each attempt
+    tmp/cablesim examples/one-loss.txt --trace
 
-The last of those prints:
+It prints:
 
     at 0us, 64B from A to B, try 1: silently lost, garbled by B
     at 90us, 64B from B to A, try 1: heard a collision at 100us, jammed until 103.2us, backed off 0 slots
@@ -32,12 +50,70 @@ The last of those prints:
       64B from A to B can be silently lost: it's sent in 51.2us, and the round trip to B is 200us.
       64B from B to A can be silently lost: it's sent in 51.2us, and the round trip to A is 200us.
 
-With no file, it reads standard input. It exits with 1 for a mistake in the scenario, with 2 for a
-bad command line or a file that it can't read, and with 3 if it can't write its output.
+B started before A's frame had reached it, and A had finished long before B's signal got back. So A
+never knew that its frame was lost. The last lines say that longer frames would prevent that.
 
-No station starts while it hears a signal, but it doesn't yet hear an edge that arrives at the very
-instant that it starts. So it starts, and detects the collision at once. That tie is common: a station
-that defers to a frame is ready just as the same sender's next frame reaches it.
+There's more to try in examples/. too-long.txt is an hour on a cable that loses frames, and capture.txt
+has two stations that starve each other. An option such as `--seed 7` chooses other random waits.
+
+With no file, cablesim reads standard input. It exits with 1 for a mistake in the scenario, with 2 for
+a bad command line or a file that it can't read, and with 3 if it can't write its output.
+
+## What's proved, and what's tested
+
+The proofs cover what signals do on the cable, and single steps of the counting, for every input.
+**That a whole report's figures are right is only tested.** No proof says anything of a run that panics
+or never ends. There are two simulators, a plain one and a fast one, and the numbers below are those of
+the rules in NOTES.md.
+
+1. **A frame is received only if nothing overlapped it.**
+   - Proved: No other station's signal overlaps a frame that the fast simulator judges delivered, or
+     that the plain one jumps over. The plain one judges any other frame exactly, provided that it does
+     so in time, which is checked on every run.
+   - Only tested: The report counts just those as delivered, and the fast one's losses are real.
+2. **No station starts while it hears a signal,** or within the gap after one.
+   - Proved: This holds in both simulators, even for frames that they jump over. Neither holds a
+     station back on a quiet cable.
+   - Only tested: Stations are ready at the right moments, and the plain simulator tries them then and
+     reports the signals that were sent.
+3. **Each frame is counted once.**
+   - Proved: Each step counts its frames once, whether it takes them from a queue, adds an attempt under
+     its fate, adds frames that were jumped over or adds a run to a sweep's row. A row's totals add up.
+   - Checked on every run: As many frames were counted as left each queue.
+   - Only tested: The frames that are still queued, the fast simulator's collisions and a row's runs
+     are counted rightly.
+4. **A sender that hears a collision jams and backs off.**
+   - Proved: In both simulators, even for frames that they jump over, a sender stops and sends a full
+     jam just when another signal reaches it in mid-frame. A backoff is a whole number of slots within
+     its range, and there's none just when the attempts have run out.
+   - Only tested: Backoffs are random.
+5. **With no blind spot, no frame is silently lost.**
+   - Proved: Every `send` that can miss a collision is found, and is marked if it can lose a frame. Any
+     other's whole frames arrive intact, provided that each signal has its `send`'s sender and length.
+   - Only tested: Signals do have those, each blind spot can happen, and the suggested size is the
+     smallest safe one.
+6. **A scenario and seed always give the same results.** This is only tested.
+7. **Just the starved stations are named.**
+   - Proved: A frame adds just its time at the head of the queue to a stall, and just an attempt that
+     gets through ends one. A sweep marks each station that any run starved.
+   - Only tested: A whole run's stalls are right, and just those names are printed.
+8. **Just the stations with nothing delivered are named.**
+   - Proved: The right ones are picked from a run's counts, and a sweep marks each of them.
+   - Only tested: Just those names are printed.
+9. **A warm-up changes no attempt.**
+   - Proved: Leaving one out changes no longest stall and no waiting frame. It takes just the frames
+     and collisions whose times are within it.
+   - Only tested: The attempts are the same, and the simulators' shortcuts give it the right times.
+10. **A slightly larger run isn't far slower.** This is only tested.
+11. **`--csv` writes each line as its run ends.** This is only tested.
+
+It's also proved that a percentage is that share of the cable, rounded down, and is refused just if
+it's over 100%, and that `--csv` rounds to the nearest. Reading scenarios, when frames are offered, the
+first loss, and the report's arithmetic and wording are only tested.
+
+The tests compare both simulators with a model that follows each edge to each station, on random
+scenarios of up to 130 stations that last from picoseconds to 240 hours. They also compare each of the
+plain one's attempts with a model that moves signals along a row of cells.
 
 ## Scenarios
 
@@ -48,12 +124,13 @@ that defers to a frame is ready just as the same sender's next frame reaches it.
     send 64B from A to B at 5us count 3    # three frames at once
     send 500B from A to B every 2ms
     send 500B from B to A poisson 2ms      # at random, with this mean
-    send 1500B from B to A nonstop at 9s   # the next is offered when the last has gone
+    send 1500B from B to A nonstop at 9s   # always has another frame to send
 
 Lines can come in any order. A `send` begins `at` 0 unless it says otherwise. Its `count` is 1, or
-with `every`, `poisson` or `nonstop`, unlimited. A frame's size is all that goes on the wire, so add
-any preamble yourself. A station can also be `at` 0% to 100% of the cable, with up to six decimals.
-That's rounded down to a micrometer.
+with `every`, `poisson` or `nonstop`, unlimited. A `nonstop` frame is offered when the one before it
+leaves its sender or is abandoned. A frame's size is all that goes on the wire, so add any preamble
+yourself. A station can also be `at` 0% to 100% of the cable, with up to six decimals. That's rounded
+down to a micrometer.
 
 | Setting | Default | Meaning |
 |-|-|-|
@@ -72,6 +149,10 @@ That's rounded down to a micrometer.
 The units are `ps ns us ms s min h`, `mm cm m km`, `m/s km/s m/us c`, `bps kbps Mbps Gbps` and
 `bits B kB`. The clock counts picoseconds, and no length of time can be over 240 hours.
 
+No station starts while it hears a signal, but it doesn't yet hear an edge that arrives at the very
+instant that it starts. So it starts, and detects the collision at once. That tie is common: a station
+that defers to a frame is ready just as the same sender's next frame reaches it.
+
 ## The report
 
 - **Lost** frames were silently lost: the sender finished without hearing a collision, but another
@@ -89,6 +170,8 @@ The units are `ps ns us ms s min h`, `mm cm m km`, `m/s km/s m/us c`, `bps kbps 
   even if it isn't starved or its frames are all still waiting. If there's none, the line is left out.
 - **Undetected collisions** are the frames that met another signal without their sender hearing. One
   that's still on its way when the run ends isn't among them.
+- **First loss** is the lost frame that its sender finished first, so it needn't be the first to have
+  started. A tie goes to the station that's listed first.
 - A **blind spot** is a `send` whose frames take no longer than the round trip to another sender.
 
 ## Leaving out a warm-up
@@ -98,15 +181,14 @@ A run's start isn't typical, because its stations all begin at once. `warmup 2ms
 varied like any other setting. The stations do just what they would without it, from 0 to `duration`,
 and `--trace` still lists every attempt.
 
-- Frames that came and went during the warm-up are left out of the counts, the mean delay, the
-  undetected collisions and "First loss". A frame has gone when its last bit arrives, or when the jam
-  ends after which it's abandoned.
+- A frame is left out of the counts, the mean delay, the undetected collisions and "First loss" if its
+  last bit reached its receiver during the warm-up, or the jam ended after which it was abandoned.
 - Any other frame counts in full, even if it was offered during the warm-up. So Offered is still
   Delivered, Abandoned, Lost and Waiting together.
 - Collisions that were heard during the warm-up are left out.
 - Throughput is the bits of the frames that were delivered after it, over the time that's left.
 - Just as the warm-up ends, a frame that's offered or a collision that's heard is counted, and a frame
-  that goes is left out.
+  that arrives or is abandoned is left out.
 - Longest stall, starvation and blind spots still cover the whole run.
 - "Nothing was delivered from" names each station whose row has frames offered and none delivered, and
   also each that was offered frames and had none delivered in the whole run.
@@ -190,30 +272,16 @@ hours at 10 Mbps, on one 2.1 GHz core with AVX-512. With only AVX2 they take up 
 | 20 on 2.5 km | 64B `nonstop` | 55 million | 0.35 s |
 | 1,024 on 2.5 km | 64B `nonstop` | 36 million | 23 s |
 
-The first three need about 1 MB, most of which is the program's code, and the last about 2.5 MB.
-`slow/hours.sh tmp/main` checks the first three's reports.
-
 Each `poisson` offer is drawn even if it only joins the queue, which takes about 8 s for a billion.
 To saturate the cable, use `nonstop`. While no other signal is in their way, a station's `nonstop`
-frames are jumped over, so they take next to no time. That holds on any cable, with any number of
-stations, and whatever else that station sends.
+frames are jumped over, so they take next to no time. Those hours need 1 to 2.5 MB of memory.
 
-A sweep makes its runs one after another, and the shortest take about 2 microseconds each. It keeps
-only a row for each point, so 10,000 points take about 11 MB however many runs there are. It reads
-each point twice, once to check it, so a sweep of a very long file with very short runs can take about
-as long as those runs would separately. `--csv` writes each line by itself, which slows the shortest
-runs a little.
+A sweep makes its runs one after another, and the shortest take about 2 microseconds each. 10,000
+points take about 11 MB, however many runs there are.
 
-There are two simulators, which give the same report. The fast one (src/fast/rounds.stet) settles a whole
-round of contenders at once. The plain one (src/plain/simulation.stet) takes one event at a time, and is
-usually up to five times slower, though it's the quicker for a crowd on a long cable. It's used with
-`--trace`, with over 1,024 stations, and on a long cable that holds many signals at once. With the
-defaults and ordinary frames:
-
-| | At 10 Mbps | At 1 Gbps |
-|-|-|-|
-| The fast one is always used up to | 82 km | 820 m |
-| Beyond that it's tried, and given up if the cable is too full, up to | 167,000 km | 1,670 km |
+The plain simulator is usually up to five times slower than the fast one. It's used with `--trace`,
+with over 1,024 stations, and on a long cable that holds many signals at once. With the defaults and
+ordinary frames, a cable is long from 82 km at 10 Mbps, or from 820 m at 1 Gbps.
 
 ### What stays slow
 
@@ -235,89 +303,22 @@ These were measured on a newer core, on which the first hour above takes 0.6 s. 
   2 s for 4,096 and 32 s for 20,000, which have five times the attempts.
 - **`--trace`** lists every attempt, so it jumps over nothing. A million lines take about 0.4 s.
 
-## What's proved, and what's tested
+## A map of the code
 
-The proofs cover what signals do on the cable, and single steps of the counting. **That a whole
-report's figures are right is only tested.** No proof says anything of a run that panics or never ends.
+src/main.stet reads the command line, and every run begins in src/simulate.stet, which chooses a
+simulator.
 
-Proved, for every input:
-- Listening and jamming, in both simulators (src/network/laws.stet has these rules). In the plain one, this
-  leaves out the `nonstop` frames that it jumps over, which are only tested:
-  - No station starts while it hears a signal, or within the gap after one.
-  - A sender stops its frame as soon as another signal reaches it, and sends a full jam. No sender
-    jams otherwise.
-- Receiving:
-  - A frame that the fast simulator judges to be delivered met no other station's signal at its
-    receiver.
-  - The plain simulator's check of a frame finds it garbled exactly when another station's signal
-    overlapped it at the receiver, provided that the check is made in time. The frames that it jumps
-    over aren't checked, and that they meet no signal is only tested.
-- Waiting:
-  - A backoff is a whole number of slots within its range, and there's none exactly when a frame's
-    attempts have run out.
-  - In the fast simulator, a station that's ready starts at the first moment that it may. In the
-    plain one, a station that tries to start is never held back on a quiet cable, nor given a time to
-    listen again that's past a quiet moment. When a station is ready, given its offers and its
-    backoff, is only tested.
-- Blind spots: a sender can miss a collision only if its frame takes no longer than the round trip to
-  the other sender. Every such `send` is found as a blind spot, and marked if its frames can be lost.
-  From a `send` without that mark, a frame that goes out whole reaches its receiver intact.
-- Single steps of the counting:
-  - Taking frames from a queue counts each of them once. An attempt is added under the fate that it's
-    given, such as delivered or lost. Unopposed frames, and most of the fast simulator's collisions,
-    are added in bulk. Of those it's proved only that the fast simulator counts each unopposed frame
-    that it takes from a queue once.
-  - A frame lengthens its station's stall by just its time at the head of the queue. An attempt that
-    gets through ends the stall at its start, and no other attempt ends it. The stalls within a burst
-    of unopposed `nonstop` frames are only tested.
-- The warm-up:
-  - Leaving it out changes neither a station's longest stall nor its waiting frames. Leaving out
-    nothing changes nothing.
-  - A station counts as having nothing delivered just if it has frames offered and none delivered,
-    either in what's left or in the whole run.
-  - An attempt's frame is put in the warm-up just if it had gone when that ended, and its collision
-    just if it was heard before then. Of a `nonstop` burst, just the frames that had arrived are. Both
-    simulators have shortcuts for unopposed frames, and the fast one for collisions that are followed
-    by a retry. That those go by the right times is only tested.
-- A percentage is past the end of the cable just if it's over 100%, and otherwise is that share of it,
-  rounded down.
-- Sweeps:
-  - A row's totals have as many frames offered as delivered, abandoned, lost and waiting together.
-    Adding a run raises each of those, and the collisions, by just its stations' counts. That a row
-    adds each of its runs once is only tested.
-  - Each station that's starved or has nothing delivered, with any of a point's seeds, is marked to
-    be named below the table. Printing the names, and no others, is only tested.
-  - `--csv` rounds a throughput and a mean delay to the nearest, with halves going up.
+| Folder | What's there |
+|-|-|
+| src/input | Reading a scenario, its units and its `vary` lines. |
+| src/network | What both simulators share: signals, queues, backoff, and bursts of `nonstop` frames to jump over. laws.stet states rules 1, 2 and 4, and blind_spots.stet rule 5. |
+| src/plain | The plain simulator, which takes one event at a time. Start with simulation.stet. |
+| src/fast | The fast simulator, which settles a whole round of contenders at once. Start with rounds.stet. |
+| src/counting | Turning attempts into counts and stalls, and leaving out the warm-up. |
+| src/output | The report, a sweep's table and `--csv`. |
+| src/testing, src/golden | The two models, the random scenarios, and whole outputs that the tests expect. |
+| test, slow | Scripts that run the built program. |
 
-Checked on every run: a station's frames that were delivered, abandoned, lost or are on their way add
-up to those that left its queue. The frames that are still queued go into both Offered and Waiting, so
-this check can't notice a mistake in their number, which is only tested. The plain simulator also
-checks that its starts come in order, and that it judges each frame in time.
-
-Only tested:
-- That the plain simulator puts its proved parts together properly: stations try to start at the right
-  moments, and it reports the signals that were sent. Each attempt, count and stall is compared, on
-  small random scenarios, with a model that moves signals along a row of cells one picosecond at a
-  time (src/testing/cell_model.tests).
-- That a frame which the fast simulator counts as lost really was garbled, and that the report counts
-  as delivered just the frames that were judged so.
-- That the two simulators give the same report, and that its counts, delays, stalls and first loss
-  are right. Both are compared with a second model, which follows each edge to each station and has
-  its own queues and tallies (src/testing/edge_model.tests). The random scenarios have up to 130 stations,
-  and last from picoseconds to 240 hours. Some have a warm-up, which often ends within a picosecond
-  of an arrival or a collision.
-- That a burst has just the frames that its station's flows would have sent one at a time.
-- That a warm-up changes no attempt.
-- That the report names just the stations that are starved, and just those with nothing delivered.
-- That a run which is stopped early reports all that had happened by then.
-- That each signal in a run has its own `send`'s sender and length, which the proof about blind spots
-  takes as given. So that a report with no blind spot shows no lost frame is tested too.
-- That each blind spot can really happen, and that the frame size it suggests is the smallest safe one.
-- That each point is the scenario with its values written in, and that a run in a sweep gives what it
-  gives alone. A table's rows and names are compared with the second model's separate runs, and with
-  the lines of `--csv`. That a row with 0 blind spots has lost nothing is tested there too.
-- That a sweep which is stopped has written the lines of its finished runs (test/interrupted.sh).
-- That a run doesn't take far longer for a longer cable, a larger crowd or another `send` line
-  (test/crowds.sh and test/nonstop.sh).
-- The randomness of backoffs and offers, reading scenarios and their numbers, and the report's
-  arithmetic, digits and wording.
+Nothing runs in a file whose name ends in `_proofs`. A change has to pass `stet prove --thorough` and
+`stet test --thorough --scripts`. After tuning, `slow/hours.sh tmp/cablesim` checks that the first three
+hours above still give the same reports.

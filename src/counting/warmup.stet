@@ -24,7 +24,8 @@ pub inline fn Warmup.leave_out(self, station: StationId, whole: Outcome) -> Outc
   if @end == 0 { whole } else { whole.without(@counts[station]) }
 }
 
-// Says whether the attempt was its frame's last, and the frame had gone when the warm-up ended.
+// Says whether, by the warm-up's end, the attempt's frame had reached its receiver or been
+// abandoned.
 pub fn Warmup.has_frame(self, attempt: Attempt, scenario: Scenario) -> Bool {
   match attempt.fate {
     :delivered | :crossed | :lost(_) => {

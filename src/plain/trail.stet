@@ -300,7 +300,7 @@ pub spec fn Trail.is_spared(self, frame: Signal, place: Place) -> Bool {
   }
 }
 
-// Says whether each other station's signal that meets a frame reached its sender after it had gone.
+// Says whether each other station's signal that meets a frame reached its sender after it ended.
 pub spec fn Trail.is_heard_late(self, frame: Signal) -> Bool {
   @left <= frame.place <= @left + @span and every other in @signals {
     other.sender == frame.sender
