@@ -161,9 +161,6 @@ pub inline fn Contest.decide(
 
   var verdict = Verdict {}
   spec deferred = self
-  prove every index in 0..count {
-    @start[index] <= rules.duration or @start[index] == never_time
-  }
 
   for row in 0..count.ceil_div(8) {
     spec done = min(8 * row, count)

@@ -45,14 +45,6 @@ inline fn Run.next_wake<n, has_warmup, w>(self, groups: Size, fresh: ProofOnly<[
   // Nobody starts before being ready, either.
   floor = @lineup.floor().clamp(0, @rules.duration)
   next.add(Wake { rightward: floor - @right_end, leftward: floor + @left_end })
-  prove every id: Size, time: Span {
-    if @history.may_start(id, time) {
-      id < min(n, @scenario.stations.size)
-        and floor <= time
-        and @left_end <= @history.place(id) <= @right_end
-    }
-  }
-
   next
 }
 

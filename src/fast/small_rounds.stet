@@ -71,6 +71,8 @@ inline fn Run.collide(
 
   proof shortcut_proofs.pair_is_a_round(@history, old @wake, first, second, @lineup.ready, @wake)
   prove every signal in @history.sent { (old @wake).covers(signal, @rules.gap) }
+
+  // Both start after the wake, so they garble no frame that has been counted.
   proof reception_proofs.later_signals_spare(@received, @history.sent, [first, second])
   @history = proof_only(@history.after([first, second], @lineup.ready))
 }
@@ -146,9 +148,5 @@ inline fn count_by_flow(edit deliveries: List<Int>, burst: Burst) {
   claim deliveries.sum() == (old deliveries).sum() + burst.size()
 
   deliveries[burst.first.flow] += burst.cycles
-  for index, frame in burst.rest {
-    invariant deliveries.sum() == (old deliveries).sum() + burst.cycles * (1 + index)
-
-    deliveries[frame.flow] += burst.cycles
-  }
+  for frame in burst.rest { deliveries[frame.flow] += burst.cycles }
 }

@@ -54,12 +54,10 @@ pub fn Timers.first_except(self, id: Size) -> Int {
 
   var node = @nodes.size / 2 + id, due = off
   while node > 1 {
-    invariant 1 <= node < @nodes.size
     invariant every leaf in @nodes.size / 2..@nodes.size {
       leaf == @nodes.size / 2 + id or not is_under(leaf, node) or due <= @nodes[leaf].due
     }
 
-    prove node ^ 1 == if node % 2 == 0 { node + 1 } else { node - 1 }
     prove every leaf in @nodes.size / 2..@nodes.size {
       not is_under(leaf, node / 2)
         or is_under(leaf, node)
@@ -72,7 +70,6 @@ pub fn Timers.first_except(self, id: Size) -> Int {
     node >>= 1
   }
 
-  prove every leaf in @nodes.size / 2..@nodes.size { is_under(leaf, 1) }
   due
 }
 

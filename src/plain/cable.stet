@@ -141,11 +141,7 @@ inline fn Cable.retire_around(edit self, place: Place) -> Size {
   ended_by = @trail.now - @trail.gap
   at = @live.partition_point(signal => signal.place <= place)
   var from = at, to = at
-  while from > 0 and @live[from - 1].end <= ended_by {
-    invariant 0 <= from <= at and every i in from..at { @live[i].end <= ended_by }
-
-    from -= 1
-  }
+  while from > 0 and @live[from - 1].end <= ended_by { from -= 1 }
 
   while to < @live.size and @live[to].end <= ended_by { to += 1 }
 

@@ -125,12 +125,9 @@ fn Simulation.try_start(edit self, id: StationId, now: Span) {
   frame = @stations[id].queue.first() else panic("a station with no frame has no timer")
   spec before = @cable
   wait = @cable.try_start(id, now, @scenario.flows[frame.flow].length, signal => {
-    invariant every each in 0..@scenario.stations.size {
-      @timers.due(each) > @scenario.duration or before.is_past_jumps(each, @timers.due(each))
-    }
-
+    // An end only moves for the new signal's edge, which travels behind any burst.
     prove signal.place == before.place(signal.sender)
-    prove signal.end >= now + delay(before.place(id), signal.place)
+      and signal.end >= now + delay(before.place(id), signal.place)
     @stations[signal.sender].signal = signal
     @timers.set(signal.sender, signal.end)
   }) else return

@@ -236,6 +236,8 @@ inline fn Trail.next_on_tapes(self, place: Place, time: Int) -> Stretch {
 
   from_left = shifted(@rightward.next(time - place), place)
   from_right = shifted(@leftward.next(time + place), -place)
+
+  // A stretch that has begun holds the station back until it's over, on either tape.
   prove from_left.from >= time
     or every moment in time..from_left.until { is_busy(@rightward.added, moment - place) }
   prove from_right.from >= time
