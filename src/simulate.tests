@@ -11,21 +11,21 @@ import ./testing/random_scenarios {
 
 const endless = Int.max_value()
 
-// Compares every way of running a scenario with the edge model. The fast simulator is tried in each
-// room that it uses, even on a scenario that doesn't suit it.
+// Compares every way of running a scenario with the edge model. The fast simulator is tried with
+// each capacity that it uses, even on a scenario that doesn't suit it.
 fn expect_edge_model_results(given: Scenario, seed: Int) {
   expected = edge_model.results(given, seed)
   expect measure_with_trace(given, seed, _ => {}) == expected
   expect plain.measure(given, seed) == expected
-  expect fast.measure_with_room<1024>(given, seed, endless) == expected
+  expect fast.measure_with_capacity<1024>(given, seed, endless) == expected
   if given.stations.size <= 64 {
-    expect fast.measure_with_room<64>(given, seed, endless) == expected
+    expect fast.measure_with_capacity<64>(given, seed, endless) == expected
   }
 
-  // With less room, the lineup's ticks can be finer, so the smallest times reach the short cuts
+  // With less capacity, the lineup's ticks can be finer, so the smallest times reach the short cuts
   // too.
   if given.stations.size <= 8 {
-    expect fast.measure_with_room<8>(given, seed, endless) == expected
+    expect fast.measure_with_capacity<8>(given, seed, endless) == expected
   }
 }
 
@@ -139,8 +139,8 @@ test "a station that's ready at the horizon, just as an edge reaches it, collide
 
 // A key has 32 bits, so the horizon is also where the keys run out.
 test "stations that are ready around the last key are still played in order" {
-  room = each(64, 1024)
-  last_key = (1 << 32) - 2 * room
+  capacity = each(64, 1024)
+  last_key = (1 << 32) - 2 * capacity
   late = last_key + each(-1, 0, 1)
   early = late - 100 - each(-1, 0, 1)
   flows = [one_frame(0, 1, 300, 0), one_frame(1, 2, 300, early), one_frame(2, 0, 300, late)]

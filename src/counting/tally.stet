@@ -38,7 +38,7 @@ pub inline fn Tally.add_delivery(edit self, offered_at: Start, start: Span, end:
 }
 
 // Does the same for a burst whose frames all arrive within the run. `add_burst` would do, but it
-// looks up each flow, which slows a saturated cable by 6%.
+// looks up each flow, which measurably slows the fast simulator on a saturated cable.
 pub inline fn Tally.add_deliveries(edit self, burst: Burst) {
   claim @departures() == (old self).departures()
   claim @stalls.has_counted_burst(old @stalls, burst)

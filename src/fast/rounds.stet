@@ -49,14 +49,14 @@ const ticks_per_round = 128
 // Returns none if it gave up, once the rounds had had `patience` more spreading signals than usual.
 pub fn measure(scenario: Scenario, seed: Int, patience: Int) -> Results? {
   if scenario.stations.size <= 64 {
-    measure_with_room<64>(scenario, seed, patience)
+    measure_with_capacity<64>(scenario, seed, patience)
   } else {
-    measure_with_room<max_stations>(scenario, seed, patience)
+    measure_with_capacity<max_stations>(scenario, seed, patience)
   }
 }
 
 // There's room for n stations. With that fixed, an id needs no bounds check and no pointer.
-pub fn measure_with_room<n>(scenario: Scenario, seed: Int, patience: Int) -> Results? {
+pub fn measure_with_capacity<n>(scenario: Scenario, seed: Int, patience: Int) -> Results? {
   if scenario.warmup == 0 {
     play_and_count<n, 0>(scenario, seed, patience)
   } else {

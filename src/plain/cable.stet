@@ -244,6 +244,9 @@ inline fn collide(edit other: Signal, edit sent: Signal, jam: Length, on_end_set
 pub fn Cable.has_only(self, sender: StationId, now: Span) -> Bool {
   require sender < @stations.size, now >= @trail.now
   claim not result or @is_clear_at(sender, now + @trail.gap)
+  claim not result or every signal in @sent {
+    signal.sender == sender or signal.clears(@stations[sender].place, @trail.gap) <= now
+  }
 
   @live.all(signal => signal.sender == sender and signal.end <= now)
     and @trail.next(@stations[sender].place, now) == no_stretch
